@@ -1,0 +1,23 @@
+import ./samples { Place, Sketch, joined_to, net, piped, tank, tap }
+
+fn fork() -> Network {
+  piped([net(300), tank(200, 1000), tap(100, 50), tap(50, 50), net(310)], [(0, 1), (1, 2), (3, 1)])
+}
+
+fn ends(routes: [Route]) -> List<Size> { routes.map(route => route.end()) }
+
+test "routes keep to their heading, and come nearest first" {
+  expect ends(fork().all_routes_from(1, :downhill)) == [1, 2, 3]
+  expect ends(fork().all_routes_from(3, :uphill)) == [3, 1, 0]
+  expect fork().all_routes_from(3, :either_way).last() == Route { stops: [3, 1, 2], links: [2, 1] }
+  expect ends(fork().all_routes_from(4, :either_way)) == [4]
+}
+
+test "a route never crosses a closed pipe" {
+  expect ends(fork().routes_from(0, :downhill, [true, false, true])) == [0, 1, 3]
+}
+
+test "every node that's joined is found, once" (sketch: Sketch, start: Place) {
+  network = sketch.network()
+  expect ends(network.all_routes_from(start, :either_way)).sorted() == joined_to(network, start)
+}
