@@ -1,6 +1,7 @@
 // Small networks for the rules' tests.
 import ./hydraulics { Height, Liters, Profile }
 import ./network { Link, Network, Node }
+import ./season { Day, run_season }
 
 pub fn net(height: Height) -> Node { Node { role: :net, height } }
 pub fn tank(height: Height, holds: Liters) -> Node { Node { role: :tank(holds), height } }
@@ -54,4 +55,15 @@ pub fn joined_to(network: Network, start: Size) -> List<Size> {
   }
 
   joined.sorted()
+}
+
+// Runs a season in which every net catches the same on any one night.
+pub fn season_of(network: Network, nights: [Liters]) -> List<Day> {
+  catches = nights.map(liters => network.nodes.map(node => if node.role == :net {
+    liters
+  } else {
+    Liters(0)
+  }))
+
+  run_season(Frozen.of(network), catches)
 }

@@ -1,0 +1,133 @@
+// The books for one night or one day. Only this file can move water, so its claims hold whatever
+// the rest of the program asks for.
+import ./hydraulics { Liters, has_height_to_flow }
+import ./network { Network }
+
+// One node's account.
+pub data Account {
+  opening: Liters,
+  caught: Liters,
+  piped_in: Liters = 0,
+  piped_out: Liters = 0,
+  used: Liters = 0,
+  spilled: Liters = 0,
+  held: Liters,
+} where opening + caught + piped_in == piped_out + used + spilled + held
+
+// The water that one pipe has carried.
+pub data Passage { from: Size, to: Size, liters: Liters }
+
+pub type Shift {
+  pub readonly network: Frozen<Network>,
+  pub readonly accounts: List<Account>,
+  pub readonly passages: List<Passage>,
+}
+  claim @accounts.size == @network.nodes.size and @passages.size == @network.links.size
+  // Every liter that was here or has been caught is stored, used or spilled.
+  claim @opening() + @caught() == @stored() + @used() + @spilled()
+  // Water goes from one node to another only through a pipe.
+  claim every node, account in @accounts {
+    account.piped_in
+        == @passages.sum(passage => if passage.to == node { passage.liters } else { 0 })
+      and account.piped_out
+        == @passages.sum(passage => if passage.from == node { passage.liters } else { 0 })
+  }
+  // It goes down the pipe, and never faster than the pipe allows.
+  claim every index, link in @network.links {
+    @passages[index].from == link.upper
+      and @passages[index].to == link.lower
+      and @passages[index].liters <= link.flow.capacity
+  }
+  // Only a tap uses water, and no more than it needs.
+  claim every node, account in @accounts { account.used <= @network.nodes[node].needs() }
+
+pub proof fn water_flows_only_with_height(shift: Shift, index: Size) {
+  require index < shift.passages.size and shift.passages[index].liters > 0
+
+  spec passage = shift.passages[index]
+  claim shift.network.nodes[passage.from].height > shift.network.nodes[passage.to].height
+  claim has_height_to_flow(shift.network.links[index].profile)
+}
+
+pub fn Shift.new(network: Frozen<Network>, opening: [Liters], caught: [Liters]) -> Shift {
+  require opening.size == network.nodes.size and caught.size == network.nodes.size
+  claim result.network == network
+  claim result.opening() == opening.sum() and result.caught() == caught.sum()
+
+  accounts = List.filled_by(network.nodes.size, node => Account {
+    opening: opening[node],
+    caught: caught[node],
+    held: opening[node] + caught[node],
+  })
+
+  passages = network.links.map(link => Passage { from: link.upper, to: link.lower, liters: 0 })
+  Shift { network, accounts, passages }
+}
+
+pub spec fn Shift.opening(self) -> Int { @accounts.sum(account => account.opening) }
+pub spec fn Shift.caught(self) -> Int { @accounts.sum(account => account.caught) }
+pub spec fn Shift.stored(self) -> Int { @accounts.sum(account => account.held) }
+pub spec fn Shift.used(self) -> Int { @accounts.sum(account => account.used) }
+pub spec fn Shift.spilled(self) -> Int { @accounts.sum(account => account.spilled) }
+
+// Moving water about changes neither the network nor what the shift began with.
+pub spec fn Shift.continues(self, earlier: Shift) -> Bool {
+  @network == earlier.network and @opening() == earlier.opening() and @caught() == earlier.caught()
+}
+
+pub fn Shift.levels(self) -> List<Liters> { @accounts.map(account => account.held) }
+
+// How much more the pipe can carry in this shift.
+pub fn Shift.spare(self, link: Size) -> Liters {
+  @network.links[link].flow.capacity - @passages[link].liters
+}
+
+// Lets water down one pipe.
+pub fn Shift.send(edit self, link: Size, liters: Liters) {
+  require link < @passages.size
+  require liters <= @spare(link) and liters <= @accounts[@passages[link].from].held
+  claim @continues(old self)
+
+  Passage { from, to, .. } = copy @passages[link]
+  @passages[link].liters += liters
+  source = copy @accounts[from]
+  @accounts[from] = Account {
+    ..source,
+    piped_out: source.piped_out + liters,
+    held: source.held - liters,
+  }
+
+  outlet = copy @accounts[to]
+  @accounts[to] = Account {
+    ..outlet,
+    piped_in: outlet.piped_in + liters,
+    held: outlet.held + liters,
+  }
+}
+
+// People take what has reached their tap.
+pub fn Shift.use_water(edit self, node: Size) {
+  claim @continues(old self)
+
+  account = copy @accounts[node]
+  liters = min(account.held, @network.nodes[node].needs() - account.used)
+  @accounts[node] = Account { ..account, used: account.used + liters, held: account.held - liters }
+}
+
+// Whatever isn't in a tank at the end of a shift runs into the sand.
+pub fn Shift.spill(edit self) {
+  claim @continues(old self)
+  claim every node, account in @accounts { account.held <= @network.nodes[node].holds() }
+
+  for node in 0..@accounts.size {
+    invariant every done in 0..node { @accounts[done].held <= @network.nodes[done].holds() }
+
+    account = copy @accounts[node]
+    kept = min(account.held, @network.nodes[node].holds())
+    @accounts[node] = Account {
+      ..account,
+      spilled: account.spilled + account.held - kept,
+      held: kept,
+    }
+  }
+}
