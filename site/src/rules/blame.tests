@@ -1,0 +1,70 @@
+import ./network { Network }
+import ./samples { Sketch, Step, joined_to, net, piped, season_of, tank, tap }
+import ./season { totals }
+
+fn reasons(network: Network, nights: [Liters]) -> List<Reason> {
+  find_shortages(season_of(network, nights)).map(shortage => shortage.reason)
+}
+
+fn line(holds: Liters, blocked: [Size] = []) -> Network {
+  piped([net(308), tank(204, holds), tap(100, 200)], [(0, 1), (1, 2)], blocked)
+}
+
+test "a tap that gets all it needs isn't listed" { expect reasons(line(1000), [400, 0]).is_empty() }
+
+test "with nothing spilled, a shortage is down to collection" {
+  expect find_shortages(season_of(line(1000), [250, 0]))
+    == [Shortage { day: 1, tap: 2, liters: 150, reason: :too_little }]
+}
+
+test "storage is blamed only for as much as overflowed" {
+  expect reasons(line(200), [650, 0, 0, 0]) == [:tanks_full, :tanks_full, :too_little]
+}
+
+test "an overflow that comes later doesn't explain a shortage" {
+  expect reasons(line(200), [0, 900]) == [:too_little]
+}
+
+test "another tap's overflow doesn't explain a shortage" {
+  nodes = [net(308), tank(204, 0), net(308), tank(204, 1000), tap(100, 200)]
+  expect reasons(piped(nodes, [(0, 1), (2, 3), (3, 4)]), [200, 0]) == [:too_little]
+}
+
+test "a blocked pipe below a tank with water is plumbing, down to the last liter" {
+  expect reasons(line(1000, blocked: [1]), [1]) == [:held_back(Route { stops: [2, 1], links: [1] })]
+  expect reasons(line(1000, blocked: [1]), [0]) == [:too_little]
+}
+
+test "a blocked pipe above an empty tank isn't plumbing, but is named" {
+  expect reasons(line(1000, blocked: [0]), [300]) == [:stranded(0)]
+}
+
+test "a full tank that isn't connected doesn't make it plumbing" {
+  network = piped([net(308), tank(204, 500), tap(100, 200)], [(0, 1)])
+  expect reasons(network, [500]) == [:no_nets]
+}
+
+test "a tank that another tap emptied that day doesn't make it plumbing" {
+  nodes = [net(400), tank(300, 1000), tap(150, 200), tap(100, 200)]
+  expect reasons(piped(nodes, [(0, 1), (1, 2), (1, 3)]), [250]) == [:too_little]
+}
+
+test "a tap with nets and no tank lacks storage" {
+  expect reasons(piped([net(300), tap(100, 200)], [(0, 1)]), [700]) == [:no_tank]
+}
+
+test "plumbing is blamed just when a connected tank has water" (sketch: Sketch, nights: [Step; 4]) {
+  network = sketch.network()
+  days = season_of(network, nights.map(step => Liters(step * 150)))
+  shortages = find_shortages(days)
+  for shortage in shortages {
+    levels = days[shortage.day].daytime.levels()
+    has_water = joined_to(network, shortage.tap).any(node => levels[node] > 0)
+    expect (shortage.cause() == :plumbing) == has_water
+  }
+
+  needed = network.nodes.sum(node => node.needs()) * 4
+  expect shortages.sum(shortage => shortage.liters) == needed - totals(days).used
+  put_down_to_spills = shortages.filter(shortage => shortage.reason is :tanks_full | :stranded(_))
+  expect put_down_to_spills.sum(shortage => shortage.liters) <= totals(days).spilled
+}
