@@ -1,7 +1,12 @@
-// Small networks for the rules' tests.
+// Small networks and plans for the rules' tests.
+import ./geometry { Spot }
+import ./harvest { Mesh }
 import ./hydraulics { Height, Liters, Profile }
 import ./network { Link, Network, Node }
+import ./plan { Pipe, Plan, Tank, TankSize }
 import ./season { Day, run_season }
+import ./sites { Site, Tap }
+import ./terrain { Terrain }
 
 pub fn net(height: Height) -> Node { Node { role: :net, height } }
 pub fn tank(height: Height, holds: Liters) -> Node { Node { role: :tank(holds), height } }
@@ -66,4 +71,28 @@ pub fn season_of(network: Network, nights: [Liters]) -> List<Day> {
   }))
 
   run_season(Frozen.of(network), catches)
+}
+
+// A ramp that's half as high as it's far east of the shore, with a tap that's 50 m up.
+pub const ramp_site = Site {
+  name: "Ramp",
+  story: "",
+  terrain: Terrain { shore: 100.0, slope: 0.5 },
+  taps: [Tap { name: "Well", spot: Spot { x: 200, y: 100 }, needs: 200 }],
+  wind: 270,
+  swing: 0,
+  ordinary_chart: "33...",
+  drought_chart: "3....",
+  budget: 2000,
+  thrifty_price: 1400,
+}
+
+// A net at 300 m feeds a tank at 200 m, which feeds the tap. The last pipe is drawn uphill.
+pub fn ramp_plan(size: TankSize = :barrel) -> Plan {
+  var plan = Plan {}
+  plan.nets[1] = Mesh { spot: Spot { x: 700, y: 100 }, facing: 270 }
+  plan.tanks[1] = Tank { spot: Spot { x: 500, y: 100 }, size }
+  plan.pipes[1] = Pipe { from: :net(1), to: :tank(1) }
+  plan.pipes[2] = Pipe { from: :tap(0), to: :tank(1) }
+  plan
 }

@@ -1,0 +1,29 @@
+import ./samples { ramp_plan, ramp_site }
+import ./sites { Village }
+
+test "a pipe runs downhill, whichever way it was drawn" {
+  works = Works(ramp_site, ramp_plan())
+  expect works.lines.map(line => line.name) == ["Net 1 to Tank 1", "Tank 1 to Well"]
+  expect works.lines.map(line => line.link.flow.fall) == [100, 150]
+}
+
+test "the price adds up nets, tanks, meters of pipe and valves" {
+  var plan = ramp_plan()
+  expect Works(ramp_site, plan).price() == 500 + 300 + 200 + 300
+
+  // Doubling back up the ramp adds 200 m, and makes one hump.
+  bends: List<Spot> = [Spot { x: 300, y: 100 }, Spot { x: 400, y: 100 }]
+  plan.pipes[2] = Pipe { from: :tank(1), to: :tap(0), bends, bore: :wide, has_valves: true }
+  expect Works(ramp_site, plan).price() == 500 + 300 + 200 + 2 * 500 + 120
+}
+
+test "only nets catch fog" {
+  catches = Works(ramp_site, ramp_plan()).catches(Night { fog: :steady, wind: 270 })
+  expect catches.map(caught => caught.liters) == [0, 0, 320]
+}
+
+test "any saved plan can be built, without its pipes to nowhere" (village: Village, plan: Plan) {
+  places = plan.places(village.site())
+  sound = plan.pipes.count((_, pipe) => places.has(pipe.from) and places.has(pipe.to))
+  expect Works(village.site(), plan).lines.size == sound
+}
