@@ -24,6 +24,9 @@ pub table TankSize | liters: Liters | price: Int {
 // Nets and tanks have the numbers that the player sees. A tap has its position in the site's list.
 pub type PartId = net(Size) | tank(Size) | tap(Size)
 
+// Anything that can be chosen on the map.
+pub type Item = part(PartId) | pipe(Size)
+
 pub data Tank { spot: Spot, size: TankSize }
 
 // Water runs from whichever end is higher, so `from` only says where the bends start.

@@ -1,0 +1,135 @@
+// Puts a season's shortages into words, and points to what should be mended.
+import ./blame { Cause, Shortage }
+import ./hydraulics { Flow }
+import ./network { Route }
+import ./outcome { Outcome }
+import ./plan { Item }
+import ./shift { Shift }
+import ./works { Works }
+
+pub data Diagnosis { cause: Cause, story: Text, advice: Text, culprit: Item? = none }
+
+// All the days, counted from 0, on which one tap was dry for one reason.
+pub data Finding { tap: Text, diagnosis: Diagnosis, days: List<Size>, liters: Int }
+
+pub fn findings_of(outcome: Outcome) -> List<Finding> {
+  groups = outcome.shortages.group_by(shortage => (shortage.tap, diagnose(outcome, shortage)))
+  groups.map((key, shortages) => Finding {
+    tap: outcome.works.parts[key.0].name,
+    diagnosis: key.1,
+    days: shortages.map(shortage => shortage.day),
+    liters: shortages.sum(shortage => shortage.liters),
+  })
+}
+
+fn diagnose(outcome: Outcome, shortage: Shortage) -> Diagnosis {
+  cause = shortage.cause()
+  match shortage.reason {
+    :no_nets => Diagnosis {
+      cause,
+      story: "No net is piped down to this tap.",
+      advice: "Pipe a net to a tank, and the tank to the tap. Each has to be lower than the last.",
+    }
+    :no_tank => Diagnosis {
+      cause,
+      story: "Fog comes at night, while the tap is shut, and no tank above it kept the water.",
+      advice: "Put a tank between the nets and the tap.",
+    }
+    :tanks_full => Diagnosis {
+      cause,
+      story: "The tanks ran out, after overflowing in the fog.",
+      advice: "Buy more tank room, to keep what was spilled.",
+    }
+    :too_little => poor_catch(outcome, shortage.tap)
+    :stranded(link) =>
+      pipe_fault(outcome.works, link, cause, "A net's catch never reached its tank, since")
+    :held_back(route) => held_back(outcome.works, outcome.days[shortage.day].daytime, route)
+  }
+}
+
+// The net that was robbed of the most is named, if it lost a tenth of its catch.
+fn poor_catch(outcome: Outcome, tap: Size) -> Diagnosis {
+  story = "The nets hadn't caught enough to last."
+  above = outcome.works.network.all_routes_from(tap, :uphill).map(route => route.end())
+  worst = above.max_by(node => outcome.robbed[node]) else tap
+  robbed = outcome.robbed[worst]
+  if robbed * 9 <= outcome.caught_by(worst) {
+    return Diagnosis {
+      cause: :collection,
+      story,
+      advice: "Add a net, or move yours higher and turn them into the wind.",
+    }
+  }
+
+  net = outcome.works.parts[worst]
+  Diagnosis {
+    cause: :collection,
+    story: "{story} {net.name} lost {robbed.with_commas()} L to the nets upwind.",
+    advice: "Move it out of their wakes, or add a net.",
+    culprit: :part(net.id),
+  }
+}
+
+// The route goes from the tap to the tank, so water can follow it only if it climbs all the way.
+fn held_back(works: Works, daytime: Shift, route: Route) -> Diagnosis {
+  opening = "{works.parts[route.end()].name} still held water, but"
+  for step, link in route.links {
+    line = works.lines[link]
+    if line.link.lower == route.stops[step] { continue }
+    (lower, upper) = (works.parts[line.link.lower], works.parts[line.link.upper])
+    return Diagnosis {
+      cause: :plumbing,
+      story: "{opening} {lower.name} is no higher than {upper.name}, and water can't climb.",
+      advice: "Keep more of the water in a tank that's above the tap.",
+      culprit: :pipe(line.number),
+    }
+  }
+
+  tight = route.links.first_where(link => daytime.spare(link) == 0)
+    else panic("a tap draws until some pipe to each tank with water is full")
+  pipe_fault(works, tight, :plumbing, opening)
+}
+
+fn pipe_fault(works: Works, link: Size, cause: Cause, opening: Str) -> Diagnosis {
+  line = works.lines[link]
+  Diagnosis {
+    cause,
+    story: "{opening} the pipe from {line.name} {fault_of(line.link.flow)}.",
+    advice: remedy_for(line.link.flow),
+    culprit: :pipe(line.number),
+  }
+}
+
+pub fn fault_of(flow: Flow) -> Text {
+  limit = "carries only {flow.capacity.with_commas()} L"
+  match flow.blockage {
+    some(:ground_too_high) => "crosses ground that's higher than its start"
+    some(:too_flat) => "has too little fall"
+    some(:air_lock) => "is locked by air"
+    none => if flow.lost_to_air > 0 { "is choked by air, and {limit}" } else { limit }
+  }
+}
+
+pub fn remedy_for(flow: Flow) -> Text {
+  match flow.blockage {
+    some(:ground_too_high) => "Bend it round the high ground, or start it higher."
+    some(:too_flat) => "Raise its upper end, or lower the other."
+    _ if flow.lost_to_air > 0 => "Fit air valves, or bend it round the humps."
+    else => "Widen it, give it more fall, or lay a second route."
+  }
+}
+
+// Writes days that are counted from 0 as a person would, as in "days 3–5, 9".
+pub fn written_days(days: [Size]) -> Text {
+  var runs = List<(Int, Int)>()
+  for day in days {
+    if edit runs.last() is some(run) and run.1 == day {
+      run.1 = day + 1
+    } else {
+      runs.push((day + 1, day + 1))
+    }
+  }
+
+  spans = runs.map(((first, last)) => if first == last { "{first}" } else { "{first}–{last}" })
+  "{if days.size == 1 { "day" } else { "days" }} {spans.join(", ")}"
+}

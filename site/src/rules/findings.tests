@@ -1,0 +1,86 @@
+import ./geometry { Spot }
+import ./harvest { Mesh }
+import ./plan { Pipe, Plan, Tank }
+import ./samples { ramp_plan, ramp_site }
+import ./sites { Site, Year }
+
+fn findings_for(plan: Plan, year: Year = :ordinary, site: Site = ramp_site) -> List<Finding> {
+  findings_of(Outcome(Works(site, plan), year))
+}
+
+fn stories(findings: [Finding]) -> List<Text> { findings.map(finding => finding.diagnosis.story) }
+
+expect written_days([2, 3, 4, 8, 10, 11]) == "days 3–5, 9, 11–12"
+expect written_days([0]) == "day 1"
+
+test "a tap's dry days are gathered under their reason" {
+  findings = findings_for(ramp_plan(), year: :drought)
+  expect findings.map(finding => (finding.tap, finding.days, finding.liters))
+    == [("Well", [2, 3, 4], 500)]
+  expect stories(findings) == ["The nets hadn't caught enough to last."]
+}
+
+test "one tap can be short of storage first, and of collection later" {
+  findings = findings_for(ramp_plan(), site: Site { ..ramp_site, ordinary_chart: "3333......." })
+  expect findings.map(finding => (finding.diagnosis.cause, finding.days))
+    == [(:storage, [8, 9]), (:collection, [10])]
+}
+
+test "a net that's robbed is named" {
+  var plan = ramp_plan()
+  plan.nets[2] = Mesh { spot: Spot { x: 570, y: 100 }, facing: 270 }
+  findings = findings_for(plan)
+  expect stories(findings)
+    == ["The nets hadn't caught enough to last. Net 1 lost 350 L to the nets upwind."]
+  expect findings[0].diagnosis.culprit == :part(:net(1))
+}
+
+test "a pipe that keeps a tank's water from the tap is named" {
+  var plan = ramp_plan()
+  plan.pipes[2].bends = [Spot { x: 600, y: 200 }]
+  findings = findings_for(plan)
+  expect stories(findings) == [
+    "Tank 1 still held water, but the pipe from Tank 1 to Well crosses ground that's higher than its start.",
+  ]
+  expect findings[0].diagnosis.culprit == :pipe(2)
+}
+
+test "a tank that's below the tap is told from a blocked pipe" {
+  var plan = ramp_plan()
+  plan.tanks[1] = Tank { spot: Spot { x: 150, y: 100 }, size: :barrel }
+  expect stories(findings_for(plan))
+    == ["Tank 1 still held water, but Tank 1 is no higher than Well, and water can't climb."]
+}
+
+test "a blocked pipe above an empty tank is a failure to collect" {
+  var plan = ramp_plan()
+  plan.pipes[1].bends = [Spot { x: 800, y: 200 }]
+  finding = findings_for(plan)[0]
+  expect finding.diagnosis.cause == :collection and finding.diagnosis.culprit == :pipe(1)
+}
+
+type Reach = Int where 0 <= it <= 8
+
+test "every shortage is in one finding, under its own cause" (
+  xs: [Reach; 4],
+  joins: List<(Reach, Reach, Reach?)>,
+) {
+  spots = List.filled_by(4, i => Spot { x: 100 + xs[i] * 100, y: i * 150 })
+  var plan = Plan {}
+  for i in 0..2 {
+    plan.nets[i] = Mesh { spot: spots[i], facing: 270 }
+    plan.tanks[i] = Tank { spot: spots[i + 2], size: :barrel }
+  }
+
+  ids = plan.places(ramp_site).keys()
+  for number, (from, to, bend) in joins {
+    bends: List<Spot> = if bend is some(x) { [Spot { x: x * 100, y: 0 }] } else { [] }
+    plan.pipes[number] = Pipe { from: ids[from % 5], to: ids[to % 5], bends }
+  }
+
+  outcome = Outcome(Works(ramp_site, plan), :ordinary)
+  listed = findings_of(outcome)
+    .flat_map(finding => finding.days.map(day => (day, finding.diagnosis.cause)))
+  expect listed.sorted_by(entry => entry.0)
+    == outcome.shortages.map(shortage => (shortage.day, shortage.cause()))
+}

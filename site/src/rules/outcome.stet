@@ -1,0 +1,79 @@
+// What becomes of a plan in one year's weather.
+import json { Json }
+import ./blame { Shortage, find_shortages }
+import ./season { Day, run_season }
+import ./sites { Site, Year }
+import ./weather { Night }
+import ./works { Works }
+
+// `robbed` has what each part lost to the nets upwind of it, over the whole season.
+pub data Outcome {
+  works: Works,
+  year: Year,
+  nights: List<Night>,
+  days: List<Day>,
+  shortages: List<Shortage>,
+  robbed: List<Int>,
+}
+
+pub fn Outcome.new(works: Works, year: Year) -> Outcome {
+  nights = works.site.nights(year)
+  catches = nights.map(night => works.catches(night))
+  days = run_season(works.network, catches.map(night => night.map(caught => caught.liters)))
+  robbed = List.filled_by(works.parts.size, node => catches.sum(night => night[node].robbed))
+  Outcome { works, year, nights, days, shortages: find_shortages(days), robbed }
+}
+
+pub fn Outcome.caught_by(self, node: Size) -> Int {
+  @days.sum(day => day.night.accounts[node].caught)
+}
+
+// How many days had at least one dry tap.
+pub fn Outcome.dry_days(self) -> Int { Set.of(@shortages.map(shortage => shortage.day)).size }
+
+pub table Medal | label: Str {
+  running       | "Running water"
+  thrifty       | "Thrifty"
+  drought_proof | "Drought-proof"
+}
+
+pub fn Medal.year(self) -> Year {
+  if self == :drought_proof { :drought } else { :ordinary }
+}
+
+pub fn Medal.price_limit(self, site: Site) -> Int {
+  if self == :thrifty { site.thrifty_price } else { site.budget }
+}
+
+// The least that the player has paid, in each kind of year, for a season with no dry tap.
+pub data Bests { ordinary: Int? = none, drought: Int? = none }
+pub Bests is Json
+
+pub fn Bests.price_in(self, year: Year) -> Int? {
+  if year == :ordinary { @ordinary } else { @drought }
+}
+
+pub fn Bests.note(edit self, year: Year, price: Int) {
+  claim @price_in(year) is some(best) and best <= price
+  claim every other: Year {
+    if (old self).price_in(other) is some(before) {
+      @price_in(other) is some(now) and now <= before
+    }
+  }
+
+  best = min(price, @price_in(year) else price)
+  if year == :ordinary { @ordinary = best } else { @drought = best }
+}
+
+pub fn Bests.medals(self, site: Site) -> List<Medal> {
+  Medal.all.filter(
+    medal => @price_in(medal.year()) is some(price) and price <= medal.price_limit(site)
+  )
+}
+
+// The medals that this season would win by itself.
+pub fn Outcome.medals(self) -> List<Medal> {
+  var bests = Bests {}
+  if @shortages.is_empty() { bests.note(@year, @works.price()) }
+  bests.medals(@works.site)
+}
