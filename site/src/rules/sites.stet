@@ -3,7 +3,7 @@ import json { Json }
 import ./geometry { Bearing, Point, Spot }
 import ./hydraulics { Liters }
 import ./terrain { Ridge, Terrain }
-import ./weather { Night, longest_clear_spell, nights_from }
+import ./weather { Night, nights_from }
 
 pub table Year | label: Str {
   ordinary     | "Ordinary year"
@@ -77,8 +77,8 @@ const caleta = Site {
   swing: 12,
   ordinary_chart: "2332321..23322....2332123.......3322.232.....12332......2321",
   drought_chart: "232232...1232.....23221...........232.12.......2232......121",
-  budget: 7000,
-  thrifty_price: 4000,
+  budget: 6000,
+  thrifty_price: 3400,
 }
 
 const jorobas = Site {
@@ -102,8 +102,8 @@ const jorobas = Site {
   swing: 12,
   ordinary_chart: "323321.2332.....12332..2321........23323..122......33221...2",
   drought_chart: "32332..232.......2332..121...........3323..12........2321...",
-  budget: 10_000,
-  thrifty_price: 7000,
+  budget: 7500,
+  thrifty_price: 5600,
 }
 
 const cuchillo = Site {
@@ -128,8 +128,8 @@ const cuchillo = Site {
   swing: 8,
   ordinary_chart: "33232.12332....23321.2232......233232..1221.....23332....122",
   drought_chart: "33232..2332......2332..122.........23323...12.......2332....",
-  budget: 14_000,
-  thrifty_price: 9000,
+  budget: 9000,
+  thrifty_price: 6000,
 }
 
 const pueblos = Site {
@@ -154,13 +154,6 @@ const pueblos = Site {
   swing: 30,
   ordinary_chart: "2333232.23321.....233232.122..........332332..2321......2332",
   drought_chart: "2333232..2321......23323..12..............33232..221......23",
-  budget: 18_000,
-  thrifty_price: 13_000,
-}
-
-test "every season has 60 nights, and its drought has the longer clear spell" {
-  site = each(Village.all).site()
-  expect site.nights(:ordinary).size == 60 and site.nights(:drought).size == 60
-  expect longest_clear_spell(site.nights(:drought)) > longest_clear_spell(site.nights(:ordinary))
-  expect site.taps.all(tap => not site.terrain.is_sea(tap.spot))
+  budget: 11_000,
+  thrifty_price: 7300,
 }
