@@ -1,26 +1,40 @@
 import widgets/tabs
+import widgets/toasts
+import widgets/tooltips
 import ./rules/sites { Village }
-import ./views/land { Land }
-
-var village = Village.caleta
+import ./state/editor
+import ./state/workshop
+import ./views/map { SiteMap }
+import ./views/toolbar { Toolbar }
 
 view Page() {
   <main>
-    <header class="masthead">
-      <h1>"Water Combed From Fog"</h1>
-      <tabs.Tabs
-        id="villages"
-        aria-label="Villages"
-        items={Village.all}
-        selected={@village}
-        on.select={@village = value}
-      >
-        view label(choice) { {choice.site().name} }
-      </tabs.Tabs>
-    </header>
-    <tabs.Panel id="villages">
-      <div class="map"><Land terrain={@village.site().terrain}/></div>
-      <p class="story">{@village.site().story}</p>
+    <Masthead/>
+    <tabs.Panel id="villages" class="desk">
+      <div class="board sheet">
+        <Toolbar/>
+        <SiteMap/>
+      </div>
+      <aside class="sidebar">
+        <p class="story">{workshop.site.story}</p>
+      </aside>
     </tabs.Panel>
+    <toasts.ToastList/>
+    <tooltips.Tooltips/>
   </main>
+}
+
+view Masthead() {
+  <header class="masthead">
+    <h1>"Water Combed From Fog"</h1>
+    <tabs.Tabs
+      id="villages"
+      aria-label="Villages"
+      items={Village.all}
+      selected={workshop.village}
+      on.select={editor.open_village(value)}
+    >
+      view label(village) { {village.site().name} }
+    </tabs.Tabs>
+  </header>
 }

@@ -1,4 +1,5 @@
 import test_tabs { css, open_tab }
+import ./hands { click_at, drag, east_of, point }
 
 with test_tabs
 
@@ -8,4 +9,54 @@ test "each village has its own land and story" {
   tab.click("El Cuchillo")
   expect tab.has_text(css(".story"), "This ridge is a knife")
   expect tab.attribute(css(".surf"), "d") != shore
+}
+
+test "nets and tanks stand where they're clicked, and are still there after a reload" {
+  tab = open_tab("/")
+  click_at(tab, 620, 250)
+  tab.click("Tank")
+  click_at(tab, 480, 300)
+  tab.reload()
+  expect east_of(tab, "Net 1").is_near(620.0, 2.0) and east_of(tab, "Tank 1").is_near(480.0, 2.0)
+  tab.click("Las Jorobas")
+  expect tab.texts(css(".caption")) == ["Market", "School"]
+}
+
+test "a net in the sea is refused, and a second click on a net adds nothing" {
+  tab = open_tab("/")
+  click_at(tab, 40, 350)
+  expect tab.has_text(css(".toast"), "That's in the sea.") and tab.is_disabled("Undo")
+  click_at(tab, 620, 250)
+  click_at(tab, 620, 250)
+  expect tab.count(css(".wake")) == 1
+}
+
+test "a drag is one step to undo and redo" {
+  tab = open_tab("/")
+  click_at(tab, 620, 250)
+  point(tab, 620, 250)
+  tab.pointer_down()
+  point(tab, 650, 300)
+  point(tab, 700, 350)
+  tab.pointer_up()
+  expect east_of(tab, "Net 1").is_near(700.0, 2.0)
+  tab.click("Undo")
+  expect east_of(tab, "Net 1").is_near(620.0, 2.0)
+  tab.click("Redo")
+  expect east_of(tab, "Net 1").is_near(700.0, 2.0)
+}
+
+test "a net can't be dragged into the sea, and a tap can't be dragged at all" {
+  tab = open_tab("/")
+  click_at(tab, 620, 250)
+  drag(tab, (620, 250), (40, 350))
+  drag(tab, (290, 330), (400, 330))
+  expect east_of(tab, "Net 1") > 100.0 and east_of(tab, "Plaza") == 290.0
+}
+
+test "two tabs share a plan, and neither undoes the other's work" {
+  (first, second) = (open_tab("/"), open_tab("/"))
+  click_at(first, 620, 250)
+  click_at(second, 700, 400)
+  expect first.count(css(".wake")) == 2 and first.is_disabled("Undo")
 }

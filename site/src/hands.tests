@@ -1,0 +1,32 @@
+// What a player's hands do, for the page's tests.
+import test_tabs { BrowserTab, css }
+import ./drawing/projection { on_ground }
+import ./rules/geometry { Spot }
+import ./rules/sites { Village }
+
+// Points at the ground that's x meters east and y meters south.
+pub fn point(tab: BrowserTab, x: Int, y: Int, village: Village = :caleta) {
+  place = on_ground(village.site().terrain, Spot { x, y }.point())
+  tab.point_at(css("#works"), place.x, place.y)
+}
+
+pub fn click_at(tab: BrowserTab, x: Int, y: Int, village: Village = :caleta) {
+  point(tab, x, y, village)
+  tab.pointer_down()
+  tab.pointer_up()
+}
+
+pub fn drag(tab: BrowserTab, from: (Int, Int), to: (Int, Int)) {
+  point(tab, from.0, from.1)
+  tab.pointer_down()
+  point(tab, to.0, to.1)
+  tab.pointer_up()
+}
+
+// How far east a part is drawn.
+pub fn east_of(tab: BrowserTab, name: Str) -> F64 {
+  transform =
+    tab.attribute(css(".part[data-name='{name}']"), "transform") else panic("no such part")
+  (x, _) = (transform.strip_prefix("translate(") else "").cut(' ')
+  x.to_float() else panic("the transform has another form")
+}

@@ -1,0 +1,72 @@
+// The village that's open, and its plan. Every change is saved at once, and can be undone.
+import json { Json }
+import storage
+import extra/undo
+import ../rules/plan { Plan }
+import ../rules/sites { Village }
+import ../rules/works { Works }
+
+data Saved { plans: Map<Village, Plan> = Map() }
+Saved is Json
+
+// Undo would erase what another tab has done, so its history is dropped when that happens.
+live saved = storage.slot("waterworks", Saved {}, on.outside_change: @history.clear())
+var history = undo.History<Plan>.new()
+
+pub var village = Village.caleta
+
+// The plan as it looks in the middle of a drag, which is neither saved nor a step to undo.
+var draft: Plan? = none
+
+pub live site = @village.site()
+live saved_plan: Plan = @saved.value.plans.get(@village) else Plan {}
+pub live plan: Plan = @draft else @saved_plan
+pub live works = Works(@site, @plan)
+pub live can_undo = @history.can_undo()
+pub live can_redo = @history.can_redo()
+
+pub fn open(chosen: Village) {
+  if chosen == @village { return }
+  @village = chosen
+  @draft = none
+  @history.clear()
+}
+
+// Makes a change as one step. If it fails, the plan stays as it was.
+pub fn change<R, E>(make_change: fn(edit Plan) -> R fails E) -> R fails E {
+  var changed = copy @plan
+  answer = make_change(edit changed)
+  @draft = changed
+  keep_draft()
+  answer
+}
+
+pub fn sketch<E>(make_change: fn(edit Plan) fails E) fails E {
+  var changed = copy @plan
+  make_change(edit changed)
+  @draft = changed
+}
+
+pub fn keep_draft() {
+  changed = @draft.take() else return
+  if changed == @saved_plan { return }
+  @history.record(@saved_plan)
+  save(changed)
+}
+
+pub fn drop_draft() { @draft = none }
+
+pub fn undo_step() {
+  var earlier = copy @saved_plan
+  if @history.undo(edit earlier) { save(earlier) }
+}
+
+pub fn redo_step() {
+  var later = copy @saved_plan
+  if @history.redo(edit later) { save(later) }
+}
+
+fn save(changed: Plan) {
+  key = @village
+  @saved.change(it => it.plans[key] = copy changed)
+}

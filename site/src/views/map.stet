@@ -1,0 +1,39 @@
+// The map that the plan is drawn on.
+import ../drawing/projection { height, width }
+import ../rules/geometry { Point }
+import ../state/editor
+import ../state/workshop
+import ./land { Land }
+import ./parts { Ghost, Parts, Wakes }
+import ./sprites { MeshPattern }
+
+// An event counts the screen's pixels, and the picture may be drawn at any size.
+fn place_of(event: PointerEvent) -> Point {
+  Point { x: event.x, y: event.y } * (width / event.width)
+}
+
+pub view SiteMap() {
+  live is_placing =
+    editor.tool is :net | :tank and editor.pointed_part is none and not editor.is_dragging
+
+  <div class="map">
+    <Land terrain={workshop.site.terrain}/>
+    <svg
+      id="works"
+      class.over-part={editor.pointed_part is not none}
+      viewBox="0 0 {width} {height}"
+      role="application"
+      aria-label="Map"
+      on.pointerdown={if event.button == 0 { editor.press_at(place_of(event)) }}
+      on.pointermove={editor.move_to(place_of(event))}
+      on.pointerup={editor.release_at(place_of(event))}
+      on.pointercancel={editor.cancel()}
+      on.pointerleave={editor.leave()}
+    >
+      <defs><MeshPattern/></defs>
+      <Wakes wind={workshop.site.wind}/>
+      <Parts/>
+      if @is_placing and editor.pointed_spot is some(spot) { <Ghost spot={spot}/> }
+    </svg>
+  </div>
+}
