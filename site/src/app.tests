@@ -1,5 +1,5 @@
 import test_tabs { css, open_tab }
-import ./hands { click_at, drag, east_of, point }
+import ./hands { click_at, drag, east_of, pipe_names, place_net_and_tank, point }
 
 with test_tabs
 
@@ -59,4 +59,57 @@ test "two tabs share a plan, and neither undoes the other's work" {
   click_at(first, 620, 250)
   click_at(second, 700, 400)
   expect first.count(css(".wake")) == 2 and first.is_disabled("Undo")
+}
+
+test "a pipe is laid by two clicks or by a drag, and runs downhill" {
+  tab = open_tab("/")
+  place_net_and_tank(tab)
+  click_at(tab, 620, 250)
+  click_at(tab, 480, 300)
+  drag(tab, (290, 330), (480, 300))
+  expect pipe_names(tab) == ["Net 1 to Tank 1", "Tank 1 to Plaza"]
+
+  drag(tab, (480, 300), (290, 330))
+  expect tab.has_text(css(".toast"), "already joined") and tab.count(css(".pipe")) == 2
+}
+
+test "a half laid pipe is dropped by a click on its start, another tool or Undo" {
+  tab = open_tab("/")
+  place_net_and_tank(tab)
+  click_at(tab, 480, 300)
+  click_at(tab, 400, 400)
+  expect tab.count(css(".loose")) == 1
+  match each(0..3) {
+    0 => click_at(tab, 480, 300)
+    1 => tab.click("Select")
+    else => tab.click("Undo")
+  }
+
+  expect tab.count(css(".loose")) == 0 and tab.count(css(".pipe")) == 0
+}
+
+test "a pipe over higher ground is flagged until its bend is dragged clear" {
+  tab = open_tab("/")
+  place_net_and_tank(tab)
+  click_at(tab, 480, 300)
+  click_at(tab, 640, 420)
+  point(tab, 290, 330)
+  expect tab.texts(css(".readout")) == ["It crosses ground that's higher than its start"]
+  click_at(tab, 290, 330)
+  expect tab.count(css(".pipe.blocked")) == 1
+
+  tab.click("Select")
+  drag(tab, (640, 420), (390, 360))
+  expect tab.count(css(".pipe.blocked")) == 0 and tab.count(css(".bend")) == 1
+}
+
+test "dragging the middle of a pipe gives it a bend, and clicking it doesn't" {
+  tab = open_tab("/")
+  place_net_and_tank(tab)
+  drag(tab, (480, 300), (290, 330))
+  tab.click("Select")
+  click_at(tab, 385, 315)
+  expect tab.count(css(".pipe.chosen")) == 1 and tab.count(css(".bend")) == 0
+  drag(tab, (385, 315), (385, 400))
+  expect tab.count(css(".bend")) == 1
 }

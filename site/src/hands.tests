@@ -30,3 +30,18 @@ pub fn east_of(tab: BrowserTab, name: Str) -> F64 {
   (x, _) = (transform.strip_prefix("translate(") else "").cut(' ')
   x.to_float() else panic("the transform has another form")
 }
+
+pub fn pipe_names(tab: BrowserTab) -> List<Text> {
+  List.filled_by(tab.count(css(".pipe")), i => {
+    tab.attribute(css(".pipe:nth-of-type({i + 1})"), "data-name") else panic("a pipe has a name")
+  })
+}
+
+// Stands a net and a tank above Caleta Sola, and takes up the pipe tool.
+pub fn place_net_and_tank(tab: BrowserTab) {
+  tab.click("Net")
+  click_at(tab, 620, 250)
+  tab.click("Tank")
+  click_at(tab, 480, 300)
+  tab.click("Pipe")
+}

@@ -1,10 +1,10 @@
 // The tools, and what pressing, dragging and letting go do with each. A place is a point in the
 // map's picture, and a spot is the ground that's drawn there.
 import widgets/toasts
-import ../drawing/picking { part_at }
+import ../drawing/picking { bend_at, nearest_leg, part_at, pipe_at }
 import ../drawing/projection { on_ground, spot_under }
 import ../rules/geometry { Bearing, Point, Spot }
-import ../rules/plan { Item, PartId, TankSize }
+import ../rules/plan { Item, PartId, Pipe, Refusal, TankSize }
 import ../rules/sites { Village }
 import ./workshop
 
@@ -12,10 +12,20 @@ pub table Tool | label: Str | hint: Str {
   select       | "Select"   | "Click anything to inspect it, or drag it to move it."
   net          | "Net"      | "Click to raise a net. The greener the ground, the thicker the fog."
   tank         | "Tank"     | "Click to stand a tank, lower than the nets and higher than the taps."
+  pipe | "Pipe" | "Click one part and then another. Click the ground between them to bend the pipe."
 }
 
-// `offset` leads from the pointer to the foot of the part, so that the part doesn't jump.
-type Grip = ground | part(PartId, offset: Point)
+// What a press took hold of. A part's `offset` leads from the pointer to its foot, so that it
+// doesn't jump. A drag on a pipe gives it a new bend.
+type Grip =
+  | ground
+  | part(PartId, offset: Point)
+  | pipe(Size)
+  | bend(pipe: Size, index: Size)
+  | pipe_start
+
+// A pipe that has been started and not yet ended.
+pub data Run { from: PartId, bends: List<Spot> = [] }
 
 // A press is a click until the pointer has gone this far.
 const click_slack = 5.0
@@ -26,6 +36,7 @@ pub var tool = Tool.net
 pub var pointer: Point? = none
 var selected: Item? = none
 var press: Press? = none
+pub var run: Run? = none
 
 // A new net or tank is like the last one that was adjusted.
 pub var next_facing: Bearing = 270
@@ -34,6 +45,7 @@ pub var next_size = TankSize.small
 // Undo can take away what was selected.
 pub live selection: Item? = match @selected {
   some(:part(id)) if workshop.works.part(id) is not none => @selected
+  some(:pipe(number)) if workshop.works.line(number) is not none => @selected
   _ => none
 }
 
@@ -62,42 +74,104 @@ pub fn press_at(place: Point) {
 }
 
 fn grip_at(place: Point) -> Grip {
-  id = part_at(workshop.works, place) else return :ground
-  part = workshop.works.part(id) else return :ground
-  @selected = :part(id)
-  :part(id, on_ground(workshop.site.terrain, part.spot.point()) - place)
+  if @tool == :pipe { return start_run(place) }
+
+  terrain = workshop.site.terrain
+  if @selection is some(:pipe(number)) and bend_at(terrain, workshop.plan.pipes[number].bends, place) is some(index) {
+    return :bend(number, index)
+  }
+
+  if part_at(workshop.works, place) is some(id) and workshop.works.part(id) is some(part) {
+    @selected = :part(id)
+    return :part(id, on_ground(terrain, part.spot.point()) - place)
+  }
+
+  if @tool == :select and pipe_at(workshop.works, place) is some(number) {
+    @selected = :pipe(number)
+    return :pipe(number)
+  }
+
+  :ground
+}
+
+fn start_run(place: Point) -> Grip {
+  if @run is not none { return :ground }
+  from = part_at(workshop.works, place) else return :ground
+  @run = Run { from }
+  :pipe_start
 }
 
 pub fn move_to(place: Point) {
   @pointer = place
   held = copy (@press else return)
   if not held.has_moved and (place - held.start).length() < click_slack { return }
-  @press = Press { ..held, has_moved: true }
 
-  if held.grip is :part(id, offset) {
-    (site, spot) = (copy workshop.site, spot_at(place + offset))
-
-    // Over a spot that it can't have, a part waits at the last one that it could.
-    workshop.sketch(plan => plan.move_part(site, id, spot)) catch _ { return }
+  grip = if held.grip is :pipe(number) { add_bend(number, spot_at(held.start)) } else { held.grip }
+  @press = Press { start: held.start, grip, has_moved: true }
+  match grip {
+    :part(id, offset) => drag_part(id, spot_at(place + offset))
+    :bend(number, index) => drag_bend(number, index, spot_at(place))
+    else => {}
   }
+}
+
+fn add_bend(number: Size, spot: Spot) -> Grip {
+  pipe = copy workshop.plan.pipes[number]
+  places = workshop.plan.places(workshop.site)
+  corners = [places[pipe.from]] + pipe.bends + [places[pipe.to]]
+  (index, _) = nearest_leg(corners.map(corner => corner.point()), spot.point())
+  workshop.sketch(plan => plan.pipes[number].bends.insert(index, spot))
+  :bend(number, index)
+}
+
+// Over a spot that it can't have, a part or a bend waits at the last one that it could.
+fn drag_part(id: PartId, spot: Spot) {
+  site = copy workshop.site
+  workshop.sketch(plan => plan.move_part(site, id, spot)) catch _ { return }
+}
+
+fn drag_bend(number: Size, index: Size, spot: Spot) {
+  if workshop.site.terrain.is_sea(spot) { return }
+  workshop.sketch(plan => plan.pipes[number].bends[index] = spot)
 }
 
 pub fn release_at(place: Point) {
   held = @press.take() else return
   workshop.keep_draft()
-  if held.grip is :ground and not held.has_moved { click_ground(spot_at(place)) }
+  finish_press(held, place) catch refusal { toasts.show(refusal.message, kind: :warning) }
 }
 
-fn click_ground(spot: Spot) {
-  (site, facing, size) = (copy workshop.site, @next_facing, @next_size)
-  @selected = match @tool {
-    :select => none
-    :net => some(Item.part(workshop.change(plan => plan.add_net(site, spot, facing))))
-    :tank => some(Item.part(workshop.change(plan => plan.add_tank(site, spot, size))))
-  } catch refusal {
-    toasts.show(refusal.message, kind: :warning)
+fn finish_press(held: Press, place: Point) {
+  if @run is some(run) { return continue_run(copy run, held, place) }
+  if held.has_moved or held.grip is not :ground { return }
+
+  (site, spot, facing, size) = (copy workshop.site, spot_at(place), @next_facing, @next_size)
+  match @tool {
+    :net => @selected = :part(workshop.change(plan => plan.add_net(site, spot, facing)))
+    :tank => @selected = :part(workshop.change(plan => plan.add_tank(site, spot, size)))
+    :select | :pipe => @selected = pipe_at(workshop.works, place).map(number => Item.pipe(number))
+  }
+}
+
+// A pipe can be laid with one drag, or with a click on each end. A second click on its start
+// abandons it.
+fn continue_run(run: Run, held: Press, place: Point) {
+  is_first_press = held.grip is :pipe_start
+  if held.has_moved and not is_first_press { return }
+
+  to = part_at(workshop.works, place) else {
+    spot = spot_at(place)
+    if workshop.site.terrain.is_sea(spot) { fail Refusal.in_the_sea }
+    @run = Run { from: run.from, bends: run.bends + [spot] }
     return
   }
+
+  if to == run.from and is_first_press { return }
+  @run = none
+  if to == run.from { return }
+
+  (site, pipe) = (copy workshop.site, Pipe { from: run.from, to, bends: run.bends })
+  @selected = :pipe(workshop.change(plan => plan.add_pipe(site, pipe)))
 }
 
 pub fn leave() { @pointer = none }
@@ -105,6 +179,7 @@ pub fn leave() { @pointer = none }
 // Abandons whatever is half done.
 pub fn cancel() {
   @press = none
+  @run = none
   workshop.drop_draft()
 }
 

@@ -5,6 +5,7 @@ import ../state/editor
 import ../state/workshop
 import ./land { Land }
 import ./parts { Ghost, Parts, Wakes }
+import ./pipes { LoosePipe, Pipes }
 import ./sprites { MeshPattern }
 
 // An event counts the screen's pixels, and the picture may be drawn at any size.
@@ -32,7 +33,9 @@ pub view SiteMap() {
     >
       <defs><MeshPattern/></defs>
       <Wakes wind={workshop.site.wind}/>
+      <Pipes/>
       <Parts/>
+      if editor.run is some(run) { <LoosePipe run={run}/> }
       if @is_placing and editor.pointed_spot is some(spot) { <Ghost spot={spot}/> }
     </svg>
   </div>

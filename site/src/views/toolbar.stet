@@ -39,5 +39,6 @@ view ToolIcon(tool: Tool) {
     :select => <Icon name={icons.mouse_pointer_2}/>
     :net => <Icon name={icons.grid_3x3}/>
     :tank => <Icon name={icons.cylinder}/>
+    :pipe => <Icon name={icons.spline}/>
   }
 }
