@@ -7,10 +7,12 @@
   --desk: light-dark(#f1ebdf, #14191b);
   --sheet: light-dark(#fffdf8, #1e2528);
   --water: light-dark(#1f86c2, #57b6e8);
+  --dry: light-dark(#b5301f, #ff8f7d);
+  --collection: light-dark(#c77d0a, #f0b040);
   --sidebar-width: 21.5rem;
 }
 
-body { background: var(--desk) }
+html, body { background: var(--desk) }
 
 /* The map's width is held back on a short screen, to leave room for the season below it. */
 main {
@@ -33,6 +35,9 @@ main {
 .sidebar .sheet { display: grid; gap: 0.7rem; padding: 0.9rem 1rem }
 .sidebar :is(h2, h3, p, ul, ol, dl) { margin: 0 }
 .sidebar h2 { font-size: 1.3rem }
+
+.gauge { height: 0.4rem; overflow: hidden; border-radius: 1rem; background: var(--desk) }
+.gauge > div { height: 100%; background: var(--water) }
 
 @media (width < 62rem) {
   main { padding-inline: 0.5rem }

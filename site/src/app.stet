@@ -4,6 +4,8 @@ import widgets/tooltips
 import ./rules/sites { Village }
 import ./state/editor
 import ./state/workshop
+import ./views/budget { Budget }
+import ./views/inspector { Inspector }
 import ./views/map { SiteMap }
 import ./views/toolbar { Toolbar }
 
@@ -16,6 +18,8 @@ view Page() {
         <SiteMap/>
       </div>
       <aside class="sidebar">
+        <Budget/>
+        if editor.selection is some(item) { <Inspector item={item}/> }
         <p class="story">{workshop.site.story}</p>
       </aside>
     </tabs.Panel>

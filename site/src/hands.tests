@@ -1,7 +1,10 @@
 // What a player's hands do, for the page's tests.
-import test_tabs { BrowserTab, css }
+import json
+import test_tabs { BrowserTab, css, open_tab }
 import ./drawing/projection { on_ground }
 import ./rules/geometry { Spot }
+import ./rules/harvest { Mesh }
+import ./rules/plan { Pipe, Plan, Tank }
 import ./rules/sites { Village }
 
 // Points at the ground that's x meters east and y meters south.
@@ -44,4 +47,22 @@ pub fn place_net_and_tank(tab: BrowserTab) {
   tab.click("Tank")
   click_at(tab, 480, 300)
   tab.click("Pipe")
+}
+
+// Opens the page with a plan that was saved earlier.
+pub fn open_with(plan: Plan, village: Village = :caleta) -> BrowserTab {
+  tab = open_tab("/")
+  tab.store(:local, "waterworks", json.fill(`{"plans": [[?, ?]]}`, village, plan))
+  tab.click(village.site().name)
+  tab
+}
+
+// One net feeds one tank, which feeds the first tap.
+pub fn simple_plan(net: (Int, Int), tank: (Int, Int), facing: Int) -> Plan {
+  var plan = Plan {}
+  plan.nets[1] = Mesh { spot: Spot { x: net.0, y: net.1 }, facing }
+  plan.tanks[1] = Tank { spot: Spot { x: tank.0, y: tank.1 }, size: :small }
+  plan.pipes[1] = Pipe { from: :net(1), to: :tank(1) }
+  plan.pipes[2] = Pipe { from: :tank(1), to: :tap(0) }
+  plan
 }

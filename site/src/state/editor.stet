@@ -12,7 +12,7 @@ pub table Tool | label: Str | hint: Str {
   select       | "Select"   | "Click anything to inspect it, or drag it to move it."
   net          | "Net"      | "Click to raise a net. The greener the ground, the thicker the fog."
   tank         | "Tank"     | "Click to stand a tank, lower than the nets and higher than the taps."
-  pipe | "Pipe" | "Click one part and then another. Click the ground between them to bend the pipe."
+  pipe         | "Pipe"     | "Click one part and then another. Click the ground to add a bend."
 }
 
 // What a press took hold of. A part's `offset` leads from the pointer to its foot, so that it
@@ -77,7 +77,8 @@ fn grip_at(place: Point) -> Grip {
   if @tool == :pipe { return start_run(place) }
 
   terrain = workshop.site.terrain
-  if @selection is some(:pipe(number)) and bend_at(terrain, workshop.plan.pipes[number].bends, place) is some(index) {
+  if @selection is some(:pipe(number))
+      and bend_at(terrain, workshop.plan.pipes[number].bends, place) is some(index) {
     return :bend(number, index)
   }
 
@@ -181,6 +182,33 @@ pub fn cancel() {
   @press = none
   @run = none
   workshop.drop_draft()
+}
+
+// Turns the selected net, or else the one that the next click will raise.
+pub fn turn_net(degrees: Int) {
+  if @selection is some(:part(:net(number))) {
+    facing = (workshop.plan.nets[number].facing + degrees).floor_mod(360)
+    workshop.change(plan => plan.nets[number].facing = facing)
+    @next_facing = facing
+  } else {
+    @next_facing = (@next_facing + degrees).floor_mod(360)
+  }
+}
+
+pub fn resize_tank(number: Size, size: TankSize) {
+  workshop.change(plan => plan.tanks[number].size = size)
+  @next_size = size
+}
+
+pub fn remove_selected() {
+  cancel()
+  item = copy (@selection else return)
+  match item {
+    :part(id) => workshop.change(plan => plan.remove_part(id))
+    :pipe(number) => workshop.change(plan => plan.remove_pipe(number))
+  }
+
+  @selected = none
 }
 
 pub fn undo() {

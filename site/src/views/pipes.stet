@@ -9,6 +9,7 @@ import ../rules/works { Line, Works }
 import ../state/editor { Run }
 import ../state/workshop
 import ./parts { Readout, drawn_at }
+import ./units { dollars, liters }
 
 pub view Pipes() {
   <g>
@@ -24,14 +25,26 @@ view LaidPipe(line: Line, pipe: Pipe) {
   live is_chosen = editor.selection == :pipe(line.number)
   live is_blocked = line.link.flow.blockage is not none
 
-  <g class="pipe" class.thick={pipe.bore == Bore.wide} class.blocked={@is_blocked} class.chosen={@is_chosen} data-name={line.name}>
+  <g
+    class="pipe"
+    class.thick={pipe.bore == Bore.wide}
+    class.blocked={@is_blocked}
+    class.chosen={@is_chosen}
+    data-name={line.name}
+  >
     if @is_chosen { <path class="glow" d={@path}/> }
     <path class="casing" d={@path}/>
     <path class="bore" d={@path}/>
     for hump in line.link.flow.humps key hump.top {
-      if not pipe.has_valves { <path class="air" d={path_through(@points[hump.top..=hump.foot])}/> }
+      if not pipe.has_valves {
+        <path class="air" d={path_through(@points[hump.top..=hump.foot])}/>
+      }
       <g transform="translate({written(@points[hump.top])})">
-        if pipe.has_valves { <path class="valve" d="M0 0V-9M-4 -9H4"/> } else { <circle class="bubble" r="4.5"/> }
+        if pipe.has_valves {
+          <path class="valve" d="M0 0V-9M-4 -9H4"/>
+        } else {
+          <circle class="bubble" r="4.5"/>
+        }
       </g>
     }
     <Marker points={@points} is_blocked={@is_blocked}/>
@@ -58,10 +71,15 @@ view Marker(points: [Point], is_blocked: Bool) {
 
 pub view LoosePipe(run: Run) {
   live start = workshop.works.part(run.from)?.spot
-  live target = if editor.pointed_part is some(id) { workshop.works.part(id)?.spot } else { editor.pointed_spot }
+  live target = if editor.pointed_part is some(id) {
+    workshop.works.part(id)?.spot
+  } else {
+    editor.pointed_spot
+  }
 
   from = @start else return
   to = @target else run.bends.last() else from
+
   <path class="loose" d={path_through(draped(workshop.site.terrain, [from] + run.bends + [to]))}/>
   if editor.pointed_part is some(id) and id != run.from {
     <Readout spot={to} text={forecast(run, id)}/>
@@ -73,7 +91,11 @@ pub view LoosePipe(run: Run) {
 // How the pipe would do if it ended here.
 fn forecast(run: Run, to: PartId) -> Text {
   var plan = copy workshop.plan
-  number = plan.add_pipe(workshop.site, Pipe { from: run.from, to, bends: run.bends }) catch refusal {
+  number = plan.add_pipe(workshop.site, Pipe {
+    from: run.from,
+    to,
+    bends: run.bends,
+  }) catch refusal {
     return refusal.message
   }
 
@@ -81,5 +103,5 @@ fn forecast(run: Run, to: PartId) -> Text {
   line = works.line(number) else panic("the pipe was just added")
   flow = line.link.flow
   if flow.blockage is not none or flow.lost_to_air > 0 { return "It {fault_of(flow)}" }
-  "Carries {flow.capacity.with_commas()} L · ${line.price.with_commas()}"
+  "Carries {liters(flow.capacity)} · {dollars(line.price)}"
 }

@@ -7,8 +7,8 @@ import ../rules/plan { TankSize }
 pub view NetSprite(facing: Bearing) {
   live across = toward(facing + 90)
   live foot = Point { x: @across.x, y: @across.y * per_depth } * 17.0
-  live lean = if @across.x * @across.y < -0.01 { -11.0 } else { 11.0 }
-  live up = Point { x: @lean * @across.y.abs(), y: -20.0 }
+  live lean = if @across.x * @across.y < -0.01 { -17.0 } else { 17.0 }
+  live up = Point { x: @lean * @across.y.abs(), y: -21.0 }
   live mesh = path_through([@foot + @up * 0.25, @foot + @up, @up - @foot, @up * 0.25 - @foot]) + "Z"
   live posts = "M{written(@foot)}l{written(@up * 1.1)}M{written(@foot * -1.0)}l{written(@up * 1.1)}"
 

@@ -1,0 +1,69 @@
+import test_tabs { css, open_tab }
+import ../hands { click_at, open_with, simple_plan }
+
+with test_tabs
+
+test "a net's catch follows its facing, and the next net faces the same way" {
+  tab = open_tab("/")
+  click_at(tab, 620, 250)
+
+  // The net is above the fog's top, and 30° off the wind, so it gets 500 L × cos 30°.
+  expect tab.texts(css(".shares dd")) == ["100%", "100%", "87%", "100%"]
+  expect tab.texts(css(".catch strong")) == ["433 L"]
+  tab.click("Turn left")
+  tab.click("Turn left")
+  expect tab.texts(css(".catch strong")) == ["500 L"]
+
+  // This one is 100 m upwind, so it takes 70% × (1 − 100/260) from the first.
+  click_at(tab, 533, 300)
+  expect tab.has_text(css(".turning"), "Faces WSW, 240°")
+  click_at(tab, 620, 250)
+  expect tab.texts(css(".shares dd")) == ["100%", "100%", "100%", "57%"]
+}
+
+test "a bigger tank lasts longer and costs more, and the budget says when it's passed" {
+  tab = open_tab("/")
+  tab.click("Tank")
+  click_at(tab, 480, 300)
+  expect tab.texts(css(".lasting strong, .spent strong, .left"))
+    == ["$550", "$5,450 left", "5.6 days"]
+  tab.click("20,000 L")
+  click_at(tab, 480, 400)
+  click_at(tab, 480, 500)
+  expect tab.texts(css(".lasting strong, .spent strong, .left"))
+    == ["$7,800", "$1,800 over", "44.4 days"]
+}
+
+test "valves open a pipe that's locked by air, and a wide one carries four times as much" {
+  tab = open_with(simple_plan((860, 250), (810, 280), 285), village: :jorobas)
+  tab.click("Select")
+  click_at(tab, 522, 255, village: :jorobas)
+  expect tab.texts(css(".sum")) == ["233 m fall − 6 m friction − 227 m air = 0 m"]
+  expect tab.count(css(".side-view .air")) == 2 and tab.count(css(".pipe.blocked .bubble")) == 2
+
+  // 2,000 L × √(227 / 577) is 1,254 L.
+  tab.click("Air valves")
+  expect tab.texts(css(".detail, .carrying strong")) == ["577 m long · $817", "1,254 L"]
+  expect tab.count(css(".air")) == 0 and tab.count(css(".pipe .valve")) == 2
+  tab.click("Wide pipe")
+  expect tab.texts(css(".detail, .carrying strong")) == ["577 m long · $1,394", "5,017 L"]
+}
+
+test "removing a tank removes its pipes, and Undo brings them all back" {
+  tab = open_with(simple_plan((620, 250), (480, 300), 240))
+  click_at(tab, 480, 300)
+  tab.click("Remove")
+  expect tab.count(css(".pipe")) == 0 and tab.texts(css(".spent strong")) == ["$500"]
+  tab.click("Undo")
+  expect tab.count(css(".pipe")) == 2 and tab.texts(css(".spent strong")) == ["$1,391"]
+  click_at(tab, 290, 330)
+  expect tab.has_text(css(".inspector"), "People draw 300 L a day") and not tab.is_visible("Remove")
+}
+
+test "undoing a net closes its inspector" {
+  tab = open_tab("/")
+  click_at(tab, 620, 250)
+  expect tab.count(css(".inspector")) == 1
+  tab.click("Undo")
+  expect tab.count(css(".inspector")) == 0
+}

@@ -1,0 +1,116 @@
+// A pipe seen from the side, with the sum that decides how much it carries.
+import ../drawing/projection { path_through }
+import ../rules/findings { fault_of, remedy_for }
+import ../rules/geometry { Point }
+import ../rules/hydraulics { Bore, Flow, Profile, stand_height }
+import ../rules/plan { Pipe, valve_price }
+import ../rules/works { Line }
+import ../state/workshop
+import ./units { dollars, liters }
+
+pub view PipeFacts(line: Line, pipe: Pipe) {
+  live flow = line.link.flow
+  live number = line.number
+
+  <SideView profile={line.link.profile} flow={@flow} has_valves={pipe.has_valves}/>
+  <p class="sum muted">
+    "{@flow.fall} m fall − {@flow.friction} m friction − {@flow.lost_to_air} m air = {@flow.drive()} m"
+  </p>
+  if @flow.blockage is not none or @flow.lost_to_air > 0 {
+    <p class="carrying fault"><strong>"It {fault_of(@flow)}. "</strong>{remedy_for(@flow)}</p>
+  } else {
+    <p class="carrying">
+      "Carries up to " <strong>{liters(@flow.capacity)}</strong> " in a night, or in a day."
+    </p>
+  }
+  <div class="segmented" role="group" aria-label="Bore">
+    for bore in Bore.all {
+      <button
+        aria-label={bore.label}
+        aria-pressed={pipe.bore == bore}
+        on.click={set_bore(@number, bore)}
+      >
+        "{bore.label}, {dollars(bore.price_per_meter)}/m"
+      </button>
+    }
+  </div>
+  if not @flow.humps.is_empty() {
+    <label>
+      <input
+        type="checkbox"
+        role="switch"
+        aria-label="Air valves"
+        checked={pipe.has_valves}
+        on.change={set_valves(@number, checked)}
+      />
+      "Air valves on {@flow.humps.size.with_noun("hump", "humps")}, {dollars(@flow.humps.size * valve_price)}"
+    </label>
+  }
+  if not pipe.bends.is_empty() {
+    <button class="small" on.click={straighten(@number)}>"Straighten"</button>
+  }
+}
+
+fn set_bore(number: Size, bore: Bore) { workshop.change(plan => plan.pipes[number].bore = bore) }
+fn straighten(number: Size) { workshop.change(plan => plan.pipes[number].bends.clear()) }
+
+fn set_valves(number: Size, has_valves: Bool) {
+  workshop.change(plan => plan.pipes[number].has_valves = has_valves)
+}
+
+const chart_width = 310.0
+const chart_height = 112.0
+const margin = 9.0
+const highest_y = 22.0
+const lowest_y = 88.0
+
+// A nearly level pipe is drawn over at least this many meters, so that it looks nearly level.
+const least_span = 20
+
+fn chart_y(profile: Profile, height: Int) -> F64 {
+  low = profile.heights.min() else profile.end()
+  high = max(profile.heights.max() else profile.start(), low + least_span)
+  lowest_y - (lowest_y - highest_y) * F64(height - low) / F64(high - low)
+}
+
+fn chart_points(profile: Profile) -> List<Point> {
+  step = (chart_width - 2.0 * margin) / F64(profile.heights.size - 1)
+  List.filled_by(profile.heights.size, i => Point {
+    x: margin + step * F64(i),
+    y: chart_y(profile, profile.heights[i]),
+  })
+}
+
+view SideView(profile: Profile, flow: Flow, has_valves: Bool) {
+  live points = chart_points(profile)
+  live path = path_through(@points)
+  live limit = chart_y(profile, profile.start() + stand_height)
+
+  <svg
+    class="side-view"
+    viewBox="0 0 {chart_width} {chart_height}"
+    role="img"
+    aria-label="The pipe from the side, from {profile.start()} m down to {profile.end()} m"
+  >
+    <path class="ground" d="{@path}H{chart_width}V{chart_height}H0V{@points[0].y}Z"/>
+    <path class="limit" d="M0 {@limit}H{chart_width}"/>
+    <text x={chart_width - 5.0} y={@limit - 5.0} text-anchor="end">
+      "Water can't rise above this"
+    </text>
+    <path class="casing" d={@path}/>
+    <path class="bore" class.blocked={flow.blockage is not none} d={@path}/>
+    for hump in flow.humps key hump.top {
+      top = @points[hump.top]
+      if has_valves {
+        <path class="valve" d="M{top.x} {top.y}v-9m-4 0h8"/>
+      } else {
+        <path class="air" d={path_through(@points[hump.top..=hump.foot])}/>
+        <text x={top.x} y={top.y - 7.0} text-anchor="middle">"air"</text>
+      }
+    }
+    <text class="height" x="5" y={chart_height - 6.0}>"{profile.start()} m"</text>
+    <text class="height" x={chart_width - 5.0} y={chart_height - 6.0} text-anchor="end">
+      "{profile.end()} m"
+    </text>
+  </svg>
+}
