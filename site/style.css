@@ -9,6 +9,7 @@
   --water: light-dark(#1f86c2, #57b6e8);
   --dry: light-dark(#b5301f, #ff8f7d);
   --collection: light-dark(#c77d0a, #f0b040);
+  --storage: light-dark(#7a4fc0, #b495f0);
   --sidebar-width: 21.5rem;
 }
 

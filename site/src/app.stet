@@ -7,6 +7,7 @@ import ./state/workshop
 import ./views/budget { Budget }
 import ./views/inspector { Inspector }
 import ./views/map { SiteMap }
+import ./views/timeline { Timeline }
 import ./views/toolbar { Toolbar }
 
 view Page() {
@@ -16,6 +17,7 @@ view Page() {
       <div class="board sheet">
         <Toolbar/>
         <SiteMap/>
+        <Timeline/>
       </div>
       <aside class="sidebar">
         <Budget/>

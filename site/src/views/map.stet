@@ -2,6 +2,7 @@
 import ../drawing/projection { height, width }
 import ../rules/geometry { Point }
 import ../state/editor
+import ../state/playback
 import ../state/workshop
 import ./land { Land }
 import ./parts { Ghost, Parts, Wakes }
@@ -32,7 +33,7 @@ pub view SiteMap() {
       on.pointerleave={editor.leave()}
     >
       <defs><MeshPattern/></defs>
-      <Wakes wind={workshop.site.wind}/>
+      <Wakes wind={playback.wind}/>
       <Pipes/>
       <Parts/>
       if editor.run is some(run) { <LoosePipe run={run}/> }

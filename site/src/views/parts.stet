@@ -5,6 +5,7 @@ import ../rules/harvest { Mesh, aim_of, catch_of, wake_end_width, wake_length, w
 import ../rules/weather { Night }
 import ../rules/works { Part }
 import ../state/editor
+import ../state/playback
 import ../state/workshop
 import ./sprites { NetSprite, TankSprite, TapSprite }
 
@@ -16,23 +17,39 @@ pub view Parts() {
 }
 
 view Standing(part: Part) {
+  live node = workshop.works.node_of(part.id)
+
   <g class="part" data-name={part.name} transform="translate({written(drawn_at(part.spot))})">
     if editor.selection == :part(part.id) { <ellipse class="halo" rx="27" ry="17"/> }
     match part.id {
       :net(number) => if workshop.plan.nets.get(number) is some(net) {
-        <NetSprite facing={net.facing}/>
+        <NetSprite facing={net.facing} is_dripping={is_dripping(@node)}/>
         <text class="caption" y="19">"{number}"</text>
       }
       :tank(number) => if workshop.plan.tanks.get(number) is some(tank) {
-        <TankSprite size={tank.size}/>
+        <TankSprite size={tank.size} fullness={fullness(@node)}/>
         <text class="caption" y="22">{part.name}</text>
       }
       :tap(_) => {
-        <TapSprite is_dry={false}/>
+        <TapSprite is_dry={is_dry(@node)}/>
         <text class="caption village" y="18">{part.name}</text>
       }
     }
   </g>
+}
+
+fn is_dripping(node: Size?) -> Bool {
+  playback.today is some(day) and node is some(net) and day.night.accounts[net].caught > 0
+}
+
+fn is_dry(node: Size?) -> Bool {
+  playback.today is some(day) and node is some(tap) and day.shortage(tap) > 0
+}
+
+fn fullness(node: Size?) -> F64 {
+  day = playback.today else return 0.0
+  tank = node else return 0.0
+  F64(day.daytime.accounts[tank].held) / F64(day.daytime.network.nodes[tank].holds())
 }
 
 pub view Wakes(wind: Bearing) {

@@ -1,5 +1,5 @@
 path { stroke-linecap: round; stroke-linejoin: round }
-.pipe { --bore: 2.4px }
+.pipe { --bore: 2.8px }
 .pipe.thick { --bore: 5px }
 .glow, .casing, .bore, .air, .loose { fill: none }
 .glow { stroke: #ffe27a; stroke-opacity: 0.8; stroke-width: 14 }
@@ -14,3 +14,11 @@ path { stroke-linecap: round; stroke-linejoin: round }
 .alarm path { stroke: #fff; stroke-width: 2.2 }
 .bend { fill: #fff; stroke: #14668f; stroke-width: 2.5 }
 .loose { stroke: #17292f; stroke-width: 3; stroke-dasharray: 2 7 }
+
+.flow-marks { fill: none; stroke: #e6f7ff; stroke-width: var(--bore); stroke-dasharray: 2 10 }
+
+@media (prefers-reduced-motion: no-preference) {
+  .flow-marks { animation: flow 0.4s linear infinite }
+}
+
+@keyframes flow { to { stroke-dashoffset: -12 } }

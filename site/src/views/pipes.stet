@@ -7,19 +7,27 @@ import ../rules/hydraulics { Bore }
 import ../rules/plan { PartId, Pipe }
 import ../rules/works { Line, Works }
 import ../state/editor { Run }
+import ../state/playback
 import ../state/workshop
 import ./parts { Readout, drawn_at }
 import ./units { dollars, liters }
 
 pub view Pipes() {
   <g>
-    for line in workshop.works.lines {
-      if workshop.plan.pipes.get(line.number) is some(pipe) { <LaidPipe line={line} pipe={pipe}/> }
+    for link, line in workshop.works.lines {
+      if workshop.plan.pipes.get(line.number) is some(pipe) {
+        <LaidPipe line={line} pipe={pipe} is_flowing={is_flowing(link)}/>
+      }
     }
   </g>
 }
 
-view LaidPipe(line: Line, pipe: Pipe) {
+fn is_flowing(link: Size) -> Bool {
+  day = playback.today else return false
+  day.night.passages[link].liters + day.daytime.passages[link].liters > 0
+}
+
+view LaidPipe(line: Line, pipe: Pipe, is_flowing: Bool) {
   live points = draped(workshop.site.terrain, line.spots)
   live path = path_through(@points)
   live is_chosen = editor.selection == :pipe(line.number)
@@ -35,6 +43,7 @@ view LaidPipe(line: Line, pipe: Pipe) {
     if @is_chosen { <path class="glow" d={@path}/> }
     <path class="casing" d={@path}/>
     <path class="bore" d={@path}/>
+    if is_flowing { <path class="flow-marks" d={@path}/> }
     for hump in line.link.flow.humps key hump.top {
       if not pipe.has_valves {
         <path class="air" d={path_through(@points[hump.top..=hump.foot])}/>

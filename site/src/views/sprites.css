@@ -12,3 +12,4 @@
 .tap.dry circle { fill: #c0392b }
 .tap-drop { fill: #fff }
 .tap-cross { stroke: #fff; stroke-width: 2.6; stroke-linecap: round }
+.mesh-backing.dripping { fill: #1673ad; fill-opacity: 0.9 }

@@ -4,7 +4,7 @@ import ../rules/geometry { Bearing, Point, toward }
 import ../rules/plan { TankSize }
 
 // A net that runs north and south would be seen edge on, so its top leans to one side.
-pub view NetSprite(facing: Bearing) {
+pub view NetSprite(facing: Bearing, is_dripping: Bool = false) {
   live across = toward(facing + 90)
   live foot = Point { x: @across.x, y: @across.y * per_depth } * 17.0
   live lean = if @across.x * @across.y < -0.01 { -17.0 } else { 17.0 }
@@ -21,7 +21,7 @@ pub view NetSprite(facing: Bearing) {
       @foot * -1.0,
     ])}
   />
-  <path class="mesh-backing" d={@mesh}/>
+  <path class="mesh-backing" class.dripping={is_dripping} d={@mesh}/>
   <path fill="url(#mesh)" d={@mesh}/>
   <path class="posts" d={@posts}/>
   <path class="gutter" d={path_through([@foot + @up * 0.2, @up * 0.2 - @foot])}/>

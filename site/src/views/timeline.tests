@@ -1,0 +1,66 @@
+import test_tabs { BrowserTab, css, wait }
+import ../hands { click_at, open_with, run_to_the_end, small_tank_plan }
+
+with test_tabs
+
+fn days_marked(tab: BrowserTab, tap: Str, mark: Str) -> List<Int> {
+  days = List.filled_by(60, day => day + 1)
+  days.filter(day => tab.count(css(".tap-days[data-name='{tap}'] .{mark}:nth-child({day})")) == 1)
+}
+
+// Each foggy spell leaves 2,050 L in the tank, which is four days of 450 L with 250 L over. On the
+// fifth clear day the Quay, which is lower, gets its 150 L, and the Plaza goes short.
+test "the timeline marks the days that a small tank can't cover" {
+  tab = open_with(small_tank_plan())
+  run_to_the_end(tab)
+  expect days_marked(tab, "Plaza", "dry-storage") == [30, 31, 32, 45, 55, 56]
+  expect days_marked(tab, "Quay", "dry-storage") == [31, 32, 56]
+  expect tab.count(css(".tap-days .served")) == 120 - 9
+}
+
+test "the map and the figures show the day that's chosen" {
+  tab = open_with(small_tank_plan())
+  run_to_the_end(tab)
+  tab.type("Day", "29")
+  expect tab.has_text(css(".today"), "Caught 0 L, used 450 L, spilled 0 L, in store 250 L")
+  expect tab.attribute(css(".store[x='28']"), "height") == "10"
+  expect tab.attribute(css(".tank-surface"), "cy") == "-1.8"
+  expect tab.count(css(".tap.dry")) == 0 and tab.count(css(".dripping")) == 0
+  expect tab.count(css(".flow-marks")) == 2
+
+  tab.type("Day", "30")
+  expect tab.count(css(".tap.dry")) == 1 and tab.count(css("[data-name='Plaza'] .tap.dry")) == 1
+  tab.type("Day", "31")
+  expect tab.count(css(".flow-marks")) == 0 and tab.count(css(".tank-water")) == 0
+  tab.type("Day", "33")
+  expect tab.count(css(".dripping")) == 3 and tab.count(css(".flow-marks")) == 5
+}
+
+test "a season plays five days a second, and stops on its last" {
+  tab = open_with(small_tank_plan())
+  expect tab.texts(css(".today")) == ["Fog on 35 of 60 nights The longest clear spell is 7 days."]
+  tab.click("Run the season")
+  wait(2100ms)
+  expect tab.value("Day") == "11" and tab.count(css(".store")) == 11
+  wait(11s)
+  expect tab.value("Day") == "60" and tab.is_visible("Run the season")
+}
+
+test "another year or village ends a season, and doesn't show its results" {
+  tab = open_with(small_tank_plan())
+  tab.click("Run the season")
+  tab.click(each("Drought year", "Dos Pueblos"))
+  wait(1s)
+  expect tab.is_visible("Run the season") and tab.count(css(".store")) == 0
+}
+
+test "a change of plan ends a season, whose results fade until it's undone" {
+  tab = open_with(small_tank_plan())
+  tab.click("Run the season")
+  click_at(tab, 480, 300)
+  tab.click("Remove")
+  wait(1s)
+  expect tab.is_visible("Run the season") and tab.count(css(".stale")) == 1
+  tab.click("Undo")
+  expect tab.count(css(".stale")) == 0
+}
