@@ -10,8 +10,13 @@
   --dry: light-dark(#b5301f, #ff8f7d);
   --collection: light-dark(#c77d0a, #f0b040);
   --storage: light-dark(#7a4fc0, #b495f0);
+  --spill: light-dark(#2fb5a3, #5fe0cd);
   --sidebar-width: 21.5rem;
 }
+
+.dry-collection { --ink: var(--collection) }
+.dry-storage { --ink: var(--storage) }
+.dry-plumbing { --ink: var(--dry) }
 
 html, body { background: var(--desk) }
 
@@ -27,12 +32,12 @@ main {
 .masthead [role="tablist"] { margin: 0; border: 0; box-shadow: none }
 
 .desk {
-  display: grid; grid-template-columns: minmax(0, 1fr) var(--sidebar-width);
+  display: grid; grid-template: "board sidebar" auto "accounts sidebar" 1fr / minmax(0, 1fr) var(--sidebar-width);
   gap: 1rem; align-items: start; margin: 0; padding: 0;
 }
 .sheet { background: var(--sheet); border-radius: 0.75rem; box-shadow: 0 1px 3px #2b1d1226 }
-.board { overflow: hidden }
-.sidebar { display: grid; gap: 0.75rem; min-width: 0 }
+.board { grid-area: board; overflow: hidden }
+.sidebar { grid-area: sidebar; display: grid; gap: 0.75rem; min-width: 0 }
 .sidebar .sheet { display: grid; gap: 0.7rem; padding: 0.9rem 1rem }
 .sidebar :is(h2, h3, p, ul, ol, dl) { margin: 0 }
 .sidebar h2 { font-size: 1.3rem }
@@ -42,5 +47,5 @@ main {
 
 @media (width < 62rem) {
   main { padding-inline: 0.5rem }
-  .desk { grid-template-columns: minmax(0, 1fr) }
+  .desk { grid-template: "board" "sidebar" "accounts" / minmax(0, 1fr) }
 }

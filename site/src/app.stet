@@ -3,7 +3,10 @@ import widgets/toasts
 import widgets/tooltips
 import ./rules/sites { Village }
 import ./state/editor
+import ./state/playback
 import ./state/workshop
+import ./views/accounts { Accounts }
+import ./views/report { Report }
 import ./views/budget { Budget }
 import ./views/inspector { Inspector }
 import ./views/map { SiteMap }
@@ -22,8 +25,10 @@ view Page() {
       <aside class="sidebar">
         <Budget/>
         if editor.selection is some(item) { <Inspector item={item}/> }
+        if playback.outcome is some(outcome) { <Report outcome={outcome}/> }
         <p class="story">{workshop.site.story}</p>
       </aside>
+      if not playback.is_playing and playback.outcome is some(outcome) { <Accounts outcome={outcome}/> }
     </tabs.Panel>
     <toasts.ToastList/>
     <tooltips.Tooltips/>

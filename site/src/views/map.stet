@@ -24,6 +24,7 @@ pub view SiteMap() {
       id="works"
       class.over-part={editor.pointed_part is not none}
       viewBox="0 0 {width} {height}"
+      tabindex="0"
       role="application"
       aria-label="Map"
       on.pointerdown={if event.button == 0 { editor.press_at(place_of(event)) }}

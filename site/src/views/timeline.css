@@ -14,11 +14,8 @@
 
 :is(.stores, .tap-days) rect { fill: var(--ink) }
 .store { --ink: var(--water) }
-.spill { --ink: light-dark(#2fb5a3, #5fe0cd) }
+.spill { --ink: var(--spill) }
 .served { --ink: color-mix(in srgb, var(--water) 35%, transparent) }
-.dry-collection { --ink: var(--collection) }
-.dry-storage { --ink: var(--storage) }
-.dry-plumbing { --ink: var(--dry) }
 
 .legend {
   display: flex; flex-wrap: wrap; justify-content: end; gap: 0 0.9rem; margin: -0.2rem 0; padding: 0;

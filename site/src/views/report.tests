@@ -1,0 +1,88 @@
+import test_tabs { BrowserTab, css, open_tab, wait }
+import ../hands { open_with, run_to_the_end, simple_plan, small_tank_plan }
+import ../rules/geometry { Spot }
+import ../rules/harvest { Mesh }
+import ../rules/plan { Pipe }
+
+with test_tabs
+
+fn figures(tab: BrowserTab, selector: Str) -> List<Int> {
+  tab.texts(css(selector))
+    .map(text => text.replace(",", "").replace(" L", "").to_int() else panic("{text} isn't liters"))
+}
+
+// The dry days are worked out in the timeline's tests. The village needs 27,000 L in all.
+test "a small tank's dry taps are traced to storage" {
+  tab = open_with(small_tank_plan())
+  run_to_the_end(tab)
+  expect tab.texts(css(".report :is(h2, .missing)"))
+    == ["Taps ran dry on 6 days", "The village went without 1,950 L."]
+  expect tab.texts(css(".findings h3")) == ["Plaza: Storage", "Quay: Storage"]
+  expect tab.texts(css(".when"))
+    == ["1,500 L short on days 30–32, 45, 55–56", "450 L short on days 31–32, 56"]
+  expect figures(tab, ".used dd") == [25_050]
+  expect tab.texts(css("#tanks td")) == ["Tank 1", "2,500 L", "2,500 L", "6 days"]
+
+  expect figures(tab, "#nets td:nth-child(2)").sum() == figures(tab, ".ledger strong")[0]
+  expect figures(tab, "#nets td:nth-child(4)").sum() == figures(tab, ".spilled dd")[0]
+}
+
+test "the ledger balances while the season plays, and keeps the ending to itself" {
+  tab = open_with(small_tank_plan())
+  tab.click("Run the season")
+  wait(100ms)
+  for day in 1..=8 {
+    expect figures(tab, ".used dd") == [450 * day]
+    expect figures(tab, ".ledger dd").sum() == figures(tab, ".ledger strong")[0]
+    expect tab.count(css(".findings")) == 0
+    wait(200ms)
+  }
+}
+
+test "an empty plan is told that nothing is piped" {
+  tab = open_tab("/")
+  run_to_the_end(tab)
+  expect tab.texts(css(".findings h3")) == ["Plaza: Collection", "Quay: Collection"]
+  expect tab.texts(css(".when")) == ["18,000 L short on days 1–60", "9,000 L short on days 1–60"]
+  expect tab.is_visible("There were no nets.")
+}
+
+test "an air lock is traced to plumbing, and the report leads to the pipe" {
+  tab = open_with(simple_plan((860, 250), (810, 280), 285), village: :jorobas)
+  run_to_the_end(tab)
+  expect tab.texts(css(".findings h3")) == ["Market: Plumbing", "School: Collection"]
+  expect tab.has_text(
+    css(".dry-plumbing .why"),
+    "Tank 1 still held water, but the pipe from Tank 1 to Market is locked by air.",
+  )
+
+  tab.click("Show Market on day 1")
+  expect tab.value("Day") == "1" and tab.texts(css(".inspector h2")) == ["Tank 1 to Market"]
+  expect tab.count(css(".outdated")) == 0
+  tab.click("Air valves")
+  expect tab.count(css(".outdated")) == 1
+  run_to_the_end(tab)
+  expect not tab.texts(css(".findings h3")).has("Market: Plumbing")
+}
+
+test "a net in a wake is shown to have been robbed, and the one upwind isn't" {
+  var plan = simple_plan((620, 250), (480, 300), 240)
+  plan.nets[2] = Mesh { spot: Spot { x: 577, y: 275 }, facing: 240 }
+  plan.pipes[3] = Pipe { from: :net(2), to: :tank(1) }
+  tab = open_with(plan)
+  run_to_the_end(tab)
+
+  // At 50 m behind, Net 1 loses a little over half of what it would have caught.
+  (caught, robbed) = (figures(tab, "#nets td:nth-child(2)"), figures(tab, "#nets td:nth-child(3)"))
+  expect caught[0] < robbed[0] < caught[0] * 13 / 10 and robbed[1] == 0
+}
+
+test "a plan that works but costs too much is told what to save" {
+  var plan = small_tank_plan()
+  plan.tanks[1].size = :cistern
+  for number in 1..=5 { plan.pipes[number].bore = :wide }
+  plan.nets[4] = Mesh { spot: Spot { x: 740, y: 440 }, facing: 240 }
+  tab = open_with(plan)
+  run_to_the_end(tab)
+  expect tab.is_visible("Every tap ran, every day") and tab.has_text(css(".report"), "Save $308")
+}
