@@ -31,6 +31,10 @@ main {
 .masthead h1 { margin: 0 auto 0 0; font-size: 1.6rem; letter-spacing: -0.01em }
 .masthead [role="tablist"] { margin: 0; border: 0; box-shadow: none }
 
+.pips { display: inline-flex; gap: 2px }
+.pips:empty { display: none }
+.pips i { width: 0.5rem; height: 0.5rem; border-radius: 50%; background: #dda225 }
+
 .desk {
   display: grid; grid-template: "board sidebar" auto "accounts sidebar" 1fr / minmax(0, 1fr) var(--sidebar-width);
   gap: 1rem; align-items: start; margin: 0; padding: 0;

@@ -3,10 +3,12 @@ import widgets/toasts
 import widgets/tooltips
 import ./rules/sites { Village }
 import ./state/editor
+import ./state/medals
 import ./state/playback
 import ./state/workshop
 import ./views/accounts { Accounts }
 import ./views/report { Report }
+import ./views/brief { Brief }
 import ./views/budget { Budget }
 import ./views/inspector { Inspector }
 import ./views/map { SiteMap }
@@ -26,9 +28,11 @@ view Page() {
         <Budget/>
         if editor.selection is some(item) { <Inspector item={item}/> }
         if playback.outcome is some(outcome) { <Report outcome={outcome}/> }
-        <p class="story">{workshop.site.story}</p>
+        <Brief/>
       </aside>
-      if not playback.is_playing and playback.outcome is some(outcome) { <Accounts outcome={outcome}/> }
+      if not playback.is_playing and playback.outcome is some(outcome) {
+        <Accounts outcome={outcome}/>
+      }
     </tabs.Panel>
     <toasts.ToastList/>
     <tooltips.Tooltips/>
@@ -45,7 +49,12 @@ view Masthead() {
       selected={workshop.village}
       on.select={editor.open_village(value)}
     >
-      view label(village) { {village.site().name} }
+      view label(village) {
+        {village.site().name}
+        <span class="pips" aria-hidden="true">
+          for medal in medals.won_in(village) { <i></i> }
+        </span>
+      }
     </tabs.Tabs>
   </header>
 }

@@ -67,18 +67,6 @@ pub fn simple_plan(net: (Int, Int), tank: (Int, Int), facing: Int) -> Plan {
   plan
 }
 
-// Three nets that catch about 500 L each in thick fog, a 2,500 L tank, and both of Caleta Sola's
-// taps.
-pub fn small_tank_plan() -> Plan {
-  var plan = simple_plan((620, 250), (480, 300), 240)
-  plan.nets[2] = Mesh { spot: Spot { x: 680, y: 340 }, facing: 240 }
-  plan.nets[3] = Mesh { spot: Spot { x: 595, y: 190 }, facing: 240 }
-  plan.pipes[3] = Pipe { from: :tap(0), to: :tap(1) }
-  plan.pipes[4] = Pipe { from: :net(2), to: :tank(1) }
-  plan.pipes[5] = Pipe { from: :net(3), to: :tank(1) }
-  plan
-}
-
 pub fn run_to_the_end(tab: BrowserTab) {
   tab.click("Run the season")
   tab.click("Skip to the end")

@@ -4,7 +4,7 @@ import widgets/toasts
 import ../drawing/picking { bend_at, nearest_leg, part_at, pipe_at }
 import ../drawing/projection { on_ground, spot_under }
 import ../rules/geometry { Bearing, Point, Spot }
-import ../rules/plan { Item, PartId, Pipe, Refusal, TankSize }
+import ../rules/plan { Item, PartId, Pipe, Plan, Refusal, TankSize }
 import ../rules/sites { Village }
 import ./workshop
 
@@ -209,6 +209,12 @@ pub fn remove_selected() {
   }
 
   @selected = none
+}
+
+pub fn replace_plan(replacement: Plan) {
+  cancel()
+  @selected = none
+  workshop.change(plan => plan = replacement)
 }
 
 pub fn undo() {

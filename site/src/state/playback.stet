@@ -3,6 +3,7 @@ import ../rules/outcome { Outcome }
 import ../rules/season { Day }
 import ../rules/sites { Village, Year }
 import ./editor
+import ./medals
 import ./workshop
 
 const time_per_day = 200ms
@@ -32,10 +33,14 @@ pub live today: Day? = if @is_current and @outcome is some(ran) {
   none
 }
 
-
 // While a net is being worked on, the map shows the usual wind, which its figures are for.
 live is_siting_net = editor.tool == :net or editor.selection is some(:part(:net(_)))
-pub live wind = if @is_current and not @is_siting_net { @nights[@day].wind } else { workshop.site.wind }
+
+pub live wind = if @is_current and not @is_siting_net {
+  @nights[@day].wind
+} else {
+  workshop.site.wind
+}
 
 pub live days_known = if @is_playing { @day + 1 } else { @nights.size }
 
@@ -64,6 +69,7 @@ task play {
 
 pub fn finish() {
   ran = @trial else return
+  if @is_playing { medals.note(ran.village, ran.outcome) }
   @day = ran.outcome.days.size - 1
   @is_playing = false
 }

@@ -1,6 +1,6 @@
 // Each net's and each tank's share of the season.
-import extra/data_table
 import fields
+import extra/data_table
 import ../rules/outcome { Outcome }
 import ./units { liters }
 
@@ -78,7 +78,13 @@ view TankTable(rows: List<TankRow>) {
   ]
   live table = data_table.table(rows, row => row.name, @columns, is_paged: false)
 
-  <data_table.Table table={@table} label="Tanks" id="tanks" empty="There were no tanks." cards={false}>
+  <data_table.Table
+    table={@table}
+    label="Tanks"
+    id="tanks"
+    empty="There were no tanks."
+    cards={false}
+  >
     view cell(row, field) {
       match field {
         "holds" => "{liters(row.holds)}"

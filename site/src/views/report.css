@@ -16,3 +16,6 @@
 .findings li { margin: 0; padding-inline-start: 0.7rem; border-inline-start: 4px solid var(--ink) }
 .findings h3 { font-size: 0.95rem }
 .when { font-size: 0.8125rem }
+
+.report .awards { display: flex; gap: 1rem; margin-block: 0.6rem; padding: 0; list-style: none; font-weight: 600 }
+.awards li { display: flex; align-items: center; gap: 0.4rem; margin: 0 }

@@ -5,6 +5,9 @@ import ../rules/plan { Item }
 import ../rules/season { Totals, totals }
 import ../state/editor
 import ../state/playback
+import ../rules/sites { Village, Year }
+import ../state/workshop
+import ./brief { MedalIcon }
 import ./units { dollars, liters }
 
 pub view Report(outcome: Outcome) {
@@ -37,6 +40,8 @@ view Verdict(outcome: Outcome) {
     <h2 class="success">"Every tap ran, every day"</h2>
     if @overspend > 0 {
       <p>"But the village can't pay for it. Save {dollars(@overspend)} to win a medal."</p>
+    } else {
+      <Awards outcome={outcome}/>
     }
   } else {
     <h2>"Taps ran dry on {outcome.dry_days().with_noun("day", "days")}"</h2>
@@ -44,6 +49,24 @@ view Verdict(outcome: Outcome) {
       "The village went without {liters(outcome.shortages.sum(shortage => shortage.liters))}."
     </p>
   }
+}
+
+view Awards(outcome: Outcome) {
+  <ul class="awards">
+    for medal in outcome.medals() {
+      <li><MedalIcon medal={medal} is_won={true}/>{medal.label}</li>
+    }
+  </ul>
+  if outcome.year == Year.ordinary {
+    <button on.click={playback.choose_year(:drought)}>"Now plan for the drought"</button>
+  } else if Village.all.get(Int(workshop.village) + 1) is some(next) {
+    <button on.click={move_on(next)}>"On to {next.site().name}"</button>
+  }
+}
+
+fn move_on(village: Village) {
+  editor.open_village(village)
+  playback.choose_year(:ordinary)
 }
 
 view Ledger(sums: Totals) {

@@ -1,5 +1,6 @@
 import test_tabs { BrowserTab, css, open_tab, wait }
-import ../hands { open_with, run_to_the_end, simple_plan, small_tank_plan }
+import ../hands { open_with, run_to_the_end, simple_plan }
+import ../rules/guide { example_plan }
 import ../rules/geometry { Spot }
 import ../rules/harvest { Mesh }
 import ../rules/plan { Pipe }
@@ -13,7 +14,7 @@ fn figures(tab: BrowserTab, selector: Str) -> List<Int> {
 
 // The dry days are worked out in the timeline's tests. The village needs 27,000 L in all.
 test "a small tank's dry taps are traced to storage" {
-  tab = open_with(small_tank_plan())
+  tab = open_with(example_plan())
   run_to_the_end(tab)
   expect tab.texts(css(".report :is(h2, .missing)"))
     == ["Taps ran dry on 6 days", "The village went without 1,950 L."]
@@ -28,7 +29,7 @@ test "a small tank's dry taps are traced to storage" {
 }
 
 test "the ledger balances while the season plays, and keeps the ending to itself" {
-  tab = open_with(small_tank_plan())
+  tab = open_with(example_plan())
   tab.click("Run the season")
   wait(100ms)
   for day in 1..=8 {
@@ -78,7 +79,7 @@ test "a net in a wake is shown to have been robbed, and the one upwind isn't" {
 }
 
 test "a plan that works but costs too much is told what to save" {
-  var plan = small_tank_plan()
+  var plan = example_plan()
   plan.tanks[1].size = :cistern
   for number in 1..=5 { plan.pipes[number].bore = :wide }
   plan.nets[4] = Mesh { spot: Spot { x: 740, y: 440 }, facing: 240 }

@@ -1,5 +1,6 @@
 import test_tabs { BrowserTab, css, wait }
-import ../hands { click_at, open_with, run_to_the_end, small_tank_plan }
+import ../hands { click_at, open_with, run_to_the_end }
+import ../rules/guide { example_plan }
 
 with test_tabs
 
@@ -11,7 +12,7 @@ fn days_marked(tab: BrowserTab, tap: Str, mark: Str) -> List<Int> {
 // Each foggy spell leaves 2,050 L in the tank, which is four days of 450 L with 250 L over. On the
 // fifth clear day the Quay, which is lower, gets its 150 L, and the Plaza goes short.
 test "the timeline marks the days that a small tank can't cover" {
-  tab = open_with(small_tank_plan())
+  tab = open_with(example_plan())
   run_to_the_end(tab)
   expect days_marked(tab, "Plaza", "dry-storage") == [30, 31, 32, 45, 55, 56]
   expect days_marked(tab, "Quay", "dry-storage") == [31, 32, 56]
@@ -19,7 +20,7 @@ test "the timeline marks the days that a small tank can't cover" {
 }
 
 test "the map and the figures show the day that's chosen" {
-  tab = open_with(small_tank_plan())
+  tab = open_with(example_plan())
   run_to_the_end(tab)
   tab.type("Day", "29")
   expect tab.has_text(css(".today"), "Caught 0 L, used 450 L, spilled 0 L, in store 250 L")
@@ -37,7 +38,7 @@ test "the map and the figures show the day that's chosen" {
 }
 
 test "a season plays five days a second, and stops on its last" {
-  tab = open_with(small_tank_plan())
+  tab = open_with(example_plan())
   expect tab.texts(css(".today")) == ["Fog on 35 of 60 nights The longest clear spell is 7 days."]
   tab.click("Run the season")
   wait(2100ms)
@@ -47,7 +48,7 @@ test "a season plays five days a second, and stops on its last" {
 }
 
 test "another year or village ends a season, and doesn't show its results" {
-  tab = open_with(small_tank_plan())
+  tab = open_with(example_plan())
   tab.click("Run the season")
   tab.click(each("Drought year", "Dos Pueblos"))
   wait(1s)
@@ -55,7 +56,7 @@ test "another year or village ends a season, and doesn't show its results" {
 }
 
 test "a change of plan ends a season, whose results fade until it's undone" {
-  tab = open_with(small_tank_plan())
+  tab = open_with(example_plan())
   tab.click("Run the season")
   click_at(tab, 480, 300)
   tab.click("Remove")
