@@ -2,6 +2,7 @@
 import ../rules/outcome { Outcome }
 import ../rules/season { Day }
 import ../rules/sites { Village, Year }
+import ../rules/weather { Night }
 import ./editor
 import ./medals
 import ./workshop
@@ -35,12 +36,9 @@ pub live today: Day? = if @is_current and @outcome is some(ran) {
 
 // While a net is being worked on, the map shows the usual wind, which its figures are for.
 live is_siting_net = editor.tool == :net or editor.selection is some(:part(:net(_)))
-
-pub live wind = if @is_current and not @is_siting_net {
-  @nights[@day].wind
-} else {
-  workshop.site.wind
-}
+live tonight: Night? = if @is_current and not @is_siting_net { @nights[@day] } else { none }
+pub live wind = @tonight?.wind else workshop.site.wind
+pub live fog = @tonight?.fog
 
 pub live days_known = if @is_playing { @day + 1 } else { @nights.size }
 

@@ -1,4 +1,4 @@
-.map { position: relative; overflow: hidden }
+.map { position: relative; overflow: hidden; container-type: inline-size }
 
 /* The plan has a layer of its own, so that changing it doesn't repaint the land. */
 #works {

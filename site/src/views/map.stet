@@ -4,6 +4,8 @@ import ../rules/geometry { Point }
 import ../state/editor
 import ../state/playback
 import ../state/workshop
+import ./air { Air }
+import ./scenery { Scenery }
 import ./land { Land }
 import ./parts { Ghost, Parts, Wakes }
 import ./pipes { LoosePipe, Pipes }
@@ -20,6 +22,8 @@ pub view SiteMap() {
 
   <div class="map">
     <Land terrain={workshop.site.terrain}/>
+    <Scenery site={workshop.site}/>
+    <Air fog={playback.fog} usual_wind={workshop.site.wind} wind={playback.wind}/>
     <svg
       id="works"
       class.over-part={editor.pointed_part is not none}

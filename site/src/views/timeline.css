@@ -27,7 +27,7 @@
 /* The slider lies over the rows, and its thumb is a frame round one day. */
 input {
   position: absolute; inset: -3px 0 -3px var(--names); width: calc(100% - var(--names)); height: calc(100% + 6px);
-  margin: 0; appearance: none; background: none; cursor: ew-resize;
+  margin: 0; border-radius: 0; appearance: none; background: none; cursor: ew-resize;
 }
 input::-webkit-slider-runnable-track { height: 100%; background: none }
 input::-moz-range-track { height: 100%; background: none }

@@ -65,3 +65,13 @@ test "a change of plan ends a season, whose results fade until it's undone" {
   tab.click("Undo")
   expect tab.count(css(".stale")) == 0
 }
+
+test "the air over the map is that of the day that's shown" {
+  tab = open_with(example_plan())
+  expect tab.count(css(".fog-haze")) == 1 and tab.texts(css(".vane text")) == ["Wind from WSW"]
+  run_to_the_end(tab)
+  tab.type("Day", "2")
+  expect tab.count(css(".fog-thick")) == 1
+  tab.type("Day", "8")
+  expect tab.count(css(".fog-clear")) == 1
+}
