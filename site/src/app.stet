@@ -1,8 +1,10 @@
+import icons { Icon }
 import widgets/tabs
 import widgets/toasts
 import widgets/tooltips
 import ./rules/sites { Village }
 import ./state/editor
+import ./state/keys
 import ./state/medals
 import ./state/playback
 import ./state/workshop
@@ -10,13 +12,14 @@ import ./views/accounts { Accounts }
 import ./views/report { Report }
 import ./views/brief { Brief }
 import ./views/budget { Budget }
+import ./views/help { Help }
 import ./views/inspector { Inspector }
 import ./views/map { SiteMap }
 import ./views/timeline { Timeline }
 import ./views/toolbar { Toolbar }
 
 view Page() {
-  <main>
+  <main on.keydown={keys.press(event)}>
     <Masthead/>
     <tabs.Panel id="villages" class="desk">
       <div class="board sheet">
@@ -34,6 +37,7 @@ view Page() {
         <Accounts outcome={outcome}/>
       }
     </tabs.Panel>
+    if keys.shows_help { <Help/> }
     <toasts.ToastList/>
     <tooltips.Tooltips/>
   </main>
@@ -56,5 +60,8 @@ view Masthead() {
         </span>
       }
     </tabs.Tabs>
+    <button class="ghost icon" aria-label="How it works" data-tip="How it works" on.click={keys.set_help(true)}>
+      <Icon name={icons.circle_question_mark}/>
+    </button>
   </header>
 }

@@ -184,6 +184,11 @@ pub fn cancel() {
   workshop.drop_draft()
 }
 
+pub fn back_out() {
+  if @press is none and @run is none { @selected = none }
+  cancel()
+}
+
 // Turns the selected net, or else the one that the next click will raise.
 pub fn turn_net(degrees: Int) {
   if @selection is some(:part(:net(number))) {

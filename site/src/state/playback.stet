@@ -44,7 +44,11 @@ pub live days_known = if @is_playing { @day + 1 } else { @nights.size }
 
 pub fn choose_year(chosen: Year) { @year = chosen }
 
-pub fn run_season() {
+pub fn run_or_skip() {
+  if @is_playing { finish() } else { run_season() }
+}
+
+fn run_season() {
   editor.choose_tool(:select)
   editor.select(none)
   @trial = Trial { village: workshop.village, outcome: Outcome(workshop.works, @year) }
@@ -65,7 +69,7 @@ task play {
   finish()
 }
 
-pub fn finish() {
+fn finish() {
   ran = @trial else return
   if @is_playing { medals.note(ran.village, ran.outcome) }
   @day = ran.outcome.days.size - 1

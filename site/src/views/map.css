@@ -7,3 +7,6 @@
 }
 #works.over-part { cursor: pointer }
 #works :global(*) { pointer-events: none }
+#works:focus-visible { outline-offset: -3px }
+
+.crosshair { stroke: #17292f; stroke-width: 2.5; stroke-linecap: round }

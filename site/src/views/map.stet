@@ -1,7 +1,8 @@
 // The map that the plan is drawn on.
-import ../drawing/projection { height, width }
+import ../drawing/projection { height, width, written }
 import ../rules/geometry { Point }
 import ../state/editor
+import ../state/keys
 import ../state/playback
 import ../state/workshop
 import ./air { Air }
@@ -32,7 +33,11 @@ pub view SiteMap() {
       role="application"
       aria-label="Map"
       on.pointerdown={if event.button == 0 { editor.press_at(place_of(event)) }}
-      on.pointermove={editor.move_to(place_of(event))}
+      on.pointermove={
+        keys.stop_steering()
+        editor.move_to(place_of(event))
+      }
+      on.keydown={keys.steer(event)}
       on.pointerup={editor.release_at(place_of(event))}
       on.pointercancel={editor.cancel()}
       on.pointerleave={editor.leave()}
@@ -43,6 +48,9 @@ pub view SiteMap() {
       <Parts/>
       if editor.run is some(run) { <LoosePipe run={run}/> }
       if @is_placing and editor.pointed_spot is some(spot) { <Ghost spot={spot}/> }
+      if keys.is_steering and editor.pointer is some(place) {
+        <path class="crosshair" d="M-14 0h9m10 0h9M0 -14v9m0 10v9" transform="translate({written(place)})"/>
+      }
     </svg>
   </div>
 }

@@ -59,7 +59,7 @@ view Controls() {
   <div class="controls">
     <button
       class="primary"
-      on.click={if playback.is_playing { playback.finish() } else { playback.run_season() }}
+      on.click={playback.run_or_skip()}
     >
       if playback.is_playing {
         <Icon name={icons.skip_forward}/>

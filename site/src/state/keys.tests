@@ -1,0 +1,67 @@
+import test_tabs { BrowserTab, css, open_tab, role }
+import ../hands { click_at, east_of, open_with, pipe_names, point }
+import ../rules/guide { example_plan }
+
+with test_tabs
+
+fn press_each(tab: BrowserTab, keys: Str) {
+  for key in keys.split(' ') { tab.press(key) }
+}
+
+test "a net can be raised, piped, turned, moved and removed with the keys alone" {
+  tab = open_tab("/")
+  tab.focus(css("#works"))
+  press_each(
+    tab,
+    "enter t left left left left left enter p enter right right right right right enter",
+  )
+  expect pipe_names(tab) == ["Net 1 to Tank 1"]
+
+  press_each(tab, "s enter q shift+right")
+  expect tab.has_text(css(".turning"), "255°") and east_of(tab, "Net 1") == 512.0
+  tab.press(each("delete", "backspace"))
+  expect tab.texts(css(".spent strong")) == ["$550"]
+  tab.press("ctrl+z")
+  expect pipe_names(tab) == ["Net 1 to Tank 1"]
+}
+
+test "Escape in the middle of a drag puts the part back" {
+  tab = open_with(example_plan())
+  point(tab, 480, 300)
+  tab.pointer_down()
+  point(tab, 400, 200)
+  expect east_of(tab, "Tank 1") < 410.0
+  tab.press("escape")
+  point(tab, 380, 200)
+  tab.pointer_up()
+  expect east_of(tab, "Tank 1") == 480.0 and tab.is_disabled("Undo")
+}
+
+test "removing a part in the middle of its drag ends the drag" {
+  tab = open_with(example_plan())
+  point(tab, 480, 300)
+  tab.pointer_down()
+  point(tab, 400, 200)
+  tab.press("delete")
+  point(tab, 380, 200)
+  tab.pointer_up()
+  expect pipe_names(tab) == ["Plaza to Quay"] and tab.count(css(".wake")) == 3
+}
+
+test "Escape drops a half laid pipe" {
+  tab = open_with(example_plan())
+  tab.press("p")
+  click_at(tab, 480, 300)
+  expect tab.count(css(".loose")) == 1
+  tab.press("escape")
+  expect tab.count(css(".loose")) == 0
+}
+
+test "the help opens and closes, and the shortcuts rest while it's open" {
+  tab = open_tab("/")
+  tab.click("How it works")
+  expect tab.has_text(role(:dialog), "Fog begins at the dotted line, 120 m up")
+  tab.press("t")
+  tab.press("escape")
+  expect tab.count(css("dialog")) == 0 and tab.texts(css(".toolbar [aria-pressed=true]")) == ["Net"]
+}

@@ -1,0 +1,51 @@
+import icons { Icon }
+import widgets/dialog
+import widgets/shortcuts
+import ../rules/harvest { fog_base, fog_top }
+import ../rules/hydraulics { meters_per_friction, stand_height }
+import ../rules/plan { net_price }
+import ../state/keys
+import ./units { dollars }
+
+pub view Help() {
+  <dialog.Dialog class="help" aria-label="How it works" on.close={keys.set_help(false)}>
+    <header>
+      <h2>"How it works"</h2>
+      <button class="ghost icon" aria-label="Close" on.click={keys.set_help(false)}><Icon name={icons.x}/></button>
+    </header>
+    <div class="topics">
+      <section>
+        <h3>"Nets"</h3>
+        <p>
+          "A net costs {dollars(net_price)}. Fog begins at the dotted line, {fog_base} m up, and is thickest above {fog_top} m. "
+          "A net does best square to the wind, with no higher ground in front of it. It leaves a brown wake of dry air, which robs any net that stands there."
+        </p>
+      </section>
+      <section>
+        <h3>"Pipes"</h3>
+        <p>
+          "Water runs from a pipe's higher end to its lower one, and can't cross ground that's over {stand_height} m above its start. "
+          "Friction takes a meter of fall in every {meters_per_friction}. Air gathers behind each hump, and takes all the fall there, unless you fit valves. "
+          "Nets, tanks and taps can all be chained."
+        </p>
+      </section>
+      <section>
+        <h3>"Tanks and taps"</h3>
+        <p>
+          "Tanks start empty. At night, a net fills the nearest tank below it and then the next, and the rest is spilled. "
+          "By day the taps draw on the nearest tanks above them, and the lowest tap goes first."
+        </p>
+      </section>
+      <section>
+        <h3>"The report"</h3>
+        <p>
+          "A tap is dry if it gives less than people need. That's " <strong>"plumbing"</strong> " if a tank connected to it still held water. "
+          "It's " <strong>"storage"</strong> " if its nets had no tank, or had already overflowed enough to cover it. Otherwise it's " <strong>"collection"</strong> "."
+        </p>
+      </section>
+    </div>
+    <h3>"Keys"</h3>
+    <p>"On the map, the arrows move a pointer, Enter clicks, and Shift with an arrow drags."</p>
+    <shortcuts.Sheet class="keys" commands={keys.commands}/>
+  </dialog.Dialog>
+}
