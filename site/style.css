@@ -51,5 +51,14 @@ main {
 
 @media (width < 62rem) {
   main { padding-inline: 0.5rem }
-  .desk { grid-template: "board" "sidebar" "accounts" / minmax(0, 1fr) }
+  
+  /* In one column, a part's settings come straight after the map that it was chosen on. */
+  .desk { display: flex; flex-direction: column; align-items: stretch; gap: 0.75rem }
+  .board, .sidebar { display: contents }
+  .drawing-board, .timeline { overflow: hidden; background: var(--sheet); border-radius: 0.75rem }
+  .drawing-board, .inspector, .budget { order: -1 }
+  .masthead { gap: 0 }
+  .masthead h1 { font-size: 1.4rem }
+  .masthead [role="tablist"] { order: 1; flex-basis: 100%; gap: 0.7rem }
+  .masthead [role="tab"] { gap: 0.2rem; font-size: 0.8125rem }
 }

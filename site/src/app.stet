@@ -23,8 +23,7 @@ view Page() {
     <Masthead/>
     <tabs.Panel id="villages" class="desk">
       <div class="board sheet">
-        <Toolbar/>
-        <SiteMap/>
+        <div class="drawing-board"><Toolbar/><SiteMap/></div>
         <Timeline/>
       </div>
       <aside class="sidebar">
@@ -60,7 +59,12 @@ view Masthead() {
         </span>
       }
     </tabs.Tabs>
-    <button class="ghost icon" aria-label="How it works" data-tip="How it works" on.click={keys.set_help(true)}>
+    <button
+      class="ghost icon"
+      aria-label="How it works"
+      data-tip="How it works"
+      on.click={keys.set_help(true)}
+    >
       <Icon name={icons.circle_question_mark}/>
     </button>
   </header>

@@ -27,9 +27,6 @@ type Grip =
 // A pipe that has been started and not yet ended.
 pub data Run { from: PartId, bends: List<Spot> = [] }
 
-// A press is a click until the pointer has gone this far.
-const click_slack = 5.0
-
 data Press { start: Point, grip: Grip, has_moved: Bool = false }
 
 pub var tool = Tool.net
@@ -51,6 +48,8 @@ pub live selection: Item? = match @selected {
 
 pub live pointed_spot: Spot? = @pointer.map(place => spot_at(place))
 pub live pointed_part: PartId? = part_at(workshop.works, @pointer else Point { x: -999.0 })
+pub live is_pressing = @press is not none
+pub live is_holding = @press is some(held) and held.grip is not :ground
 pub live is_dragging = @press is some(held) and held.has_moved
 
 fn spot_at(place: Point) -> Spot { spot_under(workshop.site.terrain, place) }
@@ -102,11 +101,10 @@ fn start_run(place: Point) -> Grip {
   :pipe_start
 }
 
-pub fn move_to(place: Point) {
-  @pointer = place
-  held = copy (@press else return)
-  if not held.has_moved and (place - held.start).length() < click_slack { return }
+pub fn point_at(place: Point) { @pointer = place }
 
+pub fn drag_to(place: Point) {
+  held = copy (@press else return)
   grip = if held.grip is :pipe(number) { add_bend(number, spot_at(held.start)) } else { held.grip }
   @press = Press { start: held.start, grip, has_moved: true }
   match grip {
@@ -177,11 +175,16 @@ fn continue_run(run: Run, held: Press, place: Point) {
 
 pub fn leave() { @pointer = none }
 
-// Abandons whatever is half done.
-pub fn cancel() {
+// Ends a press as if it had never begun.
+pub fn let_go() {
   @press = none
-  @run = none
   workshop.drop_draft()
+}
+
+// Abandons whatever is half done.
+fn cancel() {
+  let_go()
+  @run = none
 }
 
 pub fn back_out() {

@@ -70,6 +70,7 @@ pub fn steer(event: KeyEvent) {
   to = Point { x: moved.x.clamp(0.0, width), y: moved.y.clamp(0.0, height) }
   is_pressed = direction == Point {} or (event.shift and editor.tool != :pipe and to != from)
   if is_pressed { editor.press_at(from) }
-  editor.move_to(to)
+  editor.point_at(to)
+  if to != from { editor.drag_to(to) }
   if is_pressed { editor.release_at(to) }
 }

@@ -1,5 +1,5 @@
-.air, .gloom, svg { position: absolute; inset: 0; width: 100%; height: 100% }
-.air { pointer-events: none }
+.weather, .gloom, svg { position: absolute; inset: 0; width: 100%; height: 100% }
+.weather { pointer-events: none }
 .sun, .gloom, .banks { transition: opacity 0.7s }
 
 .fog-haze { --fog: 0.42; --gloom: 0; --sun: 0.9 }

@@ -26,7 +26,7 @@ fn drawn_angle(wind: Bearing) -> F64 {
 
 // With no `fog`, no season is showing, and there's only a haze.
 pub view Air(fog: Fog?, usual_wind: Bearing, wind: Bearing) {
-  <div class="air fog-{fog?.name else "haze"}" aria-hidden="true">
+  <div class="weather fog-{fog?.name else "haze"}" aria-hidden="true">
     <div class="sun"></div>
     <div class="gloom"></div>
     <div class="banks" style.rotate="{drawn_angle(usual_wind)}deg">

@@ -11,7 +11,9 @@ pub view Help() {
   <dialog.Dialog class="help" aria-label="How it works" on.close={keys.set_help(false)}>
     <header>
       <h2>"How it works"</h2>
-      <button class="ghost icon" aria-label="Close" on.click={keys.set_help(false)}><Icon name={icons.x}/></button>
+      <button class="ghost icon" aria-label="Close" on.click={keys.set_help(false)}>
+        <Icon name={icons.x}/>
+      </button>
     </header>
     <div class="topics">
       <section>
@@ -39,8 +41,13 @@ pub view Help() {
       <section>
         <h3>"The report"</h3>
         <p>
-          "A tap is dry if it gives less than people need. That's " <strong>"plumbing"</strong> " if a tank connected to it still held water. "
-          "It's " <strong>"storage"</strong> " if its nets had no tank, or had already overflowed enough to cover it. Otherwise it's " <strong>"collection"</strong> "."
+          "A tap is dry if it gives less than people need. That's "
+          <strong>"plumbing"</strong>
+          " if a tank connected to it still held water. "
+          "It's "
+          <strong>"storage"</strong>
+          " if its nets had no tank, or had already overflowed enough to cover it. Otherwise it's "
+          <strong>"collection"</strong> "."
         </p>
       </section>
     </div>

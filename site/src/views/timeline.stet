@@ -57,10 +57,7 @@ pub view Timeline() {
 
 view Controls() {
   <div class="controls">
-    <button
-      class="primary"
-      on.click={playback.run_or_skip()}
-    >
+    <button class="primary" on.click={playback.run_or_skip()}>
       if playback.is_playing {
         <Icon name={icons.skip_forward}/>
         "Skip to the end"

@@ -1,0 +1,53 @@
+import test_tabs { BrowserTab, css, open_tab, wait }
+import ../hands { click_at, east_of, point, run_to_the_end }
+
+with test_tabs
+
+fn map_width(tab: BrowserTab) -> F64 { tab.bounding_box(css("#works")).width }
+
+test "a click lands on the same ground when the map is zoomed, and a pan builds nothing" {
+  tab = open_tab("/")
+  before = map_width(tab)
+  tab.click("Zoom in")
+  wait(1s)
+  expect map_width(tab).is_near(before * 2.0, 2.0)
+  click_at(tab, 620, 300)
+  expect east_of(tab, "Net 1").is_near(620.0, 2.0)
+
+  left = tab.bounding_box(css("#works")).x
+  point(tab, 450, 350)
+  tab.pointer_down()
+  point(tab, 500, 350)
+  tab.pointer_up()
+  expect tab.bounding_box(css("#works")).x > left + 20.0 and tab.count(css(".wake")) == 1
+}
+
+test "a finger raises a net and drags it, and a pinch builds nothing" {
+  tab = open_tab("/")
+  tab.resize(390, 800)
+  tab.finger_down(css("#works"), 620.0, 200.0)
+  tab.finger_up()
+  tab.finger_down(css("#works"), 620.0, 200.0)
+  tab.finger_move(css("#works"), 700.0, 300.0)
+  tab.finger_up()
+  expect east_of(tab, "Net 1").is_near(700.0, 4.0)
+
+  before = map_width(tab)
+  tab.finger_down(css("#works"), 450.0, 300.0)
+  tab.finger_down(css("#works"), 550.0, 300.0, finger: 2)
+  tab.finger_move(css("#works"), 650.0, 300.0, finger: 2)
+  tab.finger_up(finger: 2)
+  tab.finger_up()
+  expect map_width(tab) > before * 1.3 and tab.count(css(".wake")) == 1
+}
+
+test "the page fits a phone, and no figure in its tables is cut off" {
+  tab = open_tab("/")
+  tab.resize(each(360, 1280), 800)
+  tab.click("Start from an example")
+  run_to_the_end(tab)
+  expect not tab.overflows_horizontally(css("html"))
+  sheet = tab.bounding_box(css(".accounts"))
+  last_column = tab.bounding_box(css("#tanks td:last-child"))
+  expect last_column.x + last_column.width <= sheet.x + sheet.width
+}
