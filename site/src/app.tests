@@ -1,5 +1,10 @@
 import test_tabs { css, open_tab }
-import ./hands { click_at, drag, east_of, pipe_names, place_net_and_tank, point }
+import ./hands {
+  click_at, drag, east_of, open_with, pipe_names, place_net_and_tank, point, run_to_the_end,
+}
+import ./rules/geometry { Spot }
+import ./rules/guide { example_plan }
+import ./rules/plan { Pipe, Plan, most_parts, most_pipes }
 
 with test_tabs
 
@@ -112,4 +117,44 @@ test "dragging the middle of a pipe gives it a bend, and clicking it doesn't" {
   expect tab.count(css(".pipe.chosen")) == 1 and tab.count(css(".bend")) == 0
   drag(tab, (385, 315), (385, 400))
   expect tab.count(css(".bend")) == 1
+}
+
+test "a reload returns to the same village" {
+  tab = open_tab("/")
+  tab.click("El Cuchillo")
+  tab.reload()
+  expect tab.has_text(css(".story"), "This ridge is a knife")
+}
+
+test "a saved plan that can't be read gives an empty map that still works" {
+  tab = open_tab("/")
+  tab.store(:local, "waterworks", each("nonsense", `{"plans": [["caleta", {"tanks": [[1, {}]]}]]}`))
+  tab.reload()
+  tab.click("Start from an example")
+  expect tab.count(css(".pipe")) == 5
+}
+
+test "the largest plan runs a season" {
+  set_time_limit(120s)
+  site = Village.pueblos.site()
+  var plan = Plan {}
+  for i in 0..most_parts {
+    spot = Spot { x: 450 + i % 10 * 50, y: 100 + i / 10 * 80 }
+    _ = if i < 28 { plan.add_net(site, spot, 315) } else { plan.add_tank(site, spot, :barrel) }
+  }
+
+  ids = plan.places(site).keys()
+  for i in 0..most_pipes {
+    _ = plan.add_pipe(site, Pipe { from: ids[i % 43], to: ids[(i + 1 + i / 43 * 4) % 43] })
+  }
+
+  tab = open_with(plan, village: :pueblos)
+  run_to_the_end(tab)
+  expect tab.count(css(".pipe")) == 60 and tab.count(css(".tap-days rect")) == 180
+}
+
+test "clicking about at random breaks nothing" {
+  set_time_limit(120s)
+  tab = open_with(example_plan())
+  tab.run_random_steps(50)
 }

@@ -13,7 +13,9 @@ Saved is Json
 live saved = storage.slot("waterworks", Saved {}, on.outside_change: @history.clear())
 var history = undo.History<Plan>.new()
 
-pub var village = Village.caleta
+// The page opens where it was left, but doesn't follow another tab to a different village.
+live last_opened = storage.slot("village", Village.caleta)
+pub var village: Village = @last_opened.value
 
 // The plan as it looks in the middle of a drag, which is neither saved nor a step to undo.
 var draft: Plan? = none
@@ -28,6 +30,7 @@ pub live can_redo = @history.can_redo()
 pub fn open(chosen: Village) {
   if chosen == @village { return }
   @village = chosen
+  @last_opened.set(chosen)
   @draft = none
   @history.clear()
 }
