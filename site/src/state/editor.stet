@@ -22,7 +22,7 @@ type Grip =
   | part(PartId, offset: Point)
   | pipe(Size)
   | bend(pipe: Size, index: Size)
-  | pipe_start
+  | pipe_start | pipe_end
 
 // A pipe that has been started and not yet ended.
 pub data Run { from: PartId, bends: List<Spot> = [] }
@@ -73,7 +73,7 @@ pub fn press_at(place: Point) {
 }
 
 fn grip_at(place: Point) -> Grip {
-  if @tool == :pipe { return start_run(place) }
+  if @tool == :pipe { return grip_for_pipe(place) }
 
   terrain = workshop.site.terrain
   if @selection is some(:pipe(number))
@@ -94,10 +94,10 @@ fn grip_at(place: Point) -> Grip {
   :ground
 }
 
-fn start_run(place: Point) -> Grip {
-  if @run is not none { return :ground }
-  from = part_at(workshop.works, place) else return :ground
-  @run = Run { from }
+fn grip_for_pipe(place: Point) -> Grip {
+  part = part_at(workshop.works, place) else return :ground
+  if @run is not none { return :pipe_end }
+  @run = Run { from: part }
   :pipe_start
 }
 
@@ -155,8 +155,9 @@ fn finish_press(held: Press, place: Point) {
 // A pipe can be laid with one drag, or with a click on each end. A second click on its start
 // abandons it.
 fn continue_run(run: Run, held: Press, place: Point) {
-  is_first_press = held.grip is :pipe_start
-  if held.has_moved and not is_first_press { return }
+  // A drag that began on bare ground was a pan.
+  if held.has_moved and held.grip is :ground { return }
+
 
   to = part_at(workshop.works, place) else {
     spot = spot_at(place)
@@ -165,7 +166,7 @@ fn continue_run(run: Run, held: Press, place: Point) {
     return
   }
 
-  if to == run.from and is_first_press { return }
+  if to == run.from and held.grip is :pipe_start { return }
   @run = none
   if to == run.from { return }
 

@@ -1,5 +1,5 @@
 import test_tabs { BrowserTab, css, open_tab, wait }
-import ../hands { click_at, east_of, point, run_to_the_end }
+import ../hands { click_at, east_of, place_net_and_tank, point, run_to_the_end }
 
 with test_tabs
 
@@ -50,4 +50,13 @@ test "the page fits a phone, and no figure in its tables is cut off" {
   sheet = tab.bounding_box(css(".accounts"))
   last_column = tab.bounding_box(css("#tanks td:last-child"))
   expect last_column.x + last_column.width <= sheet.x + sheet.width
+}
+
+test "ending a pipe on a tank that was just placed isn't a double click to zoom" {
+  tab = open_tab("/")
+  before = map_width(tab)
+  place_net_and_tank(tab)
+  click_at(tab, 620, 250)
+  click_at(tab, 480, 300)
+  expect tab.count(css(".pipe")) == 1 and map_width(tab) == before
 }
