@@ -40,11 +40,27 @@ fn diagnose(outcome: Outcome, shortage: Shortage) -> Diagnosis {
       story: "The tanks ran out, after overflowing in the fog.",
       advice: "Buy more tank room, to keep what was spilled.",
     }
-    :too_little => poor_catch(outcome, shortage.tap)
+    :too_little => wasted_net(outcome) else poor_catch(outcome, shortage.tap)
     :stranded(link) =>
       pipe_fault(outcome.works, link, cause, "A net's catch never reached its tank, since")
     :held_back(route) => held_back(outcome.works, outcome.days[shortage.day].daytime, route)
   }
+}
+
+// There's no sense in buying another net while one is dripping into the sand.
+fn wasted_net(outcome: Outcome) -> Diagnosis? {
+  for node, part in outcome.works.parts {
+    caught = outcome.caught_by(node)
+    if caught == 0 or outcome.works.reaches_tank(node, :downhill) { continue }
+    return Diagnosis {
+      cause: :collection,
+      story: "Too little reached the tanks. {part.name} spilled all of its {caught.with_commas()} L.",
+      advice: "Give it a pipe that runs down to a tank.",
+      culprit: :part(part.id),
+    }
+  }
+
+  none
 }
 
 // The net that was robbed of the most is named, if it lost a tenth of its catch.

@@ -29,10 +29,19 @@ test "one tap can be short of storage first, and of collection later" {
 test "a net that's robbed is named" {
   var plan = ramp_plan()
   plan.nets[2] = Mesh { spot: Spot { x: 570, y: 100 }, facing: 270 }
-  findings = findings_for(plan)
+  plan.pipes[3] = Pipe { from: :net(2), to: :tank(1) }
+  findings = findings_for(plan, year: :drought)
   expect stories(findings)
-    == ["The nets hadn't caught enough to last. Net 1 lost 350 L to the nets upwind."]
+    == ["The nets hadn't caught enough to last. Net 1 lost 175 L to the nets upwind."]
   expect findings[0].diagnosis.culprit == :part(:net(1))
+}
+
+test "a net that feeds no tank is named before anything else" {
+  var plan = ramp_plan()
+  plan.nets[2] = Mesh { spot: Spot { x: 700, y: 300 }, facing: 270 }
+  findings = findings_for(plan, year: :drought)
+  expect stories(findings) == ["Too little reached the tanks. Net 2 spilled all of its 500 L."]
+  expect findings[0].diagnosis.culprit == :part(:net(2))
 }
 
 test "a pipe that keeps a tank's water from the tap is named" {

@@ -1,7 +1,6 @@
 // Help for someone who's starting out: the steps to a working plan, and an example.
 import ./geometry { Spot }
 import ./harvest { Mesh, aim_of }
-import ./network { Heading }
 import ./plan { Pipe, Plan, Tank }
 import ./works { Works }
 
@@ -23,18 +22,12 @@ pub fn Step.is_done(self, works: Works) -> Bool {
       not nets.is_empty() and nets.all((_, net) => aim_of(net, works.site.wind) >= good_aim)
     :add_tank => not works.plan.tanks.is_empty()
     :pipe_nets => not nets.is_empty() and every node, part in works.parts {
-      part.id is not :net(_) or reaches_tank(works, node, :downhill)
+      part.id is not :net(_) or works.reaches_tank(node, :downhill)
     }
     :pipe_taps => every node, part in works.parts {
-      part.id is not :tap(_) or reaches_tank(works, node, :uphill)
+      part.id is not :tap(_) or works.reaches_tank(node, :uphill)
     }
   }
-}
-
-fn reaches_tank(works: Works, node: Size, heading: Heading) -> Bool {
-  is_open = works.lines.map(line => line.link.flow.capacity > 0)
-  works.network.routes_from(node, heading, is_open)
-    .any(route => works.parts[route.end()].node.is_tank())
 }
 
 // A first plan for Caleta Sola. Its tank is too small on purpose, to give the report something to

@@ -1,7 +1,7 @@
 // A plan as it would be built on its site: surveyed, priced and ready for water.
 import ./geometry { Spot }
 import ./harvest { Catch, Mesh, catch_of }
-import ./network { Link, Network, Node, Role }
+import ./network { Heading, Link, Network, Node, Role }
 import ./plan { PartId, Pipe, Plan, net_price, valve_price }
 import ./sites { Site }
 import ./weather { Night }
@@ -88,6 +88,12 @@ pub fn Works.part(self, id: PartId) -> read Part? { @parts.first_where(part => p
 
 pub fn Works.line(self, number: Size) -> read Line? {
   @lines.first_where(line => line.number == number)
+}
+
+// Whether pipes that can carry water lead from this node to a tank.
+pub fn Works.reaches_tank(self, node: Size, heading: Heading) -> Bool {
+  is_open = @lines.map(line => line.link.flow.capacity > 0)
+  @network.routes_from(node, heading, is_open).any(route => @parts[route.end()].node.is_tank())
 }
 
 // What each part catches on one night, which is nothing unless it's a net.

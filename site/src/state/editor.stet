@@ -22,7 +22,8 @@ type Grip =
   | part(PartId, offset: Point)
   | pipe(Size)
   | bend(pipe: Size, index: Size)
-  | pipe_start | pipe_end
+  | pipe_start
+  | pipe_end
 
 // A pipe that has been started and not yet ended.
 pub data Run { from: PartId, bends: List<Spot> = [] }
@@ -157,7 +158,6 @@ fn finish_press(held: Press, place: Point) {
 fn continue_run(run: Run, held: Press, place: Point) {
   // A drag that began on bare ground was a pan.
   if held.has_moved and held.grip is :ground { return }
-
 
   to = part_at(workshop.works, place) else {
     spot = spot_at(place)
