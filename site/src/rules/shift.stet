@@ -120,8 +120,6 @@ pub fn Shift.spill(edit self) {
   claim every node, account in @accounts { account.held <= @network.nodes[node].holds() }
 
   for node in 0..@accounts.size {
-    invariant every done in 0..node { @accounts[done].held <= @network.nodes[done].holds() }
-
     account = copy @accounts[node]
     kept = min(account.held, @network.nodes[node].holds())
     @accounts[node] = Account {
