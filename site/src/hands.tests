@@ -2,7 +2,7 @@
 import json
 import test_tabs { BrowserTab, css, open_tab }
 import ./drawing/projection { on_ground }
-import ./rules/geometry { Spot }
+import ./rules/geometry { Point, Spot }
 import ./rules/harvest { Mesh }
 import ./rules/plan { Pipe, Plan, Tank }
 import ./rules/sites { Village }
@@ -70,4 +70,13 @@ pub fn simple_plan(net: (Int, Int), tank: (Int, Int), facing: Int) -> Plan {
 pub fn run_to_the_end(tab: BrowserTab) {
   tab.click("Run the season")
   tab.click("Skip to the end")
+}
+
+// The corners of a path that's made of straight lines.
+pub fn corners(tab: BrowserTab, selector: Str) -> List<Point> {
+  path = tab.attribute(css(selector), "d") else panic("{selector} isn't a path")
+  path.replace("M", "").replace("Z", "").split('L').list().map(pair => {
+    numbers = pair.split(' ').list().map(word => word.to_float() else panic("{pair} isn't a point"))
+    Point { x: numbers[0], y: numbers[1] }
+  })
 }

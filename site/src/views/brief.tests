@@ -1,6 +1,8 @@
 import test_tabs { css, open_tab, wait }
 import ../hands { open_with, run_to_the_end }
-import ../rules/plan { TankSize }
+import ../rules/geometry { Spot }
+import ../rules/harvest { Mesh }
+import ../rules/plan { Pipe, TankSize }
 
 with test_tabs
 
@@ -51,4 +53,17 @@ test "leaving during a season gives its medals to the village that earned them" 
   expect tab.count(css(".won")) == 0
   tab.click("Caleta Sola")
   expect tab.texts(css(".won strong")) == ["Running water"] and tab.count(css(".pips i")) == 1
+}
+
+test "getting through the drought leads on to the next village" {
+  var plan = example_with(:large)
+  plan.nets[4] = Mesh { spot: Spot { x: 690, y: 410 }, facing: 240 }
+  plan.pipes[6] = Pipe { from: :net(4), to: :tank(1) }
+  tab = open_with(plan)
+  tab.click("Drought year")
+  run_to_the_end(tab)
+  expect tab.texts(css(".awards li")) == ["Drought-proof"]
+  tab.click("On to Las Jorobas")
+  expect tab.texts(css(".timeline [aria-pressed=true], .story strong"))
+    == ["Ordinary year", "650 L a day"]
 }

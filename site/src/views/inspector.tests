@@ -1,5 +1,6 @@
 import test_tabs { css, open_tab }
-import ../hands { click_at, open_with, simple_plan }
+import ../hands { click_at, corners, open_with, simple_plan }
+import ../rules/geometry { Point, Spot }
 
 with test_tabs
 
@@ -66,4 +67,27 @@ test "undoing a net closes its inspector" {
   expect tab.count(css(".inspector")) == 1
   tab.click("Undo")
   expect tab.count(css(".inspector")) == 0
+}
+
+test "a pipe is drawn from its upper end, on the map and from the side" {
+  tab = open_with(simple_plan((620, 250), (480, 300), 240))
+  tab.click("Select")
+  click_at(tab, 385, 315)
+  on_map = corners(tab, ".pipe.chosen .bore")
+  expect on_map[0].x == 480.0 and on_map[on_map.size - 1].x == 290.0
+
+  from_side = corners(tab, ".side-view .bore")
+  expect from_side[0] == Point { x: 9.0, y: 22.0 }
+  expect from_side[from_side.size - 1] == Point { x: 301.0, y: 88.0 }
+}
+
+test "a bent pipe costs more until it's straightened" {
+  var plan = simple_plan((620, 250), (480, 300), 240)
+  plan.pipes[2].bends = [Spot { x: 290, y: 300 }]
+  tab = open_with(plan)
+  tab.click("Select")
+  click_at(tab, 385, 300)
+  expect tab.texts(css(".detail")) == ["220 m long · $220"]
+  tab.click("Straighten")
+  expect tab.texts(css(".detail")) == ["192 m long · $192"]
 }

@@ -1,5 +1,5 @@
 import test_tabs { BrowserTab, css, open_tab, wait }
-import ../hands { click_at, east_of, place_net_and_tank, point, run_to_the_end }
+import ../hands { click_at, corners, east_of, place_net_and_tank, point, run_to_the_end }
 
 with test_tabs
 
@@ -59,4 +59,16 @@ test "ending a pipe on a tank that was just placed isn't a double click to zoom"
   click_at(tab, 620, 250)
   click_at(tab, 480, 300)
   expect tab.count(css(".pipe")) == 1 and map_width(tab) == before
+}
+
+test "the pointer says what a net would catch, and its wake lies downwind" {
+  tab = open_tab("/")
+  tab.click("El Cuchillo")
+
+  // The summit is above the fog's top, and a new net faces this west wind squarely.
+  point(tab, 790, 292, village: :cuchillo)
+  expect tab.has_text(css(".readout"), "m up · 500 L in thick fog")
+  click_at(tab, 540, 310, village: :cuchillo)
+  easts = corners(tab, ".wake path:last-child").map(corner => corner.x)
+  expect (easts.min() else 0.0).is_near(540.0, 2.0) and (easts.max() else 0.0).is_near(800.0, 2.0)
 }

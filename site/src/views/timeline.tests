@@ -75,3 +75,17 @@ test "the air over the map is that of the day that's shown" {
   tab.type("Day", "8")
   expect tab.count(css(".fog-clear")) == 1
 }
+
+// The chart begins 2332321.., and the three nets have filled the tank by the third night.
+test "the fog's bars follow the year's chart, and spills are marked on their nights" {
+  tab = open_with(example_plan())
+  heights =
+    List.filled_by(7, i => tab.attribute(css(".fogs rect:nth-child({i + 1})"), "height") else "")
+  expect heights.join("") == "2332321" and tab.count(css(".fogs rect")) == 35
+  run_to_the_end(tab)
+  expect tab.count(css(".spill[x='1.08']")) == 0 and tab.count(css(".spill[x='2.08']")) == 1
+  expect tab.count(css(".spill[x='7.08']")) == 0
+
+  tab.click("Drought year")
+  expect tab.has_text(css(".today"), "The longest clear spell is 11 days.")
+}
