@@ -18,7 +18,8 @@ path { stroke-linecap: round; stroke-linejoin: round }
 .flow-marks { fill: none; stroke: #e6f7ff; stroke-width: var(--bore); stroke-dasharray: 2 10 }
 
 @media (prefers-reduced-motion: no-preference) {
-  .flow-marks { animation: flow 0.4s linear infinite }
+  /* This lasts a little longer than a season, so that a page left open comes to rest. */
+  .flow-marks { animation: flow 0.4s linear 40 }
 }
 
 @keyframes flow { to { stroke-dashoffset: -12 } }
