@@ -30,6 +30,14 @@ test "another tap's overflow doesn't explain a shortage" {
   expect reasons(piped(nodes, [(0, 1), (2, 3), (3, 4)]), [200, 0]) == [:too_little]
 }
 
+// The first net feeds both taps, and overflows only enough to explain one of their shortages.
+test "which net's overflow explains a shortage doesn't depend on which was piped first" {
+  nodes = [net(400), net(400), tank(300, 200), tank(300, 200), tap(100, 200), tap(150, 200)]
+  (first, second) = each((Size(0), Size(1)), (Size(1), Size(0)))
+  network = piped(nodes, [(first, 2), (second, 2), (0, 3), (2, 4), (3, 5)])
+  expect reasons(network, [600, 0]) == [:tanks_full, :too_little]
+}
+
 test "a blocked pipe below a tank with water is plumbing, down to the last liter" {
   expect reasons(line(1000, blocked: [1]), [1]) == [:held_back(Route { stops: [2, 1], links: [1] })]
   expect reasons(line(1000, blocked: [1]), [0]) == [:too_little]
