@@ -1,0 +1,149 @@
+// Seasons on crowded plans, compared with a slow and plain reading of README.md's rules.
+import random
+import ./findings { findings_of }
+import ./geometry { Spot }
+import ./harvest { Mesh }
+import ./outcome { Outcome }
+import ./plan { PartId, Pipe, Plan, Tank }
+import ./samples { ramp_site }
+import ./sites { Site, Tap }
+import ./terrain { Terrain }
+import ./works { Works }
+
+// The parts stand on a grid, so that many routes are equally long. The slope is gentle enough for
+// pipes to reach their limits. Nets and tanks are placed out of order, as after a removal.
+fn crowded_works(edit rng: random.Rng) -> Works {
+  var site = Site {
+    ..ramp_site,
+    terrain: Terrain { shore: -9000.0, slope: 0.03 },
+    taps: [],
+    ordinary_chart: "33333....31..2..",
+  }
+
+  var plan = Plan {}, numbers = List.filled_by(15, i => Size(i + 1))
+  rng.shuffle(edit numbers)
+  for i, number in numbers {
+    (column, row) = (i / 3, i % 3)
+    spot = Spot { x: 100 + column * 200, y: 100 + row * 150 }
+    match column + rng.below(4) {
+      0 | 1 | 2 => site.taps.push(Tap { name: "Tap {i}", spot, needs: 100 + rng.below(300) })
+      3 | 5 => plan.tanks[number] = Tank { spot, size: :barrel }
+      else => plan.nets[number] = Mesh { spot, facing: 270 }
+    }
+  }
+
+  places = plan.places(site)
+  var pipes = List<Pipe>()
+  for from, start in places {
+    for to, end in places {
+      if (start.x, start.y) >= (end.x, end.y) or start.distance_to(end) > 430.0 { continue }
+      if not rng.chance(if end.x - start.x == 200 { 0.5 } else { 0.1 }) { continue }
+      bend = Spot { x: (start.x + end.x) / 2, y: rng.below(600) }
+      bends: List<Spot> = if rng.chance(0.15) { [bend] } else { [] }
+      pipes.push(Pipe { from, to, bends, bore: if rng.chance(0.2) { :wide } else { :thin } })
+    }
+  }
+
+  Works(site, laid_at_random(plan, pipes, edit rng))
+}
+
+fn laid_at_random(plan: Plan, take pipes: List<Pipe>, edit rng: random.Rng) -> Plan {
+  rng.shuffle(edit pipes)
+  var laid = Plan { ..plan, pipes: Map() }
+  for i, pipe in pipes { laid.pipes[i + 1] = pipe }
+  laid
+}
+
+// `stops` has the kind and the number of each part on the way.
+data Way { end: Size, meters: Int = 0, lines: List<Size> = [], stops: List<(Int, Int)> = [] }
+
+table kind_and_number(id: PartId) -> (Int, Int) {
+  :net(number)  => (0, number)
+  :tank(number) => (1, number)
+  :tap(number)  => (2, number)
+}
+
+fn ways_on(works: Works, way: Way, is_downhill: Bool) -> List<Way> {
+  var ways: List<Way> = [way]
+  for index, line in works.lines {
+    (upper, lower) = (line.link.upper, line.link.lower)
+    (from, to) = if is_downhill { (upper, lower) } else { (lower, upper) }
+    if from != way.end or line.link.flow.capacity == 0 { continue }
+    longer = Way {
+      end: to,
+      meters: way.meters + line.link.profile.length,
+      lines: way.lines + [index],
+      stops: way.stops + [kind_and_number(works.parts[to].id)],
+    }
+
+    ways.append(ways_on(works, longer, is_downhill))
+  }
+
+  ways
+}
+
+// Every way from a net or a tap to a tank, in the order that water tries them.
+fn ways_to_tanks(works: Works, start: Size, is_downhill: Bool) -> List<Way> {
+  ways_on(works, Way { end: start }, is_downhill)
+    .filter(way => works.parts[way.end].id is :tank(_))
+    .sorted_by(way => (way.meters, kind_and_number(works.parts[way.end].id), way.stops))
+}
+
+// `amounts` has what each net caught, or what each tap needs. Returns what each line carried.
+fn model_shift(works: Works, edit levels: List<Int>, amounts: [Int], is_night: Bool) -> List<Int> {
+  var carried: List<Int> = List.filled(works.lines.size, 0)
+  for start in List.filled_by(amounts.size, i => i).sorted_by(i => works.parts[i].node.height) {
+    var left = amounts[start]
+    if left == 0 { continue }
+    for way in ways_to_tanks(works, start, is_night) {
+      room = works.parts[way.end].node.holds() - levels[way.end]
+      var liters = min(left, if is_night { room } else { levels[way.end] })
+      for line in way.lines {
+        liters = min(liters, works.lines[line].link.flow.capacity - carried[line])
+      }
+
+      for line in way.lines { carried[line] += liters }
+      levels[way.end] += if is_night { liters } else { -liters }
+      left -= liters
+    }
+  }
+
+  carried
+}
+
+test "water always takes the shortest route that can still carry it" (seed: u32) {
+  var rng = random.new(seed)
+  works = crowded_works(edit rng)
+  var levels: List<Int> = List.filled(works.parts.size, 0)
+  for day in Outcome(works, :ordinary).days {
+    caught = day.night.accounts.map(account => Int(account.caught))
+    needs = works.parts.map(part => Int(part.node.needs()))
+    for (shift, amounts, is_night) in [(day.night, caught, true), (day.daytime, needs, false)] {
+      carried = model_shift(works, edit levels, amounts, is_night)
+      expect shift.levels().map(liters => Int(liters)) == levels
+      expect shift.passages.map(passage => Int(passage.liters)) == carried
+    }
+  }
+}
+
+// A pipe's number says when it was laid, so the report is compared by its words, which name it.
+fn report_of(outcome: Outcome) -> List<Text> {
+  findings_of(outcome).map(finding => {
+    diagnosis = finding.diagnosis
+    days = finding.days.map(day => "{day}").join(" ")
+    "{finding.tap}, {diagnosis.cause.label}, {days}: {diagnosis.story} {diagnosis.advice}"
+  })
+}
+
+test "the order in which the pipes were laid changes nothing in a season" (seed: u32) {
+  var rng = random.new(seed)
+  works = crowded_works(edit rng)
+  relaid = Works(works.site, laid_at_random(works.plan, works.plan.pipes.values(), edit rng))
+  (one, other) = (Outcome(works, :ordinary), Outcome(relaid, :ordinary))
+  for i, day in one.days {
+    expect day.night.accounts == other.days[i].night.accounts
+    expect day.daytime.accounts == other.days[i].daytime.accounts
+  }
+
+  expect report_of(one) == report_of(other)
+}
