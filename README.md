@@ -36,6 +36,16 @@ valves. The fall that's left sets how much it carries in a night, or in a day.
 the nearest tank below it and then the next, and the rest is spilled. By day the taps draw on the
 nearest tanks above them, and the lowest tap goes first.
 
+**The nearest tank is the one with the fewest meters of pipe on the way.** Add up the lengths that
+the page shows for the pipes, bends included. Water takes the shortest route that can still carry
+any in that night or day. When its tank is full (or, for a tap, empty), or one of its pipes reaches
+its limit, the next shortest is used. The order in which the pipes were laid changes nothing.
+
+- Of two tanks that are equally near, the one with the lower number goes first.
+- Of two equally long routes to one tank, follow both from the net or the tap to where they part.
+  Water takes the one that goes on to a net before a tank, to a tank before a tap, and otherwise to
+  the lower number. Taps count in the order that the timeline lists them.
+
 **A dry tap is blamed on plumbing only if a tank connected to it still held water.** Otherwise it's
 storage if its nets had no tank, or had already overflowed enough to cover the shortage. Anything
 else is collection.
@@ -74,8 +84,10 @@ return, so they don't rule out a panic or an endless loop.
 - Water isn't spilled or held back while a pipe could take it where it's wanted, and plumbing is
   always blamed when a connected tank has water. Both are compared with plain models on generated
   networks.
-- The order in which tanks fill and taps draw, that each tank starts a day with its own water, and
-  the choice between storage and collection.
+- The order in which tanks fill and taps draw, and that each tank starts a day with its own water.
+  Whole seasons on generated plans are compared with a model that lists every route.
+- That laying the same pipes in another order gives the same season and the same report.
+- The choice between storage and collection.
 - What a net catches, what things cost, the report's wording, and that every medal can be won.
 - All that the page draws and does. Its tests use a mouse, fingers and keys, and most of them need
   Chromium.

@@ -1,6 +1,7 @@
-import ./network { Network }
+import ./hydraulics { Profile }
+import ./network { Link, Network }
 import ./samples { Sketch, Step, joined_to, net, piped, season_of, tank, tap }
-import ./season { totals }
+import ./season { run_season, totals }
 
 fn reasons(network: Network, nights: [Liters]) -> List<Reason> {
   find_shortages(season_of(network, nights)).map(shortage => shortage.reason)
@@ -36,6 +37,20 @@ test "which net's overflow explains a shortage doesn't depend on which was piped
   (first, second) = each((Size(0), Size(1)), (Size(1), Size(0)))
   network = piped(nodes, [(first, 2), (second, 2), (0, 3), (2, 4), (3, 5)])
   expect reasons(network, [600, 0]) == [:tanks_full, :too_little]
+}
+
+test "the overflow that's the fewest pipes away is used first, however long those pipes are" {
+  nodes = [
+    net(400), net(400), tank(300, 200), tank(300, 200), tap(100, 200), tap(150, 200), net(450),
+  ]
+
+  short = piped(nodes, [(1, 2), (6, 1), (6, 3), (2, 4), (3, 5)])
+  long = Link(0, 2, Profile { heights: [400, 300], length: 2000 }, :wide, false)
+  network = Network { ..short, links: short.links + [long] }
+
+  // The first net's overflow explains the lower tap, which leaves the last net's for the other.
+  days = run_season(Frozen.of(network), [[400, 0, 0, 0, 0, 0, 400], [0, 0, 0, 0, 0, 0, 0]])
+  expect find_shortages(days).map(shortage => shortage.reason) == [:tanks_full, :tanks_full]
 }
 
 test "a blocked pipe below a tank with water is plumbing, down to the last liter" {

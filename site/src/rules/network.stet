@@ -2,7 +2,9 @@
 import ./hydraulics { Bore, Flow, Height, Liters, Profile, flow_through, has_height_to_flow }
 
 pub type Role = net | tank(holds: Liters) | tap(needs: Liters)
-pub data Node { role: Role, height: Height }
+
+// `number` tells the node from the others of its kind.
+pub data Node { role: Role, number: Size, height: Height }
 
 pub fn Node.is_tank(self) -> Bool { @role is :tank(_) }
 
@@ -14,6 +16,15 @@ pub fn Node.holds(self) -> Liters {
 // How much people come to draw from the node each day.
 pub fn Node.needs(self) -> Liters {
   if @role is :tap(liters) { liters } else { 0 }
+}
+
+// Ties go to a net before a tank, to a tank before a tap, and then to the lower number.
+fn Node.rank(self) -> (Int, Size) {
+  match @role {
+    :net => (0, @number)
+    :tank(_) => (1, @number)
+    :tap(_) => (2, @number)
+  }
 }
 
 // A pipe, which runs from the node `upper` to the node `lower`.
@@ -46,6 +57,13 @@ pub fn Route.end(self) -> Size { @stops[@links.size] }
 
 pub type Heading = downhill | uphill | either_way
 
+// A route is as long as its meters of pipe, or as the count of its pipes.
+pub type Measure = meters | pipes
+
+fn Link.length(self, measure: Measure) -> Size {
+  if measure == :meters { @profile.length } else { 1 }
+}
+
 pub spec fn Network.joins(self, link: Size, one: Size, other: Size) -> Bool {
   link < @links.size
     and (@links[link].upper == one and @links[link].lower == other
@@ -58,35 +76,62 @@ pub spec fn Network.is_walk_from(self, start: Size, route: Route) -> Bool {
   }
 }
 
-// Gives a route to each node that can be reached by open pipes, starting with the nearest, which
-// is `start` itself.
-pub fn Network.routes_from(self, start: Size, heading: Heading, is_open: [Bool]) -> List<Route> {
+// Gives the shortest route to each node that can be reached by open pipes, starting with the
+// nearest, which is `start` itself. The nodes' ranks settle ties, so the links' order never does.
+pub fn Network.routes_from(
+  self,
+  start: Size,
+  heading: Heading,
+  is_open: [Bool],
+  measure: Measure = :meters,
+) -> List<Route> {
   require start < @nodes.size and is_open.size == @links.size
   claim every route in result { @is_walk_from(start, route) }
 
-  var routes: List<Route> = [Route { stops: [start], links: [] }]
-  var is_reached = List.filled_by(@nodes.size, node => node == start)
-  var done = 0
-  while done < routes.size {
-    route = copy routes[done]
+  var best: List<Found?> = List.filled(@nodes.size, none)
+  best[start] = Found { route: Route { stops: [start], links: [] }, length: 0 }
+  var waiting: List<Size> = [start]
+  while not waiting.is_empty() {
+    node = waiting.remove(0)
+    here = copy best[node] else panic("a node waits only once it has a route")
     for index, link in @links {
-      next = link.crossed_from(route.end(), heading) else continue
-      if is_reached[next] or not is_open[index] { continue }
-      is_reached[next] = true
-      routes.push(Route { stops: route.stops + [next], links: route.links + [index] })
-    }
+      next = link.crossed_from(node, heading) else continue
+      if not is_open[index] { continue }
+      onward = Found {
+        route: Route { stops: here.route.stops + [next], links: here.route.links + [index] },
+        length: here.length + link.length(measure),
+      }
 
-    done += 1
+      if best[next] is some(known) and not @is_better(onward, known) { continue }
+      best[next] = onward
+      if not waiting.has(next) { waiting.push(next) }
+    }
   }
 
-  routes
+  best
+    .filter_map(found => found)
+    .sorted_by(found => (found.length, @nodes[found.route.end()].rank()))
+    .map(found => found.route)
 }
 
-// The same, by any pipe, whether or not water can get through it.
+data Found { route: Route, length: Int }
+
+// Two routes that are equally long are compared at the first stop where they differ.
+fn Network.is_better(self, one: Found, other: Found) -> Bool {
+  if one.length != other.length { return one.length < other.length }
+  @ranks_along(one.route) < @ranks_along(other.route)
+}
+
+fn Network.ranks_along(self, route: Route) -> List<(Int, Size)> {
+  route.stops.map(node => @nodes[node].rank())
+}
+
+// The routes by any pipe, whether or not water can get through it. These are for tracing a
+// shortage, which looks first at what's the fewest pipes away.
 pub fn Network.all_routes_from(self, start: Size, heading: Heading) -> List<Route> {
   require start < @nodes.size
 
-  @routes_from(start, heading, List.filled(@links.size, true))
+  @routes_from(start, heading, List.filled(@links.size, true), measure: :pipes)
 }
 
 fn Link.crossed_from(self, node: Size, heading: Heading) -> Size? {

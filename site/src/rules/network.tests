@@ -17,6 +17,18 @@ test "a route never crosses a closed pipe" {
   expect ends(fork().routes_from(0, :downhill, [true, false, true])) == [0, 1, 3]
 }
 
+test "of two equally long routes, the one that parts toward a net, or a lower number, is taken" {
+  pipes: List<(Size, Size)> = [(0, 1), (1, 3), (0, 2), (2, 3)]
+  laid = each(pipes, pipes.reversed())
+  for (first, second, stop) in [
+    (net(200), net(210), 1), (tank(200, 0), net(210), 2), (tap(200, 0), tank(210, 0), 2),
+  ] {
+    network = piped([net(300), first, second, tank(100, 1000)], laid)
+    expect network.routes_from(0, :downhill, [true; 4])[3].stops == [0, stop, 3]
+    expect network.routes_from(3, :uphill, [true; 4])[3].stops == [3, stop, 0]
+  }
+}
+
 test "every node that's joined is found, once" (sketch: Sketch, start: Place) {
   network = sketch.network()
   expect ends(network.all_routes_from(start, :either_way)).sorted() == joined_to(network, start)

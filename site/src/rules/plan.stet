@@ -24,6 +24,12 @@ pub table TankSize | liters: Liters | price: Int {
 // Nets and tanks have the numbers that the player sees. A tap has its position in the site's list.
 pub type PartId = net(Size) | tank(Size) | tap(Size)
 
+pub fn PartId.number(self) -> Size {
+  match self {
+    :net(number) | :tank(number) | :tap(number) => number
+  }
+}
+
 // Anything that can be chosen on the map.
 pub type Item = part(PartId) | pipe(Size)
 

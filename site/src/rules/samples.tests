@@ -8,12 +8,17 @@ import ./season { Day, run_season }
 import ./sites { Site, Tap }
 import ./terrain { Terrain }
 
-pub fn net(height: Height) -> Node { Node { role: :net, height } }
-pub fn tank(height: Height, holds: Liters) -> Node { Node { role: :tank(holds), height } }
-pub fn tap(height: Height, needs: Liters) -> Node { Node { role: :tap(needs), height } }
+pub fn net(height: Height) -> Node { Node { role: :net, number: 0, height } }
 
-// Joins the nodes by thin hoses of 400 m, so a fall of 104 m carries 1,000 L, and one of 29 m
-// carries 500 L. The hoses at the positions in `blocked` cross a mountain.
+pub fn tank(height: Height, holds: Liters) -> Node {
+  Node { role: :tank(holds), number: 0, height }
+}
+
+pub fn tap(height: Height, needs: Liters) -> Node { Node { role: :tap(needs), number: 0, height } }
+
+// Numbers the nodes by their positions, and joins them by thin hoses of 400 m, so a fall of 104 m
+// carries 1,000 L, and one of 29 m carries 500 L. The hoses at the positions in `blocked` cross a
+// mountain.
 pub fn piped(nodes: List<Node>, pipes: [(Size, Size)], blocked: [Size] = []) -> Network {
   var links = List<Link>()
   for index, (one, other) in pipes {
@@ -30,7 +35,7 @@ pub fn piped(nodes: List<Node>, pipes: [(Size, Size)], blocked: [Size] = []) -> 
     )
   }
 
-  Network { nodes, links }
+  Network { nodes: List.filled_by(nodes.size, number => Node { ..nodes[number], number }), links }
 }
 
 // A generated network has six nodes, which is few enough for its pipes to meet.

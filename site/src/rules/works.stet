@@ -59,7 +59,13 @@ fn parts_of(site: Site, plan: Plan) -> List<Part> {
 }
 
 fn stand(site: Site, id: PartId, name: Str, spot: Spot, role: Role, price: Int) -> Part {
-  Part { id, name, spot, node: Node { role, height: site.terrain.height(spot) }, price }
+  Part {
+    id,
+    name,
+    spot,
+    node: Node { role, number: id.number(), height: site.terrain.height(spot) },
+    price,
+  }
 }
 
 fn lay(site: Site, parts: [Part], number: Size, pipe: Pipe) -> Line? {

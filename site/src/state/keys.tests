@@ -61,6 +61,7 @@ test "the help opens and closes, and the shortcuts rest while it's open" {
   tab = open_tab("/")
   tab.click("How it works")
   expect tab.has_text(role(:dialog), "Fog begins at the dotted line, 120 m up")
+  expect tab.has_text(role(:dialog), "The nearest tank is the one with the fewest meters of pipe")
   tab.press("t")
   tab.press("escape")
   expect tab.count(css("dialog")) == 0 and tab.texts(css(".toolbar [aria-pressed=true]")) == ["Net"]

@@ -35,7 +35,9 @@ pub view Help() {
         <h3>"Tanks and taps"</h3>
         <p>
           "Tanks start empty. At night, a net fills the nearest tank below it and then the next, and the rest is spilled. "
-          "By day the taps draw on the nearest tanks above them, and the lowest tap goes first."
+          "By day the taps draw on the nearest tanks above them, and the lowest tap goes first. "
+          "The nearest tank is the one with the fewest meters of pipe on the way, bends included, by a route that can still carry water. "
+          "If two are equally near, the lower number goes first."
         </p>
       </section>
       <section>
