@@ -71,6 +71,10 @@ return, so they don't rule out a panic or an endless loop.
 - A pipe is open just when it clears the ground and has fall left after friction and air. One with
   valves, or one that never climbs, loses nothing to air. Finding the humps, and the size of the
   limit, are only tested.
+- Each time a route is chosen for a net or a tap, it can still carry water, and its end has room
+  or has water. No other such route is shorter, or as short and to a tank with a lower number, and
+  one is chosen whenever there is one. Sending the water along it, and the tie between two routes
+  to one tank, are only tested.
 - In each night and each day, and over a season, what was collected equals what's stored, used and
   spilled. The totals that are worked out for the page are those same sums. At the end of a day no
   tank is over its size, nothing else holds water, and no tap has given more than its need.
@@ -84,8 +88,9 @@ return, so they don't rule out a panic or an endless loop.
 - Water isn't spilled or held back while a pipe could take it where it's wanted, and plumbing is
   always blamed when a connected tank has water. Both are compared with plain models on generated
   networks.
-- The order in which tanks fill and taps draw, and that each tank starts a day with its own water.
-  Whole seasons on generated plans are compared with a model that lists every route.
+- The order in which nets and taps take their turns, how much goes by each route, and that each tank
+  starts a day with its own water. Whole seasons on generated plans are compared with a model that
+  lists every route.
 - That laying the same pipes in another order gives the same season and the same report.
 - The choice between storage and collection.
 - What a net catches, what things cost, the report's wording, and that every medal can be won.

@@ -76,6 +76,30 @@ pub spec fn Network.is_walk_from(self, start: Size, route: Route) -> Bool {
   }
 }
 
+// The route is a walk that keeps to its heading, and to open pipes.
+pub spec fn Network.is_open_walk(
+  self,
+  start: Size,
+  heading: Heading,
+  is_open: [Bool],
+  route: Route,
+) -> Bool {
+  @is_walk_from(start, route) and every i, link in route.links {
+    is_open[link] and @links[link].crossed_from(route.stops[i], heading) == route.stops[i + 1]
+  }
+}
+
+pub spec fn Network.length_of(self, links: [Size], measure: Measure) -> Int {
+  links.sum(link => Int(@links[link].length(measure)))
+}
+
+// The first route is the shorter, or is as long and doesn't end at a node of later rank.
+pub spec fn Network.is_as_near(self, one: Route, other: Route, measure: Measure) -> Bool {
+  (length, other_length) = (@length_of(one.links, measure), @length_of(other.links, measure))
+  length < other_length
+    or length == other_length and @nodes[one.end()].rank() <= @nodes[other.end()].rank()
+}
+
 // Gives the shortest route to each node that can be reached by open pipes, starting with the
 // nearest, which is `start` itself. The nodes' ranks settle ties, so the links' order never does.
 pub fn Network.routes_from(
@@ -86,15 +110,102 @@ pub fn Network.routes_from(
   measure: Measure = :meters,
 ) -> List<Route> {
   require start < @nodes.size and is_open.size == @links.size
-  claim every route in result { @is_walk_from(start, route) }
+  claim every route in result { @is_open_walk(start, heading, is_open, route) }
+  claim every later in 0..result.size {
+    every earlier in 0..later { @is_as_near(result[earlier], result[later], measure) }
+  }
+
+  claim every other: Route {
+    if @is_open_walk(start, heading, is_open, other) {
+      any route in result {
+        route.end() == other.end() and @is_as_near(route, other, measure)
+      }
+    }
+  }
+
+  best = @search(start, heading, is_open, measure)
+  prove every other: Route {
+    if @is_open_walk(start, heading, is_open, other) {
+      best[other.end()] is some(found) and found.length <= @length_of(other.links, measure)
+    }
+  } by {
+    if @is_open_walk(start, heading, is_open, other) {
+      no_walk_is_shorter(self, start, heading, is_open, measure, best, other, other.links.size)
+    }
+  }
+
+  best
+    .filter_map(found => found)
+    .sorted_by(found => (found.length, @nodes[found.route.end()].rank()))
+    .map(found => found.route)
+}
+
+data Found { route: Route, length: Int }
+
+// Finds the best route to each node. A node waits to be gone on from whenever its route improves.
+fn Network.search(
+  self,
+  start: Size,
+  heading: Heading,
+  is_open: [Bool],
+  measure: Measure,
+) -> List<Found?> {
+  require start < @nodes.size and is_open.size == @links.size
+  claim result.size == @nodes.size and result[start] is some(origin) and origin.length <= 0
+  claim every node, entry in result {
+    if entry is some(found) {
+      @is_open_walk(start, heading, is_open, found.route)
+        and found.route.end() == node
+        and found.length == @length_of(found.route.links, measure)
+    }
+  }
+
+  claim every node in 0..@nodes.size {
+    every index, link in @links {
+      if is_open[index] { is_no_shortcut(result, node, link, heading, measure) }
+    }
+  }
 
   var best: List<Found?> = List.filled(@nodes.size, none)
   best[start] = Found { route: Route { stops: [start], links: [] }, length: 0 }
   var waiting: List<Size> = [start]
   while not waiting.is_empty() {
+    invariant best.size == @nodes.size and best[start] is some(origin) and origin.length <= 0
+    invariant every at, entry in best {
+      if entry is some(found) {
+        @is_open_walk(start, heading, is_open, found.route)
+          and found.route.end() == at
+          and found.length == @length_of(found.route.links, measure)
+      }
+    }
+
+    invariant every at in 0..@nodes.size {
+      waiting.has(at) or every i, pipe in @links {
+        if is_open[i] { is_no_shortcut(best, at, pipe, heading, measure) }
+      }
+    }
+
     node = waiting.remove(0)
     here = copy best[node] else panic("a node waits only once it has a route")
     for index, link in @links {
+      invariant best.size == @nodes.size and best[start] is some(origin) and origin.length <= 0
+      invariant every at, entry in best {
+        if entry is some(found) {
+          @is_open_walk(start, heading, is_open, found.route)
+            and found.route.end() == at
+            and found.length == @length_of(found.route.links, measure)
+        }
+      }
+
+      invariant best[node] is some(now) and now.length == here.length
+      invariant every at in 0..@nodes.size {
+        waiting.has(at) or every i, pipe in @links {
+          if is_open[i] and (at != node or i < index) {
+            is_no_shortcut(best, at, pipe, heading, measure)
+          }
+        }
+      }
+
       next = link.crossed_from(node, heading) else continue
       if not is_open[index] { continue }
       onward = Found {
@@ -109,12 +220,50 @@ pub fn Network.routes_from(
   }
 
   best
-    .filter_map(found => found)
-    .sorted_by(found => (found.length, @nodes[found.route.end()].rank()))
-    .map(found => found.route)
 }
 
-data Found { route: Route, length: Int }
+// Going on from the node by this link wouldn't shorten the route to its other end.
+spec fn is_no_shortcut(
+  best: [Found?],
+  node: Size,
+  link: Link,
+  heading: Heading,
+  measure: Measure,
+) -> Bool {
+  if best[node] is some(here) and link.crossed_from(node, heading) is some(next) {
+    best[next] is some(there) and there.length <= here.length + link.length(measure)
+  } else {
+    true
+  }
+}
+
+// Where no one link is a shortcut, no walk is, however many of its steps are taken.
+proof fn no_walk_is_shorter(
+  network: Network,
+  start: Size,
+  heading: Heading,
+  is_open: [Bool],
+  measure: Measure,
+  best: [Found?],
+  walk: Route,
+  steps: Size,
+) {
+  require best.size == network.nodes.size and is_open.size == network.links.size
+  require start < best.size and best[start] is some(origin) and origin.length <= 0
+  require every node in 0..best.size {
+    every index, link in network.links {
+      if is_open[index] { is_no_shortcut(best, node, link, heading, measure) }
+    }
+  }
+
+  require network.is_open_walk(start, heading, is_open, walk) and steps <= walk.links.size
+  claim best[walk.stops[steps]] is some(found)
+    and found.length <= network.length_of(walk.links[..steps], measure)
+
+  if steps > 0 {
+    no_walk_is_shorter(network, start, heading, is_open, measure, best, walk, steps - 1)
+  }
+}
 
 // Two routes that are equally long are compared at the first stop where they differ.
 fn Network.is_better(self, one: Found, other: Found) -> Bool {

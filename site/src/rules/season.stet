@@ -1,6 +1,6 @@
 // Where the water goes, night by night and day by day.
 import ./hydraulics { Liters }
-import ./network { Network }
+import ./network { Heading, Network, Route }
 import ./shift { Shift }
 
 // Fog comes at night, while the taps are shut, so only what reaches a tank is there by day.
@@ -114,8 +114,7 @@ fn fill_tanks(edit shift: Shift, net: Size) {
   claim shift.continues(old shift)
 
   while shift.accounts[net].held > 0 {
-    routes = shift.network.routes_from(net, :downhill, open_pipes(shift))
-    route = routes.first_where(route => room_in(shift, route.end()) > 0) else return
+    route = route_to_nearest(shift, net, :downhill) else return
     send_down(edit shift, route.links, min(shift.accounts[net].held, room_in(shift, route.end())))
   }
 }
@@ -127,11 +126,59 @@ fn draw_water(edit shift: Shift, tap: Size) {
   loop {
     wanted = shift.network.nodes[tap].needs() - shift.accounts[tap].used
     if wanted == 0 { return }
-    routes = shift.network.routes_from(tap, :uphill, open_pipes(shift))
-    route = routes.first_where(route => shift.accounts[route.end()].held > 0) else return
+    route = route_to_nearest(shift, tap, :uphill) else return
     send_down(edit shift, route.links.reversed(), min(wanted, shift.accounts[route.end()].held))
     shift.use_water(tap)
   }
+}
+
+// Leads down from a net to a tank with room, or up from a tap to a tank with water.
+fn route_to_nearest(shift: Shift, start: Size, heading: Heading) -> Route? {
+  require heading != :either_way
+  claim if result is some(route) { could_serve(shift, start, heading, route) }
+  claim every other: Route {
+    if could_serve(shift, start, heading, other) {
+      result is some(route) and not goes_before(shift.network, other, route)
+    }
+  }
+
+  routes = shift.network.routes_from(start, heading, open_pipes(shift))
+  routes.first_where(route => if heading == :downhill {
+    room_in(shift, route.end()) > 0
+  } else {
+    shift.accounts[route.end()].held > 0
+  })
+}
+
+// Every pipe on the route runs the right way and is under its limit, and the route's end could take
+// water from a net above, or give it to a tap below.
+spec fn could_serve(shift: Shift, start: Size, heading: Heading, route: Route) -> Bool {
+  (network, end) = (shift.network, route.end())
+  network.is_walk_from(start, route)
+    and (every i, index in route.links {
+      link = network.links[index]
+      shift.passages[index].liters < link.flow.capacity
+        and route.stops[i] == if heading == :downhill { link.upper } else { link.lower }
+    })
+    and if heading == :downhill {
+      shift.accounts[end].held < network.nodes[end].holds()
+    } else {
+      shift.accounts[end].held > 0
+    }
+}
+
+spec fn meters_along(network: Network, route: Route) -> Int {
+  route.links.sum(link => Int(network.links[link].profile.length))
+}
+
+// The first route has fewer meters of pipe, or has as many and ends at a tank with a lower number.
+spec fn goes_before(network: Network, one: Route, other: Route) -> Bool {
+  (end, other_end) = (network.nodes[one.end()], network.nodes[other.end()])
+  meters_along(network, one) < meters_along(network, other)
+    or meters_along(network, one) == meters_along(network, other)
+      and end.is_tank()
+      and other_end.is_tank()
+      and end.number < other_end.number
 }
 
 // Sends `most` liters down a chain of pipes, or as much as its tightest pipe can still carry.
