@@ -151,15 +151,7 @@ fn Network.search(
   measure: Measure,
 ) -> List<Found?> {
   require start < @nodes.size and is_open.size == @links.size
-  claim result.size == @nodes.size and result[start] is some(origin) and origin.length <= 0
-  claim every node, entry in result {
-    if entry is some(found) {
-      @is_open_walk(start, heading, is_open, found.route)
-        and found.route.end() == node
-        and found.length == @length_of(found.route.links, measure)
-    }
-  }
-
+  claim @has_true_routes(result, start, heading, is_open, measure)
   claim every node in 0..@nodes.size {
     every index, link in @links {
       if is_open[index] { is_no_shortcut(result, node, link, heading, measure) }
@@ -170,15 +162,7 @@ fn Network.search(
   best[start] = Found { route: Route { stops: [start], links: [] }, length: 0 }
   var waiting: List<Size> = [start]
   while not waiting.is_empty() {
-    invariant best.size == @nodes.size and best[start] is some(origin) and origin.length <= 0
-    invariant every at, entry in best {
-      if entry is some(found) {
-        @is_open_walk(start, heading, is_open, found.route)
-          and found.route.end() == at
-          and found.length == @length_of(found.route.links, measure)
-      }
-    }
-
+    invariant @has_true_routes(best, start, heading, is_open, measure)
     invariant every at in 0..@nodes.size {
       waiting.has(at) or every i, pipe in @links {
         if is_open[i] { is_no_shortcut(best, at, pipe, heading, measure) }
@@ -188,15 +172,7 @@ fn Network.search(
     node = waiting.remove(0)
     here = copy best[node] else panic("a node waits only once it has a route")
     for index, link in @links {
-      invariant best.size == @nodes.size and best[start] is some(origin) and origin.length <= 0
-      invariant every at, entry in best {
-        if entry is some(found) {
-          @is_open_walk(start, heading, is_open, found.route)
-            and found.route.end() == at
-            and found.length == @length_of(found.route.links, measure)
-        }
-      }
-
+      invariant @has_true_routes(best, start, heading, is_open, measure)
       invariant best[node] is some(now) and now.length == here.length
       invariant every at in 0..@nodes.size {
         waiting.has(at) or every i, pipe in @links {
@@ -220,6 +196,27 @@ fn Network.search(
   }
 
   best
+}
+
+// The start is no distance away, and each route leads to its own node and is as long as is noted.
+spec fn Network.has_true_routes(
+  self,
+  best: [Found?],
+  start: Size,
+  heading: Heading,
+  is_open: [Bool],
+  measure: Measure,
+) -> Bool {
+  best.size == @nodes.size
+    and best[start] is some(origin)
+    and origin.length <= 0
+    and every node, entry in best {
+      if entry is some(found) {
+        @is_open_walk(start, heading, is_open, found.route)
+          and found.route.end() == node
+          and found.length == @length_of(found.route.links, measure)
+      }
+    }
 }
 
 // Going on from the node by this link wouldn't shorten the route to its other end.
