@@ -7,10 +7,20 @@ import ../rules/plan { Pipe, Plan, Tank, most_parts }
 
 with test_tabs
 
-// Nothing in the tables is cut off, or has to be scrolled to.
+// Nothing in the tables is cut off, or has to be scrolled to. A heading's button is meant to reach
+// a little past its cell, so there it's the words and the arrow that have to be inside.
 fn expect_whole(tab: BrowserTab) {
-  expect not tab.overflows_horizontally(css(".accounts :is(th, td), .accounts :is(th, td) *"))
-  expect not tab.overflows_horizontally(css("html, .accounts, .accounts div"))
+  expect not tab.overflows_horizontally(css(".accounts :is(th *, td, td *)"))
+  expect not tab.overflows_horizontally(css("html, .accounts, #nets, #tanks"))
+  for heading in [1, 2, 3, 4].flat_map(n => [
+    "#nets th:nth-child({n})",
+    "#tanks th:nth-child({n})",
+  ]) {
+    cell = tab.bounding_box(css(heading))
+    for box in tab.bounding_boxes(css("{heading} button > *")) {
+      expect cell.x - 0.5 <= box.x and box.x + box.width <= cell.x + cell.width + 0.5
+    }
+  }
 }
 
 test "the example's tables have whole headings, on a phone and on a wide screen" {
