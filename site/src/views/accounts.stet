@@ -50,10 +50,10 @@ pub view Accounts(outcome: Outcome) {
 
 view NetTable(rows: List<NetRow>) {
   live columns = [
-    data_table.column("name", "Net", width: 68),
-    data_table.column("caught", "Caught", width: 84, numeric: true),
-    data_table.column("robbed", "Robbed", width: 84, numeric: true),
-    data_table.column("spilled", "Spilled", width: 84, numeric: true),
+    data_table.column("name", "Net"),
+    data_table.column("caught", "Caught", numeric: true),
+    data_table.column("robbed", "Robbed", numeric: true),
+    data_table.column("spilled", "Spilled", numeric: true),
   ]
   live table = data_table.table(rows, row => row.name, @columns, is_paged: false)
 
@@ -71,10 +71,10 @@ view NetTable(rows: List<NetRow>) {
 
 view TankTable(rows: List<TankRow>) {
   live columns = [
-    data_table.column("name", "Tank", width: 68),
-    data_table.column("holds", "Holds", width: 84, numeric: true),
-    data_table.column("fullest", "Fullest", width: 84, numeric: true),
-    data_table.column("empty_days", "Empty", width: 84, numeric: true),
+    data_table.column("name", "Tank"),
+    data_table.column("holds", "Holds", numeric: true),
+    data_table.column("fullest", "Fullest", numeric: true),
+    data_table.column("empty_days", "Empty", numeric: true),
   ]
   live table = data_table.table(rows, row => row.name, @columns, is_paged: false)
 
