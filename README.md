@@ -48,7 +48,8 @@ its limit, the next shortest is used. The order in which the pipes were laid cha
 
 **A dry tap is blamed on plumbing only if a tank connected to it still held water.** Otherwise it's
 storage if its nets had no tank, or had already overflowed enough to cover the shortage. Anything
-else is collection.
+else is collection. A liter of overflow covers only one missing liter, and is taken first from the
+net that's the fewest pipes from the tap, and then from the lower number.
 
 Where the brief was silent, these were decided:
 
