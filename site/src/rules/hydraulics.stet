@@ -19,7 +19,7 @@ pub table Bore | label: Str  | price_per_meter: Int | full_flow: F64 {
   wide         | "Wide pipe" | 2                    | 8000.0
 }
 
-// The ground under a pipe, at even steps from its upper end to its lower one.
+// The ground under a pipe, at each surveyed point from its upper end to its lower one.
 pub data Profile { heights: List<Height>, length: Size } where heights.size >= 2 and length >= 1
 
 pub fn Profile.start(self) -> Height { @heights[0] }

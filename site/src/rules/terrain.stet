@@ -41,6 +41,8 @@ fn Ridge.elevation(self, point: Point) -> F64 {
 // The ground under a line through these spots. Its length is measured on the map.
 pub fn Terrain.survey(self, spots: [Spot]) -> Profile {
   require spots.size >= 2
+  claim result.start() == @height(spots[0]) and result.end() == @height(spots[spots.size - 1])
+  claim every spot in spots { result.heights.has(@height(spot)) }
 
   Profile {
     heights: stations(spots).map(point => whole_meters(@elevation(point))),
@@ -48,31 +50,39 @@ pub fn Terrain.survey(self, spots: [Spot]) -> Profile {
   }
 }
 
-// Points at even steps of about ten meters along a line, from its first spot to its last.
+// Points along a line, at most ten meters apart. Each spot is one of them, since the tip of a sharp
+// bend can be far higher than the ground a few meters to either side.
 pub fn stations(spots: [Spot]) -> List<Point> {
   require spots.size >= 2
+  claim result.size >= 2
+  claim identical(result[0], spots[0].point())
+  claim identical(result[result.size - 1], spots[spots.size - 1].point())
+  claim every spot in spots {
+    any point in result { identical(point, spot.point()) }
+  }
 
-  length = length_of(spots)
-  steps = (length / survey_step).ceil().to_int_clamped(1, 100_000)
-  var points = List.filled_by(steps, step => point_after(spots, length * F64(step) / F64(steps)))
-  points.push(spots[spots.size - 1].point())
+  var points: List<Point> = [spots[0].point()]
+  for i in 1..spots.size {
+    invariant points.size >= i and identical(points[0], spots[0].point())
+    invariant identical(points[points.size - 1], spots[i - 1].point())
+    invariant every spot in spots[..i] {
+      any point in points { identical(point, spot.point()) }
+    }
+
+    points.append(points_between(spots[i - 1].point(), spots[i].point()))
+    points.push(spots[i].point())
+  }
+
   points
+}
+
+fn points_between(from: Point, to: Point) -> List<Point> {
+  steps = ((to - from).length() / survey_step).ceil().to_int_clamped(1, 100_000)
+  List.filled_by(steps - 1, i => from + (to - from) * (F64(i + 1) / F64(steps)))
 }
 
 fn length_of(spots: [Spot]) -> F64 {
   var length = 0.0
   for i in 1..spots.size { length += spots[i - 1].distance_to(spots[i]) }
   length
-}
-
-fn point_after(spots: [Spot], distance: F64) -> Point {
-  var left = distance
-  for i in 1..spots.size {
-    (from, to) = (spots[i - 1].point(), spots[i].point())
-    leg = (to - from).length()
-    if left < leg { return from + (to - from) * (left / leg) }
-    left -= leg
-  }
-
-  spots[spots.size - 1].point()
 }

@@ -1,3 +1,4 @@
+import ./plan { Tank }
 import ./samples { ramp_plan, ramp_site }
 import ./sites { Village }
 
@@ -15,6 +16,17 @@ test "the price adds up nets, tanks, meters of pipe and valves" {
   bends: List<Spot> = [Spot { x: 300, y: 100 }, Spot { x: 400, y: 100 }]
   plan.pipes[2] = Pipe { from: :tank(1), to: :tap(0), bends, bore: :wide, has_valves: true }
   expect Works(ramp_site, plan).price() == 500 + 300 + 200 + 2 * 500 + 120
+}
+
+test "a pipe is blocked by a bend that's too high, however sharply it turns there" {
+  (site, bend) = (Village.caleta.site(), Spot { x: 495, y: 160 })
+  var plan = Plan {}
+  plan.tanks[1] = Tank { spot: Spot { x: 490, y: 235 }, size: :small }
+  (from, to) = each((PartId.tank(1), PartId.tap(0)), (PartId.tap(0), PartId.tank(1)))
+  plan.pipes[1] = Pipe { from, to, bends: [bend], has_valves: true }
+  link = Works(site, plan).lines[0].link
+  expect link.profile.start() == 143 and site.terrain.height(bend) == 150
+  expect link.flow.capacity == 0 and link.flow.blockage == :ground_too_high
 }
 
 test "only nets catch fog" {

@@ -91,3 +91,13 @@ test "a bent pipe costs more until it's straightened" {
   tab.click("Straighten")
   expect tab.texts(css(".detail")) == ["192 m long · $192"]
 }
+
+// The first leg is 4 m of the pipe's 220, and the side view is 292 wide.
+test "a short leg is drawn to scale from the side" {
+  var plan = simple_plan((620, 250), (480, 300), 240)
+  plan.pipes[2].bends = [Spot { x: 476, y: 300 }, Spot { x: 290, y: 300 }]
+  tab = open_with(plan)
+  tab.click("Select")
+  click_at(tab, 385, 300)
+  expect corners(tab, ".side-view .bore")[1].x == 14.3
+}

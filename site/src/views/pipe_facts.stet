@@ -4,6 +4,7 @@ import ../rules/findings { fault_of, remedy_for }
 import ../rules/geometry { Point }
 import ../rules/hydraulics { Bore, Flow, Profile, stand_height }
 import ../rules/plan { Pipe, valve_price }
+import ../rules/terrain { stations }
 import ../rules/works { Line }
 import ../state/workshop
 import ./units { dollars, liters }
@@ -12,7 +13,7 @@ pub view PipeFacts(line: Line, pipe: Pipe) {
   live flow = line.link.flow
   live number = line.number
 
-  <SideView profile={line.link.profile} flow={@flow} has_valves={pipe.has_valves}/>
+  <SideView line={line} has_valves={pipe.has_valves}/>
   <p class="sum muted">
     "{@flow.fall} m fall − {@flow.friction} m friction − {@flow.lost_to_air} m air = {@flow.drive()} m"
   </p>
@@ -73,24 +74,33 @@ fn chart_y(profile: Profile, height: Int) -> F64 {
   lowest_y - (lowest_y - highest_y) * F64(height - low) / F64(high - low)
 }
 
-fn chart_points(profile: Profile) -> List<Point> {
-  step = (chart_width - 2.0 * margin) / F64(profile.heights.size - 1)
-  List.filled_by(profile.heights.size, i => Point {
-    x: margin + step * F64(i),
+// A short leg is surveyed in shorter steps, so each point is placed by its distance along the pipe.
+fn chart_points(line: Line) -> List<Point> {
+  (profile, surveyed) = (line.link.profile, stations(line.spots))
+  var distances: List<F64> = [0.0]
+  for i in 1..surveyed.size {
+    distances.push(distances[i - 1] + (surveyed[i] - surveyed[i - 1]).length())
+  }
+
+  per_meter = (chart_width - 2.0 * margin) / max(distances[surveyed.size - 1], 1.0)
+  List.filled_by(surveyed.size, i => Point {
+    x: margin + per_meter * distances[i],
     y: chart_y(profile, profile.heights[i]),
   })
 }
 
-view SideView(profile: Profile, flow: Flow, has_valves: Bool) {
-  live points = chart_points(profile)
+view SideView(line: Line, has_valves: Bool) {
+  live profile = line.link.profile
+  live flow = line.link.flow
+  live points = chart_points(line)
   live path = path_through(@points)
-  live limit = chart_y(profile, profile.start() + stand_height)
+  live limit = chart_y(@profile, @profile.start() + stand_height)
 
   <svg
     class="side-view"
     viewBox="0 0 {chart_width} {chart_height}"
     role="img"
-    aria-label="The pipe from the side, from {profile.start()} m down to {profile.end()} m"
+    aria-label="The pipe from the side, from {@profile.start()} m down to {@profile.end()} m"
   >
     <path class="ground" d="{@path}H{chart_width}V{chart_height}H0V{@points[0].y}Z"/>
     <path class="limit" d="M0 {@limit}H{chart_width}"/>
@@ -98,8 +108,8 @@ view SideView(profile: Profile, flow: Flow, has_valves: Bool) {
       "Water can't rise above this"
     </text>
     <path class="casing" d={@path}/>
-    <path class="bore" class.blocked={flow.blockage is not none} d={@path}/>
-    for hump in flow.humps key hump.top {
+    <path class="bore" class.blocked={@flow.blockage is not none} d={@path}/>
+    for hump in @flow.humps key hump.top {
       top = @points[hump.top]
       if has_valves {
         <path class="valve" d="M{top.x} {top.y}v-9m-4 0h8"/>
@@ -108,9 +118,9 @@ view SideView(profile: Profile, flow: Flow, has_valves: Bool) {
         <text x={top.x} y={top.y - 7.0} text-anchor="middle">"air"</text>
       }
     }
-    <text class="height" x="5" y={chart_height - 6.0}>"{profile.start()} m"</text>
+    <text class="height" x="5" y={chart_height - 6.0}>"{@profile.start()} m"</text>
     <text class="height" x={chart_width - 5.0} y={chart_height - 6.0} text-anchor="end">
-      "{profile.end()} m"
+      "{@profile.end()} m"
     </text>
   </svg>
 }
