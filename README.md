@@ -56,6 +56,8 @@ Where the brief was silent, these were decided:
 - A tap is dry on any day that it gives less than people need.
 - A tank is connected if any chain of pipes leads to it, even a blocked or an uphill one. What it
   still held is measured in the evening, after every tap has drawn.
+- A pipe between two parts at one height carries nothing. For tracing a shortage, its upper end is
+  a net before a tank, a tank before a tap, and otherwise the lower number.
 - A blocked pipe above an empty tank can't be called plumbing, by the third rule. It counts as
   collection, and the report names the pipe.
 - A plan may go over budget and still be run, but it wins no medal. It can have 40 nets and tanks,

@@ -93,3 +93,14 @@ test "every shortage is in one finding, under its own cause" (
   expect listed.sorted_by(entry => entry.0)
     == outcome.shortages.map(shortage => (shortage.day, shortage.cause()))
 }
+
+test "a level pipe gets the same report, whichever end it was drawn from" {
+  var plan = ramp_plan()
+  plan.tanks[1].spot = Spot { x: 200, y: 300 }
+  plan.pipes[2] = each(Pipe { from: :tank(1), to: :tap(0) }, Pipe { from: :tap(0), to: :tank(1) })
+  findings = findings_for(plan, year: :drought, site: Site { ..ramp_site, drought_chart: ".3" })
+  expect stories(findings) == [
+    "The nets hadn't caught enough to last.",
+    "Tank 1 still held water, but the pipe from Tank 1 to Well has too little fall.",
+  ]
+}

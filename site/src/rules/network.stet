@@ -18,6 +18,11 @@ pub fn Node.needs(self) -> Liters {
   if @role is :tap(liters) { liters } else { 0 }
 }
 
+// A level pipe carries nothing, but a shortage is still traced up it, so it needs an upper end.
+pub fn Node.is_above(self, other: Node) -> Bool {
+  @height > other.height or @height == other.height and @rank() < other.rank()
+}
+
 // Ties go to a net before a tank, to a tank before a tap, and then to the lower number.
 fn Node.rank(self) -> (Int, Size) {
   match @role {

@@ -147,3 +147,15 @@ test "the order in which the pipes were laid changes nothing in a season" (seed:
 
   expect report_of(one) == report_of(other)
 }
+
+test "the end that a pipe was drawn from changes nothing in a season" (seed: u32) {
+  var rng = random.new(seed)
+  works = crowded_works(edit rng)
+  var plan = copy works.plan
+  for _, edit pipe in plan.pipes {
+    pipe = Pipe { ..pipe, from: pipe.to, to: pipe.from, bends: pipe.bends.reversed() }
+  }
+
+  (one, other) = (Outcome(works, :ordinary), Outcome(Works(works.site, plan), :ordinary))
+  expect one.shortages == other.shortages and report_of(one) == report_of(other)
+}

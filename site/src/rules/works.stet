@@ -72,7 +72,7 @@ fn lay(site: Site, parts: [Part], number: Size, pipe: Pipe) -> Line? {
   var upper = try parts.find_where(part => part.id == pipe.from)
   var lower = try parts.find_where(part => part.id == pipe.to)
   var spots = [parts[upper].spot] + pipe.bends + [parts[lower].spot]
-  if parts[upper].node.height < parts[lower].node.height {
+  if parts[lower].node.is_above(parts[upper].node) {
     (upper, lower) = (lower, upper)
     spots.reverse()
   }
