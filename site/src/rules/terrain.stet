@@ -43,6 +43,8 @@ pub fn Terrain.survey(self, spots: [Spot]) -> Profile {
   require spots.size >= 2
   claim result.start() == @height(spots[0]) and result.end() == @height(spots[spots.size - 1])
   claim every spot in spots { result.heights.has(@height(spot)) }
+  claim result.heights.size == stations(spots).size
+  claim every i, point in stations(spots) { result.heights[i] == whole_meters(@elevation(point)) }
 
   Profile {
     heights: stations(spots).map(point => whole_meters(@elevation(point))),

@@ -1,8 +1,10 @@
 // A plan as it would be built on its site: surveyed, priced and ready for water.
 import ./geometry { Spot }
 import ./harvest { Catch, Mesh, catch_of }
+import ./hydraulics { flow_through }
 import ./network { Heading, Link, Network, Node, Role }
 import ./plan { PartId, Pipe, Plan, net_price, valve_price }
+import ./shift { Shift }
 import ./sites { Site }
 import ./weather { Night }
 
@@ -11,16 +13,89 @@ pub data Part { key id: PartId, name: Text, spot: Spot, node: Node, price: Int }
 // `spots` goes from the pipe's upper end to its lower one.
 pub data Line { key number: Size, name: Text, spots: List<Spot>, link: Link, price: Int }
 
-// The network has a node for each part and a link for each line, in the same order.
-pub data Works {
-  site: Site,
-  plan: Plan,
-  parts: List<Part>,
-  lines: List<Line>,
-  network: Frozen<Network>,
+pub type Works {
+  pub readonly site: Site,
+  pub readonly plan: Plan,
+  pub readonly parts: List<Part>,
+  pub readonly lines: List<Line>,
+  pub readonly network: Frozen<Network>,
+}
+  // The network has a node for each part and a link for each line, in the same order.
+  claim @network.nodes.size == @parts.size and @network.links.size == @lines.size
+  claim every node, part in @parts { @network.nodes[node] == part.node }
+  claim every link, line in @lines { @network.links[link] == line.link }
+  claim every part in @parts { stands_as_planned(@site, @plan, part) }
+  claim every line in @lines {
+    @plan.pipes.get(line.number) is some(pipe) and follows(@site, @parts, pipe, line)
+  }
+
+// The part is one of the site's or the plan's, under its own name, and stands on the ground.
+pub spec fn stands_as_planned(site: Site, plan: Plan, part: Part) -> Bool {
+  part.node.height == site.terrain.height(part.spot)
+    and part.node.number == part.id.number()
+    and match part.id {
+      :net(number) => plan.nets.get(number) is some(net)
+        and part.name == "Net {number}"
+        and part.spot == net.spot
+        and part.node.role == :net
+      :tank(number) => plan.tanks.get(number) is some(tank)
+        and part.name == "Tank {number}"
+        and part.spot == tank.spot
+        and part.node.role == :tank(tank.size.liters)
+      :tap(index) => site.taps.get(index) is some(tap)
+        and part.name == tap.name
+        and part.spot == tap.spot
+        and part.node.role == :tap(tap.needs)
+    }
+}
+
+// The line runs from the pipe's higher end to its lower one, and its survey has the ground at both
+// ends and at every bend.
+pub spec fn follows(site: Site, parts: [Part], pipe: Pipe, line: Line) -> Bool {
+  parts.get(line.link.upper) is some(upper)
+    and parts.get(line.link.lower) is some(lower)
+    and (pipe.from == upper.id and pipe.to == lower.id
+      or pipe.from == lower.id and pipe.to == upper.id)
+    and line.name == "{upper.name} to {lower.name}"
+    and upper.node.height >= lower.node.height
+    and line.spots == [upper.spot] + bends_from(upper.id, pipe) + [lower.spot]
+    and line.link.profile == site.terrain.survey(line.spots)
+    and line.link.profile.start() == site.terrain.height(upper.spot)
+    and line.link.profile.end() == site.terrain.height(lower.spot)
+    and (every bend in pipe.bends { line.link.profile.heights.has(site.terrain.height(bend)) })
+    and line.link.flow == flow_through(line.link.profile, pipe.bore, pipe.has_valves)
+}
+
+pub spec fn bends_from(end: PartId, pipe: Pipe) -> [Spot] {
+  if end == pipe.from { pipe.bends } else { pipe.bends.reversed() }
+}
+
+// The first rule, in terms of the ground itself and of the pipe that the player drew.
+pub proof fn water_follows_the_ground(works: Works, shift: Shift, link: Size) {
+  require shift.network == works.network
+  require link < shift.passages.size and shift.passages[link].liters > 0
+
+  spec ground = works.site.terrain
+  spec source = ground.height(works.parts[shift.passages[link].from].spot)
+  claim ground.height(works.parts[shift.passages[link].to].spot) < source
+  claim every bend in works.plan.pipes[works.lines[link].number].bends {
+    ground.height(bend) <= source + 2
+  }
+}
+
+pub spec fn has_both_ends(parts: [Part], pipe: Pipe) -> Bool {
+  parts.any(part => part.id == pipe.from) and parts.any(part => part.id == pipe.to)
 }
 
 pub fn Works.new(site: Site, plan: Plan) -> Works {
+  claim identical(result.site, site) and identical(result.plan, plan)
+  claim result.parts.size == site.taps.size + plan.tanks.size + plan.nets.size
+
+  // No pipe is left out, unless one of its ends is missing.
+  claim every number, pipe in plan.pipes {
+    if has_both_ends(result.parts, pipe) { result.lines.any(line => line.number == number) }
+  }
+
   parts = parts_of(site, plan)
   var lines = List<Line>()
   for number, pipe in plan.pipes {
@@ -33,6 +108,9 @@ pub fn Works.new(site: Site, plan: Plan) -> Works {
 }
 
 fn parts_of(site: Site, plan: Plan) -> List<Part> {
+  claim result.size == site.taps.size + plan.tanks.size + plan.nets.size
+  claim every part in result { stands_as_planned(site, plan, part) }
+
   var parts = List<Part>()
   for index, tap in site.taps {
     parts.push(stand(site, :tap(index), tap.name, tap.spot, :tap(tap.needs), 0))
@@ -69,6 +147,10 @@ fn stand(site: Site, id: PartId, name: Str, spot: Spot, role: Role, price: Int) 
 }
 
 fn lay(site: Site, parts: [Part], number: Size, pipe: Pipe) -> Line? {
+  proved require every part in parts { part.node.height == site.terrain.height(part.spot) }
+  claim (result is not none) == has_both_ends(parts, pipe)
+  claim if result is some(line) { line.number == number and follows(site, parts, pipe, line) }
+
   var upper = try parts.find_where(part => part.id == pipe.from)
   var lower = try parts.find_where(part => part.id == pipe.to)
   var spots = [parts[upper].spot] + pipe.bends + [parts[lower].spot]
