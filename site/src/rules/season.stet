@@ -4,7 +4,15 @@ import ./network { Heading, Network, Route }
 import ./shift { Shift }
 
 // Fog comes at night, while the taps are shut, so only what reaches a tank is there by day.
-pub data Day { night: Shift, daytime: Shift }
+pub type Day { pub readonly night: Shift, pub readonly daytime: Shift }
+  claim @daytime.network == @night.network
+  // Each tank begins the day with what it held at dawn.
+  claim every node, account in @daytime.accounts {
+    account.opening == @night.accounts[node].held and account.caught == 0
+  }
+  claim every node, account in @daytime.accounts {
+    account.held <= @night.network.nodes[node].holds()
+  }
 
 spec fn Day.collected(self) -> Int { @night.caught() }
 spec fn Day.used(self) -> Int { @night.used() + @daytime.used() }
@@ -42,6 +50,10 @@ spec fn stored_after(days: [Day]) -> Int {
   if days.is_empty() { 0 } else { days[days.size - 1].stored() }
 }
 
+spec fn held_after(days: [Day], node: Size) -> Int {
+  if days.is_empty() { 0 } else { days[days.size - 1].daytime.accounts[node].held }
+}
+
 spec fn is_balanced(days: [Day]) -> Bool {
   days.sum(day => day.collected())
     == stored_after(days) + days.sum(day => day.used()) + days.sum(day => day.spilled())
@@ -57,15 +69,19 @@ pub fn run_season(network: Frozen<Network>, catches: [List<Liters>]) -> List<Day
     day.night.network == network and day.daytime.network == network
   }
 
-  claim every day in result {
-    every node, account in day.daytime.accounts {
-      account.held <= day.daytime.network.nodes[node].holds()
+  // Each net has its own catch, and each tank begins the night with its own water.
+  claim every i, day in result {
+    every node, account in day.night.accounts {
+      account.caught == catches[i][node] and account.opening == held_after(result[..i], node)
     }
   }
 
   var days = List<Day>(), levels: List<Liters> = List.filled(network.nodes.size, 0)
   for caught in catches {
     invariant is_balanced(days) and levels.sum() == stored_after(days)
+    invariant levels.size == network.nodes.size
+    invariant every day in days { day.night.network == network }
+    invariant every node, level in levels { level == held_after(days, node) }
 
     night = run_night(network, levels, caught)
     daytime = run_daytime(network, night.levels())
@@ -79,6 +95,7 @@ pub fn run_season(network: Frozen<Network>, catches: [List<Liters>]) -> List<Day
 fn run_night(network: Frozen<Network>, levels: [Liters], caught: [Liters]) -> Shift {
   claim result.network == network
   claim result.opening() == levels.sum() and result.caught() == caught.sum()
+  claim result.began_with(levels, caught)
 
   var night = Shift(network, levels, caught)
   for node in lowest_first(network) {
@@ -92,6 +109,10 @@ fn run_night(network: Frozen<Network>, levels: [Liters], caught: [Liters]) -> Sh
 fn run_daytime(network: Frozen<Network>, levels: [Liters]) -> Shift {
   claim result.network == network
   claim result.opening() == levels.sum() and result.caught() == 0
+  claim every node, account in result.accounts {
+    account.opening == levels[node] and account.caught == 0
+  }
+
   claim every node, account in result.accounts { account.held <= network.nodes[node].holds() }
 
   var daytime = Shift(network, levels, List.filled(levels.size, 0))

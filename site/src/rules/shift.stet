@@ -53,6 +53,7 @@ pub fn Shift.new(network: Frozen<Network>, opening: [Liters], caught: [Liters]) 
   require opening.size == network.nodes.size and caught.size == network.nodes.size
   claim result.network == network
   claim result.opening() == opening.sum() and result.caught() == caught.sum()
+  claim result.began_with(opening, caught)
 
   accounts = List.filled_by(network.nodes.size, node => Account {
     opening: opening[node],
@@ -70,9 +71,23 @@ pub spec fn Shift.stored(self) -> Int { @accounts.sum(account => account.held) }
 pub spec fn Shift.used(self) -> Int { @accounts.sum(account => account.used) }
 pub spec fn Shift.spilled(self) -> Int { @accounts.sum(account => account.spilled) }
 
-// Moving water about changes neither the network nor what the shift began with.
+pub spec fn Shift.began_with(self, opening: [Liters], caught: [Liters]) -> Bool {
+  opening.size == @accounts.size
+    and caught.size == @accounts.size
+    and every node, account in @accounts {
+      account.opening == opening[node] and account.caught == caught[node]
+    }
+}
+
+// Moving water about changes neither the network nor what any node began with.
 pub spec fn Shift.continues(self, earlier: Shift) -> Bool {
-  @network == earlier.network and @opening() == earlier.opening() and @caught() == earlier.caught()
+  @network == earlier.network
+    and @opening() == earlier.opening()
+    and @caught() == earlier.caught()
+    and every node, account in @accounts {
+      account.opening == earlier.accounts[node].opening
+        and account.caught == earlier.accounts[node].caught
+    }
 }
 
 pub fn Shift.levels(self) -> List<Liters> { @accounts.map(account => account.held) }
