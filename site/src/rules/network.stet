@@ -60,6 +60,10 @@ pub data Route { stops: List<Size>, links: List<Size> } where stops.size == link
 
 pub fn Route.end(self) -> Size { @stops[@links.size] }
 
+pub fn Route.reversed(self) -> Route {
+  Route { stops: @stops.reversed(), links: @links.reversed() }
+}
+
 pub type Heading = downhill | uphill | either_way
 
 // A route is as long as its meters of pipe, or as the count of its pipes.

@@ -20,9 +20,7 @@ spec fn Day.spilled(self) -> Int { @night.spilled() + @daytime.spilled() }
 spec fn Day.stored(self) -> Int { @daytime.stored() }
 
 // How much less the node gave than people came for.
-pub fn Day.shortage(self, node: Size) -> Liters {
-  @daytime.network.nodes[node].needs() - @daytime.accounts[node].used
-}
+pub fn Day.shortage(self, node: Size) -> Liters { shortage_at(@daytime, node) }
 
 pub data Totals { collected: Int, stored: Int, used: Int, spilled: Int }
 
@@ -136,20 +134,46 @@ fn fill_tanks(edit shift: Shift, net: Size) {
 
   while shift.accounts[net].held > 0 {
     route = route_to_nearest(shift, net, :downhill) else return
-    send_down(edit shift, route.links, min(shift.accounts[net].held, room_in(shift, route.end())))
+    _ = fill_by(edit shift, net, route)
   }
+}
+
+// Returns the liters that went, which are all that the net, the tank and the pipes allow.
+fn fill_by(edit shift: Shift, net: Size, route: Route) -> Liters {
+  proved require is_nearest(shift, net, :downhill, route) and shift.accounts[net].held > 0
+
+  spec most = min((old shift).accounts[net].held, room_in(old shift, route.end()))
+  claim shift.has_sent(old shift, net, route.end(), route.links, result)
+  claim 0 < result <= most and (result == most or shift.has_full_pipe(route.links))
+
+  shift.send_down(route, min(shift.accounts[net].held, room_in(shift, route.end())))
 }
 
 // A tap draws on the nearest tank above it that has water, and then on the next.
 fn draw_water(edit shift: Shift, tap: Size) {
   claim shift.continues(old shift)
 
-  loop {
-    wanted = shift.network.nodes[tap].needs() - shift.accounts[tap].used
-    if wanted == 0 { return }
+  while shortage_at(shift, tap) > 0 {
     route = route_to_nearest(shift, tap, :uphill) else return
-    send_down(edit shift, route.links.reversed(), min(wanted, shift.accounts[route.end()].held))
+    _ = draw_by(edit shift, tap, route)
     shift.use_water(tap)
+  }
+}
+
+// Returns the liters that came, which are all that the tap, the tank and the pipes allow.
+fn draw_by(edit shift: Shift, tap: Size, route: Route) -> Liters {
+  proved require is_nearest(shift, tap, :uphill, route) and shortage_at(shift, tap) > 0
+
+  spec most = min(shortage_at(old shift, tap), (old shift).accounts[route.end()].held)
+  claim shift.has_sent(old shift, route.end(), tap, route.links, result)
+  claim 0 < result <= most and (result == most or shift.has_full_pipe(route.links))
+
+  shift.send_down(route.reversed(), min(shortage_at(shift, tap), shift.accounts[route.end()].held))
+}
+
+spec fn is_nearest(shift: Shift, start: Size, heading: Heading, route: Route) -> Bool {
+  could_serve(shift, start, heading, route) and every other: Route {
+    if could_serve(shift, start, heading, other) { not goes_before(shift.network, other, route) }
   }
 }
 
@@ -202,18 +226,14 @@ spec fn goes_before(network: Network, one: Route, other: Route) -> Bool {
       and end.number < other_end.number
 }
 
-// Sends `most` liters down a chain of pipes, or as much as its tightest pipe can still carry.
-fn send_down(edit shift: Shift, links: [Size], most: Liters) {
-  claim shift.continues(old shift)
-
-  liters = min(most, links.map(link => shift.spare(link)).min() else most)
-  for link in links { shift.send(link, liters) }
-}
-
 fn open_pipes(shift: Shift) -> List<Bool> {
   List.filled_by(shift.passages.size, link => shift.spare(link) > 0)
 }
 
 pub fn room_in(shift: Shift, node: Size) -> Int {
   shift.network.nodes[node].holds() - shift.accounts[node].held
+}
+
+fn shortage_at(shift: Shift, node: Size) -> Liters {
+  shift.network.nodes[node].needs() - shift.accounts[node].used
 }

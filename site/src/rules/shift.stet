@@ -1,7 +1,7 @@
 // The books for one night or one day. Only this file can move water, so its claims hold whatever
 // the rest of the program asks for.
 import ./hydraulics { Liters, has_height_to_flow }
-import ./network { Network }
+import ./network { Network, Route }
 
 // One node's account.
 pub data Account {
@@ -97,11 +97,73 @@ pub fn Shift.spare(self, link: Size) -> Liters {
   @network.links[link].flow.capacity - @passages[link].liters
 }
 
+// Every pipe on the route leads down to the next stop, and is under its limit.
+pub spec fn Shift.can_send_down(self, route: Route) -> Bool {
+  route.stops[0] < @accounts.size and every i, link in route.links {
+    link < @passages.size
+      and @passages[link].from == route.stops[i]
+      and @passages[link].to == route.stops[i + 1]
+      and @passages[link].liters < @network.links[link].flow.capacity
+  }
+}
+
+// The liters left `from`, went once through each of these pipes and reached `to`. Nothing else
+// has moved, been used or been spilled.
+pub spec fn Shift.has_sent(
+  self,
+  earlier: Shift,
+  from: Size,
+  to: Size,
+  links: [Size],
+  liters: Int,
+) -> Bool {
+  @continues(earlier)
+    and (every link, passage in @passages {
+      passage.liters == earlier.passages[link].liters + if links.has(link) { liters } else { 0 }
+    })
+    and every node, account in @accounts {
+      before = earlier.accounts[node]
+      account.held
+          == before.held
+            - (if node == from { liters } else { 0 })
+            + (if node == to { liters } else { 0 })
+        and account.used == before.used
+        and account.spilled == before.spilled
+    }
+}
+
+pub spec fn Shift.has_full_pipe(self, links: [Size]) -> Bool {
+  any link in links { @passages[link].liters == @network.links[link].flow.capacity }
+}
+
+// Sends `most` liters down the route, or as much as its tightest pipe can still carry, and returns
+// how many that was.
+pub fn Shift.send_down(edit self, route: Route, most: Liters) -> Liters {
+  proved require @can_send_down(route) and 0 < most <= @accounts[route.stops[0]].held
+  claim @has_sent(old self, route.stops[0], route.end(), route.links, result)
+  claim 0 < result <= most
+  claim result == most or @has_full_pipe(route.links)
+
+  liters = min(most, route.links.map(link => @spare(link)).min() else most)
+  for at, link in route.links {
+    invariant @has_sent(old self, route.stops[0], route.stops[at], route.links[..at], liters)
+
+    // No pipe comes twice, since each starts lower than the last.
+    invariant every earlier in 0..at {
+      @network.nodes[route.stops[earlier]].height > @network.nodes[route.stops[at]].height
+    }
+
+    @send(link, liters)
+  }
+
+  liters
+}
+
 // Lets water down one pipe.
-pub fn Shift.send(edit self, link: Size, liters: Liters) {
-  require link < @passages.size
-  require liters <= @spare(link) and liters <= @accounts[@passages[link].from].held
-  claim @continues(old self)
+fn Shift.send(edit self, link: Size, liters: Liters) {
+  proved require link < @passages.size
+  proved require liters <= @spare(link) and liters <= @accounts[@passages[link].from].held
+  claim @has_sent(old self, @passages[link].from, @passages[link].to, [link], liters)
 
   Passage { from, to, .. } = copy @passages[link]
   @passages[link].liters += liters
