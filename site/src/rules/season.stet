@@ -10,9 +10,34 @@ pub type Day { pub readonly night: Shift, pub readonly daytime: Shift }
   claim every node, account in @daytime.accounts {
     account.opening == @night.accounts[node].held and account.caught == 0
   }
-  claim every node, account in @daytime.accounts {
-    account.held <= @night.network.nodes[node].holds()
+  claim is_whole_night(@night) and is_whole_daytime(@daytime)
+
+// At night no tank loses water or goes over its size, and nothing else keeps any. A net spills only
+// its own catch, and only when no route could take that to a tank with room.
+pub spec fn is_whole_night(night: Shift) -> Bool {
+  every node, account in night.accounts {
+    account.opening <= account.held <= night.network.nodes[node].holds()
+      and account.used == 0
+      and account.spilled <= account.caught
+      and if account.spilled > 0 { has_no_route(night, node, :downhill) }
   }
+}
+
+// By day no tank gains water, and none is spilled. A tap goes short only when no route could bring
+// it any from a tank.
+pub spec fn is_whole_daytime(daytime: Shift) -> Bool {
+  every node, account in daytime.accounts {
+    account.held <= account.opening <= daytime.network.nodes[node].holds()
+      and account.spilled == 0
+      and if account.used < daytime.network.nodes[node].needs() {
+        has_no_route(daytime, node, :uphill)
+      }
+  }
+}
+
+pub spec fn has_no_route(shift: Shift, start: Size, heading: Heading) -> Bool {
+  every route: Route { not could_serve(shift, start, heading, route) }
+}
 
 spec fn Day.collected(self) -> Int { @night.caught() }
 spec fn Day.used(self) -> Int { @night.used() + @daytime.used() }
@@ -57,9 +82,14 @@ spec fn is_balanced(days: [Day]) -> Bool {
     == stored_after(days) + days.sum(day => day.used()) + days.sum(day => day.spilled())
 }
 
+pub fn is_caught_by_nets(network: Network, caught: [Liters]) -> Bool {
+  caught.size == network.nodes.size
+    and every node, liters in caught { liters == 0 or network.nodes[node].role == :net }
+}
+
 // `catches` says what each node collects on each night. The tanks start empty.
 pub fn run_season(network: Frozen<Network>, catches: [List<Liters>]) -> List<Day> {
-  require catches.all(caught => caught.size == network.nodes.size)
+  require catches.all(caught => is_caught_by_nets(network, caught))
   claim result.size == catches.size
   claim every i, day in result { day.collected() == catches[i].sum() }
   claim is_balanced(result)
@@ -77,7 +107,7 @@ pub fn run_season(network: Frozen<Network>, catches: [List<Liters>]) -> List<Day
   var days = List<Day>(), levels: List<Liters> = List.filled(network.nodes.size, 0)
   for caught in catches {
     invariant is_balanced(days) and levels.sum() == stored_after(days)
-    invariant levels.size == network.nodes.size
+    invariant fits_in_tanks(network, levels)
     invariant every day in days { day.night.network == network }
     invariant every node, level in levels { level == held_after(days, node) }
 
@@ -90,13 +120,27 @@ pub fn run_season(network: Frozen<Network>, catches: [List<Liters>]) -> List<Day
   days
 }
 
+spec fn fits_in_tanks(network: Network, levels: [Liters]) -> Bool {
+  levels.size == network.nodes.size
+    and every node, level in levels { level <= network.nodes[node].holds() }
+}
+
 fn run_night(network: Frozen<Network>, levels: [Liters], caught: [Liters]) -> Shift {
+  proved require fits_in_tanks(network, levels) and is_caught_by_nets(network, caught)
   claim result.network == network
   claim result.opening() == levels.sum() and result.caught() == caught.sum()
   claim result.began_with(levels, caught)
+  claim is_whole_night(result)
 
   var night = Shift(network, levels, caught)
-  for node in lowest_first(network) {
+  spec dusk = night
+  order = lowest_first(network)
+  for turn, node in order {
+    invariant has_only_filled(night, dusk)
+    invariant every net in order[..turn] {
+      caught[net] == 0 or night.accounts[net].held == 0 or has_no_route(night, net, :downhill)
+    }
+
     if caught[node] > 0 { fill_tanks(edit night, node) }
   }
 
@@ -105,16 +149,25 @@ fn run_night(network: Frozen<Network>, levels: [Liters], caught: [Liters]) -> Sh
 }
 
 fn run_daytime(network: Frozen<Network>, levels: [Liters]) -> Shift {
+  proved require fits_in_tanks(network, levels)
   claim result.network == network
   claim result.opening() == levels.sum() and result.caught() == 0
   claim every node, account in result.accounts {
     account.opening == levels[node] and account.caught == 0
   }
 
-  claim every node, account in result.accounts { account.held <= network.nodes[node].holds() }
+  claim is_whole_daytime(result)
 
   var daytime = Shift(network, levels, List.filled(levels.size, 0))
-  for node in lowest_first(network) {
+  spec dawn = daytime
+  order = lowest_first(network)
+  for turn, node in order {
+    invariant has_only_drawn(daytime, dawn)
+    invariant every tap in order[..turn] {
+      daytime.accounts[tap].used == network.nodes[tap].needs()
+        or has_no_route(daytime, tap, :uphill)
+    }
+
     if network.nodes[node].needs() > 0 { draw_water(edit daytime, node) }
   }
 
@@ -123,16 +176,55 @@ fn run_daytime(network: Frozen<Network>, levels: [Liters]) -> Shift {
 }
 
 fn lowest_first(network: Network) -> List<Size> {
+  claim result.size == network.nodes.size
+    and every node in 0..network.nodes.size { result.has(node) }
+  claim every node in result { node < network.nodes.size }
+  claim every turn in 1..result.size {
+    network.nodes[result[turn - 1]].height <= network.nodes[result[turn]].height
+  }
+
   List
     .filled_by(network.nodes.size, node => Size(node))
     .sorted_by(node => network.nodes[node].height)
 }
 
+// Water has gone only into tanks, so a net that had no route then has none now.
+spec fn has_only_filled(shift: Shift, earlier: Shift) -> Bool {
+  shift.continues(earlier)
+    and (every link, passage in shift.passages { passage.liters >= earlier.passages[link].liters })
+    and every node, account in shift.accounts {
+      before = earlier.accounts[node]
+      account.used == before.used
+        and account.spilled == before.spilled
+        and if shift.network.nodes[node].is_tank() {
+          before.held <= account.held <= max(before.held, shift.network.nodes[node].holds())
+        } else {
+          account.held <= before.held
+        }
+    }
+}
+
+// Water has gone only to people, so a tap that had no route then has none now.
+spec fn has_only_drawn(shift: Shift, earlier: Shift) -> Bool {
+  shift.continues(earlier)
+    and (every link, passage in shift.passages { passage.liters >= earlier.passages[link].liters })
+    and every node, account in shift.accounts {
+      before = earlier.accounts[node]
+      account.held <= before.held
+        and account.used >= before.used
+        and account.spilled == before.spilled
+    }
+}
+
 // A net's catch fills the nearest tank below it, and then runs on to the next.
 fn fill_tanks(edit shift: Shift, net: Size) {
-  claim shift.continues(old shift)
+  proved require net < shift.accounts.size and shift.network.nodes[net].role == :net
+  claim has_only_filled(shift, old shift)
+  claim shift.accounts[net].held == 0 or has_no_route(shift, net, :downhill)
 
   while shift.accounts[net].held > 0 {
+    invariant has_only_filled(shift, old shift)
+
     route = route_to_nearest(shift, net, :downhill) else return
     _ = fill_by(edit shift, net, route)
   }
@@ -151,9 +243,14 @@ fn fill_by(edit shift: Shift, net: Size, route: Route) -> Liters {
 
 // A tap draws on the nearest tank above it that has water, and then on the next.
 fn draw_water(edit shift: Shift, tap: Size) {
-  claim shift.continues(old shift)
+  proved require tap < shift.accounts.size and shift.accounts[tap].held == 0
+  claim has_only_drawn(shift, old shift)
+  claim shift.accounts[tap].used == shift.network.nodes[tap].needs()
+    or has_no_route(shift, tap, :uphill)
 
   while shortage_at(shift, tap) > 0 {
+    invariant has_only_drawn(shift, old shift)
+
     route = route_to_nearest(shift, tap, :uphill) else return
     _ = draw_by(edit shift, tap, route)
     shift.use_water(tap)
@@ -197,7 +294,7 @@ fn route_to_nearest(shift: Shift, start: Size, heading: Heading) -> Route? {
 
 // Every pipe on the route runs the right way and is under its limit, and the route's end could take
 // water from a net above, or give it to a tap below.
-spec fn could_serve(shift: Shift, start: Size, heading: Heading, route: Route) -> Bool {
+pub spec fn could_serve(shift: Shift, start: Size, heading: Heading, route: Route) -> Bool {
   (network, end) = (shift.network, route.end())
   network.is_walk_from(start, route)
     and (every i, index in route.links {

@@ -194,7 +194,14 @@ pub fn Shift.use_water(edit self, node: Size) {
 // Whatever isn't in a tank at the end of a shift runs into the sand.
 pub fn Shift.spill(edit self) {
   claim @continues(old self)
-  claim every node, account in @accounts { account.held <= @network.nodes[node].holds() }
+  claim every node, account in @accounts {
+    before = (old self).accounts[node]
+    account.held == min(before.held, @network.nodes[node].holds())
+      and account.spilled == before.spilled + before.held - account.held
+      and account.used == before.used
+  }
+
+  claim @passages == old @passages
 
   for node in 0..@accounts.size {
     account = copy @accounts[node]
