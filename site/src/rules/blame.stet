@@ -1,6 +1,6 @@
 // Why a tap ran dry.
 import ./hydraulics { Liters }
-import ./network { Route }
+import ./network { Network, Route }
 import ./season { Day, room_in }
 import ./shift { Shift }
 
@@ -30,38 +30,109 @@ pub fn Shortage.cause(self) -> Cause { cause_of(@reason) }
 data Losses { overflowed: Liters = 0, stranded: Liters = 0, tight_pipe: Size? = none }
 
 // The route leads by pipes from the tap to a tank that held water at the end of the day.
-spec fn leads_to_water(daytime: Shift, tap: Size, route: Route) -> Bool {
+pub spec fn leads_to_water(daytime: Shift, tap: Size, route: Route) -> Bool {
   daytime.network.is_walk_from(tap, route)
     and daytime.network.nodes[route.end()].role is :tank(_)
     and daytime.accounts[route.end()].held > 0
 }
 
-spec fn is_fair(daytime: Shift, tap: Size, reason: Reason) -> Bool {
+// Plumbing is blamed just when a connected tank still held water.
+pub spec fn is_fair(daytime: Shift, tap: Size, reason: Reason) -> Bool {
   if cause_of(reason) == :plumbing {
     reason is :held_back(route) and leads_to_water(daytime, tap, route)
   } else {
-    true
+    every route: Route { not leads_to_water(daytime, tap, route) }
   }
 }
 
-spec fn is_true_of(days: [Day], shortage: Shortage) -> Bool {
-  shortage.day < days.size
-    and shortage.tap < days[shortage.day].daytime.accounts.size
-    and shortage.liters > 0
-    and shortage.liters == days[shortage.day].shortage(shortage.tap)
-    and is_fair(days[shortage.day].daytime, shortage.tap, shortage.reason)
+pub spec fn has_net_above(network: Network, tap: Size) -> Bool {
+  any route: Route {
+    network.is_chain(tap, :uphill, route) and network.nodes[route.end()].role == :net
+  }
 }
 
-// Lists each tap that went short on each day, in order of days.
+pub spec fn has_tank_above(network: Network, tap: Size) -> Bool {
+  any route: Route {
+    network.is_chain(tap, :uphill, route) and network.nodes[route.end()].role is :tank(_)
+  }
+}
+
+// A tap is said to lack nets, or a tank, just when it does.
+pub spec fn suits_layout(network: Network, tap: Size, reason: Reason) -> Bool {
+  match reason {
+    :held_back(_) => true
+    :no_nets => not has_net_above(network, tap)
+    :no_tank => has_net_above(network, tap) and not has_tank_above(network, tap)
+    :tanks_full | :stranded(_) | :too_little =>
+      has_net_above(network, tap) and has_tank_above(network, tap)
+  }
+}
+
+// Water was spilled on this night, while the pipe was blocked or at its limit.
+pub spec fn strands_water(night: Shift, link: Size) -> Bool {
+  link < night.passages.size
+    and night.passages[link].liters == night.network.links[link].flow.capacity
+    and any account in night.accounts { account.spilled > 0 }
+}
+
+pub spec fn has_stranded_water(days: [Day], link: Size) -> Bool {
+  any day in days { strands_water(day.night, link) }
+}
+
+pub spec fn is_true_of(days: [Day], shortage: Shortage) -> Bool {
+  days.get(shortage.day) is some(day)
+    and shortage.tap < day.daytime.accounts.size
+    and shortage.liters > 0
+    and shortage.liters
+      == day.daytime.network.nodes[shortage.tap].needs() - day.daytime.accounts[shortage.tap].used
+    and is_fair(day.daytime, shortage.tap, shortage.reason)
+    and suits_layout(day.daytime.network, shortage.tap, shortage.reason)
+    and if shortage.reason is :stranded(link) { has_stranded_water(days[..=shortage.day], link) }
+}
+
+// Each tap that went short on a day is listed for that day, just once, and in order of days.
+pub spec fn lists_every_dry_tap(days: [Day], shortages: [Shortage]) -> Bool {
+  (every number, day in days {
+    every node, account in day.daytime.accounts {
+      if account.used < day.daytime.network.nodes[node].needs() {
+        any shortage in shortages { shortage.day == number and shortage.tap == node }
+      }
+    }
+  })
+    and every later in 0..shortages.size {
+      every earlier in 0..later {
+        (shortages[earlier].day, shortages[earlier].tap)
+          < (shortages[later].day, shortages[later].tap)
+      }
+    }
+}
+
 pub fn find_shortages(days: [Day]) -> List<Shortage> {
   claim every shortage in result { is_true_of(days, shortage) }
-  claim result.size == days.sum(day => dry_taps(day).size)
+  claim lists_every_dry_tap(days, result)
 
   var shortages = List<Shortage>(), losses = Map<Size, Losses>()
   for number, day in days {
+    invariant every shortage in shortages { shortage.day < number and is_true_of(days, shortage) }
+    invariant lists_every_dry_tap(days[..number], shortages)
+    invariant names_tight_pipes(days[..number], losses)
+
     note_losses(edit losses, day.night)
-    for tap in dry_taps(day) {
+    for tap in 0..day.daytime.accounts.size {
+      invariant every shortage in shortages {
+        (shortage.day, shortage.tap) < (number, tap) and is_true_of(days, shortage)
+      }
+
+      invariant lists_every_dry_tap(days[..number], shortages)
+      invariant every node in 0..tap {
+        day.shortage(node) == 0
+          or any shortage in shortages { shortage.day == number and shortage.tap == node }
+      }
+
+      invariant names_tight_pipes(days[..=number], losses)
+
       liters = day.shortage(tap)
+      if liters == 0 { continue }
       reason = explain(day.daytime, tap, liters, edit losses)
       shortages.push(Shortage { day: number, tap, liters, reason })
     }
@@ -70,14 +141,27 @@ pub fn find_shortages(days: [Day]) -> List<Shortage> {
   shortages
 }
 
-fn dry_taps(day: Day) -> List<Size> {
-  List
-    .filled_by(day.daytime.accounts.size, node => Size(node))
-    .filter(node => day.shortage(node) > 0)
+spec fn names_tight_pipes(days: [Day], losses: Map<Size, Losses>) -> Bool {
+  every _, lost in losses {
+    if lost.tight_pipe is some(link) { has_stranded_water(days, link) }
+  }
+}
+
+spec fn names_pipe(losses: Map<Size, Losses>, link: Size) -> Bool {
+  any _, lost in losses { lost.tight_pipe == link }
+}
+
+spec fn names_no_new_pipe(losses: Map<Size, Losses>, earlier: Map<Size, Losses>) -> Bool {
+  every _, lost in losses {
+    if lost.tight_pipe is some(link) { names_pipe(earlier, link) }
+  }
 }
 
 fn explain(daytime: Shift, tap: Size, liters: Liters, edit losses: Map<Size, Losses>) -> Reason {
-  claim is_fair(daytime, tap, result)
+  proved require tap < daytime.accounts.size
+  claim is_fair(daytime, tap, result) and suits_layout(daytime.network, tap, result)
+  claim if result is :stranded(link) { names_pipe(old losses, link) }
+  claim names_no_new_pipe(losses, old losses)
 
   if route_to_water(daytime, tap) is some(route) { return :held_back(route) }
 
@@ -93,7 +177,11 @@ fn explain(daytime: Shift, tap: Size, liters: Liters, edit losses: Map<Size, Los
 
 // A tank above the tap is the better clue, so it's looked for first.
 fn route_to_water(daytime: Shift, tap: Size) -> Route? {
+  proved require tap < daytime.accounts.size
   claim if result is some(route) { leads_to_water(daytime, tap, route) }
+  claim if result is none {
+    every route: Route { not leads_to_water(daytime, tap, route) }
+  }
 
   network = daytime.network
   for route in network.all_routes_from(tap, :uphill) + network.all_routes_from(tap, :either_way) {
@@ -106,6 +194,10 @@ fn route_to_water(daytime: Shift, tap: Size) -> Route? {
 }
 
 fn note_losses(edit losses: Map<Size, Losses>, night: Shift) {
+  claim every _, lost in losses {
+    if lost.tight_pipe is some(link) { names_pipe(old losses, link) or strands_water(night, link) }
+  }
+
   for net, account in night.accounts {
     if account.spilled == 0 { continue }
     edit lost = losses.get_or_insert(net, Losses {})
@@ -122,6 +214,8 @@ fn note_losses(edit losses: Map<Size, Losses>, night: Shift) {
 // Sets a shortage against what these nets have overflowed, if that's enough to cover it. A spilled
 // liter explains only one missing liter, so one wet night can't excuse a whole dry season.
 fn use_overflow(edit losses: Map<Size, Losses>, nets: [Size], liters: Liters) -> Bool {
+  claim names_no_new_pipe(losses, old losses)
+
   if nets.sum(net => losses.get(net)?.overflowed else 0) < liters { return false }
 
   var left = liters
@@ -137,6 +231,9 @@ fn use_overflow(edit losses: Map<Size, Losses>, nets: [Size], liters: Liters) ->
 
 // Sets a shortage against one net's stranded water, and returns the pipe that stranded it.
 fn use_stranded(edit losses: Map<Size, Losses>, nets: [Size], liters: Liters) -> Size? {
+  claim names_no_new_pipe(losses, old losses)
+  claim if result is some(link) { names_pipe(old losses, link) }
+
   for net in nets {
     edit lost = losses.get_or_insert(net, Losses {})
     if lost.stranded >= liters {

@@ -98,6 +98,17 @@ pub spec fn Network.is_open_walk(
   }
 }
 
+// The route is a walk that keeps to its heading, by any pipes at all.
+pub spec fn Network.is_chain(self, start: Size, heading: Heading, route: Route) -> Bool {
+  @is_walk_from(start, route) and every i, link in route.links {
+    match heading {
+      :downhill => @links[link].upper == route.stops[i]
+      :uphill => @links[link].lower == route.stops[i]
+      :either_way => true
+    }
+  }
+}
+
 pub spec fn Network.length_of(self, links: [Size], measure: Measure) -> Int {
   links.sum(link => Int(@links[link].length(measure)))
 }
@@ -285,6 +296,12 @@ fn Network.ranks_along(self, route: Route) -> List<(Int, Size)> {
 // shortage, which looks first at what's the fewest pipes away.
 pub fn Network.all_routes_from(self, start: Size, heading: Heading) -> List<Route> {
   require start < @nodes.size
+  claim every route in result { @is_chain(start, heading, route) }
+  claim every other: Route {
+    if @is_chain(start, heading, other) {
+      any route in result { route.end() == other.end() }
+    }
+  }
 
   @routes_from(start, heading, List.filled(@links.size, true), measure: :pipes)
 }
