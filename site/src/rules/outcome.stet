@@ -1,22 +1,28 @@
 // What becomes of a plan in one year's weather.
 import json { Json }
-import ./blame { Shortage, find_shortages }
-import ./season { Day, run_season }
+import ./blame { Shortage, find_shortages, is_true_of, lists_every_dry_tap }
+import ./season { Day, is_season_of, run_season }
 import ./sites { Site, Year }
 import ./weather { Night }
 import ./works { Works }
 
 // `robbed` has what each part lost to the nets upwind of it, over the whole season.
-pub data Outcome {
-  works: Works,
-  year: Year,
-  nights: List<Night>,
-  days: List<Day>,
-  shortages: List<Shortage>,
-  robbed: List<Int>,
+pub type Outcome {
+  pub readonly works: Works,
+  pub readonly year: Year,
+  pub readonly nights: List<Night>,
+  pub readonly days: List<Day>,
+  pub readonly shortages: List<Shortage>,
+  pub readonly robbed: List<Int>,
 }
+  claim @days.size == @nights.size and @robbed.size == @works.parts.size
+  claim is_season_of(@works.network, @days)
+  claim every shortage in @shortages { is_true_of(@days, shortage) }
+  claim lists_every_dry_tap(@days, @shortages)
 
 pub fn Outcome.new(works: Works, year: Year) -> Outcome {
+  claim identical(result.works, works) and result.year == year
+
   nights = works.site.nights(year)
   catches = nights.map(night => works.catches(night))
   days = run_season(works.network, catches.map(night => night.map(caught => caught.liters)))
@@ -54,7 +60,11 @@ pub fn Bests.price_in(self, year: Year) -> Int? {
 }
 
 pub fn Bests.note(edit self, year: Year, price: Int) {
-  claim @price_in(year) is some(best) and best <= price
+  claim @price_in(year) == min(price, (old self).price_in(year) else price)
+  claim every other: Year {
+    other == year or @price_in(other) == (old self).price_in(other)
+  }
+
   claim every other: Year {
     if (old self).price_in(other) is some(before) {
       @price_in(other) is some(now) and now <= before
@@ -73,6 +83,18 @@ pub fn Bests.medals(self, site: Site) -> List<Medal> {
 
 // The medals that this season would win by itself.
 pub fn Outcome.medals(self) -> List<Medal> {
+  spec site = @works.site
+  spec is_watered = every day in @days {
+    every node, part in @works.parts { day.daytime.accounts[node].used == part.node.needs() }
+  }
+
+  claim result.has(:running)
+    == (is_watered and @year == :ordinary and @works.price() <= site.budget)
+  claim result.has(:thrifty)
+    == (is_watered and @year == :ordinary and @works.price() <= site.thrifty_price)
+  claim result.has(:drought_proof)
+    == (is_watered and @year == :drought and @works.price() <= site.budget)
+
   var bests = Bests {}
   if @shortages.is_empty() { bests.note(@year, @works.price()) }
   bests.medals(@works.site)

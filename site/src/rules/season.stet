@@ -82,26 +82,27 @@ spec fn is_balanced(days: [Day]) -> Bool {
     == stored_after(days) + days.sum(day => day.used()) + days.sum(day => day.spilled())
 }
 
-pub fn is_caught_by_nets(network: Network, caught: [Liters]) -> Bool {
+// Each tank begins each night with its own water, and no liter is lost or gained.
+pub spec fn is_season_of(network: Frozen<Network>, days: [Day]) -> Bool {
+  is_balanced(days)
+    and (every day in days { day.night.network == network })
+    and every i, day in days {
+      every node, account in day.night.accounts { account.opening == held_after(days[..i], node) }
+    }
+}
+
+pub spec fn is_caught_by_nets(network: Network, caught: [Liters]) -> Bool {
   caught.size == network.nodes.size
     and every node, liters in caught { liters == 0 or network.nodes[node].role == :net }
 }
 
 // `catches` says what each node collects on each night. The tanks start empty.
 pub fn run_season(network: Frozen<Network>, catches: [List<Liters>]) -> List<Day> {
-  require catches.all(caught => is_caught_by_nets(network, caught))
-  claim result.size == catches.size
+  proved require every caught in catches { is_caught_by_nets(network, caught) }
+  claim result.size == catches.size and is_season_of(network, result)
   claim every i, day in result { day.collected() == catches[i].sum() }
-  claim is_balanced(result)
-  claim every day in result {
-    day.night.network == network and day.daytime.network == network
-  }
-
-  // Each net has its own catch, and each tank begins the night with its own water.
   claim every i, day in result {
-    every node, account in day.night.accounts {
-      account.caught == catches[i][node] and account.opening == held_after(result[..i], node)
-    }
+    every node, account in day.night.accounts { account.caught == catches[i][node] }
   }
 
   var days = List<Day>(), levels: List<Liters> = List.filled(network.nodes.size, 0)

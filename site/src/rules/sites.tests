@@ -189,5 +189,6 @@ test "every season has 60 nights, and its drought has the longer clear spell" {
   site = each(Village.all).site()
   expect site.nights(:ordinary).size == 60 and site.nights(:drought).size == 60
   expect longest_clear_spell(site.nights(:drought)) > longest_clear_spell(site.nights(:ordinary))
+  expect site.thrifty_price < site.budget
   expect site.taps.all(tap => not site.terrain.is_sea(tap.spot))
 }

@@ -186,6 +186,9 @@ pub fn Works.reaches_tank(self, node: Size, heading: Heading) -> Bool {
 
 // What each part catches on one night, which is nothing unless it's a net.
 pub fn Works.catches(self, night: Night) -> List<Catch> {
+  claim result.size == @parts.size
+  claim every node, part in @parts { part.id is :net(_) or result[node].liters == 0 }
+
   meshes: List<Mesh> = @plan.nets.values()
   @parts.map(part => match part.id {
     :net(number) => catch_of(@plan.nets[number], meshes, @site.terrain, night)
