@@ -1,9 +1,10 @@
 // Puts a season's shortages into words, and points to what should be mended.
-import ./blame { Cause, Shortage }
+import ./blame { Cause, Shortage, is_true_of, leads_to_water }
 import ./hydraulics { Flow }
 import ./network { Route }
 import ./outcome { Outcome }
 import ./plan { Item }
+import ./season { has_no_route }
 import ./shift { Shift }
 import ./works { Works }
 
@@ -12,17 +13,106 @@ pub data Diagnosis { cause: Cause, story: Text, advice: Text, culprit: Item? = n
 // All the days, counted from 0, on which one tap was dry for one reason.
 pub data Finding { tap: Text, diagnosis: Diagnosis, days: List<Size>, liters: Int }
 
-pub fn findings_of(outcome: Outcome) -> List<Finding> {
-  groups = outcome.shortages.group_by(shortage => (shortage.tap, diagnose(outcome, shortage)))
-  groups.map((key, shortages) => Finding {
-    tap: outcome.works.parts[key.0].name,
-    diagnosis: key.1,
-    days: shortages.map(shortage => shortage.day),
-    liters: shortages.sum(shortage => shortage.liters),
+// The finding has this shortage's tap and day, and its words are those of the shortage's reason.
+pub spec fn tells_of(outcome: Outcome, finding: Finding, shortage: Shortage) -> Bool {
+  finding.tap == outcome.works.parts[shortage.tap].name
+    and finding.days.has(shortage.day)
+    and is_worded_for(outcome, shortage, finding.diagnosis)
+}
+
+pub spec fn is_worded_for(outcome: Outcome, shortage: Shortage, diagnosis: Diagnosis) -> Bool {
+  (works, story) = (outcome.works, diagnosis.story)
+  diagnosis.cause == shortage.cause() and match shortage.reason {
+    :no_nets => story.starts_with("No net is piped")
+    :no_tank => story.starts_with("Fog comes at night")
+    :tanks_full => story.starts_with("The tanks ran out")
+    :too_little =>
+      story.starts_with("Too little reached") or story.starts_with("The nets hadn't caught")
+    :stranded(link) => story.starts_with("A net's catch never reached")
+      and works.lines.get(link) is some(line)
+      and diagnosis.culprit == :pipe(line.number)
+    :held_back(route) =>
+      names_tank_and_obstacle(works, outcome.days[shortage.day].daytime, route, diagnosis)
+  }
+}
+
+// The story opens with the tank at the route's end. The pipe that it points to is on that route,
+// and runs the wrong way, is blocked, or had carried all that it could that day.
+pub spec fn names_tank_and_obstacle(
+  works: Works,
+  daytime: Shift,
+  route: Route,
+  diagnosis: Diagnosis,
+) -> Bool {
+  diagnosis.story.starts_with("{works.parts[route.end()].name} still held water")
+    and any step, link in route.links {
+      line = works.lines[link]
+      diagnosis.culprit == :pipe(line.number)
+        and (line.link.lower != route.stops[step]
+          or daytime.passages[link].liters == line.link.flow.capacity)
+    }
+}
+
+// Every one of the shortages is reported, and nothing else is.
+pub spec fn reports(outcome: Outcome, findings: [Finding], shortages: [Shortage]) -> Bool {
+  (every shortage in shortages {
+    any finding in findings { tells_of(outcome, finding, shortage) }
   })
+    and (every finding in findings {
+      not finding.days.is_empty() and every day in finding.days {
+        any shortage in shortages { shortage.day == day and tells_of(outcome, finding, shortage) }
+      }
+    })
+    and findings.sum(finding => finding.days.size) == shortages.size
+    and findings.sum(finding => finding.liters) == shortages.sum(shortage => shortage.liters)
+}
+
+// The third rule, as the player reads it: on each day that a finding lists under plumbing, the
+// tank that it names was piped to that tap, and held water in the evening.
+pub proof fn plumbing_names_a_tank_with_water(
+  outcome: Outcome,
+  findings: [Finding],
+  row: Size,
+  day: Size,
+) {
+  require reports(outcome, findings, outcome.shortages) and row < findings.size
+  require findings[row].diagnosis.cause == :plumbing and findings[row].days.has(day)
+
+  spec works = outcome.works
+  claim any route: Route {
+    works.parts.get(route.stops[0]) is some(tap)
+      and tap.name == findings[row].tap
+      and works.network.is_walk_from(route.stops[0], route)
+      and works.parts[route.end()].id is :tank(number)
+      and findings[row].diagnosis.story.starts_with("Tank {number} still held water")
+      and outcome.days[day].daytime.accounts[route.end()].held > 0
+  }
+}
+
+pub fn findings_of(outcome: Outcome) -> List<Finding> {
+  claim reports(outcome, result, outcome.shortages)
+
+  var findings = List<Finding>()
+  for at, shortage in outcome.shortages {
+    invariant reports(outcome, findings, outcome.shortages[..at])
+
+    (tap, diagnosis) = (outcome.works.parts[shortage.tap].name, diagnose(outcome, shortage))
+    if findings.find_where(finding => finding.tap == tap and finding.diagnosis == diagnosis)
+        is some(same) {
+      findings[same].days.push(shortage.day)
+      findings[same].liters += shortage.liters
+    } else {
+      findings.push(Finding { tap, diagnosis, days: [shortage.day], liters: shortage.liters })
+    }
+  }
+
+  findings
 }
 
 fn diagnose(outcome: Outcome, shortage: Shortage) -> Diagnosis {
+  proved require is_true_of(outcome.days, shortage)
+  claim is_worded_for(outcome, shortage, result)
+
   cause = shortage.cause()
   match shortage.reason {
     :no_nets => Diagnosis {
@@ -88,6 +178,11 @@ fn poor_catch(outcome: Outcome, tap: Size) -> Diagnosis {
 
 // The route goes from the tap to the tank, so water can follow it only if it climbs all the way.
 fn held_back(works: Works, daytime: Shift, route: Route) -> Diagnosis {
+  proved require daytime.network == works.network and leads_to_water(daytime, route.stops[0], route)
+  proved require has_no_route(daytime, route.stops[0], :uphill)
+  claim result.cause == :plumbing and names_tank_and_obstacle(works, daytime, route, result)
+  claim never panics
+
   opening = "{works.parts[route.end()].name} still held water, but"
   for step, link in route.links {
     line = works.lines[link]

@@ -190,5 +190,6 @@ test "every season has 60 nights, and its drought has the longer clear spell" {
   expect site.nights(:ordinary).size == 60 and site.nights(:drought).size == 60
   expect longest_clear_spell(site.nights(:drought)) > longest_clear_spell(site.nights(:ordinary))
   expect site.thrifty_price < site.budget
+  expect Set.of(site.taps.map(tap => tap.name)).size == site.taps.size
   expect site.taps.all(tap => not site.terrain.is_sea(tap.spot))
 }
