@@ -6,6 +6,7 @@ import ./outcome { Outcome }
 import ./plan { Item }
 import ./season { has_no_route }
 import ./shift { Shift }
+import ./sums { plus, too_large }
 import ./works { Works }
 
 pub data Diagnosis { cause: Cause, story: Text, advice: Text, culprit: Item? = none }
@@ -91,6 +92,7 @@ pub proof fn plumbing_names_a_tank_with_water(
 
 pub fn findings_of(outcome: Outcome) -> List<Finding> {
   claim reports(outcome, result, outcome.shortages)
+  claim never panics except [too_large]
 
   var findings = List<Finding>()
   for at, shortage in outcome.shortages {
@@ -100,7 +102,7 @@ pub fn findings_of(outcome: Outcome) -> List<Finding> {
     if findings.find_where(finding => finding.tap == tap and finding.diagnosis == diagnosis)
         is some(same) {
       findings[same].days.push(shortage.day)
-      findings[same].liters += shortage.liters
+      findings[same].liters = plus(findings[same].liters, shortage.liters)
     } else {
       findings.push(Finding { tap, diagnosis, days: [shortage.day], liters: shortage.liters })
     }
@@ -112,6 +114,7 @@ pub fn findings_of(outcome: Outcome) -> List<Finding> {
 fn diagnose(outcome: Outcome, shortage: Shortage) -> Diagnosis {
   proved require is_true_of(outcome.days, shortage)
   claim is_worded_for(outcome, shortage, result)
+  claim never panics except [too_large]
 
   cause = shortage.cause()
   match shortage.reason {
@@ -155,11 +158,16 @@ fn wasted_net(outcome: Outcome) -> Diagnosis? {
 
 // The net that was robbed of the most is named, if it lost a tenth of its catch.
 fn poor_catch(outcome: Outcome, tap: Size) -> Diagnosis {
+  proved require tap < outcome.works.parts.size
+  claim never panics except [too_large]
+  claim result.cause == :collection and result.story.starts_with("The nets hadn't caught")
+
   story = "The nets hadn't caught enough to last."
   above = outcome.works.network.all_routes_from(tap, :uphill).map(route => route.end())
+  prove every node in above { node < outcome.robbed.size }
   worst = above.max_by(node => outcome.robbed[node]) else tap
   robbed = outcome.robbed[worst]
-  if robbed * 9 <= outcome.caught_by(worst) {
+  if robbed <= outcome.caught_by(worst) / 9 {
     return Diagnosis {
       cause: :collection,
       story,
@@ -202,6 +210,8 @@ fn held_back(works: Works, daytime: Shift, route: Route) -> Diagnosis {
 }
 
 fn pipe_fault(works: Works, link: Size, cause: Cause, opening: Str) -> Diagnosis {
+  proved require link < works.lines.size
+
   line = works.lines[link]
   Diagnosis {
     cause,
@@ -232,6 +242,8 @@ pub fn remedy_for(flow: Flow) -> Text {
 
 // Writes days that are counted from 0 as a person would, as in "days 3–5, 9".
 pub fn written_days(days: [Size]) -> Text {
+  claim never panics
+
   var runs = List<(Int, Int)>()
   for day in days {
     if edit runs.last() is some(run) and run.1 == day {

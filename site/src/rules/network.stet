@@ -1,5 +1,6 @@
 // The waterworks as the water sees them: nodes at heights, and the pipes that link them.
 import ./hydraulics { Bore, Flow, Height, Liters, Profile, flow_through, has_height_to_flow }
+import ./sums { plus }
 
 pub type Role = net | tank(holds: Liters) | tap(needs: Liters)
 
@@ -206,7 +207,7 @@ fn Network.search(
       if not is_open[index] { continue }
       onward = Found {
         route: Route { stops: here.route.stops + [next], links: here.route.links + [index] },
-        length: here.length + link.length(measure),
+        length: plus(here.length, link.length(measure)),
       }
 
       if best[next] is some(known) and not @is_better(onward, known) { continue }
@@ -284,11 +285,19 @@ proof fn no_walk_is_shorter(
 
 // Two routes that are equally long are compared at the first stop where they differ.
 fn Network.is_better(self, one: Found, other: Found) -> Bool {
+  proved require @has_stops(one.route) and @has_stops(other.route)
+
   if one.length != other.length { return one.length < other.length }
   @ranks_along(one.route) < @ranks_along(other.route)
 }
 
+spec fn Network.has_stops(self, route: Route) -> Bool {
+  every node in route.stops { node < @nodes.size }
+}
+
 fn Network.ranks_along(self, route: Route) -> List<(Int, Size)> {
+  proved require @has_stops(route)
+
   route.stops.map(node => @nodes[node].rank())
 }
 

@@ -3,6 +3,7 @@ import json { Json }
 import ./blame { Shortage, find_shortages, is_true_of, lists_every_dry_tap }
 import ./season { Day, is_season_of, run_season }
 import ./sites { Site, Year }
+import ./sums { total }
 import ./weather { Night }
 import ./works { Works }
 
@@ -31,7 +32,9 @@ pub fn Outcome.new(works: Works, year: Year) -> Outcome {
 }
 
 pub fn Outcome.caught_by(self, node: Size) -> Int {
-  @days.sum(day => day.night.accounts[node].caught)
+  require node < @works.parts.size
+
+  total(@days, day => day.night.accounts[node].caught)
 }
 
 // How many days had at least one dry tap.

@@ -180,6 +180,8 @@ pub fn Works.line(self, number: Size) -> read Line? {
 
 // Whether pipes that can carry water lead from this node to a tank.
 pub fn Works.reaches_tank(self, node: Size, heading: Heading) -> Bool {
+  require node < @parts.size
+
   is_open = @lines.map(line => line.link.flow.capacity > 0)
   @network.routes_from(node, heading, is_open).any(route => @parts[route.end()].node.is_tank())
 }
