@@ -3,6 +3,7 @@ import ./hydraulics { Liters }
 import ./network { Network, Route }
 import ./season { Day, room_in }
 import ./shift { Shift }
+import ./sums { plus, too_large, total }
 
 pub table Cause | label: Str {
   collection    | "Collection"
@@ -110,6 +111,7 @@ pub spec fn lists_every_dry_tap(days: [Day], shortages: [Shortage]) -> Bool {
 pub fn find_shortages(days: [Day]) -> List<Shortage> {
   claim every shortage in result { is_true_of(days, shortage) }
   claim lists_every_dry_tap(days, result)
+  claim never panics except [too_large]
 
   var shortages = List<Shortage>(), losses = Map<Size, Losses>()
   for number, day in days {
@@ -203,10 +205,10 @@ fn note_losses(edit losses: Map<Size, Losses>, night: Shift) {
     edit lost = losses.get_or_insert(net, Losses {})
     routes = night.network.all_routes_from(net, :downhill)
     if routes.first_where(route => room_in(night, route.end()) > 0) is some(route) {
-      lost.stranded += account.spilled
+      lost.stranded = plus(lost.stranded, account.spilled)
       lost.tight_pipe = route.links.first_where(link => night.spare(link) == 0)
     } else {
-      lost.overflowed += account.spilled
+      lost.overflowed = plus(lost.overflowed, account.spilled)
     }
   }
 }
@@ -216,7 +218,7 @@ fn note_losses(edit losses: Map<Size, Losses>, night: Shift) {
 fn use_overflow(edit losses: Map<Size, Losses>, nets: [Size], liters: Liters) -> Bool {
   claim names_no_new_pipe(losses, old losses)
 
-  if nets.sum(net => losses.get(net)?.overflowed else 0) < liters { return false }
+  if total(nets, net => losses.get(net)?.overflowed else 0) < liters { return false }
 
   var left = liters
   for net in nets {

@@ -2,6 +2,7 @@
 import ./hydraulics { Liters }
 import ./network { Heading, Network, Route }
 import ./shift { Shift }
+import ./sums { too_large }
 
 // Fog comes at night, while the taps are shut, so only what reaches a tank is there by day.
 pub type Day { pub readonly night: Shift, pub readonly daytime: Shift }
@@ -45,7 +46,11 @@ spec fn Day.spilled(self) -> Int { @night.spilled() + @daytime.spilled() }
 spec fn Day.stored(self) -> Int { @daytime.stored() }
 
 // How much less the node gave than people came for.
-pub fn Day.shortage(self, node: Size) -> Liters { shortage_at(@daytime, node) }
+pub fn Day.shortage(self, node: Size) -> Liters {
+  require node < @daytime.accounts.size
+
+  shortage_at(@daytime, node)
+}
 
 pub data Totals { collected: Int, stored: Int, used: Int, spilled: Int }
 
@@ -100,6 +105,7 @@ pub spec fn is_caught_by_nets(network: Network, caught: [Liters]) -> Bool {
 pub fn run_season(network: Frozen<Network>, catches: [List<Liters>]) -> List<Day> {
   proved require every caught in catches { is_caught_by_nets(network, caught) }
   claim result.size == catches.size and is_season_of(network, result)
+  claim never panics except [too_large]
   claim every i, day in result { day.collected() == catches[i].sum() }
   claim every i, day in result {
     every node, account in day.night.accounts { account.caught == catches[i][node] }
@@ -277,7 +283,7 @@ spec fn is_nearest(shift: Shift, start: Size, heading: Heading, route: Route) ->
 
 // Leads down from a net to a tank with room, or up from a tap to a tank with water.
 fn route_to_nearest(shift: Shift, start: Size, heading: Heading) -> Route? {
-  require heading != :either_way
+  require start < shift.accounts.size and heading != :either_way
   claim if result is some(route) { could_serve(shift, start, heading, route) }
   claim every other: Route {
     if could_serve(shift, start, heading, other) {
@@ -329,9 +335,13 @@ fn open_pipes(shift: Shift) -> List<Bool> {
 }
 
 pub fn room_in(shift: Shift, node: Size) -> Int {
+  require node < shift.accounts.size
+
   shift.network.nodes[node].holds() - shift.accounts[node].held
 }
 
 fn shortage_at(shift: Shift, node: Size) -> Liters {
+  require node < shift.accounts.size
+
   shift.network.nodes[node].needs() - shift.accounts[node].used
 }

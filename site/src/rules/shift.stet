@@ -2,6 +2,7 @@
 // the rest of the program asks for.
 import ./hydraulics { Liters, has_height_to_flow }
 import ./network { Network, Route }
+import ./sums { plus }
 
 // One node's account.
 pub data Account {
@@ -58,7 +59,7 @@ pub fn Shift.new(network: Frozen<Network>, opening: [Liters], caught: [Liters]) 
   accounts = List.filled_by(network.nodes.size, node => Account {
     opening: opening[node],
     caught: caught[node],
-    held: opening[node] + caught[node],
+    held: plus(opening[node], caught[node]),
   })
 
   passages = network.links.map(link => Passage { from: link.upper, to: link.lower, liters: 0 })
@@ -94,6 +95,8 @@ pub fn Shift.levels(self) -> List<Liters> { @accounts.map(account => account.hel
 
 // How much more the pipe can carry in this shift.
 pub fn Shift.spare(self, link: Size) -> Liters {
+  require link < @passages.size
+
   @network.links[link].flow.capacity - @passages[link].liters
 }
 
@@ -170,20 +173,21 @@ fn Shift.send(edit self, link: Size, liters: Liters) {
   source = copy @accounts[from]
   @accounts[from] = Account {
     ..source,
-    piped_out: source.piped_out + liters,
+    piped_out: plus(source.piped_out, liters),
     held: source.held - liters,
   }
 
   outlet = copy @accounts[to]
   @accounts[to] = Account {
     ..outlet,
-    piped_in: outlet.piped_in + liters,
-    held: outlet.held + liters,
+    piped_in: plus(outlet.piped_in, liters),
+    held: plus(outlet.held, liters),
   }
 }
 
 // People take what has reached their tap.
 pub fn Shift.use_water(edit self, node: Size) {
+  require node < @accounts.size
   claim @continues(old self)
 
   account = copy @accounts[node]
@@ -208,7 +212,7 @@ pub fn Shift.spill(edit self) {
     kept = min(account.held, @network.nodes[node].holds())
     @accounts[node] = Account {
       ..account,
-      spilled: account.spilled + account.held - kept,
+      spilled: plus(account.spilled, account.held - kept),
       held: kept,
     }
   }
