@@ -128,7 +128,7 @@ fn diagnose(outcome: Outcome, shortage: Shortage) -> Diagnosis {
       story: "Fog comes at night, while the tap is shut, and no tank above it kept the water.",
       advice: "Put a tank between the nets and the tap.",
     }
-    :tanks_full => Diagnosis {
+    :tanks_full => tankless_net(outcome, shortage.tap) else Diagnosis {
       cause,
       story: "The tanks ran out, after overflowing in the fog.",
       advice: "Buy more tank room, to keep what was spilled.",
@@ -138,6 +138,34 @@ fn diagnose(outcome: Outcome, shortage: Shortage) -> Diagnosis {
       pipe_fault(outcome.works, link, cause, "A net's catch never reached its tank, since")
     :held_back(route) => held_back(outcome.works, outcome.days[shortage.day].daytime, route)
   }
+}
+
+// What a net spills counts as overflow even if it has no tank, and then a bigger tank won't help.
+fn tankless_net(outcome: Outcome, tap: Size) -> Diagnosis? {
+  proved require tap < outcome.works.parts.size
+  claim never panics except [too_large]
+  claim if result is some(found) {
+    found.cause == :storage and found.story.starts_with("The tanks ran out")
+  }
+
+  (network, parts) = (outcome.works.network, outcome.works.parts)
+  for route in network.all_routes_from(tap, :uphill) {
+    (net, caught) = (parts[route.end()], outcome.caught_by(route.end()))
+    if caught == 0 { continue }
+    if network.all_routes_from(route.end(), :downhill)
+        .any(down => parts[down.end()].node.is_tank()) {
+      continue
+    }
+
+    return Diagnosis {
+      cause: :storage,
+      story: "The tanks ran out. {net.name} spilled all of its {caught.with_commas()} L, with no tank below it.",
+      advice: "Give it a pipe that runs down to a tank.",
+      culprit: :part(net.id),
+    }
+  }
+
+  none
 }
 
 // There's no sense in buying another net while one is dripping into the sand.

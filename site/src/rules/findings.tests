@@ -104,3 +104,14 @@ test "a level pipe gets the same report, whichever end it was drawn from" {
     "Tank 1 still held water, but the pipe from Tank 1 to Well has too little fall.",
   ]
 }
+
+test "a net that has no tank isn't said to have overflowed one" {
+  var plan = ramp_plan(size: :large)
+  plan.nets[2] = Mesh { spot: Spot { x: 700, y: 300 }, facing: 270 }
+  plan.pipes[3] = Pipe { from: :net(2), to: :tap(0) }
+  findings = findings_for(plan, year: :drought)
+  expect findings.map(finding => (finding.diagnosis.cause, finding.days)) == [(:storage, [2, 3, 4])]
+  expect stories(findings)
+    == ["The tanks ran out. Net 2 spilled all of its 500 L, with no tank below it."]
+  expect findings[0].diagnosis.culprit == :part(:net(2))
+}

@@ -1,11 +1,13 @@
 // Seasons on crowded plans, compared with a slow and plain reading of README.md's rules.
 import random
+import ./blame { Cause }
 import ./findings { findings_of }
 import ./geometry { Spot }
 import ./harvest { Mesh }
 import ./outcome { Outcome }
 import ./plan { PartId, Pipe, Plan, Tank }
-import ./samples { ramp_site }
+import ./samples { joined_to, ramp_site }
+import ./season { Day }
 import ./sites { Site, Tap }
 import ./terrain { Terrain }
 import ./works { Works }
@@ -18,6 +20,7 @@ fn crowded_works(edit rng: random.Rng) -> Works {
     terrain: Terrain { shore: -9000.0, slope: 0.03 },
     taps: [],
     ordinary_chart: "33333....31..2..",
+    drought_chart: "3333........2.......",
   }
 
   var plan = Plan {}, numbers = List.filled_by(15, i => Size(i + 1))
@@ -158,4 +161,106 @@ test "the end that a pipe was drawn from changes nothing in a season" (seed: u32
 
   (one, other) = (Outcome(works, :ordinary), Outcome(Works(works.site, plan), :ordinary))
   expect one.shortages == other.shortages and report_of(one) == report_of(other)
+}
+
+// How few pipes lead from the start to each part that's above it, or below it, open or not.
+fn pipes_away(works: Works, start: Size, is_downhill: Bool) -> Map<Size, Int> {
+  var away = Map<Size, Int>()
+  away[start] = 0
+  for pipes in 0..works.parts.size {
+    for link in works.network.links {
+      (from, to) = if is_downhill { (link.upper, link.lower) } else { (link.lower, link.upper) }
+      if away.get(from) == pipes and not away.has(to) { away[to] = pipes + 1 }
+    }
+  }
+
+  away
+}
+
+// `overflow` has what each net has spilled past full tanks, less what has explained a shortage.
+fn model_cause(works: Works, day: Day, tap: Size, edit overflow: List<Int>) -> Cause {
+  if joined_to(works.network, tap).any(node => day.daytime.accounts[node].held > 0) {
+    return :plumbing
+  }
+
+  above = pipes_away(works, tap, false)
+  nets = above.keys().filter(node => works.parts[node].id is :net(_))
+  if nets.is_empty() { return :collection }
+  if not above.keys().any(node => works.parts[node].id is :tank(_)) { return :storage }
+
+  var missing = Int(day.shortage(tap))
+  if nets.sum(net => overflow[net]) < missing { return :collection }
+  for net in nets.sorted_by(net => (above[net], works.parts[net].id.number())) {
+    covered = min(missing, overflow[net])
+    overflow[net] -= covered
+    missing -= covered
+  }
+
+  :storage
+}
+
+test "each dry tap is blamed as the README says" (seed: u32) {
+  var rng = random.new(seed)
+  works = crowded_works(edit rng)
+  outcome = Outcome(works, :drought)
+  var overflow: List<Int> = List.filled(works.parts.size, 0), causes = List<(Size, Size, Cause)>()
+  for number, day in outcome.days {
+    for net, account in day.night.accounts {
+      if account.spilled == 0 { continue }
+      below = pipes_away(works, net, true).keys()
+      if below.all(node => day.night.accounts[node].held == works.parts[node].node.holds()) {
+        overflow[net] += account.spilled
+      }
+    }
+
+    for tap in 0..works.site.taps.size {
+      if day.shortage(tap) > 0 {
+        causes.push((number, tap, model_cause(works, day, tap, edit overflow)))
+      }
+    }
+  }
+
+  expect outcome.shortages.map(shortage => (shortage.day, shortage.tap, shortage.cause())) == causes
+}
+
+// The claims cover how a story opens. This reads the rest of it back.
+test "what the report says happened did happen" (seed: u32) {
+  var rng = random.new(seed)
+  works = crowded_works(edit rng)
+  outcome = Outcome(works, :drought)
+  for finding in findings_of(outcome) {
+    (story, so_far) = (finding.diagnosis.story, outcome.days[..=finding.days[0]])
+    if story.contains("overflowing") {
+      expect any day in so_far {
+        any node, part in works.parts {
+          part.id is :tank(_) and day.night.accounts[node].held == part.node.holds()
+        }
+      }
+    }
+
+    match finding.diagnosis.culprit {
+      some(:part(id)) => {
+        node = works.node_of(id) else panic("the report names a part of the plan")
+        (name, caught) = (works.parts[node].name, outcome.caught_by(node))
+        if story.contains("spilled all") {
+          expect story.contains("{name} spilled all of its {caught.with_commas()} L")
+          expect outcome.days.sum(day => day.night.accounts[node].spilled) == caught
+        } else {
+          expect story.contains("{name} lost {outcome.robbed[node].with_commas()} L")
+        }
+      }
+      some(:pipe(number)) => {
+        line = works.line(number) else panic("the report names a pipe of the plan")
+        (upper, lower) = (works.parts[line.link.upper].name, works.parts[line.link.lower].name)
+        if story.contains("can't climb") {
+          expect story.contains("{lower} is no higher than {upper},")
+        } else {
+          expect story.contains("the pipe from {upper} to {lower} ")
+          expect story.contains("carries only {line.link.flow.capacity.with_commas()} L")
+            == (line.link.flow.capacity > 0)
+        }
+      }
+      none => expect finding.diagnosis.cause != :plumbing
+    }
+  }
 }
