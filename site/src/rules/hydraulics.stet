@@ -60,6 +60,8 @@ pub fn flow_through(profile: Profile, bore: Bore, has_valves: Bool) -> Flow {
   claim result.friction == profile.length.ceil_div(meters_per_friction)
   claim result.lost_to_air == if has_valves { 0 } else { result.humps.sum(hump => hump.drop) }
   claim if never_climbs(profile.heights) { result.lost_to_air == 0 }
+  claim are_humps_of(profile.heights, result.humps)
+  claim if result.humps.is_empty() { has_no_hump(profile.heights) }
 
   fall = profile.start() - profile.end()
   friction = profile.length.ceil_div(meters_per_friction)
@@ -94,12 +96,48 @@ spec fn never_climbs(heights: [Height]) -> Bool {
   every i in 1..heights.size { heights[i] <= heights[i - 1] }
 }
 
+// Each hump has a climb of 3 m before its top and a drop of 3 m after it, and no two overlap.
+pub spec fn are_humps_of(heights: [Height], humps: [Hump]) -> Bool {
+  (every hump in humps {
+    hump.top < hump.foot < heights.size
+      and 3 <= hump.drop == heights[hump.top] - heights[hump.foot]
+      and any dip in 0..hump.top { heights[hump.top] - heights[dip] >= 3 }
+  }) and every i in 1..humps.size { humps[i - 1].foot < humps[i].top }
+}
+
+pub spec fn has_no_hump(heights: [Height]) -> Bool {
+  every top in 0..heights.size {
+    every dip in 0..top {
+      every foot in top..heights.size {
+        heights[top] - heights[dip] < 3 or heights[top] - heights[foot] < 3
+      }
+    }
+  }
+}
+
 // A hump is a climb of `least_hump` or more, and then a descent of at least as much.
 fn find_humps(heights: [Height]) -> List<Hump> {
   claim if never_climbs(heights) { result.is_empty() }
+  claim are_humps_of(heights, result)
+  claim if result.is_empty() { has_no_hump(heights) }
 
   var humps = List<Hump>(), dip: Size = 0, summit: Size? = none
   for at, height in heights {
+    invariant are_humps_of(heights, humps) and (at == 0 or dip < at)
+    invariant if humps.last() is some(last) { last.foot == dip }
+    invariant if summit is some(top) { dip < top < at and heights[top] - heights[dip] >= 3 }
+
+    // Until the first hump, `dip` is the lowest point so far, and nothing after a climb is higher
+    // than `summit`.
+    invariant if humps.is_empty() {
+      has_no_hump(heights[..at]) and every i in 0..at {
+        heights[i] >= heights[dip]
+          and if any earlier in 0..i { heights[i] - heights[earlier] >= 3 } {
+            summit is some(top) and heights[i] <= heights[top]
+          }
+      }
+    }
+
     if summit is some(top) {
       if height > heights[top] {
         summit = at
