@@ -93,7 +93,33 @@ fn first_free<T>(numbered: Map<Size, T>) -> Size {
   number
 }
 
+pub spec fn Plan.has_room_at(self, site: Site, spot: Spot) -> Bool {
+  @nets.size + @tanks.size < 40 and @objection_to(site, spot) is none
+}
+
+// The item has a number that was free, and everything else is as it was.
+pub spec fn is_added<T: Equal>(
+  now: Map<Size, T>,
+  before: Map<Size, T>,
+  number: Size,
+  item: T,
+) -> Bool {
+  not before.has(number)
+    and now.get(number) == item
+    and now.size == before.size + 1
+    and every other, kept in before { now.get(other) == kept }
+}
+
 pub fn Plan.add_net(edit self, site: Site, spot: Spot, facing: Bearing) -> PartId {
+  claim succeeds == (old self).has_room_at(site, spot)
+  claim if fails {
+    identical(self, old self)
+  } else {
+    result is :net(number) and is_added(@nets, old @nets, number, Mesh { spot, facing })
+  }
+
+  claim identical(self, Plan { ..old self, nets: @nets })
+
   @check_room(site, spot)
   number = first_free(@nets)
   @nets[number] = Mesh { spot, facing }
@@ -101,6 +127,15 @@ pub fn Plan.add_net(edit self, site: Site, spot: Spot, facing: Bearing) -> PartI
 }
 
 pub fn Plan.add_tank(edit self, site: Site, spot: Spot, size: TankSize) -> PartId {
+  claim succeeds == (old self).has_room_at(site, spot)
+  claim if fails {
+    identical(self, old self)
+  } else {
+    result is :tank(number) and is_added(@tanks, old @tanks, number, Tank { spot, size })
+  }
+
+  claim identical(self, Plan { ..old self, tanks: @tanks })
+
   @check_room(site, spot)
   number = first_free(@tanks)
   @tanks[number] = Tank { spot, size }
@@ -108,6 +143,14 @@ pub fn Plan.add_tank(edit self, site: Site, spot: Spot, size: TankSize) -> PartI
 }
 
 pub fn Plan.add_pipe(edit self, site: Site, pipe: Pipe) -> Size {
+  claim if fails {
+    identical(self, old self)
+  } else {
+    is_added(@pipes, old @pipes, result, pipe) and @pipes.size <= 60
+  }
+
+  claim identical(self, Plan { ..old self, pipes: @pipes })
+
   places = @places(site)
   if not places.has(pipe.from) or not places.has(pipe.to) { fail Refusal.gone }
   if pipe.from == pipe.to { fail Refusal.same_part }
@@ -134,6 +177,10 @@ pub fn Plan.move_part(edit self, site: Site, part: PartId, spot: Spot) {
 
 // A part's pipes go with it, so that none is joined to the next part that gets its number.
 pub fn Plan.remove_part(edit self, part: PartId) {
+  claim every number, pipe in old @pipes {
+    @pipes.has(number) == (part is :tap(_) or pipe.from != part and pipe.to != part)
+  }
+
   match part {
     :net(gone) => @nets.retain((number, _) => number != gone)
     :tank(gone) => @tanks.retain((number, _) => number != gone)

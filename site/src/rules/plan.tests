@@ -39,3 +39,18 @@ test "a plan has room for forty parts" {
 
   expect plan.add_tank(ramp_site, Spot { x: 900, y: 600 }, :small) fails Refusal.too_many
 }
+
+test "a plan has room for sixty pipes" {
+  var plan = Plan {}
+  for i in 0..31 {
+    _ = plan.add_net(ramp_site, Spot { x: 400 + i % 10 * 50, y: i / 10 * 50 }, 270)
+    _ = plan.add_pipe(ramp_site, Pipe { from: :net(i + 1), to: :tap(0) })
+  }
+
+  for i in 1..30 {
+    _ = plan.add_pipe(ramp_site, Pipe { from: :net(i), to: :net(i + 1) })
+  }
+
+  expect plan.pipes.size == 60
+  expect plan.add_pipe(ramp_site, Pipe { from: :net(30), to: :net(31) }) fails Refusal.too_many
+}
