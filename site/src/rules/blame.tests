@@ -62,6 +62,16 @@ test "a blocked pipe above an empty tank isn't plumbing, but is named" {
   expect reasons(line(1000, blocked: [0]), [300]) == [:stranded(0)]
 }
 
+test "a pipe is named only for as much as it stranded" {
+  expect reasons(line(1000, blocked: [0]), [400, 0, 0]) == [:stranded(0), :stranded(0), :too_little]
+}
+
+test "of two tanks with water, the one above the tap is named, though the other is nearer" {
+  nodes = [net(400), tank(300, 100), net(200), tap(100, 200), tank(50, 500)]
+  network = piped(nodes, [(0, 1), (1, 2), (2, 3), (3, 4), (0, 4)], blocked: [1])
+  expect reasons(network, [300]) == [:held_back(Route { stops: [3, 2, 1], links: [2, 1] })]
+}
+
 test "a full tank that isn't connected doesn't make it plumbing" {
   network = piped([net(308), tank(204, 500), tap(100, 200)], [(0, 1)])
   expect reasons(network, [500]) == [:no_nets]

@@ -1,5 +1,6 @@
 import ./geometry { Spot }
 import ./harvest { Mesh }
+import ./hydraulics { Height, Profile, flow_through }
 import ./plan { Pipe, Plan, Tank }
 import ./samples { ramp_plan, ramp_site }
 import ./sites { Site, Year }
@@ -34,6 +35,29 @@ test "a net that's robbed is named" {
   expect stories(findings)
     == ["The nets hadn't caught enough to last. Net 1 lost 175 L to the nets upwind."]
   expect findings[0].diagnosis.culprit == :part(:net(1))
+}
+
+// Net 1 would catch 500 L. A net that's 222 m upwind takes 51 L of that, and one at 223 m takes 50.
+test "a net is named only if it was robbed of over a tenth" {
+  (x, culprit) = each((478, some(Item.part(:net(1)))), (477, none))
+  var plan = ramp_plan()
+  plan.tanks[1].spot = Spot { x: 400, y: 100 }
+  plan.nets[2] = Mesh { spot: Spot { x, y: 100 }, facing: 270 }
+  plan.pipes[3] = Pipe { from: :net(2), to: :tank(1) }
+  expect findings_for(plan, year: :drought)[0].diagnosis.culprit == culprit
+}
+
+fn said_of(heights: List<Height>) -> Text {
+  flow = flow_through(Profile { heights, length: 400 }, :thin, false)
+  "It {fault_of(flow)}. {remedy_for(flow)}"
+}
+
+test said_of {
+  [200, 203, 100]      => "It crosses ground that's higher than its start. Bend it round the high ground, or start it higher."
+  [104, 100]           => "It has too little fall. Raise its upper end, or lower the other."
+  [200, 190, 199, 100] => "It is locked by air. Fit air valves, or bend it round the humps."
+  [200, 161, 171, 96]  => "It is choked by air, and carries only 500 L. Fit air valves, or bend it round the humps."
+  [204, 100]           => "It carries only 1,000 L. Widen it, give it more fall, or lay a second route."
 }
 
 test "a net that feeds no tank is named before anything else" {

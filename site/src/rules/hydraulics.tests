@@ -46,3 +46,32 @@ test "valves and a wider bore never make a pipe carry less" (profile: Profile) {
   expect flow_through(profile, :thin, true).capacity >= plain
   expect flow_through(profile, :wide, false).capacity >= plain
 }
+
+test "each of three humps is measured from its highest point to its lowest" {
+  flow = thin([300, 280, 284, 290, 260, 255, 259, 258, 266, 240, 244, 250, 230, 200])
+  expect flow.humps == [
+    Hump { top: 3, foot: 5, drop: 35 },
+    Hump { top: 8, foot: 9, drop: 26 },
+    Hump { top: 11, foot: 13, drop: 50 },
+  ]
+}
+
+type Level = Int where 0 <= it <= 9
+
+// The most humps that fit along this ground, each beginning no earlier than the last one's foot.
+fn most_humps(heights: [Height]) -> Int {
+  for foot in 0..heights.size {
+    has_hump = any top in 0..foot {
+      heights[top] - heights[foot] >= 3 and any dip in 0..top { heights[top] - heights[dip] >= 3 }
+    }
+
+    if has_hump { return 1 + most_humps(heights[foot..]) }
+  }
+
+  0
+}
+
+test "no hump is missed, however many there are" (levels: [Level; 16]) {
+  heights = List.filled_by(16, i => Height(levels[i]))
+  expect find_humps(heights).size == most_humps(heights)
+}

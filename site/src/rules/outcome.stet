@@ -23,6 +23,12 @@ pub type Outcome {
 
 pub fn Outcome.new(works: Works, year: Year) -> Outcome {
   claim identical(result.works, works) and result.year == year
+  claim result.nights == works.site.nights(year)
+  claim every i, day in result.days {
+    every node, caught in works.catches(result.nights[i]) {
+      day.night.accounts[node].caught == caught.liters
+    }
+  }
 
   nights = works.site.nights(year)
   catches = nights.map(night => works.catches(night))

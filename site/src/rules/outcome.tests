@@ -1,5 +1,8 @@
+import ./geometry { Spot }
+import ./harvest { Mesh }
 import ./samples { ramp_plan, ramp_site }
 import ./season { Totals, totals }
+import ./sites { Tap }
 
 test "two thick nights carry the well through three clear days" {
   outcome = Outcome(Works(ramp_site, ramp_plan()), :ordinary)
@@ -22,4 +25,21 @@ test "a price that's right on the limit wins, and a dearer one doesn't replace i
   bests.note(:drought, 2000)
   bests.note(:drought, 2001)
   expect bests.medals(ramp_site) == [:drought_proof]
+}
+
+test "a day on which two taps are dry counts once" {
+  second = Tap { name: "Trough", spot: Spot { x: 200, y: 300 }, needs: 10 }
+  outcome =
+    Outcome(Works(Site { ..ramp_site, taps: ramp_site.taps + [second] }, ramp_plan()), :drought)
+  expect outcome.shortages.size == 8 and outcome.dry_days() == 5
+}
+
+// Net 2 is 130 m upwind of Net 1, and takes 175 L of its 500. It is 235 m up, so its own
+// share of the fog is 115 in 160.
+test "what a net was robbed of isn't collected" {
+  var plan = ramp_plan()
+  plan.nets[2] = Mesh { spot: Spot { x: 570, y: 100 }, facing: 270 }
+  outcome = Outcome(Works(ramp_site, plan), :drought)
+  expect [2, 3].map(node => (outcome.caught_by(node), outcome.robbed[node]))
+    == [(325, 175), (359, 0)]
 }

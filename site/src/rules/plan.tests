@@ -13,6 +13,14 @@ test "a part can be moved a short way" {
   var plan = ramp_plan()
   plan.move_part(ramp_site, :net(1), Spot { x: 701, y: 100 })
   expect plan.nets[1].spot == Spot { x: 701, y: 100 }
+  plan.move_part(ramp_site, :tank(1), Spot { x: 499, y: 100 })
+  expect plan.tanks[1].spot == Spot { x: 499, y: 100 }
+}
+
+test "removing a pipe leaves the others" {
+  var plan = ramp_plan()
+  plan.remove_pipe(1)
+  expect plan.pipes.keys() == [2]
 }
 
 test "a pipe joins two parts that aren't joined yet" {

@@ -16,6 +16,10 @@ test "the price adds up nets, tanks, meters of pipe and valves" {
   bends: List<Spot> = [Spot { x: 300, y: 100 }, Spot { x: 400, y: 100 }]
   plan.pipes[2] = Pipe { from: :tank(1), to: :tap(0), bends, bore: :wide, has_valves: true }
   expect Works(ramp_site, plan).price() == 500 + 300 + 200 + 2 * 500 + 120
+
+  // Each hump needs its own valve.
+  plan.pipes[2].bends = bends + bends
+  expect Works(ramp_site, plan).price() == 500 + 300 + 200 + 2 * 700 + 2 * 120
 }
 
 test "a pipe is blocked by a bend that's too high, however sharply it turns there" {

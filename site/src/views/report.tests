@@ -66,6 +66,25 @@ test "an air lock is traced to plumbing, and the report leads to the pipe" {
   expect not tab.texts(css(".findings h3")).has("Market: Plumbing")
 }
 
+test "a bend above its tank is traced to plumbing, and the report says what to do" {
+  var plan = simple_plan((620, 250), (490, 235), 240)
+  plan.pipes[2] = Pipe {
+    from: :tank(1),
+    to: :tap(0),
+    bends: [Spot { x: 495, y: 160 }],
+    has_valves: true,
+  }
+
+  tab = open_with(plan)
+  run_to_the_end(tab)
+  expect tab.count(css(".pipe.blocked")) == 1 and figures(tab, ".used dd") == [0]
+  expect tab.texts(css(".dry-plumbing :is(h3, .when, .why)")) == [
+    "Plaza: Plumbing",
+    "18,000 L short on days 1–60",
+    "Tank 1 still held water, but the pipe from Tank 1 to Plaza crosses ground that's higher than its start. Bend it round the high ground, or start it higher.",
+  ]
+}
+
 test "a net in a wake is shown to have been robbed, and the one upwind isn't" {
   var plan = simple_plan((620, 250), (480, 300), 240)
   plan.nets[2] = Mesh { spot: Spot { x: 577, y: 275 }, facing: 240 }
@@ -86,4 +105,5 @@ test "a plan that works but costs too much is told what to save" {
   tab = open_with(plan)
   run_to_the_end(tab)
   expect tab.is_visible("Every tap ran, every day") and tab.has_text(css(".report"), "Save $308")
+  expect tab.count(css(".won, .awards")) == 0
 }
