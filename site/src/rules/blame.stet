@@ -1,7 +1,8 @@
 // Why a tap ran dry.
 import ./hydraulics { Liters }
+import ./nearest { room_in }
 import ./network { Network, Route }
-import ./season { Day, room_in }
+import ./season { Day }
 import ./shift { Shift }
 import ./sums { plus, too_large, total }
 

@@ -1,10 +1,10 @@
 // Puts a season's shortages into words, and points to what should be mended.
 import ./blame { Cause, Shortage, is_true_of, leads_to_water }
 import ./hydraulics { Flow }
+import ./nearest { has_no_route }
 import ./network { Route }
 import ./outcome { Outcome }
 import ./plan { Item }
-import ./season { has_no_route }
 import ./shift { Shift }
 import ./sums { plus, too_large }
 import ./works { Works }

@@ -1,3 +1,4 @@
+import ./nearest { room_in }
 import ./samples { Sketch, Step, net, piped, season_of, tank, tap }
 
 fn drawn(days: [Day], node: Size) -> List<Liters> {
