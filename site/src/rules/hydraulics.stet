@@ -55,9 +55,11 @@ pub spec fn has_height_to_flow(profile: Profile) -> Bool {
 pub fn flow_through(profile: Profile, bore: Bore, has_valves: Bool) -> Flow {
   claim if result.capacity > 0 { has_height_to_flow(profile) }
   claim (result.capacity > 0) == (result.blockage is none)
-  claim (result.capacity > 0) == (result.drive() > 0 and is_clear_of_hills(profile))
+  claim (result.capacity > 0)
+    == (result.fall > result.friction + result.lost_to_air
+      and every ground in profile.heights { ground <= profile.heights[0] + 2 })
   claim result.fall == profile.start() - profile.end()
-  claim result.friction == profile.length.ceil_div(meters_per_friction)
+  claim result.friction == profile.length.ceil_div(100)
   claim result.lost_to_air == if has_valves { 0 } else { result.humps.sum(hump => hump.drop) }
   claim if never_climbs(profile.heights) { result.lost_to_air == 0 }
   claim are_humps_of(profile.heights, result.humps)

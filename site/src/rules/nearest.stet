@@ -25,7 +25,9 @@ pub fn route_to_nearest(shift: Shift, start: Size, heading: Heading) -> Route? {
 pub fn fill_by(edit shift: Shift, net: Size, route: Route) -> Liters {
   proved require is_nearest(shift, net, :downhill, route) and shift.accounts[net].held > 0
 
-  spec most = min((old shift).accounts[net].held, room_in(old shift, route.end()))
+  spec room =
+    (old shift).network.nodes[route.end()].holds() - (old shift).accounts[route.end()].held
+  spec most = min((old shift).accounts[net].held, room)
   claim shift.has_sent(old shift, net, route.end(), route.links, result)
   claim 0 < result <= most and (result == most or shift.has_full_pipe(route.links))
 
@@ -36,7 +38,8 @@ pub fn fill_by(edit shift: Shift, net: Size, route: Route) -> Liters {
 pub fn draw_by(edit shift: Shift, tap: Size, route: Route) -> Liters {
   proved require is_nearest(shift, tap, :uphill, route) and shortage_at(shift, tap) > 0
 
-  spec most = min(shortage_at(old shift, tap), (old shift).accounts[route.end()].held)
+  spec wanted = (old shift).network.nodes[tap].needs() - (old shift).accounts[tap].used
+  spec most = min(wanted, (old shift).accounts[route.end()].held)
   claim shift.has_sent(old shift, route.end(), tap, route.links, result)
   claim 0 < result <= most and (result == most or shift.has_full_pipe(route.links))
 
