@@ -1,6 +1,6 @@
 // The waterworks as the water sees them: nodes at heights, and the pipes that link them.
 import ./hydraulics { Bore, Flow, Height, Liters, Profile, flow_through, has_height_to_flow }
-import ./sums { plus }
+import ./sums { plus, too_large }
 
 pub type Role = net | tank(holds: Liters) | tap(needs: Liters)
 
@@ -172,6 +172,7 @@ fn Network.search(
   measure: Measure,
 ) -> List<Found?> {
   require start < @nodes.size and is_open.size == @links.size
+  claim never panics except [too_large]
   claim @has_true_routes(result, start, heading, is_open, measure)
   claim every node in 0..@nodes.size {
     every index, link in @links {
@@ -183,6 +184,8 @@ fn Network.search(
   best[start] = Found { route: Route { stops: [start], links: [] }, length: 0 }
   var waiting: List<Size> = [start]
   while not waiting.is_empty() {
+    // This is what rules out the panic below.
+    invariant every at in waiting { at < best.size and best[at] is not none }
     invariant @has_true_routes(best, start, heading, is_open, measure)
     invariant every at in 0..@nodes.size {
       waiting.has(at) or every i, pipe in @links {
