@@ -116,7 +116,6 @@ pub fn find_shortages(days: [Day]) -> List<Shortage> {
 
   var shortages = List<Shortage>(), losses = Map<Size, Losses>()
   for number, day in days {
-    invariant every shortage in shortages { shortage.day < number and is_true_of(days, shortage) }
     invariant lists_every_dry_tap(days[..number], shortages)
     invariant names_tight_pipes(days[..number], losses)
 

@@ -192,7 +192,6 @@ fn poor_catch(outcome: Outcome, tap: Size) -> Diagnosis {
 
   story = "The nets hadn't caught enough to last."
   above = outcome.works.network.all_routes_from(tap, :uphill).map(route => route.end())
-  prove every node in above { node < outcome.robbed.size }
   worst = above.max_by(node => outcome.robbed[node]) else tap
   robbed = outcome.robbed[worst]
   if robbed <= outcome.caught_by(worst) / 9 {

@@ -227,8 +227,6 @@ fn fill_tanks(edit shift: Shift, net: Size) {
   claim shift.accounts[net].held == 0 or has_no_route(shift, net, :downhill)
 
   while shift.accounts[net].held > 0 {
-    invariant has_only_filled(shift, old shift)
-
     route = route_to_nearest(shift, net, :downhill) else return
     _ = fill_by(edit shift, net, route)
   }

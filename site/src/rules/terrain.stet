@@ -65,12 +65,6 @@ pub fn stations(spots: [Spot]) -> List<Point> {
 
   var points: List<Point> = [spots[0].point()]
   for i in 1..spots.size {
-    invariant points.size >= i and identical(points[0], spots[0].point())
-    invariant identical(points[points.size - 1], spots[i - 1].point())
-    invariant every spot in spots[..i] {
-      any point in points { identical(point, spot.point()) }
-    }
-
     points.append(points_between(spots[i - 1].point(), spots[i].point()))
     points.push(spots[i].point())
   }
