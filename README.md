@@ -53,6 +53,8 @@ net that's the fewest pipes from the tap, and then from the lower number.
 
 Where the brief was silent, these were decided:
 
+- The ground under a pipe is surveyed, in whole meters, at its ends, at each bend and at least every
+  10 m between. The rules go by that survey, which is what the side view shows.
 - A tap is dry on any day that it gives less than people need.
 - A tank is connected if any chain of pipes leads to it, even a blocked or an uphill one. What it
   still held is measured in the evening, after every tap has drawn.
@@ -60,51 +62,92 @@ Where the brief was silent, these were decided:
   a net before a tank, a tank before a tap, and otherwise the lower number.
 - A blocked pipe above an empty tank can't be called plumbing, by the third rule. It counts as
   collection, and the report names the pipe.
+- What a net spills with no tank below it counts as overflow, and the report names that net.
 - A plan may go over budget and still be run, but it wins no medal. It can have 40 nets and tanks,
   and 60 pipes.
 
 ## What's proved
 
-`stet prove` proves these for every network and every run of catches. They're about calls that
-return, so they don't rule out a panic or an endless loop.
+`stet prove` proves these for every plan, on any land and in any weather. They're about calls that
+return. Nothing rules out an endless loop, and the last item says where a panic is ruled out.
 
+**Height**
+
+- Each net, tank and tap stands at the height of the ground at its spot. Each pipe whose ends exist
+  is laid, and is surveyed along the line that was drawn, at both ends and at every bend. That the
+  other surveyed points are on that line and at most 10 m apart, and the pipe's length, are only
+  tested.
 - Water passes from one part to another only through a pipe, and within that pipe's limit. A pipe
-  that carries any ends lower than it starts, by more than 1 m in 100, and no surveyed point on it
-  is over 2 m above its start. Surveying the ground, which is done every 10 m, is only tested.
+  that carries any ends on lower ground than it starts on, by more than 1 m in 100, and no bend or
+  other surveyed point is over 2 m above its start.
 - A pipe is open just when it clears the ground and has fall left after friction and air. One with
-  valves, or one that never climbs, loses nothing to air. Finding the humps, and the size of the
-  limit, are only tested.
-- Each time a route is chosen for a net or a tap, it can still carry water, and its end has room
-  or has water. No other such route is shorter, or as short and to a tank with a lower number, and
-  one is chosen whenever there is one. Sending the water along it, and the tie between two routes
-  to one tank, are only tested.
+  valves, or one that never climbs, loses nothing to air. Each hump that's counted is a real one,
+  and if there are any, at least one is found. Finding them all, at their full size, and the size of
+  the limit, are only tested.
+
+**Water**
+
 - In each night and each day, and over a season, what was collected equals what's stored, used and
-  spilled. The totals that are worked out for the page are those same sums. At the end of a day no
-  tank is over its size, nothing else holds water, and no tap has given more than its need.
-- Each shortage that's listed is a real one, of the right size, and as many are listed as there
-  were. One that's blamed on plumbing has a chain of pipes from its tap to a tank that still held
-  water that evening.
-- Noting a result never makes a best price worse.
+  spilled. The totals that are worked out for the page are those same sums.
+- Each net collects its own catch. Tanks start empty, and each begins every night and every day with
+  the water that it had at the end of the last.
+- At night no tank loses water, and a net spills only if no route could still take any to a tank
+  with room. By day no tank gains water, none is spilled, and a tap goes short only if no route could
+  still bring it any. At dawn and in the evening no tank is over its size and nothing else holds
+  water. No tap gives more than its need.
+- Each time a net fills a tank or a tap draws on one, no other route that could serve it is shorter,
+  or as short and to a tank with a lower number. Water goes through just that route's pipes, until
+  its source is empty, its end wants no more or a pipe is at its limit. Whose turn comes first, and
+  the tie between two routes to one tank, are only tested.
+
+**Blame**
+
+- Each tap that goes short on a day is listed once for that day, by the right amount, and nothing
+  else is.
+- It's blamed on plumbing just when a chain of pipes leads from it to a tank that still held water
+  that evening. Otherwise it's said to have no net above it, or nets and no tank, just when that's
+  so. A pipe that's named for stranding a catch was blocked or at its limit on a night, up to then,
+  when water was spilled. Setting spills against shortages, which decides between storage and
+  collection for a tap that has both nets and tanks, is only tested.
+- The report has every shortage under its own tap and its own cause, and no others, and its liters
+  add up to the total that was missing. Each story opens with the words for that cause.
+- A plumbing story opens with the name of a connected tank that held water on every day that it
+  lists. It points to a pipe on the way there that runs the wrong way, is blocked or was at its
+  limit. The rest of each story, and the advice, are only tested.
+
+**The game**
+
+- A season earns a medal just when no tap was ever short, in that medal's year and within its price.
+  A best price is the lowest that has been noted for its year. Saving it is only tested.
+- Adding a net, a tank or a pipe adds just that, or is refused and changes nothing. It can't take a
+  plan past 40 nets and tanks or 60 pipes. Removing a part removes just its own pipes. Which spots
+  and which pipes are refused is only tested.
+- Moving the water, tracing the shortages and wording the report can't panic, unless a total passes
+  9 × 10^18. Surveying, pricing, working out the catches, the page's totals and drawing are only
+  tested for that.
 
 ## What's only tested
 
-- Water isn't spilled or held back while a pipe could take it where it's wanted, and plumbing is
-  always blamed when a connected tank has water. Both are compared with plain models on generated
-  networks.
-- The order in which nets and taps take their turns, how much goes by each route, and that each tank
-  starts a day with its own water. Whole seasons on generated plans are compared with a model that
-  lists every route.
-- That laying the same pipes in another order gives the same season and the same report.
-- The choice between storage and collection.
-- What a net catches, what things cost, the report's wording, and that every medal can be won.
-- All that the page draws and does. Its tests use a mouse, fingers and keys, and most of them need
-  Chromium.
+Besides what's named above:
+
+- Whole seasons on generated plans are compared with a model that lists every route, and each dry
+  tap's cause with a plain reading of the rules. The report's names and figures are read back.
+- Laying the same pipes in another order, or drawing them from their other ends, gives the same
+  shortages and the same report.
+- A crest between two surveyed points isn't seen. Where the four villages were sampled, none stands
+  more than 1.2 m above the higher of the two.
+- The shape of the land, what a net catches, what things cost, and that every medal can be won.
+- All that the page draws and does, which includes showing the report's words. Its tests use a
+  mouse, fingers and keys, and most of them need Chromium.
+
+A saved plan is checked as it's read, for spots that are off the map and the like. One that was
+edited by hand isn't held to the limits on parts and pipes.
 
 ## The code
 
 | In site/src | |
 |-|-|
-| rules/ | The game, with no page in it. The claims are in hydraulics, network, shift, season, blame and outcome |
+| rules/ | The game, with no page in it. All of the claims are here |
 | drawing/ | The map's projection, its contours, and what's under the pointer |
 | state/ | The plan and its history, the tools, the keys, playback and medals |
 | views/ | The markup, each file with its styles |
