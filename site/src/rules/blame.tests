@@ -86,6 +86,11 @@ test "a tap with nets and no tank lacks storage" {
   expect reasons(piped([net(300), tap(100, 200)], [(0, 1)]), [700]) == [:no_tank]
 }
 
+test "a tank that no net is piped to doesn't count as storage" {
+  network = piped([net(300), tank(200, 1000), tap(100, 200)], [(0, 2), (1, 2)])
+  expect reasons(network, [300, 0, 0]) == [:no_tank, :no_tank, :no_tank]
+}
+
 test "plumbing is blamed just when a connected tank has water" (sketch: Sketch, nights: [Step; 4]) {
   network = sketch.network()
   days = season_of(network, nights.map(step => Liters(step * 150)))
