@@ -1,7 +1,7 @@
 // Why a tap ran dry.
 import ./hydraulics { Liters }
 import ./nearest { room_in }
-import ./network { Network, Route }
+import ./network { Heading, Network, Route }
 import ./season { Day }
 import ./shift { Shift }
 import ./sums { plus, too_large, total }
@@ -47,26 +47,38 @@ pub spec fn is_fair(daytime: Shift, tap: Size, reason: Reason) -> Bool {
   }
 }
 
-pub spec fn has_net_above(network: Network, tap: Size) -> Bool {
-  any route: Route {
-    network.is_chain(tap, :uphill, route) and network.nodes[route.end()].role == :net
-  }
+// A chain of pipes, open or not, leads that way from one node to the other.
+pub spec fn leads(network: Network, from: Size, heading: Heading, to: Size) -> Bool {
+  any route: Route { network.is_chain(from, heading, route) and route.end() == to }
 }
 
-pub spec fn has_tank_above(network: Network, tap: Size) -> Bool {
-  any route: Route {
-    network.is_chain(tap, :uphill, route) and network.nodes[route.end()].role is :tank(_)
-  }
+pub spec fn is_net_above(network: Network, net: Size, tap: Size) -> Bool {
+  leads(network, tap, :uphill, net) and network.nodes[net].role == :net
 }
 
-// A tap is said to lack nets, or a tank, just when it does.
+// Only a tank that's below the net and above the tap can keep that net's water for that tap.
+pub spec fn is_tank_between(network: Network, net: Size, tank: Size, tap: Size) -> Bool {
+  leads(network, net, :downhill, tank)
+    and leads(network, tap, :uphill, tank)
+    and network.nodes[tank].role is :tank(_)
+}
+
+pub spec fn has_tank_between(network: Network, net: Size, tap: Size) -> Bool {
+  any tank in 0..network.nodes.size { is_tank_between(network, net, tank, tap) }
+}
+
+// A tap is said to lack nets, or a tank for them, just when it does.
 pub spec fn suits_layout(network: Network, tap: Size, reason: Reason) -> Bool {
+  has_net = any net in 0..network.nodes.size { is_net_above(network, net, tap) }
+  has_tank = any net in 0..network.nodes.size {
+    is_net_above(network, net, tap) and has_tank_between(network, net, tap)
+  }
+
   match reason {
     :held_back(_) => true
-    :no_nets => not has_net_above(network, tap)
-    :no_tank => has_net_above(network, tap) and not has_tank_above(network, tap)
-    :tanks_full | :stranded(_) | :too_little =>
-      has_net_above(network, tap) and has_tank_above(network, tap)
+    :no_nets => not has_net
+    :no_tank => has_net and not has_tank
+    :tanks_full | :stranded(_) | :too_little => has_tank
   }
 }
 

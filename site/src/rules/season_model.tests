@@ -177,6 +177,13 @@ fn pipes_away(works: Works, start: Size, is_downhill: Bool) -> Map<Size, Int> {
   away
 }
 
+fn tanks_between(works: Works, net: Size, tap: Size) -> List<Size> {
+  above = pipes_away(works, tap, false)
+  pipes_away(works, net, true)
+    .keys()
+    .filter(node => above.has(node) and works.parts[node].id is :tank(_))
+}
+
 // `overflow` has what each net has spilled past full tanks, less what has explained a shortage.
 fn model_cause(works: Works, day: Day, tap: Size, edit overflow: List<Int>) -> Cause {
   if joined_to(works.network, tap).any(node => day.daytime.accounts[node].held > 0) {
@@ -186,7 +193,7 @@ fn model_cause(works: Works, day: Day, tap: Size, edit overflow: List<Int>) -> C
   above = pipes_away(works, tap, false)
   nets = above.keys().filter(node => works.parts[node].id is :net(_))
   if nets.is_empty() { return :collection }
-  if not above.keys().any(node => works.parts[node].id is :tank(_)) { return :storage }
+  if nets.all(net => tanks_between(works, net, tap).is_empty()) { return :storage }
 
   var missing = Int(day.shortage(tap))
   if nets.sum(net => overflow[net]) < missing { return :collection }
