@@ -47,9 +47,9 @@ its limit, the next shortest is used. The order in which the pipes were laid cha
   the lower number. Taps count in the order that the timeline lists them.
 
 **A dry tap is blamed on plumbing only if a tank connected to it still held water.** Otherwise it's
-storage if its nets had no tank, or had already overflowed enough to cover the shortage. Anything
-else is collection. A liter of overflow covers only one missing liter, and is taken first from the
-net that's the fewest pipes from the tap, and then from the lower number.
+storage if no tank lies between the tap and its nets, or they had already overflowed enough to cover
+the shortage. Anything else is collection. A liter of overflow covers only one missing liter, and is
+taken first from the net that's the fewest pipes from the tap, and then from the lower number.
 
 Where the brief was silent, these were decided:
 

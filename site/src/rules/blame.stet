@@ -180,13 +180,57 @@ fn explain(daytime: Shift, tap: Size, liters: Liters, edit losses: Map<Size, Los
   if route_to_water(daytime, tap) is some(route) { return :held_back(route) }
 
   network = daytime.network
-  above = network.all_routes_from(tap, :uphill).map(route => route.end())
+  above = nodes_above(network, tap)
   nets = above.filter(node => network.nodes[node].role == :net)
   if nets.is_empty() { return :no_nets }
-  if not above.any(node => network.nodes[node].is_tank()) { return :no_tank }
+  if not has_storage(network, nets, tap, above) { return :no_tank }
   if use_overflow(edit losses, nets, liters) { return :tanks_full }
   if use_stranded(edit losses, nets, liters) is some(pipe) { return :stranded(pipe) }
   :too_little
+}
+
+spec fn are_all_above(network: Network, nodes: [Size], tap: Size) -> Bool {
+  (every node in nodes { node < network.nodes.size }) and every node in 0..network.nodes.size {
+    nodes.has(node) == leads(network, tap, :uphill, node)
+  }
+}
+
+// Those that are the fewest pipes away come first.
+fn nodes_above(network: Network, tap: Size) -> List<Size> {
+  proved require tap < network.nodes.size
+  claim are_all_above(network, result, tap)
+
+  network.all_routes_from(tap, :uphill).map(route => route.end())
+}
+
+fn has_storage(network: Network, nets: [Size], tap: Size, above: [Size]) -> Bool {
+  proved require are_all_above(network, above, tap) and every net in nets { above.has(net) }
+  claim result == any net in nets { has_tank_between(network, net, tap) }
+
+  for net in nets {
+    if not routes_to_tanks(network, net, tap, above).is_empty() { return true }
+  }
+
+  false
+}
+
+// Leads down from the net to each tank that's between it and the tap.
+fn routes_to_tanks(network: Network, net: Size, tap: Size, above: [Size]) -> List<Route> {
+  proved require net < network.nodes.size and are_all_above(network, above, tap)
+  claim every route in result {
+    network.is_chain(net, :downhill, route) and is_tank_between(network, net, route.end(), tap)
+  }
+
+  claim every tank in 0..network.nodes.size {
+    if is_tank_between(network, net, tank, tap) {
+      any route in result { route.end() == tank }
+    }
+  }
+
+  claim result.is_empty() == not has_tank_between(network, net, tap)
+
+  network.all_routes_from(net, :downhill)
+    .filter(route => above.has(route.end()) and network.nodes[route.end()].is_tank())
 }
 
 // A tank above the tap is the better clue, so it's looked for first.

@@ -125,7 +125,7 @@ fn diagnose(outcome: Outcome, shortage: Shortage) -> Diagnosis {
     }
     :no_tank => Diagnosis {
       cause,
-      story: "Fog comes at night, while the tap is shut, and no tank above it kept the water.",
+      story: "Fog comes at night, while the tap is shut, and no tank on the way kept the water.",
       advice: "Put a tank between the nets and the tap.",
     }
     :tanks_full => tankless_net(outcome, shortage.tap) else Diagnosis {

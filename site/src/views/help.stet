@@ -48,7 +48,7 @@ pub view Help() {
           " if a tank connected to it still held water. "
           "It's "
           <strong>"storage"</strong>
-          " if its nets had no tank, or had already overflowed enough to cover it. Otherwise it's "
+          " if no tank lies between it and its nets, or they had already overflowed enough to cover it. Otherwise it's "
           <strong>"collection"</strong> "."
         </p>
       </section>
