@@ -3,7 +3,7 @@ import ./harvest { Mesh }
 import ./hydraulics { Height, Profile, flow_through }
 import ./plan { Pipe, Plan, Tank }
 import ./samples { ramp_plan, ramp_site }
-import ./sites { Site, Year }
+import ./sites { Site, Tap, Year }
 
 fn findings_for(plan: Plan, year: Year = :ordinary, site: Site = ramp_site) -> List<Finding> {
   findings_of(Outcome(Works(site, plan), year))
@@ -138,4 +138,30 @@ test "a net that has no tank isn't said to have overflowed one" {
   expect stories(findings)
     == ["The tanks ran out. Net 2 spilled all of its 500 L, with no tank below it."]
   expect findings[0].diagnosis.culprit == :part(:net(2))
+}
+
+test "a blocked pipe to a tank that feeds nothing doesn't hide an overflow" {
+  var plan = ramp_plan()
+  plan.tanks[2] = Tank { spot: Spot { x: 500, y: 300 }, size: :barrel }
+  plan.pipes[3] = Pipe { from: :net(1), to: :tank(2), bends: [Spot { x: 800, y: 200 }] }
+  findings = findings_for(plan, site: Site { ..ramp_site, ordinary_chart: "3333......" })
+  expect findings.map(finding => (finding.diagnosis.cause, finding.days)) == [(:storage, [8, 9])]
+  expect stories(findings) == ["The tanks ran out, after overflowing in the fog."]
+}
+
+// Tank 1 is never a fifth full. Net 2 spills 400 L past Tank 2, which feeds only the trough.
+test "a tap isn't told to buy tank room because another tap's tank overflowed" {
+  trough = Tap { name: "Trough", spot: Spot { x: 200, y: 300 }, needs: 200 }
+  taps = [Tap { ..ramp_site.taps[0], needs: 250 }, trough]
+  site = Site { ..ramp_site, taps, ordinary_chart: "3333....." }
+  var plan = ramp_plan(size: :large)
+  plan.nets[2] = Mesh { spot: Spot { x: 700, y: 300 }, facing: 270 }
+  plan.tanks[2] = Tank { spot: Spot { x: 500, y: 300 }, size: :barrel }
+  plan.pipes[3] = Pipe { from: :net(2), to: :tank(2) }
+  plan.pipes[4] = Pipe { from: :net(2), to: :tap(0) }
+  plan.pipes[5] = Pipe { from: :tank(2), to: :tap(1) }
+  well = findings_for(plan, site: site).filter(finding => finding.tap == "Well")
+  expect stories(well[..1])
+    == ["The tanks ran out. Net 2 spilled 400 L, with no tank between it and this tap."]
+  expect well[0].diagnosis.culprit == :part(:net(2))
 }
