@@ -93,6 +93,31 @@ pub spec fn has_stranded_water(days: [Day], link: Size) -> Bool {
   any day in days { strands_water(day.night, link) }
 }
 
+// On this night a net above the tap spilled water, in the way that the reason says.
+pub spec fn shows_spill(night: Shift, net: Size, tap: Size, reason: Reason) -> Bool {
+  network = night.network
+  is_net_above(network, net, tap) and night.accounts[net].spilled > 0 and match reason {
+    :tanks_full => has_tank_between(network, net, tap) and every tank in 0..network.nodes.size {
+      if is_tank_between(network, net, tank, tap) { night.accounts[tank].held == network.nodes[tank].holds() }
+    }
+    :stranded(link) => any route: Route {
+      network.is_chain(net, :downhill, route)
+        and is_tank_between(network, net, route.end(), tap)
+        and night.accounts[route.end()].held < network.nodes[route.end()].holds()
+        and route.links.has(link)
+        and night.passages[link].liters == network.links[link].flow.capacity
+    }
+    else => false
+  }
+}
+
+// A shortage is put down to a spill only if there was one, by that day, that could have fed the tap.
+pub spec fn suits_spills(days: [Day], today: Size, tap: Size, reason: Reason) -> Bool {
+  reason is :no_nets | :no_tank | :too_little | :held_back(_) or any day in 0..=today {
+    any net in 0..days[day].night.accounts.size { shows_spill(days[day].night, net, tap, reason) }
+  }
+}
+
 pub spec fn is_true_of(days: [Day], shortage: Shortage) -> Bool {
   days.get(shortage.day) is some(day)
     and shortage.tap < day.daytime.accounts.size
@@ -101,7 +126,7 @@ pub spec fn is_true_of(days: [Day], shortage: Shortage) -> Bool {
       == day.daytime.network.nodes[shortage.tap].needs() - day.daytime.accounts[shortage.tap].used
     and is_fair(day.daytime, shortage.tap, shortage.reason)
     and suits_layout(day.daytime.network, shortage.tap, shortage.reason)
-    and if shortage.reason is :stranded(link) { has_stranded_water(days[..=shortage.day], link) }
+    and suits_spills(days, shortage.day, shortage.tap, shortage.reason)
 }
 
 // Each tap that went short on a day is listed for that day, just once, and in order of days.

@@ -184,45 +184,74 @@ fn tanks_between(works: Works, net: Size, tap: Size) -> List<Size> {
     .filter(node => above.has(node) and works.parts[node].id is :tank(_))
 }
 
-// `overflow` has what each net has spilled past full tanks, less what has explained a shortage.
-fn model_cause(works: Works, day: Day, tap: Size, edit overflow: List<Int>) -> Cause {
+// `left` is what hasn't yet been set against a shortage. `unfilled` has the parts that had room.
+data Puddle { net: Size, left: Int, unfilled: List<Size> }
+
+// Takes the missing liters from the chosen puddles in turn, if they have that many.
+fn cover(edit puddles: List<Puddle>, chosen: [Int], liters: Int) -> Bool {
+  if chosen.sum(i => puddles[i].left) < liters { return false }
+
+  var missing = liters
+  for i in chosen {
+    covered = min(missing, puddles[i].left)
+    puddles[i].left -= covered
+    missing -= covered
+  }
+
+  true
+}
+
+fn model_cause(works: Works, day: Day, tap: Size, edit puddles: List<Puddle>) -> Cause {
   if joined_to(works.network, tap).any(node => day.daytime.accounts[node].held > 0) {
     return :plumbing
   }
 
   above = pipes_away(works, tap, false)
-  nets = above.keys().filter(node => works.parts[node].id is :net(_))
+  nets = above.keys()
+    .filter(node => works.parts[node].id is :net(_))
+    .sorted_by(net => (above[net], works.parts[net].id.number()))
   if nets.is_empty() { return :collection }
   if nets.all(net => tanks_between(works, net, tap).is_empty()) { return :storage }
 
-  var missing = Int(day.shortage(tap))
-  if nets.sum(net => overflow[net]) < missing { return :collection }
-  for net in nets.sorted_by(net => (above[net], works.parts[net].id.number())) {
-    covered = min(missing, overflow[net])
-    overflow[net] -= covered
-    missing -= covered
+  var overflowed = List<Int>(), stranded = List<Int>()
+  for net in nets {
+    tanks = tanks_between(works, net, tap)
+    for i, puddle in puddles {
+      if puddle.net != net { continue }
+      if tanks.any(tank => puddle.unfilled.has(tank)) {
+        stranded.push(i)
+      } else {
+        overflowed.push(i)
+      }
+    }
   }
 
-  :storage
+  if cover(edit puddles, overflowed, day.shortage(tap)) { return :storage }
+  for net in nets {
+    if cover(edit puddles, stranded.filter(i => puddles[i].net == net), day.shortage(tap)) { break }
+  }
+
+  :collection
 }
 
 test "each dry tap is blamed as the README says" (seed: u32) {
   var rng = random.new(seed)
   works = crowded_works(edit rng)
   outcome = Outcome(works, :drought)
-  var overflow: List<Int> = List.filled(works.parts.size, 0), causes = List<(Size, Size, Cause)>()
+  var puddles = List<Puddle>(), causes = List<(Size, Size, Cause)>()
   for number, day in outcome.days {
+    unfilled = List
+      .filled_by(works.parts.size, node => Size(node))
+      .filter(node => day.night.accounts[node].held < works.parts[node].node.holds())
     for net, account in day.night.accounts {
-      if account.spilled == 0 { continue }
-      below = pipes_away(works, net, true).keys()
-      if below.all(node => day.night.accounts[node].held == works.parts[node].node.holds()) {
-        overflow[net] += account.spilled
+      if account.spilled > 0 {
+        puddles.push(Puddle { net, left: account.spilled, unfilled })
       }
     }
 
     for tap in 0..works.site.taps.size {
       if day.shortage(tap) > 0 {
-        causes.push((number, tap, model_cause(works, day, tap, edit overflow)))
+        causes.push((number, tap, model_cause(works, day, tap, edit puddles)))
       }
     }
   }
