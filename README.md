@@ -49,7 +49,8 @@ its limit, the next shortest is used. The order in which the pipes were laid cha
 **A dry tap is blamed on plumbing only if a tank connected to it still held water.** Otherwise it's
 storage if no tank lies between the tap and its nets, or they had already overflowed enough to cover
 the shortage. Anything else is collection. A liter of overflow covers only one missing liter, and is
-taken first from the net that's the fewest pipes from the tap, and then from the lower number.
+taken first from the net that's the fewest pipes from the tap, then from the lower number, and then
+from the earliest night.
 
 Where the brief was silent, these were decided:
 
@@ -62,7 +63,9 @@ Where the brief was silent, these were decided:
   a net before a tank, a tank before a tap, and otherwise the lower number.
 - A blocked pipe above an empty tank can't be called plumbing, by the third rule. It counts as
   collection, and the report names the pipe.
-- What a net spills with no tank below it counts as overflow, and the report names that net.
+- A net's spill is overflow, for a tap, if every tank between the two was full that night. Tanks
+  that can't feed the tap don't count. With no tank between them it's overflow too, and the report
+  names that net.
 - A plan may go over budget and still be run, but it wins no medal. It can have 40 nets and tanks,
   and 60 pipes.
 

@@ -2,7 +2,7 @@
 import ./hydraulics { Liters }
 import ./nearest { room_in }
 import ./network { Heading, Network, Route }
-import ./season { Day }
+import ./season { Day, is_whole_night }
 import ./shift { Shift }
 import ./sums { plus, too_large, total }
 
@@ -12,13 +12,21 @@ pub table Cause | label: Str {
   plumbing      | "Plumbing"
 }
 
-// `held_back` has the route from the tap to a tank that still held water. `stranded` has a pipe
-// that couldn't bring a net's catch to a tank with room for it.
-pub type Reason = no_nets | stranded(Size) | too_little | no_tank | tanks_full | held_back(Route)
+// `stranded` has a pipe that couldn't bring a net's catch to a tank with room for it. `tankless`
+// has a net that spilled with no tank between it and the tap. `held_back` has the route from the
+// tap to a tank that still held water.
+pub type Reason =
+  | no_nets
+  | stranded(Size)
+  | too_little
+  | no_tank
+  | tankless(Size)
+  | tanks_full
+  | held_back(Route)
 
 pub table cause_of(reason: Reason) -> Cause {
   :no_nets or :stranded(_) or :too_little => :collection
-  :no_tank or :tanks_full                 => :storage
+  :no_tank or :tankless(_) or :tanks_full => :storage
   :held_back(_)                           => :plumbing
 }
 
@@ -27,9 +35,11 @@ pub data Shortage { day: Size, tap: Size, liters: Liters, reason: Reason }
 
 pub fn Shortage.cause(self) -> Cause { cause_of(@reason) }
 
-// What one net has spilled that no shortage has been put down to yet. It overflowed if every tank
-// below it was full, and was stranded if a pipe kept it from a tank that had room.
-data Losses { overflowed: Liters = 0, stranded: Liters = 0, tight_pipe: Size? = none }
+// What's left of one net's spill on one night, and why it didn't reach the tap that's being traced.
+data Loss { day: Size, net: Size, liters: Liters, reason: Reason }
+
+// How much of each spill, by its day and its net, has been set against a shortage already.
+type Explained = Map<(Size, Size), Liters>
 
 // The route leads by pipes from the tap to a tank that held water at the end of the day.
 pub spec fn leads_to_water(daytime: Shift, tap: Size, route: Route) -> Bool {
@@ -78,19 +88,8 @@ pub spec fn suits_layout(network: Network, tap: Size, reason: Reason) -> Bool {
     :held_back(_) => true
     :no_nets => not has_net
     :no_tank => has_net and not has_tank
-    :tanks_full | :stranded(_) | :too_little => has_tank
+    :tankless(_) | :tanks_full | :stranded(_) | :too_little => has_tank
   }
-}
-
-// Water was spilled on this night, while the pipe was blocked or at its limit.
-pub spec fn strands_water(night: Shift, link: Size) -> Bool {
-  link < night.passages.size
-    and night.passages[link].liters == night.network.links[link].flow.capacity
-    and any account in night.accounts { account.spilled > 0 }
-}
-
-pub spec fn has_stranded_water(days: [Day], link: Size) -> Bool {
-  any day in days { strands_water(day.night, link) }
 }
 
 // On this night a net above the tap spilled water, in the way that the reason says.
@@ -98,8 +97,11 @@ pub spec fn shows_spill(night: Shift, net: Size, tap: Size, reason: Reason) -> B
   network = night.network
   is_net_above(network, net, tap) and night.accounts[net].spilled > 0 and match reason {
     :tanks_full => has_tank_between(network, net, tap) and every tank in 0..network.nodes.size {
-      if is_tank_between(network, net, tank, tap) { night.accounts[tank].held == network.nodes[tank].holds() }
+      if is_tank_between(network, net, tank, tap) {
+        night.accounts[tank].held == network.nodes[tank].holds()
+      }
     }
+    :tankless(named) => named == net and not has_tank_between(network, net, tap)
     :stranded(link) => any route: Route {
       network.is_chain(net, :downhill, route)
         and is_tank_between(network, net, route.end(), tap)
@@ -111,7 +113,8 @@ pub spec fn shows_spill(night: Shift, net: Size, tap: Size, reason: Reason) -> B
   }
 }
 
-// A shortage is put down to a spill only if there was one, by that day, that could have fed the tap.
+// A shortage is put down to a spill only if there was one, by that day, that could have fed the
+// tap.
 pub spec fn suits_spills(days: [Day], today: Size, tap: Size, reason: Reason) -> Bool {
   reason is :no_nets | :no_tank | :too_little | :held_back(_) or any day in 0..=today {
     any net in 0..days[day].night.accounts.size { shows_spill(days[day].night, net, tap, reason) }
@@ -146,17 +149,20 @@ pub spec fn lists_every_dry_tap(days: [Day], shortages: [Shortage]) -> Bool {
     }
 }
 
+pub spec fn are_of_one_network(days: [Day]) -> Bool {
+  every day in days { day.night.network == days[0].night.network }
+}
+
 pub fn find_shortages(days: [Day]) -> List<Shortage> {
+  proved require are_of_one_network(days)
   claim every shortage in result { is_true_of(days, shortage) }
   claim lists_every_dry_tap(days, result)
   claim never panics except [too_large]
 
-  var shortages = List<Shortage>(), losses = Map<Size, Losses>()
+  var shortages = List<Shortage>(), explained = Explained()
   for number, day in days {
     invariant lists_every_dry_tap(days[..number], shortages)
-    invariant names_tight_pipes(days[..number], losses)
 
-    note_losses(edit losses, day.night)
     for tap in 0..day.daytime.accounts.size {
       invariant every shortage in shortages {
         (shortage.day, shortage.tap) < (number, tap) and is_true_of(days, shortage)
@@ -168,11 +174,9 @@ pub fn find_shortages(days: [Day]) -> List<Shortage> {
           or any shortage in shortages { shortage.day == number and shortage.tap == node }
       }
 
-      invariant names_tight_pipes(days[..=number], losses)
-
       liters = day.shortage(tap)
       if liters == 0 { continue }
-      reason = explain(day.daytime, tap, liters, edit losses)
+      reason = explain(days, number, tap, liters, edit explained)
       shortages.push(Shortage { day: number, tap, liters, reason })
     }
   }
@@ -180,28 +184,20 @@ pub fn find_shortages(days: [Day]) -> List<Shortage> {
   shortages
 }
 
-spec fn names_tight_pipes(days: [Day], losses: Map<Size, Losses>) -> Bool {
-  every _, lost in losses {
-    if lost.tight_pipe is some(link) { has_stranded_water(days, link) }
-  }
-}
+fn explain(
+  days: [Day],
+  today: Size,
+  tap: Size,
+  liters: Liters,
+  edit explained: Explained,
+) -> Reason {
+  proved require are_of_one_network(days) and today < days.size
+  proved require tap < days[today].daytime.accounts.size and liters > 0
+  claim is_fair(days[today].daytime, tap, result)
+  claim suits_layout(days[today].daytime.network, tap, result)
+  claim suits_spills(days, today, tap, result)
 
-spec fn names_pipe(losses: Map<Size, Losses>, link: Size) -> Bool {
-  any _, lost in losses { lost.tight_pipe == link }
-}
-
-spec fn names_no_new_pipe(losses: Map<Size, Losses>, earlier: Map<Size, Losses>) -> Bool {
-  every _, lost in losses {
-    if lost.tight_pipe is some(link) { names_pipe(earlier, link) }
-  }
-}
-
-fn explain(daytime: Shift, tap: Size, liters: Liters, edit losses: Map<Size, Losses>) -> Reason {
-  proved require tap < daytime.accounts.size
-  claim is_fair(daytime, tap, result) and suits_layout(daytime.network, tap, result)
-  claim if result is :stranded(link) { names_pipe(old losses, link) }
-  claim names_no_new_pipe(losses, old losses)
-
+  daytime = days[today].daytime
   if route_to_water(daytime, tap) is some(route) { return :held_back(route) }
 
   network = daytime.network
@@ -209,8 +205,18 @@ fn explain(daytime: Shift, tap: Size, liters: Liters, edit losses: Map<Size, Los
   nets = above.filter(node => network.nodes[node].role == :net)
   if nets.is_empty() { return :no_nets }
   if not has_storage(network, nets, tap, above) { return :no_tank }
-  if use_overflow(edit losses, nets, liters) { return :tanks_full }
-  if use_stranded(edit losses, nets, liters) is some(pipe) { return :stranded(pipe) }
+
+  losses = losses_of(days, today, nets, tap, above, explained)
+  overflow = losses.filter(loss => cause_of(loss.reason) == :storage)
+  if set_against(edit explained, overflow, liters) {
+    return (overflow.first_where(loss => loss.reason is :tankless(_)) else overflow[0]).reason
+  }
+
+  for net in nets {
+    stranded = losses.filter(loss => loss.net == net and loss.reason is :stranded(_))
+    if set_against(edit explained, stranded, liters) { return stranded[stranded.size - 1].reason }
+  }
+
   :too_little
 }
 
@@ -239,20 +245,22 @@ fn has_storage(network: Network, nets: [Size], tap: Size, above: [Size]) -> Bool
   false
 }
 
-// Leads down from the net to each tank that's between it and the tap.
+// There's a route down from the net to each tank that's between it and the tap, and to no other.
+spec fn lead_to_tanks(network: Network, routes: [Route], net: Size, tap: Size) -> Bool {
+  (every route in routes {
+    network.is_chain(net, :downhill, route) and is_tank_between(network, net, route.end(), tap)
+  })
+    and (every tank in 0..network.nodes.size {
+      if is_tank_between(network, net, tank, tap) {
+        any route in routes { route.end() == tank }
+      }
+    })
+    and routes.is_empty() == not has_tank_between(network, net, tap)
+}
+
 fn routes_to_tanks(network: Network, net: Size, tap: Size, above: [Size]) -> List<Route> {
   proved require net < network.nodes.size and are_all_above(network, above, tap)
-  claim every route in result {
-    network.is_chain(net, :downhill, route) and is_tank_between(network, net, route.end(), tap)
-  }
-
-  claim every tank in 0..network.nodes.size {
-    if is_tank_between(network, net, tank, tap) {
-      any route in result { route.end() == tank }
-    }
-  }
-
-  claim result.is_empty() == not has_tank_between(network, net, tap)
+  claim lead_to_tanks(network, result, net, tap)
 
   network.all_routes_from(net, :downhill)
     .filter(route => above.has(route.end()) and network.nodes[route.end()].is_tank())
@@ -276,54 +284,74 @@ fn route_to_water(daytime: Shift, tap: Size) -> Route? {
   none
 }
 
-fn note_losses(edit losses: Map<Size, Losses>, night: Shift) {
-  claim every _, lost in losses {
-    if lost.tight_pipe is some(link) { names_pipe(old losses, link) or strands_water(night, link) }
+// What these nets have spilled up to today, and hasn't been explained. Each net's oldest comes
+// first.
+fn losses_of(
+  days: [Day],
+  today: Size,
+  nets: [Size],
+  tap: Size,
+  above: [Size],
+  explained: Explained,
+) -> List<Loss> {
+  proved require are_of_one_network(days) and today < days.size
+  proved require are_all_above(days[today].night.network, above, tap)
+  proved require every net in nets {
+    above.has(net) and days[today].night.network.nodes[net].role == :net
   }
 
-  for net, account in night.accounts {
-    if account.spilled == 0 { continue }
-    edit lost = losses.get_or_insert(net, Losses {})
-    routes = night.network.all_routes_from(net, :downhill)
-    if routes.first_where(route => room_in(night, route.end()) > 0) is some(route) {
-      lost.stranded = plus(lost.stranded, account.spilled)
-      lost.tight_pipe = route.links.first_where(link => night.spare(link) == 0)
-    } else {
-      lost.overflowed = plus(lost.overflowed, account.spilled)
+  claim every loss in result { is_real(days, today, tap, loss) }
+
+  var losses = List<Loss>()
+  for net in nets {
+    routes = routes_to_tanks(days[today].night.network, net, tap, above)
+    for day in 0..=today {
+      night = days[day].night
+      liters = night.accounts[net].spilled - (explained.get((day, net)) else 0)
+      if liters > 0 {
+        losses.push(Loss { day, net, liters, reason: why_spilled(night, net, tap, routes) })
+      }
     }
   }
+
+  losses
 }
 
-// Sets a shortage against what these nets have overflowed, if that's enough to cover it. A spilled
-// liter explains only one missing liter, so one wet night can't excuse a whole dry season.
-fn use_overflow(edit losses: Map<Size, Losses>, nets: [Size], liters: Liters) -> Bool {
-  claim names_no_new_pipe(losses, old losses)
+spec fn is_real(days: [Day], today: Size, tap: Size, loss: Loss) -> Bool {
+  loss.day <= today
+    and loss.net < days[loss.day].night.accounts.size
+    and shows_spill(days[loss.day].night, loss.net, tap, loss.reason)
+}
 
-  if total(nets, net => losses.get(net)?.overflowed else 0) < liters { return false }
+fn why_spilled(night: Shift, net: Size, tap: Size, routes: [Route]) -> Reason {
+  proved require is_whole_night(night)
+    and net < night.accounts.size
+    and night.accounts[net].spilled > 0
+  proved require is_net_above(night.network, net, tap)
+    and lead_to_tanks(night.network, routes, net, tap)
+  claim shows_spill(night, net, tap, result)
+
+  if routes.is_empty() { return :tankless(net) }
+  route = routes.first_where(route => room_in(night, route.end()) > 0) else return :tanks_full
+  tight = route.links.first_where(link => night.spare(link) == 0)
+    else panic("a net spills only once some pipe to each tank with room is full")
+  :stranded(tight)
+}
+
+// Sets a shortage against these losses in turn, if they're enough to cover it. A spilled liter
+// explains only one missing liter, so one wet night can't excuse a whole dry season.
+fn set_against(edit explained: Explained, losses: [Loss], liters: Liters) -> Bool {
+  claim result == (losses.sum(loss => loss.liters) >= liters)
+
+  if total(losses, loss => loss.liters) < liters { return false }
 
   var left = liters
-  for net in nets {
-    edit lost = losses.get_or_insert(net, Losses {})
-    share = min(left, lost.overflowed)
-    lost.overflowed -= share
+  for loss in losses {
+    share = min(left, loss.liters)
+    edit spent = explained.get_or_insert((loss.day, loss.net), 0)
+    spent = plus(spent, share)
     left -= share
   }
 
   true
-}
-
-// Sets a shortage against one net's stranded water, and returns the pipe that stranded it.
-fn use_stranded(edit losses: Map<Size, Losses>, nets: [Size], liters: Liters) -> Size? {
-  claim names_no_new_pipe(losses, old losses)
-  claim if result is some(link) { names_pipe(old losses, link) }
-
-  for net in nets {
-    edit lost = losses.get_or_insert(net, Losses {})
-    if lost.stranded >= liters {
-      lost.stranded -= liters
-      return lost.tight_pipe
-    }
-  }
-
-  none
 }

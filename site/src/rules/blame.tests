@@ -103,6 +103,7 @@ test "plumbing is blamed just when a connected tank has water" (sketch: Sketch, 
 
   needed = network.nodes.sum(node => node.needs()) * 4
   expect shortages.sum(shortage => shortage.liters) == needed - totals(days).used
-  put_down_to_spills = shortages.filter(shortage => shortage.reason is :tanks_full | :stranded(_))
+  put_down_to_spills =
+    shortages.filter(shortage => shortage.reason is :tanks_full | :tankless(_) | :stranded(_))
   expect put_down_to_spills.sum(shortage => shortage.liters) <= totals(days).spilled
 }

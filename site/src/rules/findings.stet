@@ -26,7 +26,10 @@ pub spec fn is_worded_for(outcome: Outcome, shortage: Shortage, diagnosis: Diagn
   diagnosis.cause == shortage.cause() and match shortage.reason {
     :no_nets => story.starts_with("No net is piped")
     :no_tank => story.starts_with("Fog comes at night")
-    :tanks_full => story.starts_with("The tanks ran out")
+    :tanks_full => story.starts_with("The tanks ran out, after overflowing")
+    :tankless(net) => works.parts.get(net) is some(part)
+      and story.starts_with("The tanks ran out. {part.name} spilled")
+      and diagnosis.culprit == :part(part.id)
     :too_little =>
       story.starts_with("Too little reached") or story.starts_with("The nets hadn't caught")
     :stranded(link) => story.starts_with("A net's catch never reached")
@@ -88,6 +91,17 @@ pub proof fn plumbing_names_a_tank_with_water(
       and findings[row].diagnosis.story.starts_with("Tank {number} still held water")
       and outcome.days[day].daytime.accounts[route.end()].held > 0
   }
+
+  // The route is the one that a shortage on this day was traced along.
+  prove any shortage in outcome.shortages {
+    shortage.day == day
+      and works.parts[shortage.tap].name == findings[row].tap
+      and shortage.reason is :held_back(route)
+      and leads_to_water(outcome.days[day].daytime, shortage.tap, route)
+      and findings[row].diagnosis.story.starts_with(
+        "{works.parts[route.end()].name} still held water"
+      )
+  }
 }
 
 pub fn findings_of(outcome: Outcome) -> List<Finding> {
@@ -128,7 +142,8 @@ fn diagnose(outcome: Outcome, shortage: Shortage) -> Diagnosis {
       story: "Fog comes at night, while the tap is shut, and no tank on the way kept the water.",
       advice: "Put a tank between the nets and the tap.",
     }
-    :tanks_full => tankless_net(outcome, shortage.tap) else Diagnosis {
+    :tankless(net) => tankless_net(outcome, net)
+    :tanks_full => Diagnosis {
       cause,
       story: "The tanks ran out, after overflowing in the fog.",
       advice: "Buy more tank room, to keep what was spilled.",
@@ -140,32 +155,17 @@ fn diagnose(outcome: Outcome, shortage: Shortage) -> Diagnosis {
   }
 }
 
-// What a net spills counts as overflow even if it has no tank, and then a bigger tank won't help.
-fn tankless_net(outcome: Outcome, tap: Size) -> Diagnosis? {
-  proved require tap < outcome.works.parts.size
-  claim never panics except [too_large]
-  claim if result is some(found) {
-    found.cause == :storage and found.story.starts_with("The tanks ran out")
+// A bigger tank won't keep what this net spills.
+fn tankless_net(outcome: Outcome, node: Size) -> Diagnosis {
+  proved require node < outcome.works.parts.size
+
+  (net, spilled) = (outcome.works.parts[node], outcome.spilled_by(node))
+  Diagnosis {
+    cause: :storage,
+    story: "The tanks ran out. {net.name} spilled {spilled.with_commas()} L, with no tank between it and this tap.",
+    advice: "Pipe it down to a tank that's above the tap.",
+    culprit: :part(net.id),
   }
-
-  (network, parts) = (outcome.works.network, outcome.works.parts)
-  for route in network.all_routes_from(tap, :uphill) {
-    (net, caught) = (parts[route.end()], outcome.caught_by(route.end()))
-    if caught == 0 { continue }
-    if network.all_routes_from(route.end(), :downhill)
-        .any(down => parts[down.end()].node.is_tank()) {
-      continue
-    }
-
-    return Diagnosis {
-      cause: :storage,
-      story: "The tanks ran out. {net.name} spilled all of its {caught.with_commas()} L, with no tank below it.",
-      advice: "Give it a pipe that runs down to a tank.",
-      culprit: :part(net.id),
-    }
-  }
-
-  none
 }
 
 // There's no sense in buying another net while one is dripping into the sand.

@@ -136,7 +136,7 @@ test "a net that has no tank isn't said to have overflowed one" {
   findings = findings_for(plan, year: :drought)
   expect findings.map(finding => (finding.diagnosis.cause, finding.days)) == [(:storage, [2, 3, 4])]
   expect stories(findings)
-    == ["The tanks ran out. Net 2 spilled all of its 500 L, with no tank below it."]
+    == ["The tanks ran out. Net 2 spilled 500 L, with no tank between it and this tap."]
   expect findings[0].diagnosis.culprit == :part(:net(2))
 }
 

@@ -43,6 +43,12 @@ pub fn Outcome.caught_by(self, node: Size) -> Int {
   total(@days, day => day.night.accounts[node].caught)
 }
 
+pub fn Outcome.spilled_by(self, node: Size) -> Int {
+  require node < @works.parts.size
+
+  total(@days, day => day.night.accounts[node].spilled)
+}
+
 // How many days had at least one dry tap.
 pub fn Outcome.dry_days(self) -> Int { Set.of(@shortages.map(shortage => shortage.day)).size }
 

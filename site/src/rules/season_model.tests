@@ -281,6 +281,9 @@ test "what the report says happened did happen" (seed: u32) {
         if story.contains("spilled all") {
           expect story.contains("{name} spilled all of its {caught.with_commas()} L")
           expect outcome.days.sum(day => day.night.accounts[node].spilled) == caught
+        } else if story.contains("no tank between") {
+          spilled = outcome.days.sum(day => day.night.accounts[node].spilled)
+          expect story.contains("{name} spilled {spilled.with_commas()} L")
         } else {
           expect story.contains("{name} lost {outcome.robbed[node].with_commas()} L")
         }

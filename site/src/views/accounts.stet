@@ -18,7 +18,7 @@ fn net_rows(outcome: Outcome) -> List<NetRow> {
       name: part.name,
       caught: outcome.caught_by(node),
       robbed: outcome.robbed[node],
-      spilled: outcome.days.sum(day => day.night.accounts[node].spilled),
+      spilled: outcome.spilled_by(node),
     })
   }
 
