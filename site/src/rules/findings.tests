@@ -165,3 +165,12 @@ test "a tap isn't told to buy tank room because another tap's tank overflowed" {
     == ["The tanks ran out. Net 2 spilled 400 L, with no tank between it and this tap."]
   expect well[0].diagnosis.culprit == :part(:net(2))
 }
+
+// Net 2 is barely in the fog. It spills 64 L, and Net 1 spills 400 L past the full tank.
+test "a trickle from a net with no tank doesn't hide an overflowing tank" {
+  var plan = ramp_plan()
+  plan.nets[2] = Mesh { spot: Spot { x: 350, y: 400 }, facing: 270 }
+  plan.pipes[3] = Pipe { from: :net(2), to: :tap(0) }
+  findings = findings_for(plan, site: Site { ..ramp_site, ordinary_chart: "3333......" })
+  expect stories(findings) == ["The tanks ran out, after overflowing in the fog."]
+}
