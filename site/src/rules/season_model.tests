@@ -1,6 +1,6 @@
 // Seasons on crowded plans, compared with a slow and plain reading of README.md's rules.
 import random
-import ./blame { Cause }
+import ./blame { Cause, Reason, Shortage }
 import ./findings { findings_of }
 import ./geometry { Spot }
 import ./harvest { Mesh }
@@ -201,20 +201,17 @@ fn cover(edit puddles: List<Puddle>, chosen: [Int], liters: Int) -> Bool {
   true
 }
 
-fn model_cause(works: Works, day: Day, tap: Size, edit puddles: List<Puddle>) -> Cause {
-  if joined_to(works.network, tap).any(node => day.daytime.accounts[node].held > 0) {
-    return :plumbing
-  }
-
+fn nets_above(works: Works, tap: Size) -> List<Size> {
   above = pipes_away(works, tap, false)
-  nets = above.keys()
+  above.keys()
     .filter(node => works.parts[node].id is :net(_))
     .sorted_by(net => (above[net], works.parts[net].id.number()))
-  if nets.is_empty() { return :collection }
-  if nets.all(net => tanks_between(works, net, tap).is_empty()) { return :storage }
+}
 
+// The puddles of the tap's nets that overflowed and those that were stranded, in the order of use.
+fn puddles_above(works: Works, tap: Size, puddles: [Puddle]) -> (List<Int>, List<Int>) {
   var overflowed = List<Int>(), stranded = List<Int>()
-  for net in nets {
+  for net in nets_above(works, tap) {
     tanks = tanks_between(works, net, tap)
     for i, puddle in puddles {
       if puddle.net != net { continue }
@@ -226,12 +223,44 @@ fn model_cause(works: Works, day: Day, tap: Size, edit puddles: List<Puddle>) ->
     }
   }
 
+  (overflowed, stranded)
+}
+
+fn model_cause(works: Works, day: Day, tap: Size, edit puddles: List<Puddle>) -> Cause {
+  if joined_to(works.network, tap).any(node => day.daytime.accounts[node].held > 0) {
+    return :plumbing
+  }
+
+  nets = nets_above(works, tap)
+  if nets.is_empty() { return :collection }
+  if nets.all(net => tanks_between(works, net, tap).is_empty()) { return :storage }
+
+  (overflowed, stranded) = puddles_above(works, tap, puddles)
   if cover(edit puddles, overflowed, day.shortage(tap)) { return :storage }
   for net in nets {
     if cover(edit puddles, stranded.filter(i => puddles[i].net == net), day.shortage(tap)) { break }
   }
 
   :collection
+}
+
+// Of the full tanks and each net that has none, the report tells of the one that lost the most.
+fn expect_main_overflow(works: Works, shortage: Shortage, puddles: [Puddle]) {
+  if shortage.reason is not :tanks_full | :tankless(_) { return }
+
+  var lost = Map<Reason, Int>()
+  for i in puddles_above(works, shortage.tap, puddles).0 {
+    net = puddles[i].net
+    reason: Reason = if tanks_between(works, net, shortage.tap).is_empty() {
+      :tankless(net)
+    } else {
+      :tanks_full
+    }
+
+    lost.get_or_insert(reason, 0) += puddles[i].left
+  }
+
+  expect lost.get(shortage.reason) == lost.values().max()
 }
 
 test "each dry tap is blamed as the README says" (seed: u32) {
@@ -251,6 +280,7 @@ test "each dry tap is blamed as the README says" (seed: u32) {
 
     for tap in 0..works.site.taps.size {
       if day.shortage(tap) > 0 {
+        expect_main_overflow(works, outcome.shortages[causes.size], puddles)
         causes.push((number, tap, model_cause(works, day, tap, edit puddles)))
       }
     }
