@@ -64,8 +64,8 @@ Where the brief was silent, these were decided:
 - A blocked pipe above an empty tank can't be called plumbing, by the third rule. It counts as
   collection, and the report names the pipe.
 - A net's spill is overflow, for a tap, if every tank between the two was full that night. Tanks
-  that can't feed the tap don't count. With no tank between them it's overflow too, and the report
-  names that net.
+  that can't feed the tap don't count. With no tank between them it's overflow too. The report
+  tells of whichever lost the most: the full tanks, or one such net.
 - A plan may go over budget and still be run, but it wins no medal. It can have 40 nets and tanks,
   and 60 pipes.
 

@@ -208,13 +208,11 @@ fn explain(
 
   losses = losses_of(days, today, nets, tap, above, explained)
   overflow = losses.filter(loss => cause_of(loss.reason) == :storage)
-  if set_against(edit explained, overflow, liters) {
-    return (overflow.first_where(loss => loss.reason is :tankless(_)) else overflow[0]).reason
-  }
+  if set_against(edit explained, overflow, liters) { return main_reason(overflow) }
 
   for net in nets {
     stranded = losses.filter(loss => loss.net == net and loss.reason is :stranded(_))
-    if set_against(edit explained, stranded, liters) { return stranded[stranded.size - 1].reason }
+    if set_against(edit explained, stranded, liters) { return main_reason(stranded) }
   }
 
   :too_little
@@ -354,4 +352,17 @@ fn set_against(edit explained: Explained, losses: [Loss], liters: Liters) -> Boo
   }
 
   true
+}
+
+// The reason that accounts for the most liters.
+fn main_reason(losses: [Loss]) -> Reason {
+  proved require not losses.is_empty()
+  claim any loss in losses { loss.reason == result }
+
+  var lost = Map<Reason, Int>()
+  for loss in losses {
+    lost[loss.reason] = plus(lost.get(loss.reason) else 0, loss.liters)
+  }
+
+  (losses.max_by(loss => lost[loss.reason]) else panic("there's a loss")).reason
 }
