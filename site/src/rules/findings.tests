@@ -174,3 +174,15 @@ test "a trickle from a net with no tank doesn't hide an overflowing tank" {
   findings = findings_for(plan, site: Site { ..ramp_site, ordinary_chart: "3333......" })
   expect stories(findings) == ["The tanks ran out, after overflowing in the fog."]
 }
+
+// The nets catch 1,000 L, of which their nearly level pipes carry 115 L and 200 L.
+test "nets that caught enough aren't blamed when their pipes lost it between them" {
+  site = Site { ..ramp_site, taps: [Tap { ..ramp_site.taps[0], needs: 800 }], ordinary_chart: "3" }
+  var plan = ramp_plan()
+  plan.tanks[1].spot = Spot { x: 692, y: 400 }
+  plan.nets[2] = Mesh { spot: Spot { x: 700, y: 600 }, facing: 270 }
+  plan.pipes[3] = Pipe { from: :net(2), to: :tank(1) }
+  expect stories(findings_for(plan, site: site)) == [
+    "A net's catch never reached its tank, since the pipe from Net 1 to Tank 1 carries only 115 L.",
+  ]
+}
