@@ -289,6 +289,26 @@ test "each dry tap is blamed as the README says" (seed: u32) {
   expect outcome.shortages.map(shortage => (shortage.day, shortage.tap, shortage.cause())) == causes
 }
 
+// With one tap, no other can have had the water.
+test "the nets are said to have caught too little only if they caught less than was needed" (
+  seed: u32,
+) {
+  var rng = random.new(seed)
+  crowded = crowded_works(edit rng)
+  var site = copy crowded.site
+  for i, edit tap in site.taps {
+    tap.needs = if i == 0 { 200 + rng.below(1200) } else { 0 }
+  }
+
+  works = Works(site, crowded.plan)
+  outcome = Outcome(works, :drought)
+  for shortage in outcome.shortages.filter(shortage => shortage.reason == :too_little) {
+    (so_far, nets) = (outcome.days[..=shortage.day], nets_above(works, 0))
+    caught = so_far.sum(day => nets.sum(net => day.night.accounts[net].caught))
+    expect caught < site.daily_need() * so_far.size
+  }
+}
+
 // The claims cover how a story opens. This reads the rest of it back.
 test "what the report says happened did happen" (seed: u32) {
   var rng = random.new(seed)
