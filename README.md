@@ -62,7 +62,8 @@ Where the brief was silent, these were decided:
 - A pipe between two parts at one height carries nothing. For tracing a shortage, its upper end is
   a net before a tank, a tank before a tap, and otherwise the lower number.
 - A blocked pipe above an empty tank can't be called plumbing, by the third rule. It counts as
-  collection, and the report names the pipe.
+  collection. The report names the pipe that lost the most, if what such pipes lost would have
+  covered the shortage, with any overflow to make it up. That too covers only one missing liter.
 - A net's spill is overflow, for a tap, if every tank between the two was full that night. Tanks
   that can't feed the tap don't count. With no tank between them it's overflow too. The report
   tells of whichever lost the most: the full tanks, or one such net.

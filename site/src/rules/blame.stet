@@ -210,10 +210,9 @@ fn explain(
   overflow = losses.filter(loss => cause_of(loss.reason) == :storage)
   if set_against(edit explained, overflow, liters) { return main_reason(overflow) }
 
-  for net in nets {
-    stranded = losses.filter(loss => loss.net == net and loss.reason is :stranded(_))
-    if set_against(edit explained, stranded, liters) { return main_reason(stranded) }
-  }
+  // Too little was caught only if all that was spilled, for any reason, wouldn't have covered it.
+  stranded = losses.filter(loss => cause_of(loss.reason) != :storage)
+  if set_against(edit explained, stranded + overflow, liters) { return main_reason(stranded) }
 
   :too_little
 }

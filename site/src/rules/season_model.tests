@@ -237,10 +237,7 @@ fn model_cause(works: Works, day: Day, tap: Size, edit puddles: List<Puddle>) ->
 
   (overflowed, stranded) = puddles_above(works, tap, puddles)
   if cover(edit puddles, overflowed, day.shortage(tap)) { return :storage }
-  for net in nets {
-    if cover(edit puddles, stranded.filter(i => puddles[i].net == net), day.shortage(tap)) { break }
-  }
-
+  _ = cover(edit puddles, stranded + overflowed, day.shortage(tap))
   :collection
 }
 
