@@ -3,8 +3,9 @@ import ./geometry { Spot }
 import ./harvest { Mesh }
 import ./outcome { Outcome }
 import ./plan { PartId, Pipe, Plan, Tank }
+import ./samples { ramp_site }
 import ./season { Totals, totals }
-import ./sites { Village }
+import ./sites { Site, Village }
 import ./works { Works }
 
 const plaza = PartId.tap(0)
@@ -103,4 +104,21 @@ test "the lower number goes first even if that tank was taken away and put back"
   expect plan.add_tank(site, Spot { x: 520, y: 220 }, :small) == :tank(1)
   _ = plan.add_pipe(site, Pipe { from: :net(1), to: :tank(1) })
   expect evening(in_caleta(plan), 1) == [317, 0]
+}
+
+// Both nets are 300 m up. Tank 1 is the nearer for both, and only Net 2 has another.
+test "a net that's taken away and put back on the same spot changes nothing" {
+  site = Site { ..ramp_site, taps: [], ordinary_chart: "333" }
+  var plan = plan_of(
+    [(700, 100), (700, 200)],
+    [(500, 100), (500, 500)],
+    [(:net(1), :tank(1)), (:net(2), :tank(1)), (:net(2), :tank(2))],
+  )
+  before = totals(Outcome(Works(site, plan), :ordinary).days)
+  expect before.spilled == 0
+
+  plan.remove_part(:net(1))
+  expect plan.add_net(site, Spot { x: 700, y: 100 }, 240) == :net(1)
+  _ = plan.add_pipe(site, Pipe { from: :net(1), to: :tank(1) })
+  expect totals(Outcome(Works(site, plan), :ordinary).days) == before
 }
