@@ -95,7 +95,9 @@ fn ways_to_tanks(works: Works, start: Size, is_downhill: Bool) -> List<Way> {
 // `amounts` has what each net caught, or what each tap needs. Returns what each line carried.
 fn model_shift(works: Works, edit levels: List<Int>, amounts: [Int], is_night: Bool) -> List<Int> {
   var carried: List<Int> = List.filled(works.lines.size, 0)
-  for start in List.filled_by(amounts.size, i => i).sorted_by(i => works.parts[i].node.height) {
+  for start in List
+      .filled_by(amounts.size, i => i)
+      .sorted_by(i => (works.parts[i].node.height, works.parts[i].id.number())) {
     var left = amounts[start]
     if left == 0 { continue }
     for way in ways_to_tanks(works, start, is_night) {
@@ -146,6 +148,32 @@ test "the order in which the pipes were laid changes nothing in a season" (seed:
   for i, day in one.days {
     expect day.night.accounts == other.days[i].night.accounts
     expect day.daytime.accounts == other.days[i].daytime.accounts
+  }
+
+  expect report_of(one) == report_of(other)
+}
+
+fn shuffled<T: Copy>(numbered: Map<Size, T>, edit rng: random.Rng) -> Map<Size, T> {
+  var numbers = numbered.keys()
+  rng.shuffle(edit numbers)
+  Map.of(numbers, number => (number, copy numbered[number]))
+}
+
+test "the order in which the nets and tanks were placed changes nothing in a season" (seed: u32) {
+  var rng = random.new(seed)
+  works = crowded_works(edit rng)
+  plan = Plan {
+    ..works.plan,
+    nets: shuffled(works.plan.nets, edit rng),
+    tanks: shuffled(works.plan.tanks, edit rng),
+  }
+
+  (one, other) = (Outcome(works, :ordinary), Outcome(Works(works.site, plan), :ordinary))
+  for i, day in one.days {
+    expect day.night.passages.map(passage => passage.liters)
+      == other.days[i].night.passages.map(passage => passage.liters)
+    expect day.daytime.passages.map(passage => passage.liters)
+      == other.days[i].daytime.passages.map(passage => passage.liters)
   }
 
   expect report_of(one) == report_of(other)
