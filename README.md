@@ -39,8 +39,9 @@ nearest tanks above them, and the lowest tap goes first.
 **The nearest tank is the one with the fewest meters of pipe on the way.** Add up the lengths that
 the page shows for the pipes, bends included. Water takes the shortest route that can still carry
 any in that night or day. When its tank is full (or, for a tap, empty), or one of its pipes reaches
-its limit, the next shortest is used. The order in which the pipes were laid changes nothing.
+its limit, the next shortest is used. The order in which things were built changes nothing.
 
+- Nets take their turns from the lowest up. Of two at one height, the lower number goes first.
 - Of two tanks that are equally near, the one with the lower number goes first.
 - Of two equally long routes to one tank, follow both from the net or the tap to where they part.
   Water takes the one that goes on to a net before a tank, to a tank before a tap, and otherwise to
@@ -136,8 +137,8 @@ Besides what's named above:
 
 - Whole seasons on generated plans are compared with a model that lists every route, and each dry
   tap's cause with a plain reading of the rules. The report's names and figures are read back.
-- Laying the same pipes in another order, or drawing them from their other ends, gives the same
-  shortages and the same report.
+- Placing the same parts or pipes in another order, or drawing the pipes from their other ends,
+  gives the same shortages and the same report.
 - A crest between two surveyed points isn't seen. Where the four villages were sampled, none stands
   more than 1.2 m above the higher of the two.
 - The shape of the land, what a net catches, what things cost, and that every medal can be won.

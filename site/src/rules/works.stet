@@ -107,6 +107,8 @@ pub fn Works.new(site: Site, plan: Plan) -> Works {
   Works { site, plan, parts, lines, network: Frozen.of(network) }
 }
 
+// Nets and tanks go by their numbers, since this order settles ties and the player can't see
+// another.
 fn parts_of(site: Site, plan: Plan) -> List<Part> {
   claim result.size == site.taps.size + plan.tanks.size + plan.nets.size
   claim every part in result { stands_as_planned(site, plan, part) }
@@ -116,7 +118,8 @@ fn parts_of(site: Site, plan: Plan) -> List<Part> {
     parts.push(stand(site, :tap(index), tap.name, tap.spot, :tap(tap.needs), 0))
   }
 
-  for number, tank in plan.tanks {
+  for number in plan.tanks.keys().sorted() {
+    tank = plan.tanks[number]
     parts.push(
       stand(
         site,
@@ -129,8 +132,8 @@ fn parts_of(site: Site, plan: Plan) -> List<Part> {
     )
   }
 
-  for number, net in plan.nets {
-    parts.push(stand(site, :net(number), "Net {number}", net.spot, :net, net_price))
+  for number in plan.nets.keys().sorted() {
+    parts.push(stand(site, :net(number), "Net {number}", plan.nets[number].spot, :net, net_price))
   }
 
   parts
