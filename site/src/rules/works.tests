@@ -33,6 +33,17 @@ test "a pipe is blocked by a bend that's too high, however sharply it turns ther
   expect link.flow.capacity == 0 and link.flow.blockage == :ground_too_high
 }
 
+test "a pipe is blocked by a crest that's too high, wherever the survey's steps fall" {
+  site = Village.pueblos.site()
+  var plan = Plan {}
+  plan.tanks[1] = Tank { spot: Spot { x: 914, y: 266 }, size: :small }
+  plan.tanks[2] = Tank { spot: Spot { x: 974, y: 161 }, size: :small }
+  plan.pipes[1] = Pipe { from: :tank(1), to: :tank(2), has_valves: true }
+  link = Works(site, plan).lines[0].link
+  expect link.profile.start() == 284 and site.terrain.height(Spot { x: 922, y: 252 }) == 287
+  expect link.flow.capacity == 0 and link.flow.blockage == :ground_too_high
+}
+
 test "only nets catch fog" {
   catches = Works(ramp_site, ramp_plan()).catches(Night { fog: :steady, wind: 270 })
   expect catches.map(caught => caught.liters) == [0, 0, 320]
