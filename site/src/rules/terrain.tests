@@ -1,3 +1,4 @@
+import random
 import ./sites { Village }
 
 const ramp = Terrain { shore: 100.0, slope: 0.5 }
@@ -63,6 +64,21 @@ test "no village has a crest that hides more than 1.2 m between two surveyed poi
         ends = max(land.elevation(from), land.elevation(from + step))
         expect [0.25, 0.5, 0.75].all(share => land.elevation(from + step * share) <= ends + 1.2)
       }
+    }
+  }
+}
+
+// Heights are rounded to the meter, and a crest can stand 2 cm above points that are a meter apart.
+test "no ground under a pipe is higher than its survey says" (village: Village, seed: u32) {
+  var rng = random.new(seed)
+  land = village.site().terrain
+  for _ in 0..20 {
+    from = Spot { x: rng.between(0, 900), y: rng.between(100, 540) }
+    to = Spot { x: from.x + rng.between(0, 100), y: from.y + rng.between(-100, 100) }
+    highest = land.survey([from, to]).heights.max() else panic("a survey has two ends")
+    for i in 0..=400 {
+      point = from.point() + (to.point() - from.point()) * (F64(i) / 400.0)
+      expect land.elevation(point) <= F64(highest) + 0.52
     }
   }
 }
