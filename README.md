@@ -55,8 +55,8 @@ from the earliest night.
 
 Where the brief was silent, these were decided:
 
-- The ground under a pipe is surveyed, in whole meters, at its ends, at each bend and at least every
-  10 m between. The rules go by that survey, which is what the side view shows.
+- The ground under a pipe is surveyed, in whole meters, at its ends, at each bend, at each crest and
+  at least every 10 m between. The rules go by that survey, which is what the side view shows.
 - A tap is dry on any day that it gives less than people need.
 - A tank is connected if any chain of pipes leads to it, even a blocked or an uphill one. What it
   still held is measured in the evening, after every tap has drawn.
@@ -139,8 +139,8 @@ Besides what's named above:
   tap's cause with a plain reading of the rules. The report's names and figures are read back.
 - Placing the same parts or pipes in another order, or drawing the pipes from their other ends,
   gives the same shortages and the same report.
-- A crest between two surveyed points isn't seen. Where the four villages were sampled, none stands
-  more than 1.2 m above the higher of the two.
+- The survey finds each crest. It looks every meter, and where the four villages were sampled, no
+  ground stands more than 2 cm above the higher of two such points.
 - The shape of the land, what a net catches, what things cost, and that every medal can be won.
 - All that the page draws and does, which includes showing the report's words. Its tests use a
   mouse, fingers and keys, and most of them need Chromium.

@@ -1,7 +1,7 @@
 // What's under the pointer.
 import ../rules/geometry { Point, Spot }
 import ../rules/plan { PartId }
-import ../rules/terrain { Terrain, stations }
+import ../rules/terrain { Terrain }
 import ../rules/works { Part, Works }
 import ./projection { on_ground }
 
@@ -21,7 +21,7 @@ pub fn part_at(works: Works, place: Point) -> PartId? {
 
 // Where a pipe through these spots is drawn, as it lies over the ground.
 pub fn draped(terrain: Terrain, spots: [Spot]) -> List<Point> {
-  stations(spots).map(point => on_ground(terrain, point))
+  terrain.stations(spots).map(point => on_ground(terrain, point))
 }
 
 pub fn pipe_at(works: Works, place: Point) -> Size? {

@@ -43,18 +43,18 @@ pub fn Terrain.survey(self, spots: [Spot]) -> Profile {
   require spots.size >= 2
   claim result.start() == @height(spots[0]) and result.end() == @height(spots[spots.size - 1])
   claim every spot in spots { result.heights.has(@height(spot)) }
-  claim result.heights.size == stations(spots).size
-  claim every i, point in stations(spots) { result.heights[i] == whole_meters(@elevation(point)) }
+  claim result.heights.size == @stations(spots).size
+  claim every i, point in @stations(spots) { result.heights[i] == whole_meters(@elevation(point)) }
 
   Profile {
-    heights: stations(spots).map(point => whole_meters(@elevation(point))),
+    heights: @stations(spots).map(point => whole_meters(@elevation(point))),
     length: length_of(spots).round().to_int_clamped(1, 1_000_000),
   }
 }
 
-// Points along a line, at most ten meters apart. Each spot is one of them, since the tip of a sharp
-// bend can be far higher than the ground a few meters to either side.
-pub fn stations(spots: [Spot]) -> List<Point> {
+// Points along a line, at most ten meters apart. Each spot and each crest is one of them, since it
+// can be higher than the ground a few meters to either side.
+pub fn Terrain.stations(self, spots: [Spot]) -> List<Point> {
   require spots.size >= 2
   claim result.size >= 2
   claim identical(result[0], spots[0].point())
@@ -65,16 +65,36 @@ pub fn stations(spots: [Spot]) -> List<Point> {
 
   var points: List<Point> = [spots[0].point()]
   for i in 1..spots.size {
-    points.append(points_between(spots[i - 1].point(), spots[i].point()))
+    points.append(@points_between(spots[i - 1].point(), spots[i].point()))
     points.push(spots[i].point())
   }
 
   points
 }
 
-fn points_between(from: Point, to: Point) -> List<Point> {
+fn Terrain.points_between(self, from: Point, to: Point) -> List<Point> {
   steps = ((to - from).length() / survey_step).ceil().to_int_clamped(1, 100_000)
-  List.filled_by(steps - 1, i => from + (to - from) * (F64(i + 1) / F64(steps)))
+  var points = List<Point>(), last = from
+  for step in 1..=steps {
+    next = from + (to - from) * (F64(step) / F64(steps))
+    if @crest_between(last, next) is some(crest) { points.push(crest) }
+    if step < steps { points.push(next) }
+    last = next
+  }
+
+  points
+}
+
+// The highest ground within one step, looked for every meter, if that's above both of its ends.
+fn Terrain.crest_between(self, from: Point, to: Point) -> Point? {
+  var crest: Point? = none, highest = whole_meters(max(@elevation(from), @elevation(to)))
+  for tenth in 1..10 {
+    point = from + (to - from) * (F64(tenth) / 10.0)
+    height = whole_meters(@elevation(point))
+    if height > highest { (crest, highest) = (point, height) }
+  }
+
+  crest
 }
 
 fn length_of(spots: [Spot]) -> F64 {

@@ -38,31 +38,33 @@ test "a survey stops at the tip of a bend that's between two of its steps" {
 }
 
 test "a survey keeps to its line, in steps of at most ten meters" (
+  village: Village,
   from: Spot,
   bends: List<Spot>,
   to: Spot,
 ) {
   spots = [from] + bends + [to]
-  points = stations(spots)
+  land = village.site().terrain
+  points = land.stations(spots)
   steps = List.filled_by(points.size - 1, i => (points[i + 1] - points[i]).length())
   expect steps.all(step => step <= 10.000001)
 
   // Points that pass through every spot, and go no further than the line does, can't have left it.
   expect spots.all(spot => points.has(spot.point()))
-  expect steps.sum().is_near(F64(ramp.survey(spots).length), 1.0)
+  expect steps.sum().is_near(F64(land.survey(spots).length), 1.0)
   legs = List.filled_by(spots.size - 1, i => spots[i].distance_to(spots[i + 1]))
   expect steps.sum().is_near(legs.sum(), 0.001)
 }
 
-// A sharper ridge than these would need a finer survey.
-test "no village has a crest that hides more than 1.2 m between two surveyed points" {
+// A sharper ridge than these would need a finer search for crests.
+test "no village has a crest that hides more than 2 cm between points a meter apart" {
   land = each(Village.all).site().terrain
   for x in 0..990 by 7 {
     for y in 10..630 by 31 {
       from = Spot { x, y }.point()
-      for step in [Point { x: 10.0 }, Point { y: 10.0 }, Point { x: 8.0, y: -6.0 }] {
+      for step in [Point { x: 1.0 }, Point { y: 1.0 }, Point { x: 0.8, y: -0.6 }] {
         ends = max(land.elevation(from), land.elevation(from + step))
-        expect [0.25, 0.5, 0.75].all(share => land.elevation(from + step * share) <= ends + 1.2)
+        expect [0.25, 0.5, 0.75].all(share => land.elevation(from + step * share) <= ends + 0.02)
       }
     }
   }

@@ -4,7 +4,7 @@ import ../rules/findings { fault_of, remedy_for }
 import ../rules/geometry { Point }
 import ../rules/hydraulics { Bore, Flow, Profile, stand_height }
 import ../rules/plan { Pipe, valve_price }
-import ../rules/terrain { stations }
+import ../rules/terrain { Terrain }
 import ../rules/works { Line }
 import ../state/workshop
 import ./units { dollars, liters }
@@ -75,8 +75,8 @@ fn chart_y(profile: Profile, height: Int) -> F64 {
 }
 
 // A short leg is surveyed in shorter steps, so each point is placed by its distance along the pipe.
-fn chart_points(line: Line) -> List<Point> {
-  (profile, surveyed) = (line.link.profile, stations(line.spots))
+fn chart_points(terrain: Terrain, line: Line) -> List<Point> {
+  (profile, surveyed) = (line.link.profile, terrain.stations(line.spots))
   var distances: List<F64> = [0.0]
   for i in 1..surveyed.size {
     distances.push(distances[i - 1] + (surveyed[i] - surveyed[i - 1]).length())
@@ -92,7 +92,7 @@ fn chart_points(line: Line) -> List<Point> {
 view SideView(line: Line, has_valves: Bool) {
   live profile = line.link.profile
   live flow = line.link.flow
-  live points = chart_points(line)
+  live points = chart_points(workshop.site.terrain, line)
   live path = path_through(@points)
   live limit = chart_y(@profile, @profile.start() + stand_height)
 
