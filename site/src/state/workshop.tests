@@ -1,3 +1,4 @@
+import random
 import test_tabs { css, open_tab }
 import ../hands { open_with }
 import ../rules/guide { example_plan }
@@ -23,4 +24,54 @@ test "a cleared plan can be brought back after another tab has built in another 
   expect other.count(css(".wake")) == 1 and not tab.is_disabled("Undo")
   tab.click("Undo")
   expect tab.count(css(".pipe")) == 5 and other.count(css(".wake")) == 1
+}
+
+// Each step raises one net, so a tab's history of a village is two counts.
+data Steps { back: Int = 0, ahead: Int = 0 }
+
+test "a tab can undo and redo all its steps in a village, until another tab changes that village" {
+  set_time_limit(120s)
+  var rng = random.new(each(0..4))
+  (tabs, names) = ([open_tab("/"), open_tab("/")], ["Caleta Sola", "Las Jorobas"])
+  var opened = [0, 0], nets = [0, 0], steps = [[Steps {}; 2]; 2]
+
+  // Each tab builds along a row of its own, and moves on after each net.
+  for _ in 0..6 { tabs[1].press_in(css("#works"), "down") }
+  for turn in 0..24 {
+    who = turn / 4 % 2
+    (tab, here) = (tabs[who], opened[who])
+    Steps { back, ahead } = copy steps[who][here]
+    before = nets[here]
+    match rng.below(6) {
+      0 | 1 => {
+        opened[who] = 1 - here
+        tab.click(names[opened[who]])
+      }
+      2 if ahead > 0 => {
+        tab.click("Redo")
+        nets[here] += 1
+        steps[who][here] = Steps { back: back + 1, ahead: ahead - 1 }
+      }
+      3 if back > 0 => {
+        tab.click("Undo")
+        nets[here] -= 1
+        steps[who][here] = Steps { back: back - 1, ahead: ahead + 1 }
+      }
+      else => {
+        for key in ["enter", "right", "right", "right", "right"] {
+          tab.press_in(css("#works"), key)
+        }
+
+        nets[here] += 1
+        steps[who][here] = Steps { back: back + 1 }
+      }
+    }
+
+    if nets[here] != before { steps[1 - who][here] = Steps {} }
+    for i, shown in tabs {
+      expect shown.count(css(".wake")) == nets[opened[i]]
+      expect shown.is_disabled("Undo") == (steps[i][opened[i]].back == 0)
+      expect shown.is_disabled("Redo") == (steps[i][opened[i]].ahead == 0)
+    }
+  }
 }
