@@ -9,9 +9,12 @@ import ../rules/works { Works }
 data Saved { plans: Map<Village, Plan> = Map() }
 Saved is Json
 
-// Undo would erase what another tab has done, so its history is dropped when that happens.
-live saved = storage.slot("waterworks", Saved {}, on.outside_change: @history.clear())
-var history = undo.History<Plan>.new()
+live saved = storage.slot("waterworks", Saved {}, on.outside_change: forget_overtaken())
+
+// This tab's steps in one village, and the plan that they led to.
+data Trail { history: undo.History<Plan>, plan: Plan }
+
+var trails = Map<Village, Trail>()
 
 // The page opens where it was left, but doesn't follow another tab to a different village.
 live last_opened = storage.slot("village", Village.caleta)
@@ -24,15 +27,21 @@ pub live site = @village.site()
 live saved_plan: Plan = @saved.value.plans.get(@village) else Plan {}
 pub live plan: Plan = @draft else @saved_plan
 pub live works = Works(@site, @plan)
+live history = @trails.get(@village)?.history else undo.History<Plan>.new()
 pub live can_undo = @history.can_undo()
 pub live can_redo = @history.can_redo()
+
+// Undo would erase what another tab has done, so a village that it has changed loses its steps.
+fn forget_overtaken() {
+  plans = copy @saved.value.plans
+  @trails.retain((changed, trail) => plans.get(changed) == trail.plan)
+}
 
 pub fn open(chosen: Village) {
   if chosen == @village { return }
   @village = chosen
   @last_opened.set(chosen)
   @draft = none
-  @history.clear()
 }
 
 // Makes a change as one step. If it fails, the plan stays as it was.
@@ -53,23 +62,25 @@ pub fn sketch<E>(make_change: fn(edit Plan) fails E) fails E {
 pub fn keep_draft() {
   changed = @draft.take() else return
   if changed == @saved_plan { return }
-  @history.record(@saved_plan)
-  save(changed)
+  var trail = Trail { history: @history, plan: changed }
+  trail.history.record(@saved_plan)
+  save(trail)
 }
 
 pub fn drop_draft() { @draft = none }
 
 pub fn undo_step() {
-  var earlier = copy @saved_plan
-  if @history.undo(edit earlier) { save(earlier) }
+  var trail = Trail { history: @history, plan: @saved_plan }
+  if trail.history.undo(edit trail.plan) { save(trail) }
 }
 
 pub fn redo_step() {
-  var later = copy @saved_plan
-  if @history.redo(edit later) { save(later) }
+  var trail = Trail { history: @history, plan: @saved_plan }
+  if trail.history.redo(edit trail.plan) { save(trail) }
 }
 
-fn save(changed: Plan) {
+fn save(trail: Trail) {
   key = @village
-  @saved.change(it => it.plans[key] = copy changed)
+  @saved.change(it => it.plans[key] = copy trail.plan)
+  @trails[key] = trail
 }
