@@ -1,6 +1,6 @@
 import random
 import test_tabs { css, open_tab }
-import ../hands { open_with }
+import ../hands { click_at, east_of, open_with, point }
 import ../rules/guide { example_plan }
 
 with test_tabs
@@ -74,4 +74,15 @@ test "a tab can undo and redo all its steps in a village, until another tab chan
       expect shown.is_disabled("Redo") == (steps[i][opened[i]].ahead == 0)
     }
   }
+}
+
+test "a drag doesn't erase what another tab builds while it lasts" {
+  (tab, other) = (open_with(example_plan()), open_tab("/"))
+  point(tab, 480, 300)
+  tab.pointer_down()
+  point(tab, 450, 300)
+  click_at(other, 740, 440)
+  tab.pointer_up()
+  expect tab.count(css(".wake")) == 4 and other.count(css(".wake")) == 4
+  expect east_of(tab, "Tank 1") == 480.0
 }
