@@ -86,3 +86,25 @@ test "a drag doesn't erase what another tab builds while it lasts" {
   expect tab.count(css(".wake")) == 4 and other.count(css(".wake")) == 4
   expect east_of(tab, "Tank 1") == 480.0
 }
+
+test "whatever is held, and however the drag ends, another tab's change stands" {
+  set_time_limit(120s)
+  (tab, other) = (open_with(example_plan()), open_tab("/"))
+  tab.click("Select")
+
+  // These are a net, and the middle of a pipe.
+  (x, y) = each((620, 250), (385, 315))
+  point(tab, x, y)
+  tab.pointer_down()
+  point(tab, x, y - 30)
+  other.click("Clear the plan")
+  theirs = other.stored(:local, "waterworks")
+  match each(0..3) {
+    0 => point(tab, x, y - 40)
+    1 => tab.press("q")
+    else => tab.press("delete")
+  }
+
+  tab.pointer_up()
+  expect tab.stored(:local, "waterworks") == theirs and tab.count(css(".pipe, .wake")) == 0
+}
