@@ -20,12 +20,15 @@ var trails = Map<Village, Trail>()
 live last_opened = storage.slot("village", Village.caleta)
 pub var village: Village = @last_opened.value
 
-// The plan as it looks in the middle of a drag, which is neither saved nor a step to undo.
-var draft: Plan? = none
+// The plan as it looks in the middle of a drag, which is neither saved nor a step to undo. `from`
+// is what was saved when the drag began.
+data Draft { from: Plan, plan: Plan }
+
+var draft: Draft? = none
 
 pub live site = @village.site()
 live saved_plan: Plan = @saved.value.plans.get(@village) else Plan {}
-pub live plan: Plan = @draft else @saved_plan
+pub live plan: Plan = @draft?.plan else @saved_plan
 pub live works = Works(@site, @plan)
 live history = @trails.get(@village)?.history else undo.History<Plan>.new()
 pub live can_undo = @history.can_undo()
@@ -48,7 +51,7 @@ pub fn open(chosen: Village) {
 pub fn change<R, E>(make_change: fn(edit Plan) -> R fails E) -> R fails E {
   var changed = copy @plan
   answer = make_change(edit changed)
-  @draft = changed
+  set_draft(changed)
   keep_draft()
   answer
 }
@@ -56,12 +59,17 @@ pub fn change<R, E>(make_change: fn(edit Plan) -> R fails E) -> R fails E {
 pub fn sketch<E>(make_change: fn(edit Plan) fails E) fails E {
   var changed = copy @plan
   make_change(edit changed)
-  @draft = changed
+  set_draft(changed)
 }
 
+fn set_draft(changed: Plan) {
+  @draft = Draft { from: @draft?.from else @saved_plan, plan: changed }
+}
+
+// If another tab has changed the plan meanwhile, it's the drag that gives way.
 pub fn keep_draft() {
-  changed = @draft.take() else return
-  if changed == @saved_plan { return }
+  Draft { from, plan: changed } = @draft.take() else return
+  if from != @saved_plan or changed == @saved_plan { return }
   var trail = Trail { history: @history, plan: changed }
   trail.history.record(@saved_plan)
   save(trail)
