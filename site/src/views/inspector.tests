@@ -1,5 +1,5 @@
 import test_tabs { css, open_tab }
-import ../hands { click_at, corners, open_with, simple_plan }
+import ../hands { click_at, corners, open_with, pipe_names, simple_plan }
 import ../rules/geometry { Point, Spot }
 
 with test_tabs
@@ -100,4 +100,15 @@ test "a short leg is drawn to scale from the side" {
   tab.click("Select")
   click_at(tab, 385, 300)
   expect corners(tab, ".side-view .bore")[1].x == 14.3
+}
+
+// The parts are 40 m apart, so a click anywhere on this pipe chooses one of them.
+test "a pipe between two neighbors can be chosen and removed" {
+  tab = open_with(simple_plan((620, 250), (585, 270), 240))
+  tab.click("Select")
+  click_at(tab, 600, 261)
+  expect tab.texts(css(".inspector h2")) == ["Tank 1"] and tab.is_visible("Net 1 to Tank 1")
+  tab.click("Net 1 to Tank 1")
+  tab.click("Remove")
+  expect pipe_names(tab) == ["Tank 1 to Plaza"] and tab.count(css(".wake")) == 1
 }
