@@ -1,6 +1,9 @@
 import test_tabs { css, open_tab }
 import ../hands { click_at, corners, open_with, pipe_names, simple_plan }
 import ../rules/geometry { Point, Spot }
+import ../rules/plan { Pipe }
+import ../rules/sites { Village }
+import ../rules/works { Works }
 
 with test_tabs
 
@@ -111,4 +114,31 @@ test "a pipe between two neighbors can be chosen and removed" {
   tab.click("Net 1 to Tank 1")
   tab.click("Remove")
   expect pipe_names(tab) == ["Tank 1 to Plaza"] and tab.count(css(".wake")) == 1
+}
+
+// The parts stand in a tight row, each piped to the others, so the pipes hide each other too.
+test "every pipe can be chosen by way of either of its ends, however it's hidden" {
+  set_time_limit(120s)
+  var plan = simple_plan((620, 250), (500, 250), 240)
+  plan.nets[2] = Mesh { spot: Spot { x: 580, y: 250 }, facing: 240 }
+  plan.nets[3] = Mesh { spot: Spot { x: 540, y: 250 }, facing: 240 }
+  site = Village.caleta.site()
+  ids = plan.places(site).keys()
+  for from in ids {
+    for to in ids {
+      _ = plan.add_pipe(site, Pipe { from, to }) catch _ { continue }
+    }
+  }
+
+  (works, tab) = (Works(site, plan), open_with(plan))
+  expect works.lines.size == 15
+  tab.click("Select")
+  for line in works.lines {
+    for end in [line.spots[0], line.spots[1]] {
+      click_at(tab, end.x, end.y)
+      expect tab.count(css(".joined button")) == 5
+      tab.click(line.name)
+      expect tab.texts(css(".inspector h2")) == [line.name]
+    }
+  }
 }
