@@ -22,9 +22,10 @@ tried only in Chromium.
 3. With **Pipe**, click one part and then another. Clicks on the ground between them add bends.
 4. **Run the season**, read the report, and drag along the timeline to see any day on the map.
 
-**Select** inspects and moves things, and shows a pipe from the side. The map zooms, and `?` lists
-the rules and the keys. Plans and medals are kept in the browser. A village's changes can be undone
-until the page is reloaded, or another tab changes that village.
+**Select** inspects and moves things, and shows a pipe from the side. A part lists its pipes, for
+those that are hard to click. The map zooms, and `?` lists the rules and the keys. Plans and medals
+are kept in the browser. A village's changes can be undone until the page is reloaded, or another
+tab changes that village, which also cancels a drag.
 
 ## The rules
 

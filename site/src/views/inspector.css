@@ -17,3 +17,5 @@ hgroup { flex: 1; margin: 0 }
 .sizes button { flex-direction: column; gap: 0; height: auto; padding: 0.35rem 0 }
 .sizes small { color: inherit; font-weight: 400; opacity: 0.8 }
 .sizes [aria-pressed="true"] { background: var(--primary); color: var(--primary-foreground) }
+
+.joined { display: flex; flex-wrap: wrap; gap: 0.35rem }

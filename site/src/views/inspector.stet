@@ -2,7 +2,7 @@
 import icons { Icon }
 import ../rules/geometry { compass_name }
 import ../rules/harvest { Mesh, catch_of, shares_of }
-import ../rules/plan { Item, Tank, TankSize }
+import ../rules/plan { Item, PartId, Tank, TankSize }
 import ../rules/weather { Night }
 import ../rules/works { Part }
 import ../state/editor
@@ -11,7 +11,7 @@ import ./pipe_facts { PipeFacts }
 import ./units { dollars, liters, percent }
 
 pub view Inspector(item: Item) {
-  <section class="sheet inspector" aria-label="Selection">
+  <section class="sheet inspector" aria-label="Selection" tabindex="-1">
     match item {
       :part(id) => if workshop.works.part(id) is some(part) { <PartFacts part={part}/> }
       :pipe(number) => if workshop.works.line(number) is some(line)
@@ -66,6 +66,20 @@ view PartFacts(part: Part) {
       <Heading name={part.name} detail="{part.node.height} m up" is_removable={false}/>
       <p>"People draw " <strong>{liters(part.node.needs())}</strong> " a day from this tap."</p>
     }
+  }
+  <JoinedPipes id={part.id}/>
+}
+
+// On the map, a pipe can be too short to click, or lie under another.
+view JoinedPipes(id: PartId) {
+  live lines = workshop.works.lines.filter(line => workshop.plan.pipes[line.number].touches(id))
+
+  if not @lines.is_empty() {
+    <div class="joined" role="group" aria-label="Its pipes">
+      for line in @lines {
+        <button class="small" on.click={editor.select(Item.pipe(line.number))}>{line.name}</button>
+      }
+    </div>
   }
 }
 
