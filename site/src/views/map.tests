@@ -72,3 +72,19 @@ test "the pointer says what a net would catch, and its wake lies downwind" {
   easts = corners(tab, ".wake path:last-child").map(corner => corner.x)
   expect (easts.min() else 0.0).is_near(540.0, 2.0) and (easts.max() else 0.0).is_near(800.0, 2.0)
 }
+
+fn shows_crosshair(tab: BrowserTab) -> Bool {
+  (cross, frame) = (tab.bounding_box(css(".crosshair")), tab.bounding_box(css(".viewport")))
+  frame.x - 1.0 <= cross.x + cross.width / 2.0 <= frame.x + frame.width + 1.0
+    and frame.y - 1.0 <= cross.y + cross.height / 2.0 <= frame.y + frame.height + 1.0
+}
+
+test "a zoomed map follows the arrow keys' pointer" {
+  tab = open_tab("/")
+  tab.click("Zoom in")
+  wait(1s)
+  tab.focus(css("#works"))
+  for _ in 0..25 { tab.press("right") }
+  wait(1s)
+  expect shows_crosshair(tab)
+}
