@@ -88,3 +88,32 @@ test "a zoomed map follows the arrow keys' pointer" {
   wait(1s)
   expect shows_crosshair(tab)
 }
+
+fn expect_view_holds(tab: BrowserTab, scale: F64) {
+  wait(500ms)
+  (map, frame) = (tab.bounding_box(css("#works")), tab.bounding_box(css(".viewport")))
+  expect shows_crosshair(tab) and map.width.is_near(frame.width * scale, 2.0)
+  expect map.x <= frame.x + 1.0 and map.x + map.width >= frame.x + frame.width - 1.0
+  expect map.y <= frame.y + 1.0 and map.y + map.height >= frame.y + frame.height - 1.0
+}
+
+test "wherever the keys go, at any zoom, their pointer shows and the map fills its frame" {
+  set_time_limit(120s)
+  tab = open_tab("/")
+  (across, down) = each(("left", "up"), ("right", "down"))
+  for (key, times, button, scale) in [
+    (across, 30, "Zoom in", 2.0),
+    (down, 26, "Zoom in", 4.0),
+    (across, 13, "Zoom out", 2.0),
+  ] {
+    before = map_width(tab) / tab.bounding_box(css(".viewport")).width
+    tab.focus(css("#works"))
+    for _ in 0..times { tab.press(key) }
+    expect_view_holds(tab, before)
+    tab.press_in(button, "enter")
+    expect_view_holds(tab, scale)
+  }
+
+  tab.click("Las Jorobas")
+  expect map_width(tab).is_near(tab.bounding_box(css(".viewport")).width, 2.0)
+}
