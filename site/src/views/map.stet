@@ -1,6 +1,6 @@
 // The map that the plan is drawn on.
 import page
-import extra/zoomable { Zoomable }
+import extra/zoomable { Zoom, Zoomable }
 import ../drawing/projection { height, width, written }
 import ../rules/geometry { Point }
 import ../state/editor
@@ -56,15 +56,42 @@ pub view SiteMap() {
     on.pointercancel={editor.let_go()}
     on.pointerleave={editor.leave()}
   >
-    <Zoomable label="Zoom" most={4.0} key={workshop.village}>
-      <div class="map">
-        <Land terrain={workshop.site.terrain}/>
-        <Scenery site={workshop.site}/>
-        <Air fog={playback.fog} usual_wind={workshop.site.wind} wind={playback.wind}/>
-        <Drawing/>
-      </div>
-    </Zoomable>
+    <Frame key={workshop.village}/>
   </div>
+}
+
+view Frame() {
+  var zoom = Zoom.new()
+
+  // The mouse can only point at what's showing, but the keys' pointer has to be followed.
+  task follow_keys {
+    run while keys.is_steering
+    restart on editor.pointer, @zoom.scale
+
+    place = editor.pointer else return
+    scale = @zoom.scale
+    @zoom = Zoom.new(
+      scale: scale,
+      x: middle_to_show(place.x / width, @zoom.x, scale),
+      y: middle_to_show(place.y / height, @zoom.y, scale),
+    )
+  }
+
+  <Zoomable label="Zoom" most={4.0} zoom={edit @zoom}>
+    <div class="map">
+      <Land terrain={workshop.site.terrain}/>
+      <Scenery site={workshop.site}/>
+      <Air fog={playback.fog} usual_wind={workshop.site.wind} wind={playback.wind}/>
+      <Drawing/>
+    </div>
+  </Zoomable>
+}
+
+// Moves the frame's middle as little as keeps the point clear of its edge, and the frame on the
+// map. Both are shares of the map's width, or of its height.
+fn middle_to_show(point: F64, middle: F64, scale: F64) -> F64 {
+  half = 0.5 / scale
+  middle.clamp(point - 0.8 * half, point + 0.8 * half).clamp(half, 1.0 - half)
 }
 
 // Having a handler for moves makes this keep the pointer while a part is dragged.
