@@ -66,3 +66,12 @@ test "the help opens and closes, and the shortcuts rest while it's open" {
   tab.press("escape")
   expect tab.count(css("dialog")) == 0 and tab.texts(css(".toolbar [aria-pressed=true]")) == ["Net"]
 }
+
+test "the keys can stand a tank at the least gap from a net, and nudge it by a meter" {
+  tab = open_tab("/")
+  tab.focus(css("#works"))
+  press_each(tab, "enter t right right right alt+right alt+right alt+right alt+right enter")
+  expect east_of(tab, "Net 1") == 500.0 and east_of(tab, "Tank 1") == 540.0
+  tab.press("alt+shift+right")
+  expect east_of(tab, "Tank 1") == 541.0
+}
