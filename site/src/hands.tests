@@ -26,12 +26,19 @@ pub fn drag(tab: BrowserTab, from: (Int, Int), to: (Int, Int)) {
   tab.pointer_up()
 }
 
-// How far east a part is drawn.
-pub fn east_of(tab: BrowserTab, name: Str) -> F64 {
+// Where in the picture a part stands.
+pub fn drawn_at(tab: BrowserTab, name: Str) -> Point {
   transform =
     tab.attribute(css(".part[data-name='{name}']"), "transform") else panic("no such part")
-  (x, _) = (transform.strip_prefix("translate(") else "").cut(' ')
-  x.to_float() else panic("the transform has another form")
+  point_in(transform.replace("translate(", "").replace(")", ""))
+}
+
+// How far east a part is drawn.
+pub fn east_of(tab: BrowserTab, name: Str) -> F64 { drawn_at(tab, name).x }
+
+fn point_in(pair: Str) -> Point {
+  numbers = pair.split(' ').list().map(word => word.to_float() else panic("{pair} isn't a point"))
+  Point { x: numbers[0], y: numbers[1] }
 }
 
 pub fn pipe_names(tab: BrowserTab) -> List<Text> {
@@ -75,8 +82,5 @@ pub fn run_to_the_end(tab: BrowserTab) {
 // The corners of a path that's made of straight lines.
 pub fn corners(tab: BrowserTab, selector: Str) -> List<Point> {
   path = tab.attribute(css(selector), "d") else panic("{selector} isn't a path")
-  path.replace("M", "").replace("Z", "").split('L').list().map(pair => {
-    numbers = pair.split(' ').list().map(word => word.to_float() else panic("{pair} isn't a point"))
-    Point { x: numbers[0], y: numbers[1] }
-  })
+  path.replace("M", "").replace("Z", "").split('L').list().map(pair => point_in(pair))
 }

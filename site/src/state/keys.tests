@@ -1,6 +1,10 @@
+import random
 import test_tabs { BrowserTab, css, open_tab, role }
-import ../hands { click_at, east_of, open_with, pipe_names, point }
+import ../hands { click_at, drawn_at, east_of, open_with, pipe_names, point }
+import ../drawing/projection { on_ground }
+import ../rules/geometry { Spot }
 import ../rules/guide { example_plan }
+import ../rules/sites { Village }
 
 with test_tabs
 
@@ -74,4 +78,24 @@ test "the keys can stand a tank at the least gap from a net, and nudge it by a m
   expect east_of(tab, "Net 1") == 500.0 and east_of(tab, "Tank 1") == 540.0
   tab.press("alt+shift+right")
   expect east_of(tab, "Tank 1") == 541.0
+}
+
+fn walk(tab: BrowserTab, distance: F64, back: Str, forward: Str) {
+  (key, units) =
+    (if distance < 0.0 { back } else { forward }, distance.abs().round().to_int_clamped(0, 1000))
+  for _ in 0..units / 12 { tab.press(key) }
+  for _ in 0..units % 12 { tab.press("alt+{key}") }
+}
+
+test "the keys can build on any spot, to within a meter or so" {
+  set_time_limit(120s)
+  var rng = random.new(each(0..6))
+  spot = Spot { x: rng.between(400, 800), y: rng.between(150, 500) }
+  place = on_ground(Village.caleta.site().terrain, spot.point())
+  tab = open_tab("/")
+  tab.focus(css("#works"))
+  walk(tab, place.x - width / 2.0, "left", "right")
+  walk(tab, place.y - height / 2.0, "up", "down")
+  tab.press("enter")
+  expect east_of(tab, "Net 1") == place.x and drawn_at(tab, "Net 1").y.is_near(place.y, 1.4)
 }
