@@ -50,8 +50,9 @@ pub fn press(event: KeyEvent) {
 }
 
 const step = 12.0
+const fine_step = 1.0
 
-// Enter is a click, and an arrow with Shift is a short drag.
+// Enter is a click, and an arrow with Shift is a short drag. Alt makes the step a fine one.
 pub fn steer(event: KeyEvent) {
   from = editor.pointer else Point { x: width / 2.0, y: height / 2.0 }
   direction = match event.key {
@@ -66,7 +67,7 @@ pub fn steer(event: KeyEvent) {
   event.prevent_default()
   event.stop_propagation()
   @is_steering = true
-  moved = from + direction * step
+  moved = from + direction * (if event.alt { fine_step } else { step })
   to = Point { x: moved.x.clamp(0.0, width), y: moved.y.clamp(0.0, height) }
   is_pressed = direction == Point {} or (event.shift and editor.tool != :pipe and to != from)
   if is_pressed { editor.press_at(from) }
