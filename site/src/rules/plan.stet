@@ -178,7 +178,14 @@ pub fn Plan.move_part(edit self, site: Site, part: PartId, spot: Spot) {
 // A part's pipes go with it, so that none is joined to the next part that gets its number.
 pub fn Plan.remove_part(edit self, part: PartId) {
   claim every number, pipe in old @pipes {
-    @pipes.has(number) == (part is :tap(_) or pipe.from != part and pipe.to != part)
+    @pipes.get(number)
+      == if part is :tap(_) or pipe.from != part and pipe.to != part { some(pipe) } else { none }
+  }
+
+  claim every number: Size {
+    @nets.get(number) == (if part == :net(number) { none } else { (old @nets).get(number) })
+      and @tanks.get(number)
+        == (if part == :tank(number) { none } else { (old @tanks).get(number) })
   }
 
   match part {

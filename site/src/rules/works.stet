@@ -87,9 +87,22 @@ pub spec fn has_both_ends(parts: [Part], pipe: Pipe) -> Bool {
   parts.any(part => part.id == pipe.from) and parts.any(part => part.id == pipe.to)
 }
 
+pub spec fn has_every_part(site: Site, plan: Plan, parts: [Part]) -> Bool {
+  (every index in 0..site.taps.size { parts.any(part => part.id == :tap(index)) })
+    and (every number, _ in plan.tanks { parts.any(part => part.id == :tank(number)) })
+    and every number, _ in plan.nets { parts.any(part => part.id == :net(number)) }
+}
+
 pub fn Works.new(site: Site, plan: Plan) -> Works {
   claim identical(result.site, site) and identical(result.plan, plan)
   claim result.parts.size == site.taps.size + plan.tanks.size + plan.nets.size
+
+  claim has_every_part(site, plan, result.parts)
+
+  // A pipe that was laid twice would carry twice its limit.
+  claim every later in 0..result.lines.size {
+    every earlier in 0..later { result.lines[earlier].number != result.lines[later].number }
+  }
 
   // No pipe is left out, unless one of its ends is missing.
   claim every number, pipe in plan.pipes {
@@ -99,6 +112,8 @@ pub fn Works.new(site: Site, plan: Plan) -> Works {
   parts = parts_of(site, plan)
   var lines = List<Line>()
   for number, pipe in plan.pipes {
+    invariant every line in lines { not _rest.has(line.number) }
+
     // A saved plan that was edited by hand may have a pipe to nowhere.
     lines.push(lay(site, parts, number, pipe) else continue)
   }
@@ -112,6 +127,7 @@ pub fn Works.new(site: Site, plan: Plan) -> Works {
 fn parts_of(site: Site, plan: Plan) -> List<Part> {
   claim result.size == site.taps.size + plan.tanks.size + plan.nets.size
   claim every part in result { stands_as_planned(site, plan, part) }
+  claim has_every_part(site, plan, result)
 
   var parts = List<Part>()
   for index, tap in site.taps {

@@ -54,7 +54,9 @@ pub view Help() {
       </section>
     </div>
     <h3>"Keys"</h3>
-    <p>"On the map, the arrows move a pointer, Enter clicks, and Shift with an arrow drags. Hold Alt as well for a fine step."</p>
+    <p>
+      "On the map, the arrows move a pointer, Enter clicks, and Shift with an arrow drags. Hold Alt as well for a fine step."
+    </p>
     <shortcuts.Sheet class="keys" commands={keys.commands}/>
   </dialog.Dialog>
 }
