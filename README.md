@@ -14,6 +14,18 @@ tried only in Chromium.
     stet run --watch    # serves it at http://127.0.0.1:8080, and needs Node 22.15 or later
     stet release        # writes the site to site/dist
 
+## Questions for the owner
+
+- Should a tank that's below a tap make its shortage plumbing? The brief allows it, and it does now,
+  even if that tank held one liter and the real want is another net. The alternative is to count
+  only tanks above the tap.
+- Should **Clear the plan** ask first? It can be undone, but not after a reload.
+- Should a save that can't be read be announced? If one village's plan is damaged, all four open
+  empty with no message. At the next change, the old text is kept under `waterworks.unread` in the
+  browser's storage. The alternative is to read each village by itself, and say which was lost.
+- Should a plan that was edited by hand be refused? One with 199 nets, most of them on one spot,
+  opens and runs. It affects only that player's browser.
+
 ## How to play
 
 1. With **Net**, click the green ground, and turn each net to face the wind. Keep it out of the
@@ -80,10 +92,10 @@ return. Nothing rules out an endless loop, and the last item says where a panic 
 
 **Height**
 
-- Each net, tank and tap stands at the height of the ground at its spot. Each pipe whose ends exist
-  is laid, and is surveyed along the line that was drawn, at both ends and at every bend. That the
-  other surveyed points are on that line and at most 10 m apart, and the pipe's length, are only
-  tested.
+- Every net, tank and tap is built, and stands at the height of the ground at its spot. Each pipe
+  whose ends exist is laid once, and is surveyed at both ends and at every bend. That the other
+  surveyed points are on the line that was drawn and at most 10 m apart, and the pipe's length, are
+  only tested.
 - Water passes from one part to another only through a pipe, and within that pipe's limit. A pipe
   that carries any ends on lower ground than it starts on, by more than 1 m in 100, and no bend or
   other surveyed point is over 2 m above its start.
@@ -104,7 +116,8 @@ return. Nothing rules out an endless loop, and the last item says where a panic 
   water. No tap gives more than its need.
 - Each time a net fills a tank or a tap draws on one, no other route that could serve it is shorter,
   or as short and to a tank with a lower number. Water goes through just that route's pipes, until
-  its source is empty, its end wants no more or a pipe is at its limit. Whose turn comes first, and
+  its source is empty, its end wants no more or a pipe is at its limit. That's proved of the two
+  functions that fill and draw. That a season moves water by no other, whose turn comes first, and
   the tie between two routes to one tank, are only tested.
 
 **Blame**
@@ -112,12 +125,16 @@ return. Nothing rules out an endless loop, and the last item says where a panic 
 - Each tap that goes short on a day is listed once for that day, by the right amount, and nothing
   else is.
 - It's blamed on plumbing just when a chain of pipes leads from it to a tank that still held water
-  that evening. Otherwise it's said to have no net above it, or nets and no tank, just when that's
-  so. A pipe that's named for stranding a catch was blocked or at its limit on a night, up to then,
-  when water was spilled. Setting spills against shortages, which decides between storage and
-  collection for a tap that has both nets and tanks, is only tested.
+  that evening. Otherwise it's said to have no net above it, or no tank between it and its nets,
+  just when that's so.
+- It's put down to a spill only if a net above it had spilled on some night by then. If the report
+  says that the tanks overflowed, every tank between that net and the tap was full that night. A net
+  that it names for having no such tank has none. A pipe that it names was blocked or at its limit,
+  on the way to such a tank with room. Whether the spills were large enough, which decides between
+  storage and collection, and which of them is named, are only tested.
 - The report has every shortage under its own tap and its own cause, and no others, and its liters
-  add up to the total that was missing. Each story opens with the words for that cause.
+  add up to the total that was missing. Each story opens with the words for its reason. That a
+  reason other than plumbing is filed under the right one of storage and collection is only tested.
 - A plumbing story opens with the name of a connected tank that held water on every day that it
   lists. It points to a pipe on the way there that runs the wrong way, is blocked or was at its
   limit. The rest of each story, and the advice, are only tested.
@@ -127,8 +144,8 @@ return. Nothing rules out an endless loop, and the last item says where a panic 
 - A season earns a medal just when no tap was ever short, in that medal's year and within its price.
   A best price is the lowest that has been noted for its year. Saving it is only tested.
 - Adding a net, a tank or a pipe adds just that, or is refused and changes nothing. It can't take a
-  plan past 40 nets and tanks or 60 pipes. Removing a part removes just its own pipes. Which spots
-  and which pipes are refused is only tested.
+  plan past 40 nets and tanks or 60 pipes. Removing a net or a tank removes just it and its pipes.
+  Which spots and which pipes are refused, moving a part and removing a pipe are only tested.
 - Moving the water, tracing the shortages and wording the report can't panic, unless a total passes
   9 × 10^18. Surveying, pricing, working out the catches, the page's totals and drawing are only
   tested for that.
@@ -139,6 +156,8 @@ Besides what's named above:
 
 - Whole seasons on generated plans are compared with a model that lists every route, and each dry
   tap's cause with a plain reading of the rules. The report's names and figures are read back.
+  With one tap, its nets are said to have caught too little only if they caught less than it needed.
+- The claims and the code read a tank's size and a tap's need through the same two functions.
 - Placing the same parts or pipes in another order, or drawing the pipes from their other ends,
   gives the same shortages and the same report.
 - The survey finds each crest. It looks every meter, and where the four villages were sampled, no
@@ -148,7 +167,8 @@ Besides what's named above:
   mouse, fingers and keys, and most of them need Chromium.
 
 A saved plan is checked as it's read, for spots that are off the map and the like. One that was
-edited by hand isn't held to the limits on parts and pipes.
+edited by hand isn't held to the limits on parts and pipes. A browser that's killed may lose its
+last minute of saves.
 
 ## The code
 
