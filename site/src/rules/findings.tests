@@ -175,14 +175,30 @@ test "a trickle from a net with no tank doesn't hide an overflowing tank" {
   expect stories(findings) == ["The tanks ran out, after overflowing in the fog."]
 }
 
+const thirsty_site = Site {
+  ..ramp_site,
+  taps: [Tap { ..ramp_site.taps[0], needs: 800 }],
+  ordinary_chart: "3",
+}
+
 // The nets catch 1,000 L, of which their nearly level pipes carry 115 L and 200 L.
-test "nets that caught enough aren't blamed when their pipes lost it between them" {
-  site = Site { ..ramp_site, taps: [Tap { ..ramp_site.taps[0], needs: 800 }], ordinary_chart: "3" }
+fn two_choked_nets() -> Plan {
   var plan = ramp_plan()
   plan.tanks[1].spot = Spot { x: 692, y: 400 }
   plan.nets[2] = Mesh { spot: Spot { x: 700, y: 600 }, facing: 270 }
   plan.pipes[3] = Pipe { from: :net(2), to: :tank(1) }
-  expect stories(findings_for(plan, site: site)) == [
+  plan
+}
+
+test "nets that caught enough aren't blamed when their pipes lost it between them" {
+  expect stories(findings_for(two_choked_nets(), site: thirsty_site)) == [
     "A net's catch never reached its tank, since the pipe from Net 1 to Tank 1 carries only 115 L.",
   ]
+}
+
+// Net 1 is turned 45° from the wind, so its pipe loses 239 L. Net 2's loses 300.
+test "of two pipes that stranded water, the one that lost more is named" {
+  var plan = two_choked_nets()
+  plan.nets[1].facing = 315
+  expect findings_for(plan, site: thirsty_site)[0].diagnosis.culprit == :pipe(3)
 }
