@@ -14,18 +14,6 @@ tried only in Chromium.
     stet run --watch    # serves it at http://127.0.0.1:8080, and needs Node 22.15 or later
     stet release        # writes the site to site/dist
 
-## Questions for the owner
-
-- Should a tank that's below a tap make its shortage plumbing? The brief allows it, and it does now,
-  even if that tank held one liter and the real want is another net. The alternative is to count
-  only tanks above the tap.
-- Should **Clear the plan** ask first? It can be undone, but not after a reload.
-- Should a save that can't be read be announced? If one village's plan is damaged, all four open
-  empty with no message. At the next change, the old text is kept under `waterworks.unread` in the
-  browser's storage. The alternative is to read each village by itself, and say which was lost.
-- Should a plan that was edited by hand be refused? One with 199 nets, most of them on one spot,
-  opens and runs. It affects only that player's browser.
-
 ## How to play
 
 1. With **Net**, click the green ground, and turn each net to face the wind. Keep it out of the
@@ -37,7 +25,8 @@ tried only in Chromium.
 **Select** inspects and moves things, and shows a pipe from the side. A part lists its pipes, for
 those that are hard to click. The map zooms, and `?` lists the rules and the keys. Plans and medals
 are kept in the browser. A village's changes can be undone until the page is reloaded, or another
-tab changes that village, which also cancels a drag.
+tab changes that village, which also cancels a drag. **Clear the plan** is one such change, and
+doesn't ask first.
 
 ## The rules
 
@@ -72,8 +61,8 @@ Where the brief was silent, these were decided:
 - The ground under a pipe is surveyed, in whole meters, at its ends, at each bend, at each crest and
   at least every 10 m between. The rules go by that survey, which is what the side view shows.
 - A tap is dry on any day that it gives less than people need.
-- A tank is connected if any chain of pipes leads to it, even a blocked or an uphill one. What it
-  still held is measured in the evening, after every tap has drawn.
+- A tank is connected if any chain of pipes leads to it, even a blocked or an uphill one, and even
+  if it's below the tap. What it still held is measured in the evening, after every tap has drawn.
 - A pipe between two parts at one height carries nothing. For tracing a shortage, its upper end is
   a net before a tank, a tank before a tap, and otherwise the lower number.
 - A blocked pipe above an empty tank can't be called plumbing, by the third rule. It counts as
