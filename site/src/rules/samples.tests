@@ -1,9 +1,9 @@
 // Small networks and plans for the rules' tests.
-import ./geometry { Spot }
+import ./geometry { Bearing, Spot }
 import ./harvest { Mesh }
 import ./hydraulics { Height, Liters, Profile }
 import ./network { Link, Network, Node }
-import ./plan { Pipe, Plan, Tank, TankSize }
+import ./plan { PartId, Pipe, Plan, Tank, TankSize }
 import ./season { Day, run_season }
 import ./sites { Site, Tap }
 import ./terrain { Terrain }
@@ -100,4 +100,31 @@ pub fn ramp_plan(size: TankSize = :barrel) -> Plan {
   plan.pipes[1] = Pipe { from: :net(1), to: :tank(1) }
   plan.pipes[2] = Pipe { from: :tap(0), to: :tank(1) }
   plan
+}
+
+// Everything is numbered from 1, in the order given. The pipes are thin and straight.
+pub fn plan_of(
+  facing: Bearing,
+  nets: [(Int, Int)],
+  tanks: [(Int, Int, TankSize)],
+  pipes: [(PartId, PartId)],
+) -> Plan {
+  var plan = Plan {}
+  for i, (x, y) in nets { plan.nets[i + 1] = Mesh { spot: Spot { x, y }, facing } }
+  for i, (x, y, size) in tanks { plan.tanks[i + 1] = Tank { spot: Spot { x, y }, size } }
+  for i, (from, to) in pipes { plan.pipes[i + 1] = Pipe { from, to } }
+  plan
+}
+
+// In Caleta Sola, Tank 1 is far above Quay, but is joined to it only by way of Net 2.
+pub fn unpiped_tank_plan() -> Plan {
+  plan_of(
+    240,
+    [(620, 250), (680, 340), (595, 190)],
+    [(480, 300, :medium), (400, 420, :medium)],
+    [
+      (:net(1), :tank(1)), (:net(2), :tank(1)), (:net(3), :tank(1)), (:tank(1), :tap(0)),
+      (:net(2), :tank(2)), (:tank(2), :tap(1)),
+    ],
+  )
 }

@@ -4,6 +4,7 @@ import ../rules/guide { example_plan }
 import ../rules/geometry { Spot }
 import ../rules/harvest { Mesh }
 import ../rules/plan { Pipe }
+import ../rules/samples { unpiped_tank_plan }
 
 with test_tabs
 
@@ -83,6 +84,19 @@ test "a bend above its tank is traced to plumbing, and the report says what to d
     "18,000 L short on days 1–60",
     "Tank 1 still held water, but the pipe from Tank 1 to Plaza crosses ground that's higher than its start. Bend it round the high ground, or start it higher.",
   ]
+}
+
+test "a tank that lacks a pipe down to the tap is named, and the report leads to it" {
+  tab = open_with(unpiped_tank_plan())
+  run_to_the_end(tab)
+  expect tab.texts(css(".findings :is(h3, .when, .why)")) == [
+    "Quay: Plumbing",
+    "2,694 L short on days 1–5, 8–10, 33–34, 44–48, 54–58",
+    "Tank 1 still held water, but no pipes run down from it to Quay. Pipe it down to Quay, round any high ground.",
+  ]
+
+  tab.click("Show Quay on day 1")
+  expect tab.texts(css(".inspector h2")) == ["Tank 1"]
 }
 
 test "a net in a wake is shown to have been robbed, and the one upwind isn't" {
