@@ -51,9 +51,34 @@ pub spec fn leads_to_water(daytime: Shift, tap: Size, route: Route) -> Bool {
 // Plumbing is blamed just when a connected tank still held water.
 pub spec fn is_fair(daytime: Shift, tap: Size, reason: Reason) -> Bool {
   if cause_of(reason) == :plumbing {
-    reason is :held_back(route) and leads_to_water(daytime, tap, route)
+    reason is :held_back(route)
+      and leads_to_water(daytime, tap, route)
+      and is_best_clue(daytime, tap, route)
   } else {
     every route: Route { not leads_to_water(daytime, tap, route) }
+  }
+}
+
+// A tank with pipes down to the tap is the best clue, and then one that stands higher than the tap.
+// Ties go to the fewest pipes, and then to the lower number.
+pub spec fn clue_order(network: Network, tap: Size, route: Route) -> (Int, Int, Int) {
+  tank = network.nodes[route.end()]
+  kind = if network.is_chain(tap, :uphill, route) {
+    0
+  } else if tank.height > network.nodes[tap].height {
+    1
+  } else {
+    2
+  }
+
+  (kind, route.links.size, tank.number)
+}
+
+pub spec fn is_best_clue(daytime: Shift, tap: Size, route: Route) -> Bool {
+  every other: Route {
+    if leads_to_water(daytime, tap, other) {
+      clue_order(daytime.network, tap, route) <= clue_order(daytime.network, tap, other)
+    }
   }
 }
 
@@ -266,7 +291,10 @@ fn routes_to_tanks(network: Network, net: Size, tap: Size, above: [Size]) -> Lis
 // A tank above the tap is the better clue, so it's looked for first.
 fn route_to_water(daytime: Shift, tap: Size) -> Route? {
   proved require tap < daytime.accounts.size
-  claim if result is some(route) { leads_to_water(daytime, tap, route) }
+  claim if result is some(route) {
+    leads_to_water(daytime, tap, route) and is_best_clue(daytime, tap, route)
+  }
+
   claim if result is none {
     every route: Route { not leads_to_water(daytime, tap, route) }
   }

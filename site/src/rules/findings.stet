@@ -1,5 +1,5 @@
 // Puts a season's shortages into words, and points to what should be mended.
-import ./blame { Cause, Shortage, is_true_of, leads_to_water }
+import ./blame { Cause, Shortage, is_best_clue, is_true_of, leads, leads_to_water }
 import ./hydraulics { Flow }
 import ./nearest { has_no_route }
 import ./network { Route }
@@ -19,6 +19,7 @@ pub spec fn tells_of(outcome: Outcome, finding: Finding, shortage: Shortage) -> 
   finding.tap == outcome.works.parts[shortage.tap].name
     and finding.days.has(shortage.day)
     and is_worded_for(outcome, shortage, finding.diagnosis)
+    and asks_for_height_fairly(outcome.days[shortage.day].daytime, shortage.tap, finding.diagnosis)
 }
 
 pub spec fn is_worded_for(outcome: Outcome, shortage: Shortage, diagnosis: Diagnosis) -> Bool {
@@ -40,21 +41,43 @@ pub spec fn is_worded_for(outcome: Outcome, shortage: Shortage, diagnosis: Diagn
   }
 }
 
-// The story opens with the tank at the route's end. The pipe that it points to is on that route,
-// and runs the wrong way, is blocked, or had carried all that it could that day.
+// The story opens with the tank at the route's end. If pipes lead down from it to the tap, it
+// points to one on that route that's blocked, or had carried all that it could that day. Otherwise
+// it points to the tank, and says whether that lacks pipes or height.
 pub spec fn names_tank_and_obstacle(
   works: Works,
   daytime: Shift,
   route: Route,
   diagnosis: Diagnosis,
 ) -> Bool {
-  diagnosis.story.starts_with("{works.parts[route.end()].name} still held water")
-    and any step, link in route.links {
-      line = works.lines[link]
-      diagnosis.culprit == :pipe(line.number)
-        and (line.link.lower != route.stops[step]
-          or daytime.passages[link].liters == line.link.flow.capacity)
+  (tap, tank, story) = (works.parts[route.stops[0]], works.parts[route.end()], diagnosis.story)
+  story.starts_with("{tank.name} still held water")
+    and if leads(works.network, route.stops[0], :uphill, route.end()) {
+      works.network.is_chain(route.stops[0], :uphill, route) and any link in route.links {
+        line = works.lines[link]
+        story.starts_with("{tank.name} still held water, but the pipe from {line.name} ")
+          and diagnosis.culprit == :pipe(line.number)
+          and daytime.passages[link].liters == line.link.flow.capacity
+      }
+    } else {
+      diagnosis.culprit == :part(tank.id)
+        and if tank.node.height > tap.node.height {
+          story == "{tank.name} still held water, but no pipes run down from it to {tap.name}."
+        } else {
+          story
+            == "{tank.name} still held water, but it's no higher than {tap.name}, and water can't climb."
+        }
     }
+}
+
+// The harm to rule out is telling a player to put water above a tap when it's already there.
+pub spec fn asks_for_height_fairly(daytime: Shift, tap: Size, diagnosis: Diagnosis) -> Bool {
+  nodes = daytime.network.nodes
+  if diagnosis.advice == "Keep more of the water in a tank that's above the tap." {
+    every route: Route {
+      if leads_to_water(daytime, tap, route) { nodes[route.end()].height <= nodes[tap].height }
+    }
+  }
 }
 
 // Every one of the shortages is reported, and nothing else is.
@@ -128,6 +151,7 @@ pub fn findings_of(outcome: Outcome) -> List<Finding> {
 fn diagnose(outcome: Outcome, shortage: Shortage) -> Diagnosis {
   proved require is_true_of(outcome.days, shortage)
   claim is_worded_for(outcome, shortage, result)
+  claim asks_for_height_fairly(outcome.days[shortage.day].daytime, shortage.tap, result)
   claim never panics except [too_large]
 
   cause = shortage.cause()
@@ -214,8 +238,10 @@ fn poor_catch(outcome: Outcome, tap: Size) -> Diagnosis {
 // The route goes from the tap to the tank, so water can follow it only if it climbs all the way.
 fn held_back(works: Works, daytime: Shift, route: Route) -> Diagnosis {
   proved require daytime.network == works.network and leads_to_water(daytime, route.stops[0], route)
+  proved require is_best_clue(daytime, route.stops[0], route)
   proved require has_no_route(daytime, route.stops[0], :uphill)
   claim result.cause == :plumbing and names_tank_and_obstacle(works, daytime, route, result)
+  claim asks_for_height_fairly(daytime, route.stops[0], result)
   claim never panics
 
   opening = "{works.parts[route.end()].name} still held water, but"

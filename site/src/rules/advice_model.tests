@@ -1,0 +1,121 @@
+// Which tank or net the report names, on scattered plans, compared with a plain reading of
+// README.md's rules.
+import random
+import ./blame { Shortage }
+import ./findings { Diagnosis, fault_of, findings_of, remedy_for }
+import ./outcome { Outcome }
+import ./plan { PartId, TankSize }
+import ./samples { plan_of }
+import ./sites { Village }
+import ./works { Line, Works }
+
+// The pipes join parts at random, so many are blocked or lead the wrong way.
+fn scattered_outcome(seed: u32) -> Outcome {
+  var rng = random.new(seed)
+  site = Village.all[rng.below(4)].site()
+  nets = List.filled_by(4, _ => (500 + rng.below(400), 100 + rng.below(400)))
+  tanks = List.filled_by(3, _ => (200 + rng.below(500), 100 + rng.below(400), TankSize.barrel))
+  ids = plan_of(site.wind, nets, tanks, []).places(site).keys()
+  chance = 0.1 + rng.float() * 0.25
+  var pipes = List<(PartId, PartId)>()
+  for i, from in ids {
+    for to in ids[..i] {
+      if rng.chance(chance) { pipes.push((from, to)) }
+    }
+  }
+
+  rng.shuffle(edit pipes)
+  Outcome(Works(site, plan_of(site.wind, nets, tanks, pipes)), :ordinary)
+}
+
+// `stops` has the kind and the number of each part on the way.
+data Trace { end: Size, lines: List<Line> = [], stops: List<(Int, Int)> = [] }
+
+table kind_and_number(id: PartId) -> (Int, Int) {
+  :net(number)  => (0, number)
+  :tank(number) => (1, number)
+  :tap(number)  => (2, number)
+}
+
+// The way to each tank by the fewest pipes, open or not. They're listed by that count, and then by
+// the tank's number.
+fn traces_to_tanks(works: Works, start: Size, goes_up: Bool, goes_down: Bool) -> List<Trace> {
+  var traces: List<Trace> = [Trace { end: start }]
+  for pipes in 0..works.parts.size {
+    var longer = List<Trace>()
+    for trace in traces.filter(trace => trace.lines.size == pipes) {
+      for line in works.lines {
+        (upper, lower) = (line.link.upper, line.link.lower)
+        if not (goes_up and trace.end == lower or goes_down and trace.end == upper) { continue }
+        end = if trace.end == lower { upper } else { lower }
+        stops = trace.stops + [kind_and_number(works.parts[end].id)]
+        longer.push(Trace { end, lines: trace.lines + [line], stops })
+      }
+    }
+
+    for trace in longer.sorted_by(trace => trace.stops) {
+      if traces.all(known => known.end != trace.end) { traces.push(trace) }
+    }
+  }
+
+  traces
+    .filter(trace => works.parts[trace.end].id is :tank(_))
+    .sorted_by(trace => (trace.lines.size, works.parts[trace.end].id.number()))
+}
+
+// Each shortage, with what the report says of it.
+fn diagnosed(outcome: Outcome) -> List<(Shortage, Diagnosis)> {
+  findings = findings_of(outcome)
+  outcome.shortages.map(shortage => {
+    tap = outcome.works.parts[shortage.tap].name
+    finding = findings.first_where(finding => finding.tap == tap and finding.days.has(shortage.day))
+      else panic("every shortage is reported")
+    (shortage, finding.diagnosis)
+  })
+}
+
+fn model_plumbing(outcome: Outcome, shortage: Shortage) -> Diagnosis {
+  (works, daytime) = (outcome.works, outcome.days[shortage.day].daytime)
+  tap = works.parts[shortage.tap]
+  above = traces_to_tanks(works, shortage.tap, true, false)
+  if above.first_where(trace => daytime.accounts[trace.end].held > 0) is some(trace) {
+    line = trace.lines.first_where(line => {
+      link = works.lines.find(line) else panic("it's one of the lines")
+      daytime.passages[link].liters == line.link.flow.capacity
+    }) else panic("some pipe kept the water back")
+
+    (tank, flow) = (works.parts[trace.end], line.link.flow)
+    return Diagnosis {
+      cause: :plumbing,
+      story: "{tank.name} still held water, but the pipe from {line.name} {fault_of(flow)}.",
+      advice: remedy_for(flow),
+      culprit: :pipe(line.number),
+    }
+  }
+
+  tanks = traces_to_tanks(works, shortage.tap, true, true)
+    .filter(trace => daytime.accounts[trace.end].held > 0)
+    .map(trace => works.parts[trace.end])
+  if tanks.first_where(tank => tank.node.height > tap.node.height) is some(tank) {
+    return Diagnosis {
+      cause: :plumbing,
+      story: "{tank.name} still held water, but no pipes run down from it to {tap.name}.",
+      advice: "Pipe it down to {tap.name}, round any high ground.",
+      culprit: :part(tank.id),
+    }
+  }
+
+  Diagnosis {
+    cause: :plumbing,
+    story: "{tanks[0].name} still held water, but it's no higher than {tap.name}, and water can't climb.",
+    advice: "Keep more of the water in a tank that's above the tap.",
+    culprit: :part(tanks[0].id),
+  }
+}
+
+test "a plumbing story is of the tank that the README says" (seed: u32) {
+  outcome = scattered_outcome(seed)
+  for (shortage, diagnosis) in diagnosed(outcome) {
+    if diagnosis.cause == :plumbing { expect diagnosis == model_plumbing(outcome, shortage) }
+  }
+}
