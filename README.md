@@ -56,6 +56,16 @@ the shortage. Anything else is collection. A liter of overflow covers only one m
 taken first from the net that's the fewest pipes from the tap, then from the lower number, and then
 from the earliest night.
 
+**A plumbing story names one connected tank that held water,** of the first kind that there is:
+
+1. One with pipes leading down to the tap, blocked or not. The story tells which pipe held it back.
+2. One that stands higher than the tap. The advice is to pipe it down.
+3. Any other. Only then does the story say that water can't climb.
+
+Within a kind it's the tank that's the fewest pipes from the tap, and then the lower number. For the
+first kind, only pipes that lead down to the tap are counted. For the other two, **Show** selects the
+tank.
+
 Where the brief was silent, these were decided:
 
 - The ground under a pipe is surveyed, in whole meters, at its ends, at each bend, at each crest and
@@ -125,8 +135,12 @@ return. Nothing rules out an endless loop, and the last item says where a panic 
   add up to the total that was missing. Each story opens with the words for its reason. That a
   reason other than plumbing is filed under the right one of storage and collection is only tested.
 - A plumbing story opens with the name of a connected tank that held water on every day that it
-  lists. It points to a pipe on the way there that runs the wrong way, is blocked or was at its
-  limit. The rest of each story, and the advice, are only tested.
+  lists, and no other such tank comes before it by kind, count of pipes and number. If pipes lead
+  down from it to the tap, the story points to one of them that's blocked or was at its limit.
+  Otherwise it points to the tank, and says that water can't climb just when that's no higher than
+  the tap.
+- The advice to keep water in a tank above the tap is never given while a connected tank that's
+  higher than the tap holds any. The rest of each story, and of the advice, is only tested.
 
 **The game**
 

@@ -288,7 +288,6 @@ fn routes_to_tanks(network: Network, net: Size, tap: Size, above: [Size]) -> Lis
     .filter(route => above.has(route.end()) and network.nodes[route.end()].is_tank())
 }
 
-// A tank above the tap is the better clue, so it's looked for first.
 fn route_to_water(daytime: Shift, tap: Size) -> Route? {
   proved require tap < daytime.accounts.size
   claim if result is some(route) {
@@ -299,14 +298,37 @@ fn route_to_water(daytime: Shift, tap: Size) -> Route? {
     every route: Route { not leads_to_water(daytime, tap, route) }
   }
 
-  network = daytime.network
-  for route in network.all_routes_from(tap, :uphill) + network.all_routes_from(tap, :either_way) {
-    if network.nodes[route.end()].is_tank() and daytime.accounts[route.end()].held > 0 {
-      return route
+  nodes = daytime.network.nodes
+  if routes_to_water(daytime, tap, :uphill).first() is some(route) { return route }
+  routes = routes_to_water(daytime, tap, :either_way)
+  routes.first_where(route => nodes[route.end()].height > nodes[tap].height) else try routes.first()
+}
+
+// Those with the fewest pipes come first, and then those to the lower number.
+fn routes_to_water(daytime: Shift, tap: Size, heading: Heading) -> List<Route> {
+  proved require tap < daytime.accounts.size
+  claim every route in result {
+    leads_to_water(daytime, tap, route) and daytime.network.is_chain(tap, heading, route)
+  }
+
+  claim every other: Route {
+    if leads_to_water(daytime, tap, other) and daytime.network.is_chain(tap, heading, other) {
+      any route in result {
+        route.end() == other.end() and route.links.size <= other.links.size
+      }
     }
   }
 
-  none
+  claim every later in 0..result.size {
+    every earlier in 0..later {
+      daytime.network.has_as_few_pipes(result[earlier], result[later])
+    }
+  }
+
+  network = daytime.network
+  network.all_routes_from(tap, heading).filter(
+    route => network.nodes[route.end()].is_tank() and daytime.accounts[route.end()].held > 0
+  )
 }
 
 // What these nets have spilled up to today, and hasn't been explained. Each net's oldest comes

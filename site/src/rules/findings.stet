@@ -244,22 +244,29 @@ fn held_back(works: Works, daytime: Shift, route: Route) -> Diagnosis {
   claim asks_for_height_fairly(daytime, route.stops[0], result)
   claim never panics
 
-  opening = "{works.parts[route.end()].name} still held water, but"
-  for step, link in route.links {
-    line = works.lines[link]
-    if line.link.lower == route.stops[step] { continue }
-    (lower, upper) = (works.parts[line.link.lower], works.parts[line.link.upper])
+  (tap, tank) = (works.parts[route.stops[0]], works.parts[route.end()])
+  opening = "{tank.name} still held water, but"
+  if every step, link in route.links { works.lines[link].link.lower == route.stops[step] } {
+    tight = route.links.first_where(link => daytime.spare(link) == 0)
+      else panic("a tap draws until some pipe to each tank with water is full")
+    return pipe_fault(works, tight, :plumbing, opening)
+  }
+
+  if tank.node.height > tap.node.height {
     return Diagnosis {
       cause: :plumbing,
-      story: "{opening} {lower.name} is no higher than {upper.name}, and water can't climb.",
-      advice: "Keep more of the water in a tank that's above the tap.",
-      culprit: :pipe(line.number),
+      story: "{opening} no pipes run down from it to {tap.name}.",
+      advice: "Pipe it down to {tap.name}, round any high ground.",
+      culprit: :part(tank.id),
     }
   }
 
-  tight = route.links.first_where(link => daytime.spare(link) == 0)
-    else panic("a tap draws until some pipe to each tank with water is full")
-  pipe_fault(works, tight, :plumbing, opening)
+  Diagnosis {
+    cause: :plumbing,
+    story: "{opening} it's no higher than {tap.name}, and water can't climb.",
+    advice: "Keep more of the water in a tank that's above the tap.",
+    culprit: :part(tank.id),
+  }
 }
 
 fn pipe_fault(works: Works, link: Size, cause: Cause, opening: Str) -> Diagnosis {

@@ -82,7 +82,7 @@ test "a tank that's below the tap is told from a blocked pipe" {
   var plan = ramp_plan()
   plan.tanks[1] = Tank { spot: Spot { x: 150, y: 100 }, size: :barrel }
   expect stories(findings_for(plan))
-    == ["Tank 1 still held water, but Tank 1 is no higher than Well, and water can't climb."]
+    == ["Tank 1 still held water, but it's no higher than Well, and water can't climb."]
 }
 
 test "a blocked pipe above an empty tank is a failure to collect" {

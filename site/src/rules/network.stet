@@ -304,6 +304,12 @@ fn Network.ranks_along(self, route: Route) -> List<(Int, Size)> {
   route.stops.map(node => @nodes[node].rank())
 }
 
+// The first route has fewer pipes, or has as many and doesn't end at a node of later rank.
+pub spec fn Network.has_as_few_pipes(self, one: Route, other: Route) -> Bool {
+  one.links.size < other.links.size
+    or one.links.size == other.links.size and @nodes[one.end()].rank() <= @nodes[other.end()].rank()
+}
+
 // The routes by any pipe, whether or not water can get through it. These are for tracing a
 // shortage, which looks first at what's the fewest pipes away.
 pub fn Network.all_routes_from(self, start: Size, heading: Heading) -> List<Route> {
@@ -311,8 +317,14 @@ pub fn Network.all_routes_from(self, start: Size, heading: Heading) -> List<Rout
   claim every route in result { @is_chain(start, heading, route) }
   claim every other: Route {
     if @is_chain(start, heading, other) {
-      any route in result { route.end() == other.end() }
+      any route in result {
+        route.end() == other.end() and route.links.size <= other.links.size
+      }
     }
+  }
+
+  claim every later in 0..result.size {
+    every earlier in 0..later { @has_as_few_pipes(result[earlier], result[later]) }
   }
 
   @routes_from(start, heading, List.filled(@links.size, true), measure: :pipes)

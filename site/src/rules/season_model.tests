@@ -359,6 +359,9 @@ test "what the report says happened did happen" (seed: u32) {
         } else if story.contains("no tank between") {
           spilled = outcome.days.sum(day => day.night.accounts[node].spilled)
           expect story.contains("{name} spilled {spilled.with_commas()} L")
+        } else if story.starts_with("{name} still held water") {
+          tap = works.parts.first_where(part => part.name == finding.tap) else panic("it's a tap")
+          expect story.contains("can't climb") == (works.parts[node].node.height <= tap.node.height)
         } else {
           expect story.contains("{name} lost {outcome.robbed[node].with_commas()} L")
         }
@@ -366,13 +369,9 @@ test "what the report says happened did happen" (seed: u32) {
       some(:pipe(number)) => {
         line = works.line(number) else panic("the report names a pipe of the plan")
         (upper, lower) = (works.parts[line.link.upper].name, works.parts[line.link.lower].name)
-        if story.contains("can't climb") {
-          expect story.contains("{lower} is no higher than {upper},")
-        } else {
-          expect story.contains("the pipe from {upper} to {lower} ")
-          expect story.contains("carries only {line.link.flow.capacity.with_commas()} L")
-            == (line.link.flow.capacity > 0)
-        }
+        expect story.contains("the pipe from {upper} to {lower} ")
+        expect story.contains("carries only {line.link.flow.capacity.with_commas()} L")
+          == (line.link.flow.capacity > 0)
       }
       none => expect finding.diagnosis.cause != :plumbing
     }
