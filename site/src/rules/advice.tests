@@ -2,7 +2,7 @@
 import ./findings { Finding, findings_of, written_days }
 import ./outcome { Outcome }
 import ./plan { Item, Pipe, Plan }
-import ./samples { plan_of, unpiped_tank_plan }
+import ./samples { blocked_net_plan, plan_of, unpiped_tank_plan }
 import ./sites { Village }
 import ./works { Works }
 
@@ -69,4 +69,47 @@ test "a tank that's above the tap is named before a nearer one that's below it" 
       some(:part(:tank(2))),
     ),
   ]
+}
+
+test "a net whose pipe is blocked is told how to mend that pipe" {
+  expect report_on(:caleta, blocked_net_plan())[0]
+    == (
+      "Plaza, collection, 18,000 L on days 1–60",
+      "Too little reached the tanks. Net 1 spilled all of its 400 L, since the pipe from Net 1 to Tank 1 crosses ground that's higher than its start. Bend it round the high ground, or start it higher.",
+      some(:pipe(1)),
+    )
+}
+
+// Net 1's pipe is blocked, and its tank feeds only Quay.
+fn two_lines() -> Plan {
+  plan_of(
+    240,
+    [(820, 300), (620, 250)],
+    [(480, 300, :small), (400, 420, :small)],
+    [(:net(1), :tank(2)), (:tank(2), :tap(1)), (:net(2), :tank(1)), (:tank(1), :tap(0))],
+  )
+}
+
+const plaza_heading = "Plaza, collection, 5,105 L on days 9, 16–18, 27–32, 42–46, 52–56"
+
+test "a net with a blocked pipe is named only under the taps that it would feed" {
+  report = report_on(:caleta, two_lines())
+  expect report.first_where(row => row.0 == plaza_heading)?.1
+    == "The nets hadn't caught enough to last. Add a net, or move yours higher and turn them into the wind."
+  quay = report.first_where(row => row.0.starts_with("Quay, collection, 8,700 L"))
+  expect quay?.1
+    == "Too little reached the tanks. Net 1 spilled all of its 400 L, since the pipe from Net 1 to Tank 2 crosses ground that's higher than its start. Bend it round the high ground, or start it higher."
+  expect quay is some((_, _, some(:pipe(1))))
+}
+
+test "a net with no pipe is named under any tap" {
+  var plan = two_lines()
+  plan.remove_pipe(1)
+  expect report_on(:caleta, plan).has(
+    (
+      plaza_heading,
+      "Too little reached the tanks. Net 1 spilled all of its 400 L. Give it a pipe that runs down to a tank.",
+      some(:part(:net(1))),
+    )
+  )
 }

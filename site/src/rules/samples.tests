@@ -128,3 +128,13 @@ pub fn unpiped_tank_plan() -> Plan {
     ],
   )
 }
+
+// In Caleta Sola, the net is behind the ridge, and its pipe to the tank crosses the crest.
+pub fn blocked_net_plan() -> Plan {
+  plan_of(
+    240,
+    [(820, 300)],
+    [(480, 300, :small)],
+    [(:net(1), :tank(1)), (:tank(1), :tap(0)), (:tap(0), :tap(1))],
+  )
+}

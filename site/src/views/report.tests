@@ -4,7 +4,7 @@ import ../rules/guide { example_plan }
 import ../rules/geometry { Spot }
 import ../rules/harvest { Mesh }
 import ../rules/plan { Pipe }
-import ../rules/samples { unpiped_tank_plan }
+import ../rules/samples { blocked_net_plan, unpiped_tank_plan }
 
 with test_tabs
 
@@ -97,6 +97,19 @@ test "a tank that lacks a pipe down to the tap is named, and the report leads to
 
   tab.click("Show Quay on day 1")
   expect tab.texts(css(".inspector h2")) == ["Tank 1"]
+}
+
+test "a net's blocked pipe is named, and the report leads to it" {
+  tab = open_with(blocked_net_plan())
+  run_to_the_end(tab)
+  expect tab.texts(css(".findings li:first-child :is(h3, .when, .why)")) == [
+    "Plaza: Collection",
+    "18,000 L short on days 1–60",
+    "Too little reached the tanks. Net 1 spilled all of its 400 L, since the pipe from Net 1 to Tank 1 crosses ground that's higher than its start. Bend it round the high ground, or start it higher.",
+  ]
+
+  tab.click("Show Plaza on day 1")
+  expect tab.texts(css(".inspector h2")) == ["Net 1 to Tank 1"]
 }
 
 test "a net in a wake is shown to have been robbed, and the one upwind isn't" {
