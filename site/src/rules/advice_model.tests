@@ -119,3 +119,51 @@ test "a plumbing story is of the tank that the README says" (seed: u32) {
     if diagnosis.cause == :plumbing { expect diagnosis == model_plumbing(outcome, shortage) }
   }
 }
+
+fn model_wasted_net(outcome: Outcome, tap: Size) -> Diagnosis? {
+  works = outcome.works
+  above = traces_to_tanks(works, tap, true, false).map(trace => trace.end)
+  for number in works.plan.nets.keys().sorted() {
+    net = works.node_of(:net(number)) else panic("every net is built")
+    caught = outcome.days.sum(day => day.night.accounts[net].caught)
+    if caught == 0 or works.reaches_tank(net, :downhill) { continue }
+
+    opening =
+      "Too little reached the tanks. Net {number} spilled all of its {caught.with_commas()} L"
+    traces = traces_to_tanks(works, net, false, true)
+    if traces.is_empty() {
+      return Diagnosis {
+        cause: :collection,
+        story: "{opening}.",
+        advice: "Give it a pipe that runs down to a tank.",
+        culprit: :part(:net(number)),
+      }
+    }
+
+    if traces.first_where(trace => above.has(trace.end)) is some(trace) {
+      line = trace.lines.filter(line => line.link.flow.blockage is not none)[0]
+      return Diagnosis {
+        cause: :collection,
+        story: "{opening}, since the pipe from {line.name} {fault_of(line.link.flow)}.",
+        advice: remedy_for(line.link.flow),
+        culprit: :pipe(line.number),
+      }
+    }
+  }
+
+  none
+}
+
+test "where too little was caught, the net and the pipe that the README says are named" (
+  seed: u32,
+) {
+  outcome = scattered_outcome(seed)
+  for (shortage, diagnosis) in diagnosed(outcome) {
+    if shortage.reason != :too_little { continue }
+    if model_wasted_net(outcome, shortage.tap) is some(expected) {
+      expect diagnosis == expected
+    } else {
+      expect diagnosis.story.starts_with("The nets hadn't caught enough to last.")
+    }
+  }
+}

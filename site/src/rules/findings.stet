@@ -1,5 +1,8 @@
 // Puts a season's shortages into words, and points to what should be mended.
-import ./blame { Cause, Shortage, is_best_clue, is_true_of, leads, leads_to_water }
+import ./blame {
+  Cause, Shortage, has_tank_between, is_best_clue, is_tank_between, is_true_of, leads,
+  leads_to_water,
+}
 import ./hydraulics { Flow }
 import ./nearest { has_no_route }
 import ./network { Route }
@@ -20,6 +23,7 @@ pub spec fn tells_of(outcome: Outcome, finding: Finding, shortage: Shortage) -> 
     and finding.days.has(shortage.day)
     and is_worded_for(outcome, shortage, finding.diagnosis)
     and asks_for_height_fairly(outcome.days[shortage.day].daytime, shortage.tap, finding.diagnosis)
+    and asks_for_pipe_fairly(outcome.works, finding.diagnosis)
 }
 
 pub spec fn is_worded_for(outcome: Outcome, shortage: Shortage, diagnosis: Diagnosis) -> Bool {
@@ -31,8 +35,8 @@ pub spec fn is_worded_for(outcome: Outcome, shortage: Shortage, diagnosis: Diagn
     :tankless(net) => works.parts.get(net) is some(part)
       and story.starts_with("The tanks ran out. {part.name} spilled")
       and diagnosis.culprit == :part(part.id)
-    :too_little =>
-      story.starts_with("Too little reached") or story.starts_with("The nets hadn't caught")
+    :too_little => names_first_wasted_net(outcome, shortage.tap, diagnosis)
+      or story.starts_with("The nets hadn't caught") and has_no_wasted_net(outcome, shortage.tap)
     :stranded(link) => story.starts_with("A net's catch never reached")
       and works.lines.get(link) is some(line)
       and diagnosis.culprit == :pipe(line.number)
@@ -76,6 +80,72 @@ pub spec fn asks_for_height_fairly(daytime: Shift, tap: Size, diagnosis: Diagnos
   if diagnosis.advice == "Keep more of the water in a tank that's above the tap." {
     every route: Route {
       if leads_to_water(daytime, tap, route) { nodes[route.end()].height <= nodes[tap].height }
+    }
+  }
+}
+
+pub spec fn is_piped_to_tank(works: Works, net: Size) -> Bool {
+  any tank, part in works.parts {
+    part.node.is_tank() and leads(works.network, net, :downhill, tank)
+  }
+}
+
+// The net caught water that no open route could take to a tank, and either it's piped down to none,
+// or it's piped down through one to this tap.
+pub spec fn is_wasted(outcome: Outcome, net: Size, tap: Size) -> Bool {
+  works = outcome.works
+  outcome.days.sum(day => day.night.accounts[net].caught) > 0
+    and not works.has_open_route_to_tank(net, :downhill)
+    and (not is_piped_to_tank(works, net) or has_tank_between(works.network, net, tap))
+}
+
+pub spec fn has_no_wasted_net(outcome: Outcome, tap: Size) -> Bool {
+  every net in 0..outcome.works.parts.size { not is_wasted(outcome, net, tap) }
+}
+
+pub spec fn names_first_wasted_net(outcome: Outcome, tap: Size, diagnosis: Diagnosis) -> Bool {
+  any net in 0..outcome.works.parts.size {
+    is_wasted(outcome, net, tap)
+      and (every earlier in 0..net { not is_wasted(outcome, earlier, tap) })
+      and names_net_and_obstacle(outcome.works, net, tap, diagnosis)
+  }
+}
+
+// The story names the net. If that's piped down to a tank, it points to the first blocked pipe on a
+// route to one that's above the tap, and gives that pipe's remedy. Otherwise it points to the net.
+pub spec fn names_net_and_obstacle(
+  works: Works,
+  net: Size,
+  tap: Size,
+  diagnosis: Diagnosis,
+) -> Bool {
+  diagnosis.story.starts_with("Too little reached the tanks. {works.parts[net].name} spilled all")
+    and if is_piped_to_tank(works, net) {
+      any route: Route {
+        works.network.is_chain(net, :downhill, route)
+          and is_tank_between(works.network, net, route.end(), tap)
+          and any step, link in route.links {
+            line = works.lines[link]
+            line.link.flow.capacity == 0
+              and (every earlier in 0..step {
+                works.lines[route.links[earlier]].link.flow.capacity > 0
+              })
+              and diagnosis.culprit == :pipe(line.number)
+              and diagnosis.advice == remedy_for(line.link.flow)
+          }
+      }
+    } else {
+      diagnosis.culprit == :part(works.parts[net].id)
+    }
+}
+
+// The harm to rule out is telling a player to lay a pipe that's already there.
+pub spec fn asks_for_pipe_fairly(works: Works, diagnosis: Diagnosis) -> Bool {
+  if diagnosis.advice.starts_with("Give it a pipe") {
+    any net, part in works.parts {
+      diagnosis.story.starts_with("Too little reached the tanks. {part.name} spilled all")
+        and diagnosis.culprit == :part(part.id)
+        and not is_piped_to_tank(works, net)
     }
   }
 }
@@ -152,6 +222,7 @@ fn diagnose(outcome: Outcome, shortage: Shortage) -> Diagnosis {
   proved require is_true_of(outcome.days, shortage)
   claim is_worded_for(outcome, shortage, result)
   claim asks_for_height_fairly(outcome.days[shortage.day].daytime, shortage.tap, result)
+  claim asks_for_pipe_fairly(outcome.works, result)
   claim never panics except [too_large]
 
   cause = shortage.cause()
@@ -194,6 +265,8 @@ fn tankless_net(outcome: Outcome, node: Size) -> Diagnosis {
 
 // There's no sense in buying another net while one is dripping into the sand.
 fn wasted_net(outcome: Outcome) -> Diagnosis? {
+  claim if result is some(diagnosis) { asks_for_pipe_fairly(outcome.works, diagnosis) }
+
   for node, part in outcome.works.parts {
     caught = outcome.caught_by(node)
     if caught == 0 or outcome.works.reaches_tank(node, :downhill) { continue }
