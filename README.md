@@ -66,6 +66,17 @@ Within a kind it's the tank that's the fewest pipes from the tap, and then the l
 first kind, only pipes that lead down to the tap are counted. For the other two, **Show** selects the
 tank.
 
+**Where too little was caught, the story may name a net that spilled it all,** having no open route
+to any tank. It's the lowest number for which one of these is so:
+
+- No pipes lead down from it to any tank. The advice is to give it one.
+- Pipes lead down from it, through a tank, to this tap. The story names a blocked pipe and its
+  remedy, and **Show** selects that pipe. It's the first blocked one on the way to the tank that's
+  the fewest pipes from the net, and then has the lower number. Of two routes to it with as few
+  pipes, the one is taken that water's tie rule gives.
+
+With no such net, the story is that the nets hadn't caught enough.
+
 Where the brief was silent, these were decided:
 
 - The ground under a pipe is surveyed, in whole meters, at its ends, at each bend, at each crest and
@@ -140,7 +151,13 @@ return. Nothing rules out an endless loop, and the last item says where a panic 
   Otherwise it points to the tank, and says that water can't climb just when that's no higher than
   the tap.
 - The advice to keep water in a tank above the tap is never given while a connected tank that's
-  higher than the tap holds any. The rest of each story, and of the advice, is only tested.
+  higher than the tap holds any.
+- Where too little was caught, a net is named for spilling it all just when the rule above gives one,
+  and it's the first such net in the list of parts. If it's piped down to a tank, the story points to
+  the first blocked pipe on a route to a tank above the tap, with that pipe's remedy. That nets are
+  listed by number, and which tank and route are taken, are only tested.
+- A net with pipes down to a tank is never told "Give it a pipe". The rest of each story, and of the
+  advice, is only tested.
 
 **The game**
 
@@ -158,7 +175,8 @@ return. Nothing rules out an endless loop, and the last item says where a panic 
 Besides what's named above:
 
 - Whole seasons on generated plans are compared with a model that lists every route, and each dry
-  tap's cause with a plain reading of the rules. The report's names and figures are read back.
+  tap's cause with a plain reading of the rules. So are the tank, the net and the pipe that the
+  report chooses, on scattered plans in the four villages. Its names and figures are read back.
   With one tap, its nets are said to have caught too little only if they caught less than it needed.
 - The claims and the code read a tank's size and a tap's need through the same two functions.
 - Placing the same parts or pipes in another order, or drawing the pipes from their other ends,

@@ -242,14 +242,14 @@ fn explain(
   :too_little
 }
 
-spec fn are_all_above(network: Network, nodes: [Size], tap: Size) -> Bool {
+pub spec fn are_all_above(network: Network, nodes: [Size], tap: Size) -> Bool {
   (every node in nodes { node < network.nodes.size }) and every node in 0..network.nodes.size {
     nodes.has(node) == leads(network, tap, :uphill, node)
   }
 }
 
 // Those that are the fewest pipes away come first.
-fn nodes_above(network: Network, tap: Size) -> List<Size> {
+pub fn nodes_above(network: Network, tap: Size) -> List<Size> {
   proved require tap < network.nodes.size
   claim are_all_above(network, result, tap)
 

@@ -1,7 +1,7 @@
 // Puts a season's shortages into words, and points to what should be mended.
 import ./blame {
   Cause, Shortage, has_tank_between, is_best_clue, is_tank_between, is_true_of, leads,
-  leads_to_water,
+  leads_to_water, nodes_above,
 }
 import ./hydraulics { Flow }
 import ./nearest { has_no_route }
@@ -243,7 +243,7 @@ fn diagnose(outcome: Outcome, shortage: Shortage) -> Diagnosis {
       story: "The tanks ran out, after overflowing in the fog.",
       advice: "Buy more tank room, to keep what was spilled.",
     }
-    :too_little => wasted_net(outcome) else poor_catch(outcome, shortage.tap)
+    :too_little => wasted_net(outcome, shortage.tap) else poor_catch(outcome, shortage.tap)
     :stranded(link) =>
       pipe_fault(outcome.works, link, cause, "A net's catch never reached its tank, since")
     :held_back(route) => held_back(outcome.works, outcome.days[shortage.day].daytime, route)
@@ -264,21 +264,61 @@ fn tankless_net(outcome: Outcome, node: Size) -> Diagnosis {
 }
 
 // There's no sense in buying another net while one is dripping into the sand.
-fn wasted_net(outcome: Outcome) -> Diagnosis? {
-  claim if result is some(diagnosis) { asks_for_pipe_fairly(outcome.works, diagnosis) }
+fn wasted_net(outcome: Outcome, tap: Size) -> Diagnosis? {
+  proved require tap < outcome.works.parts.size
+  claim never panics except [too_large]
+  claim if result is some(diagnosis) {
+    diagnosis.cause == :collection
+      and names_first_wasted_net(outcome, tap, diagnosis)
+      and asks_for_pipe_fairly(outcome.works, diagnosis)
+  } else {
+    has_no_wasted_net(outcome, tap)
+  }
 
-  for node, part in outcome.works.parts {
+  for node in 0..outcome.works.parts.size {
     caught = outcome.caught_by(node)
     if caught == 0 or outcome.works.reaches_tank(node, :downhill) { continue }
-    return Diagnosis {
-      cause: :collection,
-      story: "Too little reached the tanks. {part.name} spilled all of its {caught.with_commas()} L.",
-      advice: "Give it a pipe that runs down to a tank.",
-      culprit: :part(part.id),
-    }
+    if cut_off_net(outcome.works, node, caught, tap) is some(diagnosis) { return diagnosis }
   }
 
   none
+}
+
+// Gives none if the net is piped only to tanks that can't feed this tap, since mending those pipes
+// wouldn't help it.
+fn cut_off_net(works: Works, node: Size, caught: Int, tap: Size) -> Diagnosis? {
+  proved require node < works.parts.size and tap < works.parts.size
+  proved require not works.has_open_route_to_tank(node, :downhill)
+  claim never panics
+  claim (result is none)
+    == (is_piped_to_tank(works, node) and not has_tank_between(works.network, node, tap))
+  claim if result is some(diagnosis) {
+    diagnosis.cause == :collection
+      and names_net_and_obstacle(works, node, tap, diagnosis)
+      and asks_for_pipe_fairly(works, diagnosis)
+  }
+
+  (net, network) = (works.parts[node], works.network)
+  opening = "Too little reached the tanks. {net.name} spilled all of its {caught.with_commas()} L"
+  routes =
+    network.all_routes_from(node, :downhill).filter(route => network.nodes[route.end()].is_tank())
+  if routes.is_empty() {
+    return Diagnosis {
+      cause: :collection,
+      story: "{opening}.",
+      advice: "Give it a pipe that runs down to a tank.",
+      culprit: :part(net.id),
+    }
+  }
+
+  above = nodes_above(network, tap)
+  route = try routes.first_where(route => above.has(route.end()))
+  prove network.is_chain(node, :downhill, route)
+    and is_tank_between(network, node, route.end(), tap)
+  prove every link in route.links { link < works.lines.size }
+  blocked = route.links.first_where(link => works.lines[link].link.flow.capacity == 0)
+    else panic("the net has no open route to a tank")
+  pipe_fault(works, blocked, :collection, "{opening}, since")
 }
 
 // The net that was robbed of the most is named, if it lost a tenth of its catch.
