@@ -1,4 +1,9 @@
+import json
+import random
 import test_tabs { BrowserTab, css, open_tab, wait }
+import ../rules/plan { Plan }
+import ../rules/samples { plan_of }
+import ../rules/sites { Village }
 
 with test_tabs
 
@@ -48,4 +53,57 @@ test "a save that has no villages in it is announced until that's dismissed, and
 
   raise_net_in(tab, "El Cuchillo")
   expect notices(tab).is_empty() and tab.stored(:local, "waterworks.unread") == "nonsense"
+}
+
+// Each village has a different number of nets.
+fn plan_for(village: Village) -> Plan {
+  nets = List.filled_by(Int(village) + 1, i => (600 + i * 60, 100))
+  plan_of(240, nets, [(480, 200, :small)], [(:net(1), :tank(1)), (:tank(1), :tap(0))])
+}
+
+// Some of these leave the save as JSON, and some don't.
+fn damage(plan: Str, edit rng: random.Rng) -> Text {
+  at = rng.below(plan.size)
+  match rng.below(7) {
+    0 => plan.replace("240", "360")
+    1 => plan.replace("small", "huge")
+    2 => ["null", "7", "[]", `"plan"`][rng.below(4)]
+    3 => plan.replace(`"tanks"`, `"nets"`)
+    4 => plan[..at]
+    5 => plan[at + 1..]
+    else => plan[..at] + ["]", `"`, "\{"][rng.below(3)] + plan[at..]
+  }
+}
+
+test "whichever plans are damaged, and however, just those are lost and announced" {
+  set_time_limit(120s)
+  var rng = random.new(each(0..24))
+  var entries = List<Text>(), kept = Map<Village, Plan>(), lost = List<Text>()
+  for village in Village.all {
+    sound = json.encode(plan_for(village))
+    text = if rng.chance(0.4) { damage(sound, edit rng) } else { sound }
+    entries.push(`["` + village.name + `",` + text + "]")
+    if json.try_decode<Plan>(text) is some(plan) {
+      kept[village] = plan
+    } else {
+      lost.push("The saved plan for {village.site().name} couldn't be read.")
+    }
+  }
+
+  rng.shuffle(edit entries)
+  saved = `{"plans":[` + entries.join(",") + "]}"
+  tab = open_on(saved)
+  var nets = Village.all.map(village => Int(kept.get(village)?.nets.size else 0))
+  expect nets_shown(tab) == nets and notices(tab) == lost
+
+  changed = Village.all[rng.below(4)]
+  raise_net_in(tab, changed.site().name)
+  nets[Int(changed)] += 1
+  tab.reload()
+  expect nets_shown(tab) == nets and notices(tab).is_empty()
+  expect tab.stored(:local, "waterworks.unread") == if lost.is_empty() { none } else { some(saved) }
+  for village, plan in kept {
+    expect village == changed
+      or (tab.stored(:local, "waterworks") else "").contains(json.encode((village, plan)))
+  }
 }
