@@ -95,6 +95,16 @@ Where the brief was silent, these were decided:
 - A plan may go over budget and still be run, but it wins no medal. It can have 40 nets and tanks,
   and 60 pipes.
 
+**Damage to one village's saved plan never loses another's.** Each plan that can be read opens as it
+was saved, and one that can't opens empty, with a notice that stays until it's dismissed. At the next
+change in any village, the old text is kept under `waterworks.unread` in the browser's storage.
+
+- A save that's no longer JSON is cut into villages where the page wrote their names.
+- "Your saved plans couldn't be read." is said if any of the save can't be put down to one village,
+  as when it's cut short, or has an unknown name or two plans for one village. The plans that can be
+  read still open, and of two for one village, the first does.
+- A tab that's open when the damage comes says so too, but keeps its own copy of a damaged plan.
+
 ## What's proved
 
 `stet prove` proves these for every plan, on any land and in any weather. They're about calls that
@@ -184,12 +194,13 @@ Besides what's named above:
 - The survey finds each crest. It looks every meter, and where the four villages were sampled, no
   ground stands more than 2 cm above the higher of two such points.
 - The shape of the land, what a net catches, what things cost, and that every medal can be won.
+- That damage to one saved plan loses no other, on generated plans and damage.
 - All that the page draws and does, which includes showing the report's words. Its tests use a
   mouse, fingers and keys, and most of them need Chromium.
 
 A saved plan is checked as it's read, for spots that are off the map and the like. One that was
-edited by hand isn't held to the limits on parts and pipes. A browser that's killed may lose its
-last minute of saves.
+edited by hand isn't held to the limits on parts and pipes, and a field that the page doesn't know
+is skipped without a notice. A browser that's killed may lose its last minute of saves.
 
 ## The code
 

@@ -16,7 +16,10 @@ fn open_on(saved: Str) -> BrowserTab {
   tab
 }
 
-fn notices(tab: BrowserTab) -> List<Text> { tab.texts(css(".toast")) }
+// Each toast ends with its button.
+fn notices(tab: BrowserTab) -> List<Text> {
+  tab.texts(css(".toast")).map(text => text.replace(" ×", ""))
+}
 
 // How many nets each village shows.
 fn nets_shown(tab: BrowserTab) -> List<Int> {
@@ -53,6 +56,67 @@ test "a save that has no villages in it is announced until that's dismissed, and
 
   raise_net_in(tab, "El Cuchillo")
   expect notices(tab).is_empty() and tab.stored(:local, "waterworks.unread") == "nonsense"
+}
+
+test "each notice is dismissed by itself, and medals are untouched" {
+  tab = open_on(`{"plans": [["caleta", 1], ["jorobas", 2], ["cuchillo", 3], ["pueblos", 4]]}`)
+  medals = `{"bests":[["jorobas",{"ordinary":7000}]]}`
+  tab.store(:local, "medals", medals)
+  raise_net_in(tab, "Las Jorobas")
+  wait(1m)
+  expect notices(tab).size == 4
+  tab.click(css(".toast:first-child button"))
+  wait(1s)
+  expect notices(tab).size == 3
+  expect tab.count(css(".pips i")) == 1 and tab.stored(:local, "medals") == medals
+}
+
+test "two tabs that opened on a damaged save keep each other's changes" {
+  (tab, other) = (open_on(one_damaged), open_tab("/"))
+  raise_net_in(tab, "El Cuchillo")
+  raise_net_in(other, "Dos Pueblos")
+  expect nets_shown(tab) == [1, 0, 1, 1] and nets_shown(other) == [1, 0, 1, 1]
+  expect tab.stored(:local, "waterworks.unread") == one_damaged
+}
+
+test "damage that comes while the page is open loses nothing that the tab or the save has" {
+  tab = open_tab("/")
+  for name in ["El Cuchillo", "Las Jorobas", "Caleta Sola"] { raise_net_in(tab, name) }
+  for village in [Village.caleta, Village.cuchillo] {
+    tab.click(village.site().name)
+    expect not tab.is_disabled("Undo")
+    caleta = (Village.caleta, plan_for(:jorobas))
+    changed = if village == :caleta {
+      json.fill(`{"plans": [?, ["jorobas", 7]]}`, caleta)
+    } else {
+      json.fill(`{"plans": [?, ["jorobas", 7], [?, ?]]}`, caleta, village, plan_for(village))
+    }
+
+    tab.store(:local, "waterworks", changed)
+    expect tab.is_disabled("Undo")
+    expect notices(tab) == ["The saved plan for Las Jorobas couldn't be read."]
+  }
+
+  raise_net_in(tab, "Dos Pueblos")
+  tab.reload()
+  expect nets_shown(tab) == [2, 1, 3, 1]
+}
+
+test "a page that's open with nothing saved takes in a damaged save, and can undo a change to it" {
+  tab = open_tab("/")
+  tab.store(:local, "waterworks", one_damaged)
+  expect notices(tab) == ["The saved plan for Las Jorobas couldn't be read."]
+  raise_net_in(tab, "Caleta Sola")
+  expect tab.count(css(".wake")) == 2
+  tab.click("Undo")
+  expect nets_shown(tab) == [1, 0, 0, 0]
+}
+
+test "a damaged save isn't written over if there's no room to keep it" {
+  tab = open_on(one_damaged)
+  tab.set_storage_full(true)
+  raise_net_in(tab, "Las Jorobas")
+  expect tab.stored(:local, "waterworks") == one_damaged and nets_shown(tab)[0] == 1
 }
 
 // Each village has a different number of nets.
@@ -94,7 +158,7 @@ test "whichever plans are damaged, and however, just those are lost and announce
   saved = `{"plans":[` + entries.join(",") + "]}"
   tab = open_on(saved)
   var nets = Village.all.map(village => Int(kept.get(village)?.nets.size else 0))
-  expect nets_shown(tab) == nets and notices(tab) == lost
+  expect nets_shown(tab) == nets and notices(tab).sorted() == lost.sorted()
 
   changed = Village.all[rng.below(4)]
   raise_net_in(tab, changed.site().name)

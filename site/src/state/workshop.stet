@@ -2,7 +2,9 @@
 import json { Json }
 import storage
 import extra/undo
+import widgets/toasts
 import ../rules/plan { Plan }
+import ../rules/salvage { Salvage, salvage }
 import ../rules/sites { Village }
 import ../rules/works { Works }
 
@@ -10,6 +12,23 @@ data Saved { plans: Map<Village, Plan> = Map() }
 Saved is Json
 
 live saved = storage.slot("waterworks", Saved {}, on.outside_change: forget_overtaken())
+
+// This is the same save, for when it can't be read whole. It's never written.
+live saved_text =
+  storage.slot("waterworks", Text(), from_text: as_written, on.outside_change: forget_overtaken())
+
+fn as_written(text: Str) -> Text? { Text(text) }
+
+live salvaged = if @saved.is_unreadable { salvage(@saved_text.value) } else { Salvage {} }
+
+// If the save is damaged while the page is open, the slot still has the last one that it read.
+live plans = @salvaged.laid_over(@saved.value.plans)
+
+task announce_damage {
+  restart on @salvaged.notices()
+
+  for notice in @salvaged.notices() { toasts.show(notice, kind: :error, duration: 0s) }
+}
 
 // This tab's steps in one village, and the plan that they led to.
 data Trail { history: undo.History<Plan>, plan: Plan }
@@ -27,7 +46,7 @@ data Draft { from: Plan, plan: Plan }
 var draft: Draft? = none
 
 pub live site = @village.site()
-live saved_plan: Plan = @saved.value.plans.get(@village) else Plan {}
+live saved_plan: Plan = @plans.get(@village) else Plan {}
 pub live plan: Plan = @draft?.plan else @saved_plan
 pub live works = Works(@site, @plan)
 live history = @trails.get(@village)?.history else undo.History<Plan>.new()
@@ -36,8 +55,8 @@ pub live can_redo = @history.can_redo()
 
 // Undo would erase what another tab has done, so a village that it has changed loses its steps.
 fn forget_overtaken() {
-  plans = copy @saved.value.plans
-  @trails.retain((changed, trail) => plans.get(changed) == trail.plan)
+  latest = copy @plans
+  @trails.retain((changed, trail) => latest.get(changed) == trail.plan)
 }
 
 pub fn open(chosen: Village) {
@@ -87,8 +106,13 @@ pub fn redo_step() {
   if trail.history.redo(edit trail.plan) { save(trail) }
 }
 
+// Before it writes over a damaged save, the slot copies that to "waterworks.unread".
 fn save(trail: Trail) {
-  key = @village
-  @saved.change(it => it.plans[key] = copy trail.plan)
+  (key, is_damaged, kept) = (@village, @saved.is_unreadable, copy @plans)
+  @saved.change(it => {
+    if is_damaged { it.plans = copy kept }
+    it.plans[key] = copy trail.plan
+  })
+
   @trails[key] = trail
 }
