@@ -63,8 +63,8 @@ from the earliest night.
 3. Any other. Only then does the story say that water can't climb.
 
 Within a kind it's the tank that's the fewest pipes from the tap, and then the lower number. For the
-first kind, only pipes that lead down to the tap are counted. For the other two, **Show** selects the
-tank.
+first kind, only pipes that lead down to the tap are counted. For the other two, **Show** selects
+the tank.
 
 **Where too little was caught, the story may name a net that spilled it all,** having no open route
 to any tank. It's the lowest number for which one of these is so:
@@ -96,8 +96,8 @@ Where the brief was silent, these were decided:
   and 60 pipes.
 
 **Damage to one village's saved plan never loses another's.** Each plan that can be read opens as it
-was saved, and one that can't opens empty, with a notice that stays until it's dismissed. At the next
-change in any village, the old text is kept under `waterworks.unread` in the browser's storage.
+was saved, and one that can't opens empty, with a notice that stays until it's dismissed. At the
+next change in any village, the old text is kept under `waterworks.unread` in the browser's storage.
 
 - A save that's no longer JSON is cut into villages where the page wrote their names.
 - "Your saved plans couldn't be read." is said if any of the save can't be put down to one village,
@@ -131,9 +131,9 @@ return. Nothing rules out an endless loop, and the last item says where a panic 
 - Each net collects its own catch. Tanks start empty, and each begins every night and every day with
   the water that it had at the end of the last.
 - At night no tank loses water, and a net spills only if no route could still take any to a tank
-  with room. By day no tank gains water, none is spilled, and a tap goes short only if no route could
-  still bring it any. At dawn and in the evening no tank is over its size and nothing else holds
-  water. No tap gives more than its need.
+  with room. By day no tank gains water, none is spilled, and a tap goes short only if no route
+  could still bring it any. At dawn and in the evening no tank is over its size and nothing else
+  holds water. No tap gives more than its need.
 - Each time a net fills a tank or a tap draws on one, no other route that could serve it is shorter,
   or as short and to a tank with a lower number. Water goes through just that route's pipes, until
   its source is empty, its end wants no more or a pipe is at its limit. That's proved of the two
@@ -162,10 +162,11 @@ return. Nothing rules out an endless loop, and the last item says where a panic 
   the tap.
 - The advice to keep water in a tank above the tap is never given while a connected tank that's
   higher than the tap holds any.
-- Where too little was caught, a net is named for spilling it all just when the rule above gives one,
-  and it's the first such net in the list of parts. If it's piped down to a tank, the story points to
-  the first blocked pipe on a route to a tank above the tap, with that pipe's remedy. That nets are
-  listed by number, and which tank and route are taken, are only tested.
+- Where too little was caught, a net is named for spilling it all just when the rule above gives
+  one, and it's the first such net in the list of parts. If it's piped down to a tank, the story
+  points to the first blocked pipe on a route to a tank above the tap, with that pipe's remedy. That
+  nets are listed by number, which tank and route are taken, and the words for each fault and remedy
+  are only tested.
 - A net with pipes down to a tank is never told "Give it a pipe". The rest of each story, and of the
   advice, is only tested.
 
@@ -211,7 +212,7 @@ is skipped without a notice. A browser that's killed may lose its last minute of
 | state/ | The plan and its history, the tools, the keys, playback and medals |
 | views/ | The markup, each file with its styles |
 
-The page uses Stet's look, icons, tabs, dialog, toasts, tooltips and shortcuts, and extra/data_table,
-zoomable and undo. It leaves out extra/panes, since the map has a fixed shape and the sidebar gains
-nothing from being resized, and widgets/menus, since every choice is small enough to show as a row
-of buttons.
+The page uses Stet's look, icons, tabs, dialog, toasts, tooltips and shortcuts, and
+extra/data_table, zoomable and undo. It leaves out extra/panes, since the map has a fixed shape and
+the sidebar gains nothing from being resized, and widgets/menus, since every choice is small enough
+to show as a row of buttons.
