@@ -21,6 +21,7 @@ tried only in Chromium.
 2. With **Tank**, click the slope below them, and choose a size.
 3. With **Pipe**, click one part and then another. Clicks on the ground between them add bends.
 4. **Run the season**, read the report, and drag along the timeline to see any day on the map.
+5. In the report, **Compare changes** finds which single change is worth its price.
 
 **Select** inspects and moves things, and shows a pipe from the side. A part lists its pipes, for
 those that are hard to click. The map zooms, and `?` lists the rules and the keys. Plans and medals
@@ -76,6 +77,34 @@ to any tank. It's the lowest number for which one of these is so:
   pipes, the one is taken that water's tie rule gives.
 
 With no such net, the story is that the nets hadn't caught enough.
+
+**Compare changes tries each of these alone,** over a whole season of the report's year. Only a
+finished, up-to-date report has the button.
+
+1. Each other size of each tank.
+2. Facing each net into the usual wind, to the nearest 15°.
+3. Each pipe's other bore.
+4. Switching the valves of each pipe with humps.
+5. Each new pipe that's allowed, from a net to a lower tank, or from a tank to a lower tank or tap.
+   It's thin and straight, with valves if it has humps. Lower is by the whole meters that are shown.
+6. Removing each net or tank, with its pipes.
+7. Removing each pipe.
+
+**Every offer helps, and none raises the price to over the budget.** If a tap ran dry, a change
+helps if the village goes without fewer liters. Otherwise it helps if it saves money and still no
+tap runs dry. The best three are offered, counting only each tank's best size. Best means fewest
+liters missing, then lowest price, then the order above, then by part: nets, tanks, taps, each by
+number, and a pipe's upper end before its lower. An offer names each tap that would be worse off,
+and says if the plan would no longer last the other year.
+
+**Applying an offer and running the season gives exactly the price and the missing liters that it
+stated.** **Apply** makes just that change, as one step for Undo, and selects what it changed or
+laid. After a removal nothing is selected. It doesn't run the season, or set the size or the facing
+of the next tank or net.
+
+**Comparing never changes the plan, the Undo steps or the medals.** **Stop**, running a season, or
+any change of plan, village or year ends it and clears its offers, even if it's another tab that
+changes the plan. Undoing the change doesn't bring them back, and nor does canceling a drag.
 
 Where the brief was silent, these were decided:
 
