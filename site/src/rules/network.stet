@@ -25,7 +25,7 @@ pub fn Node.is_above(self, other: Node) -> Bool {
 }
 
 // Ties go to a net before a tank, to a tank before a tap, and then to the lower number.
-fn Node.rank(self) -> (Int, Size) {
+pub fn Node.rank(self) -> (Int, Size) {
   match @role {
     :net => (0, @number)
     :tank(_) => (1, @number)

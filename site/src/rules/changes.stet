@@ -1,0 +1,125 @@
+// The single changes to a plan that a comparison tries.
+import ./geometry { Bearing }
+import ./hydraulics { Bore, flow_through }
+import ./plan { Item, PartId, Pipe, Plan, TankSize }
+import ./sites { Site }
+import ./works { Part, Works }
+
+const turning_step = 15
+
+pub type Change =
+  | resize(tank: Size, TankSize)
+  | turn(net: Size, Bearing)
+  | set_bore(pipe: Size, Bore)
+  | set_valves(pipe: Size, Bool)
+  | lay(Pipe)
+  | remove_part(PartId)
+  | remove_pipe(Size)
+
+// They come in the order that settles a tie between two offers.
+pub fn changes_to(works: Works) -> List<Change> {
+  (site, plan) = (works.site, works.plan)
+  parts = works.parts.sorted_by(part => part.node.rank())
+  lines = works.lines.sorted_by(
+    line => (works.parts[line.link.upper].node.rank(), works.parts[line.link.lower].node.rank())
+  )
+
+  var changes = List<Change>()
+  for number in plan.tanks.keys().sorted() {
+    for size in TankSize.all {
+      if size != plan.tanks[number].size { changes.push(:resize(number, size)) }
+    }
+  }
+
+  facing = facing_into(site.wind)
+  for number in plan.nets.keys().sorted() {
+    if facing != plan.nets[number].facing { changes.push(:turn(number, facing)) }
+  }
+
+  for line in lines {
+    is_thin = plan.pipes[line.number].bore == :thin
+    changes.push(:set_bore(line.number, if is_thin { :wide } else { :thin }))
+  }
+
+  for line in lines.filter(line => not line.link.flow.humps.is_empty()) {
+    changes.push(:set_valves(line.number, not plan.pipes[line.number].has_valves))
+  }
+
+  for upper in parts {
+    for lower in parts {
+      if new_pipe(works, upper, lower) is some(pipe) { changes.push(:lay(pipe)) }
+    }
+  }
+
+  for part in parts.filter(part => part.id is not :tap(_)) { changes.push(:remove_part(part.id)) }
+  for line in lines { changes.push(:remove_pipe(line.number)) }
+  changes
+}
+
+fn facing_into(wind: Bearing) -> Bearing {
+  (wind + turning_step / 2) / turning_step * turning_step % 360
+}
+
+fn new_pipe(works: Works, upper: Part, lower: Part) -> Pipe? {
+  could_feed = (upper.id, lower.id) is (:net(_), :tank(_)) | (:tank(_), :tank(_) | :tap(_))
+  if not could_feed or lower.node.height >= upper.node.height { return none }
+
+  // The plan itself says which pipes the player would be allowed.
+  pipe = Pipe { from: upper.id, to: lower.id }
+  var plan = copy works.plan
+  _ = plan.add_pipe(works.site, pipe) catch _ { return none }
+
+  profile = works.site.terrain.survey([upper.spot, lower.spot])
+  Pipe { ..pipe, has_valves: not flow_through(profile, pipe.bore, false).humps.is_empty() }
+}
+
+// Returns what it changed or laid, which is nothing for a removal.
+pub fn Change.make(self, site: Site, edit plan: Plan) -> Item? {
+  match self {
+    :resize(number, size) => {
+      plan.tanks[number].size = size
+      return :part(:tank(number))
+    }
+    :turn(number, facing) => {
+      plan.nets[number].facing = facing
+      return :part(:net(number))
+    }
+    :set_bore(number, bore) => {
+      plan.pipes[number].bore = bore
+      return :pipe(number)
+    }
+    :set_valves(number, has_valves) => {
+      plan.pipes[number].has_valves = has_valves
+      return :pipe(number)
+    }
+    :lay(pipe) => return :pipe(plan.add_pipe(site, pipe))
+    :remove_part(id) => plan.remove_part(id)
+    :remove_pipe(number) => plan.remove_pipe(number)
+  }
+
+  none
+}
+
+// `works` are as they stand before the change.
+pub fn Change.words(self, works: Works) -> Text {
+  match self {
+    :resize(number, size) => "Make Tank {number} hold {size.liters.with_commas()} L."
+    :turn(number, facing) => "Turn Net {number} to {facing}°."
+    :set_bore(number, :wide) => "Widen {pipe_name(works, number)}."
+    :set_bore(number, :thin) => "Narrow {pipe_name(works, number)}."
+    :set_valves(number, true) => "Fit valves to {pipe_name(works, number)}."
+    :set_valves(number, false) => "Take the valves off {pipe_name(works, number)}."
+    :lay(pipe) => "Lay a pipe from {part_name(works, pipe.from)} to {part_name(works, pipe.to)}."
+    :remove_part(id) => "Remove {part_name(works, id)}."
+    :remove_pipe(number) => "Remove {pipe_name(works, number)}."
+  }
+}
+
+fn part_name(works: Works, id: PartId) -> Text {
+  works.part(id)?.name else panic("a change is to a part of its own works")
+}
+
+fn pipe_name(works: Works, number: Size) -> Text {
+  line = works.line(number) else panic("a change is to a pipe of its own works")
+  "the pipe from {line.name}"
+}
