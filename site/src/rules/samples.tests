@@ -1,5 +1,6 @@
 // Small networks and plans for the rules' tests.
 import ./geometry { Bearing, Spot }
+import ./guide { example_plan }
 import ./harvest { Mesh }
 import ./hydraulics { Height, Liters, Profile }
 import ./network { Link, Network, Node }
@@ -137,4 +138,21 @@ pub fn blocked_net_plan() -> Plan {
     [(480, 300, :small)],
     [(:net(1), :tank(1)), (:tank(1), :tap(0)), (:tap(0), :tap(1))],
   )
+}
+
+// The example, with two nets turned 60° from the wind.
+pub fn askew_plan() -> Plan {
+  var plan = example_plan()
+  for number in [1, 3] { plan.nets[number].facing = 300 }
+  plan
+}
+
+// The example, with a larger tank, a wider pipe and one more net than an ordinary year needs.
+pub fn lavish_plan() -> Plan {
+  var plan = example_plan()
+  plan.tanks[1].size = :large
+  plan.pipes[4].bore = :wide
+  plan.nets[4] = Mesh { spot: Spot { x: 720, y: 420 }, facing: 240 }
+  plan.pipes[6] = Pipe { from: :net(4), to: :tank(1) }
+  plan
 }

@@ -1,0 +1,136 @@
+import ./changes { changes_to }
+import ./geometry { Spot }
+import ./guide { example_plan }
+import ./plan { Tank }
+import ./samples { askew_plan, lavish_plan, plan_of, ramp_plan, ramp_site, unpiped_tank_plan }
+import ./sites { Site, Village }
+
+const caleta = Village.caleta.site()
+
+fn baseline_of(plan: Plan, site: Site = caleta, year: Year = :ordinary) -> Baseline {
+  Baseline(Works(site, plan), year)
+}
+
+pub fn offers_for(baseline: Baseline) -> List<Offer> {
+  best_of(changes_to(baseline.works).filter_map(change => baseline.weigh(change)))
+}
+
+pub fn said(baseline: Baseline) -> List<Text> {
+  offers_for(baseline).map(offer => {
+    pitch = baseline.pitch(offer)
+    ([pitch.change, pitch.price, pitch.water] + pitch.warnings).join(" ")
+  })
+}
+
+fn figures(baseline: Baseline) -> (Int, Int) { (baseline.now.price, baseline.now.missing) }
+
+test "of three sizes that end the shortage, only the cheapest is offered, and then nothing is" {
+  baseline = baseline_of(example_plan())
+  expect figures(baseline) == (2904, 1950)
+  expect said(baseline) == ["Make Tank 1 hold 5,000 L. Costs $350. No tap would run dry."]
+  expect said(baseline_of(offers_for(baseline)[0].plan)).is_empty()
+}
+
+test "the fewest missing liters come first" {
+  baseline = baseline_of(askew_plan())
+  expect figures(baseline) == (2904, 2934)
+  expect said(baseline) == [
+    "Turn Net 1 to 240°. Costs nothing. The village would go without 1,994 L.",
+    "Turn Net 3 to 240°. Costs nothing. The village would go without 1,997 L.",
+    "Make Tank 1 hold 5,000 L. Costs $350. The village would go without 2,280 L.",
+  ]
+}
+
+test "a plan with no dry tap is offered savings, with a warning of the drought" {
+  baseline = baseline_of(lavish_plan())
+  expect figures(baseline) == (4814, 0)
+  expect said(baseline) == [
+    "Remove Net 4. Saves $768. No tap would run dry. The plan would no longer last the drought year.",
+    "Remove Net 2. Saves $704. No tap would run dry. The plan would no longer last the drought year.",
+    "Remove Net 3. Saves $659. No tap would run dry. The plan would no longer last the drought year.",
+  ]
+}
+
+test "of changes that all end the shortage, the cheapest comes first" {
+  baseline = baseline_of(unpiped_tank_plan())
+  expect figures(baseline) == (4467, 2694)
+  expect said(baseline) == [
+    "Remove the pipe from Net 2 to Tank 1. Saves $204. No tap would run dry.",
+    "Lay a pipe from Tank 1 to Tank 2. Costs $144. No tap would run dry.",
+    "Lay a pipe from Tank 1 to Quay. Costs $298. No tap would run dry.",
+  ]
+}
+
+test "a tank's best size is the best that the budget allows" {
+  var plan = example_plan()
+  plan.tanks[1].size = :barrel
+  plan.tanks[2] = Tank { spot: Spot { x: 400, y: 420 }, size: :cistern }
+  baseline = baseline_of(plan, year: :drought)
+  expect figures(baseline) == (5254, 11_650)
+  expect said(baseline)
+    == ["Make Tank 1 hold 5,000 L. Costs $600. The village would go without 1,725 L."]
+
+  // The next size would bring the price to $6,454.
+  expect said(baseline_of(plan, site: Site { ..caleta, budget: 6453 }, year: :drought))
+    == said(baseline)
+  expect said(baseline_of(plan, site: Site { ..caleta, budget: 6454 }, year: :drought))
+    == ["Make Tank 1 hold 10,000 L. Costs $1,200. The village would go without 1,295 L."]
+}
+
+test "valves are offered for pipes that are locked by air" {
+  plan = plan_of(
+    285,
+    [(850, 150), (860, 250), (870, 350), (875, 430)],
+    [(790, 280, :medium)],
+    [
+      (:net(1), :tank(1)), (:net(2), :tank(1)), (:net(3), :tank(1)), (:net(4), :tank(1)),
+      (:tank(1), :tap(0)), (:tank(1), :tap(1)),
+    ],
+  )
+  baseline = baseline_of(plan, site: Village.jorobas.site())
+  expect figures(baseline) == (4541, 39_000)
+  expect said(baseline) == [
+    "Fit valves to the pipe from Tank 1 to Market. Costs $240. The village would go without 15,000 L.",
+    "Fit valves to the pipe from Tank 1 to School. Costs $240. The village would go without 24,000 L.",
+  ]
+}
+
+test "a tap that would lose by a change is named" {
+  plan = plan_of(
+    315,
+    [(540, 130), (490, 170), (800, 390), (880, 260), (840, 320)],
+    [(540, 220, :medium)],
+    [
+      (:net(1), :tank(1)), (:net(2), :tank(1)), (:net(3), :tank(1)), (:net(4), :tank(1)),
+      (:net(5), :tank(1)), (:tank(1), :tap(0)), (:tank(1), :tap(1)), (:tap(0), :tap(2)),
+    ],
+  )
+  baseline = baseline_of(plan, site: Village.pueblos.site())
+  expect figures(baseline) == (5357, 12_949)
+  expect said(baseline) == [
+    "Make Tank 1 hold 10,000 L. Costs $600. The village would go without 9,320 L.",
+    "Widen the pipe from Tank 1 to Hill town. Costs $254. The village would go without 12,589 L. Port would be 240 L worse off.",
+    "Lay a pipe from Tank 1 to Orchard. Costs $375. The village would go without 12,589 L. Port would be 240 L worse off.",
+  ]
+}
+
+test "a plan that's over budget is still offered what's free, or saves" {
+  poor = Site { ..caleta, budget: 1000 }
+  expect said(baseline_of(askew_plan(), site: poor)) == said(baseline_of(askew_plan()))[..2]
+  expect said(baseline_of(lavish_plan(), site: poor)) == said(baseline_of(lavish_plan()))
+}
+
+// Six clear days take 1,200 L, which is more than a barrel holds.
+test "a saving in the drought warns of the ordinary year, but only if the plan lasts that now" {
+  site = Site { ..ramp_site, ordinary_chart: "333333......", drought_chart: "3." }
+  saving = "Make Tank 1 hold 1,000 L. Saves $250. No tap would run dry."
+  expect said(baseline_of(ramp_plan(size: :small), site: site, year: :drought))
+    == ["{saving} The plan would no longer last the ordinary year."]
+  expect said(
+    baseline_of(
+      ramp_plan(size: :small),
+      site: Site { ..site, ordinary_chart: "3...." },
+      year: :drought,
+    )
+  ) == [saving]
+}
