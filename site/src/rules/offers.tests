@@ -134,3 +134,16 @@ test "a saving in the drought warns of the ordinary year, but only if the plan l
     )
   ) == [saving]
 }
+
+// The two nets mirror each other, and either is enough. Net 2's pipe was laid first.
+test "a tie goes to the part with the lower number" {
+  plan = plan_of(
+    270,
+    [(700, 50), (700, 150)],
+    [(500, 100, :barrel)],
+    [(:net(2), :tank(1)), (:net(1), :tank(1)), (:tank(1), :tap(0))],
+  )
+  baseline = baseline_of(plan, site: ramp_site)
+  expect offers_for(baseline).map(offer => baseline.pitch(offer).change)
+    == ["Remove Net 1.", "Remove Net 2.", "Remove the pipe from Net 1 to Tank 1."]
+}
