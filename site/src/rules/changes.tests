@@ -1,4 +1,3 @@
-import ./geometry { Spot }
 import ./plan { Tank, most_pipes }
 import ./samples { plan_of, ramp_plan, ramp_site }
 import ./sites { Village }

@@ -14,8 +14,8 @@ pub fn Baseline.new(works: Works, year: Year) -> Baseline {
   Baseline { works, year, now: forecast_of(works, year) }
 }
 
-// `plan` has the change made, and `item` is what that changed or laid.
-pub data Offer { change: Change, plan: Plan, item: Item?, after: Forecast }
+// The change turns `from` into `plan`, and `item` is what it changed or laid.
+pub data Offer { change: Change, from: Plan, plan: Plan, item: Item?, after: Forecast }
 
 // Tries one change, and offers it if it helps.
 pub fn Baseline.weigh(self, change: Change) -> Offer? {
@@ -30,7 +30,7 @@ pub fn Baseline.weigh(self, change: Change) -> Offer? {
 
   after = forecast_of(changed, @year)
   helps = if @now.missing == 0 { after.missing == 0 } else { after.missing < @now.missing }
-  if helps { Offer { change, plan, item, after } } else { none }
+  if helps { Offer { change, from: @works.plan, plan, item, after } } else { none }
 }
 
 // Of two that are equally good, the earlier goes first.

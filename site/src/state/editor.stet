@@ -4,6 +4,7 @@ import widgets/toasts
 import ../drawing/picking { bend_at, nearest_leg, part_at, pipe_at }
 import ../drawing/projection { on_ground, spot_under }
 import ../rules/geometry { Bearing, Point, Spot }
+import ../rules/offers { Offer }
 import ../rules/plan { Item, PartId, Pipe, Plan, Refusal, TankSize }
 import ../rules/sites { Village }
 import ./workshop
@@ -224,6 +225,14 @@ pub fn replace_plan(replacement: Plan) {
   cancel()
   @selected = none
   workshop.change(plan => plan = replacement)
+}
+
+pub fn apply(offer: Offer) {
+  // A drag hides what another tab does while it lasts, which an offer mustn't erase.
+  cancel()
+  if workshop.plan != offer.from { return }
+  replace_plan(offer.plan)
+  @selected = offer.item
 }
 
 pub fn undo() {

@@ -8,6 +8,7 @@ import ../state/playback
 import ../rules/sites { Village, Year }
 import ../state/workshop
 import ./brief { MedalIcon }
+import ./comparison { Comparison }
 import ./units { dollars, liters }
 
 pub view Report(outcome: Outcome) {
@@ -26,6 +27,7 @@ pub view Report(outcome: Outcome) {
     }
     <Ledger sums={totals(outcome.days[..playback.days_known])}/>
     if not playback.is_playing {
+      if playback.is_current { <Comparison/> }
       <ul class="findings">
         for i, finding in findings_of(outcome) key i { <FindingRow finding={finding}/> }
       </ul>
