@@ -5,6 +5,7 @@
 
 .offers, .no-offers { padding: 0.7rem 0 0 }
 .offers { display: grid; gap: 0.5rem; list-style: none }
-.offers li { display: flex; align-items: center; gap: 0.6rem; margin: 0; padding: 0.5rem 0.6rem; border-radius: 0.4rem; background: var(--desk) }
+.offers li { display: flex; align-items: center; gap: 0.6rem; margin: 0; padding: 0.5rem 0.6rem; border: 2px solid var(--desk); border-radius: 0.5rem }
 .offers p { flex: 1 }
+.offers strong { display: block }
 .caveat { color: var(--dry) }
