@@ -52,6 +52,23 @@ pub view Help() {
           <strong>"collection"</strong> "."
         </p>
       </section>
+      <section>
+        <h3>"Comparing changes"</h3>
+        <p>
+          "In an up-to-date report, " <strong>"Compare changes"</strong>
+          " tries one change at a time over that year's season: resizing a tank, facing a net into the wind, switching a pipe's bore or valves, laying a pipe, or removing a net, a tank or a pipe. "
+          "It doesn't add or move nets and tanks, or bend pipes. It leaves your plan alone, and ends if you stop it, run a season, or change the plan, the village or the year."
+        </p>
+      </section>
+      <section>
+        <h3>"Offers"</h3>
+        <p>
+          "You're offered up to three changes: those that leave the fewest liters missing or, if no tap ran dry, those that save the most and keep it so. None raises the price to over the budget. "
+          "An offer warns if a tap would be worse off, or the plan would no longer last the other year. "
+          <strong>"Apply"</strong>
+          " makes just that change, which you can undo. Run the season again to win a medal."
+        </p>
+      </section>
     </div>
     <h3>"Keys"</h3>
     <p>
