@@ -2,6 +2,7 @@ import test_tabs { css, open_tab }
 import ../hands { click_at, corners, open_with, pipe_names, simple_plan }
 import ../rules/geometry { Point, Spot }
 import ../rules/plan { Pipe }
+import ../rules/samples { blocked_net_plan }
 import ../rules/sites { Village }
 import ../rules/works { Works }
 
@@ -82,6 +83,14 @@ test "a pipe is drawn from its upper end, on the map and from the side" {
   from_side = corners(tab, ".side-view .bore")
   expect from_side[0] == Point { x: 9.0, y: 22.0 }
   expect from_side[from_side.size - 1] == Point { x: 301.0, y: 88.0 }
+}
+
+test "no part of a blocked pipe is drawn over the side view's label" {
+  tab = open_with(blocked_net_plan())
+  click_at(tab, 480, 300)
+  tab.click("Net 1 to Tank 1")
+  expect tab.texts(css(".side-view .blocked ~ .limit-label")) == ["Water can't rise above this"]
+  expect tab.count(css(".side-view .limit-label ~ :not(.height)")) == 0
 }
 
 test "a bent pipe costs more until it's straightened" {

@@ -4,6 +4,7 @@
 .side-view path { fill: none; stroke-linecap: round; stroke-linejoin: round }
 .side-view .ground { fill: #dfbb90 }
 .limit { stroke: #14668f; stroke-dasharray: 2 4 }
+.limit-label { stroke: #dcebee; stroke-width: 6; stroke-linejoin: round; paint-order: stroke }
 .casing { stroke: #1d2b30; stroke-width: 5.5 }
 .bore { stroke: #45b1ec; stroke-width: 3 }
 .bore.blocked { stroke: #e8735f }

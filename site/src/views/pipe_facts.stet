@@ -104,9 +104,6 @@ view SideView(line: Line, has_valves: Bool) {
   >
     <path class="ground" d="{@path}H{chart_width}V{chart_height}H0V{@points[0].y}Z"/>
     <path class="limit" d="M0 {@limit}H{chart_width}"/>
-    <text x={chart_width - 5.0} y={@limit - 5.0} text-anchor="end">
-      "Water can't rise above this"
-    </text>
     <path class="casing" d={@path}/>
     <path class="bore" class.blocked={@flow.blockage is not none} d={@path}/>
     for hump in @flow.humps key hump.top {
@@ -118,6 +115,10 @@ view SideView(line: Line, has_valves: Bool) {
         <text x={top.x} y={top.y - 7.0} text-anchor="middle">"air"</text>
       }
     }
+    // A blocked pipe can cross this label, which is therefore drawn after it.
+    <text class="limit-label" x={chart_width - 5.0} y={@limit - 5.0} text-anchor="end">
+      "Water can't rise above this"
+    </text>
     <text class="height" x="5" y={chart_height - 6.0}>"{@profile.start()} m"</text>
     <text class="height" x={chart_width - 5.0} y={chart_height - 6.0} text-anchor="end">
       "{@profile.end()} m"
