@@ -6,7 +6,7 @@ import ./hydraulics { Height, Liters, Profile }
 import ./network { Link, Network, Node }
 import ./plan { PartId, Pipe, Plan, Tank, TankSize }
 import ./season { Day, run_season }
-import ./sites { Site, Tap }
+import ./sites { Site, Tap, Village }
 import ./terrain { Terrain }
 
 pub fn net(height: Height) -> Node { Node { role: :net, number: 0, height } }
@@ -155,4 +155,20 @@ pub fn lavish_plan() -> Plan {
   plan.nets[4] = Mesh { spot: Spot { x: 720, y: 420 }, facing: 240 }
   plan.pipes[6] = Pipe { from: :net(4), to: :tank(1) }
   plan
+}
+
+// In Dos Pueblos, 20 nets feed a cascade of 20 tanks. It has 59 pipes, which leaves room to try one
+// more between any two parts.
+pub fn crowded_plan() -> Plan {
+  nets = List.filled_by(20, i => (450 + i % 5 * 45, 60 + i / 5 * 45))
+  tanks = List
+    .filled_by(20, i => (300 + i % 5 * 45, 240 + i / 5 * 45, TankSize.barrel))
+    .sorted_by(((x, y, _)) => -Village.pueblos.site().terrain.height(Spot { x, y }))
+  var pipes: List<(PartId, PartId)> = [(:tank(12), :tap(1)), (:tank(12), :tap(2))]
+  for number in 1..=20 {
+    pipes.push((:net(number), :tank(1)))
+    for lower in number + 1..=min(number + 2, 20) { pipes.push((:tank(number), :tank(lower))) }
+  }
+
+  plan_of(270, nets, tanks, pipes)
 }

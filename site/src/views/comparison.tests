@@ -1,7 +1,7 @@
 import test_tabs { BrowserTab, becomes_true, css, open_tab, wait }
 import ../hands { click_at, open_with, pipe_names, point, run_to_the_end }
 import ../rules/plan { Plan }
-import ../rules/samples { askew_plan, lavish_plan, unpiped_tank_plan }
+import ../rules/samples { askew_plan, crowded_plan, lavish_plan, unpiped_tank_plan }
 
 with test_tabs
 
@@ -185,4 +185,14 @@ test "an offer that's applied in the middle of a drag doesn't erase another tab'
   other.click("Clear the plan")
   tab.press_in(css(".offers li:first-child button"), "enter")
   expect price(tab) == "$0" and price(other) == "$0"
+}
+
+test "the largest plan's comparison shows its progress, and can be stopped" {
+  set_time_limit(120s)
+  tab = open_with(crowded_plan(), village: :pueblos)
+  run_to_the_end(tab)
+  tab.click("Compare changes")
+  expect becomes_true(1s, () => tab.has_text(css(".comparing"), "Tried 20 of"))
+  tab.click("Stop")
+  expect tab.count(css(".pipe")) == 59 and tab.texts(css(".comparison")) == ["Compare changes"]
 }
