@@ -182,11 +182,13 @@ pub fn find_shortages(days: [Day]) -> List<Shortage> {
   proved require are_of_one_network(days)
   claim every shortage in result { is_true_of(days, shortage) }
   claim lists_every_dry_tap(days, result)
+  claim result.sum(shortage => shortage.liters) == days.sum(day => day.missing())
   claim never panics except [too_large]
 
   var shortages = List<Shortage>(), explained = Explained()
   for number, day in days {
     invariant lists_every_dry_tap(days[..number], shortages)
+    invariant shortages.sum(dry => dry.liters) == days[..number].sum(past => past.missing())
 
     for tap in 0..day.daytime.accounts.size {
       invariant every shortage in shortages {
@@ -198,6 +200,10 @@ pub fn find_shortages(days: [Day]) -> List<Shortage> {
         day.shortage(node) == 0
           or any shortage in shortages { shortage.day == number and shortage.tap == node }
       }
+
+      invariant shortages.sum(dry => dry.liters)
+        == days[..number].sum(past => past.missing())
+          + range_list(0, tap).sum(node => day.shortage(node))
 
       liters = day.shortage(tap)
       if liters == 0 { continue }

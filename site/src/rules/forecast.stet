@@ -1,6 +1,7 @@
 // What a plan would cost, and how short it would leave the village. It's a season without the
 // tracing of its shortages, which can take several times as long as the rest.
-import ./season { run_season }
+import ./outcome { Outcome, catch_and_run }
+import ./season { Day, missing_over }
 import ./sites { Year }
 import ./works { Works }
 
@@ -8,11 +9,29 @@ import ./works { Works }
 // site's order.
 pub data Forecast { price: Int, missing: Int, missing_at: List<Int> }
 
+// The forecast has the figures that the page shows once that season has been run.
+pub spec fn foretells(forecast: Forecast, outcome: Outcome) -> Bool {
+  forecast.missing == outcome.shortages.sum(shortage => shortage.liters)
+    and forecast.missing_at.size == outcome.works.site.taps.size
+    and every tap, liters in forecast.missing_at { liters == missed_by(tap, outcome.days) }
+}
+
+pub spec fn missed_by(tap: Size, days: [Day]) -> Int { days.sum(day => day.shortage(tap)) }
+
 pub fn forecast_of(works: Works, year: Year) -> Forecast {
-  catches = works.site.nights(year).map(night => works.catches(night))
-  days = run_season(works.network, catches.map(night => night.map(caught => caught.liters)))
+  claim result.price == works.price()
+  claim if Outcome(works, year) returns outcome { foretells(result, outcome) }
+
+  (_, days) = catch_and_run(works, works.site.nights(year))
 
   // The taps are the first nodes.
-  missing_at = List.filled_by(works.site.taps.size, tap => days.sum(day => day.shortage(tap)))
-  Forecast { price: works.price(), missing: missing_at.sum(), missing_at }
+  var missing_at = List<Int>()
+  for tap in 0..works.site.taps.size {
+    invariant missing_at.size == tap
+    invariant every node, liters in missing_at { liters == missed_by(node, days) }
+
+    missing_at.push(days.sum(day => day.shortage(tap)))
+  }
+
+  Forecast { price: works.price(), missing: missing_over(days), missing_at }
 }

@@ -1,6 +1,7 @@
 // What becomes of a plan in one year's weather.
 import json { Json }
 import ./blame { Shortage, find_shortages, is_true_of, lists_every_dry_tap }
+import ./harvest { Catch }
 import ./season { Day, is_season_of, run_season }
 import ./sites { Site, Year }
 import ./sums { total }
@@ -20,10 +21,12 @@ pub type Outcome {
   claim is_season_of(@works.network, @days)
   claim every shortage in @shortages { is_true_of(@days, shortage) }
   claim lists_every_dry_tap(@days, @shortages)
+  claim @shortages.sum(shortage => shortage.liters) == @days.sum(day => day.missing())
 
 pub fn Outcome.new(works: Works, year: Year) -> Outcome {
   claim identical(result.works, works) and result.year == year
   claim result.nights == works.site.nights(year)
+  claim identical(result.days, catch_and_run(works, works.site.nights(year)).1)
   claim every i, day in result.days {
     every node, caught in works.catches(result.nights[i]) {
       day.night.accounts[node].caught == caught.liters
@@ -31,10 +34,16 @@ pub fn Outcome.new(works: Works, year: Year) -> Outcome {
   }
 
   nights = works.site.nights(year)
-  catches = nights.map(night => works.catches(night))
-  days = run_season(works.network, catches.map(night => night.map(caught => caught.liters)))
+  (catches, days) = catch_and_run(works, nights)
   robbed = List.filled_by(works.parts.size, node => catches.sum(night => night[node].robbed))
   Outcome { works, year, nights, days, shortages: find_shortages(days), robbed }
+}
+
+// What each part catches on each night, and where that water goes.
+pub fn catch_and_run(works: Works, nights: [Night]) -> (List<List<Catch>>, List<Day>) {
+  catches = nights.map(night => works.catches(night))
+  days = run_season(works.network, catches.map(night => night.map(caught => caught.liters)))
+  (catches, days)
 }
 
 pub fn Outcome.caught_by(self, node: Size) -> Int {

@@ -49,6 +49,22 @@ pub fn Day.shortage(self, node: Size) -> Liters {
   shortage_at(@daytime, node)
 }
 
+// How much the whole village went without.
+pub spec fn Day.missing(self) -> Int {
+  range_list(0, @daytime.accounts.size).sum(node => @shortage(node))
+}
+
+pub fn missing_over(days: [Day]) -> Int {
+  claim result == days.sum(day => day.missing())
+
+  var liters = 0
+  for day in days {
+    for node in 0..day.daytime.accounts.size { liters += day.shortage(node) }
+  }
+
+  liters
+}
+
 pub data Totals { collected: Int, stored: Int, used: Int, spilled: Int }
 
 // The figures that the page shows for a season so far.
