@@ -1,7 +1,8 @@
 // The single changes to a plan that a comparison tries.
 import ./geometry { Bearing }
+import ./harvest { Mesh }
 import ./hydraulics { Bore, flow_through }
-import ./plan { Item, PartId, Pipe, Plan, TankSize }
+import ./plan { Item, PartId, Pipe, Plan, Tank, TankSize, is_added }
 import ./sites { Site }
 import ./works { Part, Works }
 
@@ -73,8 +74,53 @@ fn new_pipe(works: Works, upper: Part, lower: Part) -> Pipe? {
   Pipe { ..pipe, has_valves: not flow_through(profile, pipe.bore, false).humps.is_empty() }
 }
 
+// The second plan is the first with this change, and no other.
+pub spec fn Change.leads(self, from: Plan, to: Plan) -> Bool {
+  match self {
+    :resize(number, size) => identical(to, Plan { ..from, tanks: to.tanks })
+      and differs_at(to.tanks, from.tanks, number, Tank { ..from.tanks[number], size })
+    :turn(number, facing) => identical(to, Plan { ..from, nets: to.nets })
+      and differs_at(to.nets, from.nets, number, Mesh { ..from.nets[number], facing })
+    :set_bore(number, bore) =>
+      differs_by_pipe(to, from, number, Pipe { ..from.pipes[number], bore })
+    :set_valves(number, has_valves) =>
+      differs_by_pipe(to, from, number, Pipe { ..from.pipes[number], has_valves })
+    :lay(pipe) => identical(to, Plan { ..from, pipes: to.pipes })
+      and any number: Size { is_added(to.pipes, from.pipes, number, pipe) }
+    :remove_pipe(number) => differs_by_pipe(to, from, number, none)
+    :remove_part(id) => every number: Size {
+      to.nets.get(number) == (if id == :net(number) { none } else { from.nets.get(number) })
+        and to.tanks.get(number)
+          == (if id == :tank(number) { none } else { from.tanks.get(number) })
+        and to.pipes.get(number)
+          == if from.pipes.get(number) is some(pipe) and (id is :tap(_) or not pipe.touches(id)) {
+            some(pipe)
+          } else {
+            none
+          }
+    }
+  }
+}
+
+pub spec fn differs_by_pipe(to: Plan, from: Plan, number: Size, pipe: Pipe?) -> Bool {
+  identical(to, Plan { ..from, pipes: to.pipes }) and differs_at(to.pipes, from.pipes, number, pipe)
+}
+
+// That number now has `item`, and every other has what it had.
+pub spec fn differs_at<T: Equal + Copy>(
+  now: Map<Size, T>,
+  before: Map<Size, T>,
+  number: Size,
+  item: T?,
+) -> Bool {
+  now.get(number) == item
+    and every other: Size { other == number or now.get(other) == before.get(other) }
+}
+
 // Returns what it changed or laid, which is nothing for a removal.
 pub fn Change.make(self, site: Site, edit plan: Plan) -> Item? {
+  claim if succeeds { @leads(old plan, plan) } else { self is :lay(_) }
+
   match self {
     :resize(number, size) => {
       plan.tanks[number].size = size

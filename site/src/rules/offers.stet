@@ -1,6 +1,7 @@
 // Which changes are worth their price, and what's said of each.
 import ./changes { Change }
-import ./forecast { Forecast, forecast_of }
+import ./forecast { Forecast, forecast_of, foretells }
+import ./outcome { Outcome }
 import ./plan { Item, Plan }
 import ./sites { Year }
 import ./works { Works }
@@ -11,14 +12,48 @@ const most_offers = 3
 pub type Baseline { pub readonly works: Works, pub readonly year: Year, pub readonly now: Forecast }
 
 pub fn Baseline.new(works: Works, year: Year) -> Baseline {
+  claim identical(result.works, works) and result.year == year
+  claim result.now.price == works.price()
+  claim if Outcome(works, year) returns outcome { foretells(result.now, outcome) }
+
   Baseline { works, year, now: forecast_of(works, year) }
 }
 
 // The change turns `from` into `plan`, and `item` is what it changed or laid.
 pub data Offer { change: Change, from: Plan, plan: Plan, item: Item?, after: Forecast }
 
+pub spec fn is_worth_offering(now: Forecast, after: Forecast, budget: Int) -> Bool {
+  after.price <= max(now.price, budget)
+    and if now.missing == 0 {
+      after.missing == 0 and after.price < now.price
+    } else {
+      after.missing < now.missing
+    }
+}
+
 // Tries one change, and offers it if it helps.
 pub fn Baseline.weigh(self, change: Change) -> Offer? {
+  spec site = @works.site
+  claim if result is some(offer) {
+    offer.change == change
+      and identical(offer.from, @works.plan)
+      and change.leads(offer.from, offer.plan)
+      and is_worth_offering(@now, offer.after, site.budget)
+  }
+
+  // Building the offer's plan and running its season gives the figures that it states.
+  claim if result is some(offer) and Works(site, offer.plan) returns built {
+    offer.after.price == built.price()
+      and if Outcome(built, @year) returns outcome { foretells(offer.after, outcome) }
+  }
+
+  // The harm to rule out is paying more for no more water, losing water, or being led over budget.
+  claim if result is some(offer) {
+    offer.after.missing <= @now.missing
+      and (offer.after.missing < @now.missing or offer.after.price < @now.price)
+      and (offer.after.price <= site.budget or @now.price > site.budget)
+  }
+
   var plan = copy @works.plan
   item = change.make(@works.site, edit plan) catch _ { return none }
   changed = Works(@works.site, plan)
@@ -33,10 +68,44 @@ pub fn Baseline.weigh(self, change: Change) -> Offer? {
   if helps { Offer { change, from: @works.plan, plan, item, after } } else { none }
 }
 
+pub spec fn is_as_good(one: Offer, other: Offer) -> Bool {
+  one.after.missing < other.after.missing
+    or one.after.missing == other.after.missing and one.after.price <= other.after.price
+}
+
+// The best come first, and no tank has two sizes.
+pub spec fn is_shortlist(offers: [Offer]) -> Bool {
+  offers.size <= 3 and every later in 0..offers.size {
+    every earlier in 0..later {
+      is_as_good(offers[earlier], offers[later])
+        and not resize_one_tank(offers[earlier], offers[later])
+    }
+  }
+}
+
+// An offer is left out only for as good a size of its tank, or for three that are as good.
+pub spec fn is_kept_or_beaten(offer: Offer, best: [Offer]) -> Bool {
+  best.has(offer)
+    or (any kept in best { resize_one_tank(kept, offer) and is_as_good(kept, offer) })
+    or best.size == 3 and every kept in best { is_as_good(kept, offer) }
+}
+
 // Of two that are equally good, the earlier goes first.
 pub fn best_of(offers: [Offer]) -> List<Offer> {
+  claim is_shortlist(result)
+  claim every offer in result { offers.has(offer) }
+  claim every offer in offers { is_kept_or_beaten(offer, result) }
+
+  ranked = offers.sorted_by(offer => (offer.after.missing, offer.after.price))
   var best = List<Offer>()
-  for offer in offers.sorted_by(offer => (offer.after.missing, offer.after.price)) {
+  for at, offer in ranked {
+    invariant is_shortlist(best)
+    invariant every kept in best {
+      every later in at..ranked.size { is_as_good(kept, ranked[later]) }
+    }
+
+    invariant every earlier in 0..at { is_kept_or_beaten(ranked[earlier], best) }
+
     if best.size < most_offers and not best.any(better => resize_one_tank(better, offer)) {
       best.push(offer)
     }

@@ -8,6 +8,9 @@ import ../state/playback
 import ../state/workshop
 
 pub view Comparison() {
+  // Comparing saves nothing, so it can't change a plan or a medal. Only Apply does.
+  claim never uses Storage.set except [editor.apply]
+
   var tried = 0
   var total: Int? = none
   var offers: List<(Offer, Pitch)>? = none
