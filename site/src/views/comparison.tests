@@ -150,6 +150,17 @@ test "a season, or a change of plan, village or year, ends a comparison for good
   expect tab.texts(css(".comparison")) == ["Compare changes"]
 }
 
+test "a drag clears the offers, even if it's canceled" {
+  tab = open_report(askew_plan())
+  compare(tab)
+  point(tab, 480, 300)
+  tab.pointer_down()
+  expect offers(tab) == askew_offers
+  point(tab, 450, 300)
+  tab.press("escape")
+  expect tab.texts(css(".comparison")) == ["Compare changes"]
+}
+
 test "offers outlast what leaves the plan as it is" {
   (tab, other) = (open_report(askew_plan()), open_tab("/"))
   compare(tab)
