@@ -199,6 +199,19 @@ return. Nothing rules out an endless loop, and the last item says where a panic 
 - A net with pipes down to a tank is never told "Give it a pipe". The rest of each story, and of the
   advice, is only tested.
 
+**Comparing**
+
+- An offer's plan is the player's with just that change. Building it and running the season gives
+  the offer's price, its missing liters and each tap's share of them. Putting those figures into
+  words, the two warnings, and that **Apply** saves that plan, are only tested.
+- Every offer helps, and none raises the price to over the budget. Which changes are tried, and that
+  every one that helps is found, are only tested.
+- Of those that are found, at most three are offered, by fewest liters missing and then by price,
+  and never two sizes of one tank. One is left out only for as good a size of its tank, or for three
+  that are as good. Which goes first in a tie is only tested.
+- Nothing in a comparison but **Apply** writes to the browser's storage, where plans and medals are
+  kept. That the Undo steps stay as they were, and when a comparison ends, are only tested.
+
 **The game**
 
 - A season earns a medal just when no tap was ever short, in that medal's year and within its price.
@@ -207,8 +220,8 @@ return. Nothing rules out an endless loop, and the last item says where a panic 
   plan past 40 nets and tanks or 60 pipes. Removing a net or a tank removes just it and its pipes.
   Which spots and which pipes are refused, moving a part and removing a pipe are only tested.
 - Moving the water, tracing the shortages and wording the report can't panic, unless a total passes
-  9 × 10^18. Surveying, pricing, working out the catches, the page's totals and drawing are only
-  tested for that.
+  9 × 10^18. Surveying, pricing, working out the catches, comparing, the page's totals and drawing
+  are only tested for that.
 
 ## What's only tested
 
@@ -218,7 +231,10 @@ Besides what's named above:
   tap's cause with a plain reading of the rules. So are the tank, the net and the pipe that the
   report chooses, on scattered plans in the four villages. Its names and figures are read back.
   With one tap, its nets are said to have caught too little only if they caught less than it needed.
-- The claims and the code read a tank's size and a tap's need through the same two functions.
+- The offers for generated plans, in short seasons, are compared word for word with a model that
+  tries every change as a player would.
+- The claims and the code read a tank's size and a tap's need through the same two functions. They
+  also share the one that says whether two offers resize the same tank.
 - Placing the same parts or pipes in another order, or drawing the pipes from their other ends,
   gives the same shortages and the same report.
 - The survey finds each crest. It looks every meter, and where the four villages were sampled, no
@@ -228,6 +244,10 @@ Besides what's named above:
 - All that the page draws and does, which includes showing the report's words. Its tests use a
   mouse, fingers and keys, and most of them need Chromium.
 
+A comparison runs in a worker, one change at a time. The largest plans, with about 1,000 changes to
+try, took some 5 seconds. If the worker's script can't be loaded, the page does the work itself,
+between clicks, which took 22. Those times and that fallback were only tried by hand.
+
 A saved plan is checked as it's read, for spots that are off the map and the like. One that was
 edited by hand isn't held to the limits on parts and pipes, and a field that the page doesn't know
 is skipped without a notice. A browser that's killed may lose its last minute of saves.
@@ -236,10 +256,10 @@ is skipped without a notice. A browser that's killed may lose its last minute of
 
 | In site/src | |
 |-|-|
-| rules/ | The game, with no page in it. All of the claims are here |
+| rules/ | The game, with no page in it. All of the claims but one are here |
 | drawing/ | The map's projection, its contours, and what's under the pointer |
 | state/ | The plan and its history, the tools, the keys, playback and medals |
-| views/ | The markup, each file with its styles |
+| views/ | The markup, each file with its styles. A comparison is kept in its view, and ends with it |
 
 The page uses Stet's look, icons, tabs, dialog, toasts, tooltips and shortcuts, and
 extra/data_table, zoomable and undo. It leaves out extra/panes, since the map has a fixed shape and
