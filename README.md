@@ -21,7 +21,8 @@ tried only in Chromium.
 2. With **Tank**, click the slope below them, and choose a size.
 3. With **Pipe**, click one part and then another. Clicks on the ground between them add bends.
 4. **Run the season**, read the report, and drag along the timeline to see any day on the map.
-5. In the report, **Compare changes** finds which single change is worth its price.
+5. In the report, **Compare changes** finds which single changes are worth their price, and what
+   they'd come to together.
 
 **Select** inspects and moves things, and shows a pipe from the side. A part lists its pipes, for
 those that are hard to click. The map zooms, and `?` lists the rules and the keys. Plans and medals
@@ -95,12 +96,21 @@ helps if the village goes without fewer liters. Otherwise it helps if it saves m
 tap runs dry. The best three are offered, counting only each tank's best size. Best means fewest
 liters missing, then lowest price, then the order above, then by part: nets, tanks, taps, each by
 number, and a pipe's upper end before its lower. An offer names each tap that would be worse off,
-and says if the plan would no longer last the other year.
+and says if the plan would no longer last the other year. A figure and its "L" stay on one line.
+
+**Taking the offers together makes each of the listed changes, and no other.** Two or three offers
+are followed by one that makes them all, measured against the plan as it stands. Removals win: what
+one change alters and another removes is removed, and a new pipe goes with a part that it would have
+joined. The progress counts only single changes.
+
+- It's an offer like any other, so it's left out if the changes together wouldn't help, or would
+  raise the price to over the budget. Removing any one of three nets may be safe, but not all three.
+- It's left out too if the plan would end up with over 60 pipes. Pipes that it removes don't count.
 
 **Applying an offer and running the season gives exactly the price and the missing liters that it
-stated.** **Apply** makes just that change, as one step for Undo, and selects what it changed or
-laid. After a removal nothing is selected. It doesn't run the season, or set the size or the facing
-of the next tank or net.
+stated.** **Apply** makes just the offer's changes, and one Undo takes all of them back. It selects
+what a single change altered or laid. After a removal, or several changes, nothing is selected. It
+doesn't run the season, or set the size or the facing of the next tank or net.
 
 **Comparing never changes the plan, the Undo steps or the medals.** **Stop**, running a season, or
 any change of plan, village or year ends it and clears its offers, even if it's another tab that
