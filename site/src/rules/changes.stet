@@ -1,4 +1,4 @@
-// The single changes to a plan that a comparison tries.
+// The single changes to a plan that a comparison tries, and how several are made together.
 import ./geometry { Bearing }
 import ./harvest { Mesh }
 import ./hydraulics { Bore, flow_through }
@@ -144,6 +144,28 @@ pub fn Change.make(self, site: Site, edit plan: Plan) -> Item? {
   }
 
   none
+}
+
+// The plan comes out as if the removals were made last. New pipes wait for them all the same, so
+// that the limit on pipes is held against the plan that's left.
+pub fn make_together(changes: [Change], site: Site, edit plan: Plan) {
+  for change in changes {
+    if not change.is_removal() and change is not :lay(_) { _ = change.make(site, edit plan) }
+  }
+
+  for change in changes {
+    if change.is_removal() { _ = change.make(site, edit plan) }
+  }
+
+  for change in changes {
+    if change is :lay(pipe) and not remove_an_end(changes, pipe) { _ = plan.add_pipe(site, pipe) }
+  }
+}
+
+fn Change.is_removal(self) -> Bool { self is :remove_part(_) | :remove_pipe(_) }
+
+fn remove_an_end(changes: [Change], pipe: Pipe) -> Bool {
+  changes.any(change => change is :remove_part(id) and id is not :tap(_) and pipe.touches(id))
 }
 
 // `works` are as they stand before the change.

@@ -1,5 +1,5 @@
-import ./plan { Tank, most_pipes }
-import ./samples { plan_of, ramp_plan, ramp_site }
+import ./plan { Refusal, Tank, most_pipes }
+import ./samples { crowded_plan, plan_of, ramp_plan, ramp_site }
 import ./sites { Village }
 
 fn tried(site: Site, plan: Plan, opening: Str = "") -> List<Text> {
@@ -101,4 +101,57 @@ test "a change alters just what it names, and returns that unless it's gone" {
   expect plan.pipes.keys() == [2, 3]
   expect Change.remove_part(:tank(1)).make(ramp_site, edit plan) is none
   expect plan.pipes.keys() == [3] and plan.tanks.is_empty() and plan.nets == expected.nets
+}
+
+fn together(changes: [Change], take plan: Plan, site: Site = ramp_site) -> Plan {
+  make_together(changes, site, edit plan)
+  plan
+}
+
+test "changes that are made together are all made, even two to one pipe" {
+  pipe = Pipe { from: :net(1), to: :tap(0) }
+  var expected = ramp_plan(size: :large)
+  expected.nets[1].facing = 90
+  expected.pipes[2].bore = :wide
+  expected.pipes[2].has_valves = true
+  expected.pipes[3] = pipe
+  changes: List<Change> = [
+    :lay(pipe),
+    :set_bore(2, :wide),
+    :turn(1, 90),
+    :set_valves(2, true),
+    :resize(1, :large),
+  ]
+  expect together(changes, ramp_plan()) == expected
+}
+
+test "what's removed is gone with its pipes, whatever else would be done to it" {
+  (removal, other) = each(
+    (Change.remove_part(:tank(1)), Change.resize(1, :large)),
+    (Change.remove_part(:tank(1)), Change.set_bore(2, :wide)),
+    (Change.remove_part(:tank(1)), Change.remove_pipe(1)),
+    (Change.remove_part(:net(1)), Change.turn(1, 90)),
+    (Change.remove_part(:net(1)), Change.lay(Pipe { from: :net(1), to: :tap(0) })),
+    (Change.remove_part(:net(1)), Change.lay(Pipe { from: :tap(0), to: :net(1) })),
+    (Change.remove_pipe(2), Change.set_valves(2, true)),
+  )
+  var expected = ramp_plan()
+  _ = removal.make(ramp_site, edit expected)
+  expect together([removal, other], ramp_plan()) == expected
+  expect together([other, removal], ramp_plan()) == expected
+}
+
+test "a new pipe doesn't get the changes to a removed one whose number it takes" {
+  pipe = Pipe { from: :net(1), to: :tap(0) }
+  plan = together([:remove_pipe(1), :lay(pipe), :set_bore(1, :wide)], ramp_plan())
+  expect plan.pipes.size == 2 and plan.pipes[1] == pipe and plan.pipes[2] == ramp_plan().pipes[2]
+}
+
+// The plan has 59 pipes, and Net 1 has one of them.
+test "the limit on pipes is held against the plan that's left" {
+  site = Village.pueblos.site()
+  layings = [2, 3].map(net => Change.lay(Pipe { from: :net(net), to: :tank(2) }))
+  expect together(layings, crowded_plan(), site: site) fails Refusal.too_many
+  removal = each(Change.remove_pipe(1), Change.remove_part(:net(1)))
+  expect together(layings + [removal], crowded_plan(), site: site).pipes.size == most_pipes
 }
