@@ -1,5 +1,5 @@
 // Which changes are worth their price, and what's said of each.
-import ./changes { Change }
+import ./changes { Change, make_together }
 import ./forecast { Forecast, forecast_of, foretells }
 import ./outcome { Outcome }
 import ./plan { Item, Plan }
@@ -19,8 +19,8 @@ pub fn Baseline.new(works: Works, year: Year) -> Baseline {
   Baseline { works, year, now: forecast_of(works, year) }
 }
 
-// The change turns `from` into `plan`, and `item` is what it changed or laid.
-pub data Offer { change: Change, from: Plan, plan: Plan, item: Item?, after: Forecast }
+// The changes turn `from` into `plan`, and `item` is what a single one changed or laid.
+pub data Offer { changes: List<Change>, from: Plan, plan: Plan, item: Item?, after: Forecast }
 
 pub spec fn is_worth_offering(now: Forecast, after: Forecast, budget: Int) -> Bool {
   after.price <= max(now.price, budget)
@@ -35,7 +35,7 @@ pub spec fn is_worth_offering(now: Forecast, after: Forecast, budget: Int) -> Bo
 pub fn Baseline.weigh(self, change: Change) -> Offer? {
   spec site = @works.site
   claim if result is some(offer) {
-    offer.change == change
+    offer.changes == [change]
       and identical(offer.from, @works.plan)
       and change.leads(offer.from, offer.plan)
       and is_worth_offering(@now, offer.after, site.budget)
@@ -56,6 +56,20 @@ pub fn Baseline.weigh(self, change: Change) -> Offer? {
 
   var plan = copy @works.plan
   item = change.make(@works.site, edit plan) catch _ { return none }
+  @offer_if_helpful([change], plan, item)
+}
+
+// Tries the changes of two or more offers at once. Changes that each help may not help together, or
+// may pass the budget or the limit on pipes, and then there's no offer.
+pub fn Baseline.weigh_together(self, offers: [Offer]) -> Offer? {
+  if offers.size < 2 { return none }
+  changes = offers.flat_map(offer => offer.changes)
+  var plan = copy @works.plan
+  make_together(changes, @works.site, edit plan) catch _ { return none }
+  @offer_if_helpful(changes, plan, none)
+}
+
+fn Baseline.offer_if_helpful(self, changes: [Change], plan: Plan, item: Item?) -> Offer? {
   changed = Works(@works.site, plan)
 
   // The price alone rules out many changes, with no need to run their season.
@@ -65,7 +79,7 @@ pub fn Baseline.weigh(self, change: Change) -> Offer? {
 
   after = forecast_of(changed, @year)
   helps = if @now.missing == 0 { after.missing == 0 } else { after.missing < @now.missing }
-  if helps { Offer { change, from: @works.plan, plan, item, after } } else { none }
+  if helps { Offer { changes, from: @works.plan, plan, item, after } } else { none }
 }
 
 pub spec fn is_as_good(one: Offer, other: Offer) -> Bool {
@@ -115,7 +129,9 @@ pub fn best_of(offers: [Offer]) -> List<Offer> {
 }
 
 fn resize_one_tank(one: Offer, other: Offer) -> Bool {
-  one.change is :resize(tank, _) and other.change is :resize(other_tank, _) and tank == other_tank
+  one.changes is [:resize(tank, _)]
+    and other.changes is [:resize(other_tank, _)]
+    and tank == other_tank
 }
 
 // An offer's sentences: the change, its price and its gain, and then what it would make worse.
@@ -123,10 +139,19 @@ pub data Pitch { change: Text, price: Text, water: Text, warnings: List<Text> }
 
 pub fn Baseline.pitch(self, offer: Offer) -> Pitch {
   Pitch {
-    change: offer.change.words(@works),
+    change: change_words(offer.changes, @works),
     price: price_words(offer.after.price - @now.price),
     water: water_words(offer.after.missing),
     warnings: @warnings_for(offer),
+  }
+}
+
+fn change_words(changes: [Change], works: Works) -> Text {
+  match changes {
+    [change] => change.words(works)
+    [_, _] => "Make both changes."
+    [_, _, _] => "Make all three changes."
+    else => panic("an offer makes one, two or three changes")
   }
 }
 

@@ -1,9 +1,12 @@
 import ./changes { changes_to }
 import ./geometry { Spot }
 import ./guide { example_plan }
-import ./plan { Tank }
-import ./samples { askew_plan, lavish_plan, plan_of, ramp_plan, ramp_site, unpiped_tank_plan }
-import ./sites { Site, Village }
+import ./plan { Pipe, Tank, TankSize }
+import ./samples {
+  air_locked_plan, askew_plan, chained_taps_plan, idle_tank_plan, lavish_plan, plan_of, ramp_plan,
+  ramp_site, unpiped_tank_plan,
+}
+import ./sites { Site, Tap, Village }
 
 const caleta = Village.caleta.site()
 
@@ -15,11 +18,21 @@ pub fn offers_for(baseline: Baseline) -> List<Offer> {
   best_of(changes_to(baseline.works).filter_map(change => baseline.weigh(change)))
 }
 
+pub fn words_of(baseline: Baseline, offer: Offer) -> Text {
+  pitch = baseline.pitch(offer)
+  ([pitch.change, pitch.price, pitch.water] + pitch.warnings).join(" ")
+}
+
 pub fn said(baseline: Baseline) -> List<Text> {
-  offers_for(baseline).map(offer => {
-    pitch = baseline.pitch(offer)
-    ([pitch.change, pitch.price, pitch.water] + pitch.warnings).join(" ")
-  })
+  offers_for(baseline).map(offer => words_of(baseline, offer))
+}
+
+fn said_together(baseline: Baseline) -> Text? {
+  baseline.weigh_together(offers_for(baseline)).map(offer => words_of(baseline, offer))
+}
+
+fn changes_said(baseline: Baseline) -> List<Text> {
+  offers_for(baseline).map(offer => baseline.pitch(offer).change)
 }
 
 fn figures(baseline: Baseline) -> (Int, Int) { (baseline.now.price, baseline.now.missing) }
@@ -78,16 +91,7 @@ test "a tank's best size is the best that the budget allows" {
 }
 
 test "valves are offered for pipes that are locked by air" {
-  plan = plan_of(
-    285,
-    [(850, 150), (860, 250), (870, 350), (875, 430)],
-    [(790, 280, :medium)],
-    [
-      (:net(1), :tank(1)), (:net(2), :tank(1)), (:net(3), :tank(1)), (:net(4), :tank(1)),
-      (:tank(1), :tap(0)), (:tank(1), :tap(1)),
-    ],
-  )
-  baseline = baseline_of(plan, site: Village.jorobas.site())
+  baseline = baseline_of(air_locked_plan(), site: Village.jorobas.site())
   expect figures(baseline) == (4541, 39_000)
   expect said(baseline) == [
     "Fit valves to the pipe from Tank 1 to Market. Costs $240. The village would go without 15,000 L.",
@@ -96,16 +100,7 @@ test "valves are offered for pipes that are locked by air" {
 }
 
 test "a tap that would lose by a change is named" {
-  plan = plan_of(
-    315,
-    [(540, 130), (490, 170), (800, 390), (880, 260), (840, 320)],
-    [(540, 220, :medium)],
-    [
-      (:net(1), :tank(1)), (:net(2), :tank(1)), (:net(3), :tank(1)), (:net(4), :tank(1)),
-      (:net(5), :tank(1)), (:tank(1), :tap(0)), (:tank(1), :tap(1)), (:tap(0), :tap(2)),
-    ],
-  )
-  baseline = baseline_of(plan, site: Village.pueblos.site())
+  baseline = baseline_of(chained_taps_plan(), site: Village.pueblos.site())
   expect figures(baseline) == (5357, 12_949)
   expect said(baseline) == [
     "Make Tank 1 hold 10,000 L. Costs $600. The village would go without 9,320 L.",
@@ -144,6 +139,91 @@ test "a tie goes to the part with the lower number" {
     [(:net(2), :tank(1)), (:net(1), :tank(1)), (:tank(1), :tap(0))],
   )
   baseline = baseline_of(plan, site: ramp_site)
-  expect offers_for(baseline).map(offer => baseline.pitch(offer).change)
+  expect changes_said(baseline)
     == ["Remove Net 1.", "Remove Net 2.", "Remove the pipe from Net 1 to Tank 1."]
+}
+
+test "three offers are weighed together, against the plan as it stands" {
+  expect said_together(baseline_of(askew_plan()))
+    == "Make all three changes. Costs $350. No tap would run dry."
+}
+
+test "nothing is added to one offer, or to none" {
+  baseline = baseline_of(example_plan())
+  expect offers_for(baseline).size == 1 and said_together(baseline) is none
+  expect baseline.weigh_together([]) is none
+}
+
+test "two new pipes are laid together" {
+  var plan = example_plan()
+  plan.tanks[1].size = :medium
+  for number in [4, 5] { plan.remove_pipe(number) }
+  baseline = baseline_of(plan)
+  expect baseline.now.price == 2912
+  expect changes_said(baseline)
+    == ["Lay a pipe from Tank 1 to Plaza.", "Lay a pipe from Tank 1 to Quay."]
+  expect said_together(baseline) == "Make both changes. Costs $490. No tap would run dry."
+  offer = baseline.weigh_together(offers_for(baseline)) else panic("it was just worded")
+  expect offer.plan.pipes.size == 5 and Works(caleta, offer.plan).price() == 3402
+}
+
+test "two savings are made together" {
+  var plan = example_plan()
+  plan.tanks[1].size = :large
+  plan.pipes[4].bore = :wide
+  baseline = baseline_of(plan)
+  expect baseline.now.price == 4046
+  expect changes_said(baseline)
+    == ["Make Tank 1 hold 5,000 L.", "Narrow the pipe from Tank 1 to Plaza."]
+  expect said_together(baseline) == "Make both changes. Saves $792. No tap would run dry."
+}
+
+test "a tank that's both removed and resized is saved on once" {
+  baseline = baseline_of(idle_tank_plan())
+  expect baseline.now.price == 6122
+  expect changes_said(baseline) == ["Remove Tank 2.", "Make Tank 2 hold 1,000 L.", "Remove Net 4."]
+  expect said_together(baseline)
+    == "Make all three changes. Saves $2,268. No tap would run dry. The plan would no longer last the drought year."
+}
+
+test "the water for changes together comes from their own season" {
+  expect said_together(baseline_of(air_locked_plan(), site: Village.jorobas.site()))
+    == "Make both changes. Costs $480. The village would go without 872 L."
+}
+
+test "a warning of a single change isn't carried over to them all" {
+  expect said_together(baseline_of(chained_taps_plan(), site: Village.pueblos.site()))
+    == "Make all three changes. Costs $1,229. The village would go without 9,248 L."
+}
+
+// Any one of three nets can be spared.
+test "savings that together would leave a tap dry aren't offered together" {
+  baseline = baseline_of(lavish_plan())
+  expect offers_for(baseline).size == 3 and said_together(baseline) is none
+}
+
+// The plan costs $4,541, and each of the two changes $240.
+test "changes that together would pass the budget aren't offered together" {
+  (budget, is_offered) = each((5020, false), (5021, true))
+  baseline = baseline_of(air_locked_plan(), site: Site { ..Village.jorobas.site(), budget })
+  expect offers_for(baseline).size == 2 and (said_together(baseline) is not none) == is_offered
+}
+
+// Neither tap has a pipe. The spare tanks are too high to be filled, and are joined to each other.
+test "new pipes that together would pass the limit aren't offered together" {
+  (pipes, is_offered) = each((58, true), (59, false))
+  spare = List.filled_by(12, i => (750 + 50 * (i % 4), 100 + 50 * (i / 4), TankSize.barrel))
+  var plan = plan_of(270, [(700, 100)], [(500, 100, TankSize.large)] + spare, [(:net(1), :tank(1))])
+  for upper in 2..=13 {
+    for lower in 2..upper {
+      if plan.pipes.size == pipes { break }
+      _ = plan.add_pipe(ramp_site, Pipe { from: :tank(upper), to: :tank(lower) })
+    }
+  }
+
+  var site = Site { ..ramp_site, budget: 100_000 }
+  site.taps.push(Tap { ..site.taps[0], name: "Trough", spot: Spot { x: 200, y: 200 } })
+  baseline = baseline_of(plan, site: site)
+  offers = [0, 1].filter_map(tap => baseline.weigh(:lay(Pipe { from: :tank(1), to: :tap(tap) })))
+  expect offers.size == 2 and (baseline.weigh_together(offers) is not none) == is_offered
 }

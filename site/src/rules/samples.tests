@@ -157,6 +157,40 @@ pub fn lavish_plan() -> Plan {
   plan
 }
 
+// The example, with a larger tank, one more net, and a second tank that has no pipes.
+pub fn idle_tank_plan() -> Plan {
+  var plan = lavish_plan()
+  plan.pipes[4].bore = :thin
+  plan.tanks[2] = Tank { spot: Spot { x: 400, y: 420 }, size: :large }
+  plan
+}
+
+// In Las Jorobas, air locks the pipes to both taps.
+pub fn air_locked_plan() -> Plan {
+  plan_of(
+    285,
+    [(850, 150), (860, 250), (870, 350), (875, 430)],
+    [(790, 280, :medium)],
+    [
+      (:net(1), :tank(1)), (:net(2), :tank(1)), (:net(3), :tank(1)), (:net(4), :tank(1)),
+      (:tank(1), :tap(0)), (:tank(1), :tap(1)),
+    ],
+  )
+}
+
+// In Dos Pueblos, Orchard gets its water by way of Hill town.
+pub fn chained_taps_plan() -> Plan {
+  plan_of(
+    315,
+    [(540, 130), (490, 170), (800, 390), (880, 260), (840, 320)],
+    [(540, 220, :medium)],
+    [
+      (:net(1), :tank(1)), (:net(2), :tank(1)), (:net(3), :tank(1)), (:net(4), :tank(1)),
+      (:net(5), :tank(1)), (:tank(1), :tap(0)), (:tank(1), :tap(1)), (:tap(0), :tap(2)),
+    ],
+  )
+}
+
 // In Dos Pueblos, 20 nets feed a cascade of 20 tanks. It has 59 pipes, which leaves room to try one
 // more between any two parts.
 pub fn crowded_plan() -> Plan {
