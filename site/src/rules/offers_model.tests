@@ -1,9 +1,9 @@
 // The offers for generated plans, compared with a plain reading of README.md's rules. The model
 // runs every change's season in full, as the player would.
 import random
-import ./changes { changes_to }
+import ./changes { changes_to, make_together }
 import ./hydraulics { Bore }
-import ./offers { Baseline, offers_for, said }
+import ./offers { Baseline, offers_for, said, words_of }
 import ./outcome { Outcome }
 import ./plan { PartId, Pipe, Plan, TankSize }
 import ./samples { plan_of }
@@ -120,16 +120,20 @@ fn missing_at(outcome: Outcome, tap: Str) -> Int {
   outcome.shortages.filter(dry => outcome.works.parts[dry.tap].name == tap).sum(dry => dry.liters)
 }
 
-fn model_helpful(now: Outcome) -> List<(Attempt, Outcome)> {
-  (site, price) = (now.works.site, now.works.price())
-  model_attempts(now.works)
-    .map(tried => (tried, Outcome(Works(site, tried.plan), now.year)))
-    .filter(((_, after)) => if now.shortages.is_empty() {
+fn may_be_offered(now: Outcome, after: Outcome) -> Bool {
+  price = now.works.price()
+  after.works.price() <= max(price, now.works.site.budget)
+    and if now.shortages.is_empty() {
       after.shortages.is_empty() and after.works.price() < price
     } else {
       missing(after) < missing(now)
-    })
-    .filter(((_, after)) => after.works.price() <= max(price, site.budget))
+    }
+}
+
+fn model_helpful(now: Outcome) -> List<(Attempt, Outcome)> {
+  model_attempts(now.works)
+    .map(tried => (tried, Outcome(Works(now.works.site, tried.plan), now.year)))
+    .filter(((_, after)) => may_be_offered(now, after))
     .sorted_by(((tried, _)) => (tried.kind, tried.parts.map(place_in_order)))
 }
 
@@ -145,9 +149,48 @@ fn model_best(helpful: [(Attempt, Outcome)]) -> List<(Attempt, Outcome)> {
   best[..min(best.size, 3)]
 }
 
-fn model_words(now: Outcome, tried: Attempt, after: Outcome) -> Text {
+// Copies into the plan whatever each attempt altered or added, and last takes out what any lacks.
+fn model_together(works: Works, attempts: [Attempt]) -> Plan {
+  before = works.plan
+  var plan = copy before
+  for tried in attempts {
+    for number, net in tried.plan.nets {
+      if net != before.nets[number] { plan.nets[number] = net }
+    }
+
+    for number, tank in tried.plan.tanks {
+      if tank != before.tanks[number] { plan.tanks[number] = tank }
+    }
+
+    for number, pipe in tried.plan.pipes {
+      was = before.pipes.get(number) else {
+        plan.pipes[plan.pipes.size + 1] = pipe
+        continue
+      }
+
+      if pipe.bore != was.bore { plan.pipes[number].bore = pipe.bore }
+      if pipe.has_valves != was.has_valves { plan.pipes[number].has_valves = pipe.has_valves }
+    }
+  }
+
+  for tried in attempts {
+    if tried.kind == 6 { plan.remove_part(tried.parts[0]) }
+    for number, _ in before.pipes {
+      if not tried.plan.pipes.has(number) { plan.remove_pipe(number) }
+    }
+  }
+
+  plan
+}
+
+// The player never sees a pipe's number.
+fn look_alike(one: Plan, other: Plan) -> Bool {
+  one.nets == other.nets and one.tanks == other.tanks and one.pipes.values() == other.pipes.values()
+}
+
+fn model_words(now: Outcome, opening: Str, after: Outcome) -> Text {
   rise = after.works.price() - now.works.price()
-  var words = copy tried.words
+  var words = Text(opening)
   if rise > 0 { words += " Costs ${rise.with_commas()}." }
   if rise < 0 { words += " Saves ${rise.abs().with_commas()}." }
   if rise == 0 { words += " Costs nothing." }
@@ -185,6 +228,32 @@ test "the offers, their words and their plans are those that the README says" (
     == helpful.map(((tried, _)) => tried.plan)
 
   expected = model_best(helpful)
-  expect said(baseline) == expected.map(((tried, after)) => model_words(now, tried, after))
+  expect said(baseline) == expected.map(((tried, after)) => model_words(now, tried.words, after))
   expect offers_for(baseline).map(offer => offer.plan) == expected.map(((tried, _)) => tried.plan)
+
+  plan = model_together(works, expected.map(((tried, _)) => tried))
+  after = Outcome(Works(works.site, plan), year)
+  together = baseline.weigh_together(offers_for(baseline))
+  expect (together is not none) == (expected.size >= 2 and may_be_offered(now, after))
+  if together is some(offer) {
+    opening = if expected.size == 2 { "Make both changes." } else { "Make all three changes." }
+    expect words_of(baseline, offer) == model_words(now, opening, after)
+    expect look_alike(offer.plan, plan) and offer.item is none
+  }
+}
+
+// The best three seldom touch the same part, so this takes many changes, helpful or not.
+test "any changes made together give the plan that making the removals last would" (seed: u32) {
+  set_time_limit(120s)
+  works = scattered_works(seed)
+  var rng = random.new(seed), changes = changes_to(works)
+  rng.shuffle(edit changes)
+  changes.truncate(2 + rng.below(12))
+  attempts = model_attempts(works)
+  chosen = changes.flat_map(change => attempts.filter(tried => tried.words == change.words(works)))
+  expect chosen.size == changes.size
+
+  var plan = copy works.plan
+  make_together(changes, works.site, edit plan)
+  expect look_alike(plan, model_together(works, chosen))
 }
