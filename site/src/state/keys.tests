@@ -68,6 +68,7 @@ test "the help opens and closes, and the shortcuts rest while it's open" {
   expect tab.has_text(role(:dialog), "The nearest tank is the one with the fewest meters of pipe")
   expect tab.has_text(role(:dialog), "Compare changes tries one change at a time")
   expect tab.has_text(role(:dialog), "Apply makes just that change")
+  expect tab.has_text(role(:dialog), "After two or three offers comes one that makes them all")
   tab.press("t")
   tab.press("escape")
   expect tab.count(css("dialog")) == 0 and tab.texts(css(".toolbar [aria-pressed=true]")) == ["Net"]

@@ -1,5 +1,6 @@
-// Tries each single change to the plan, and offers the best. A comparison is kept in its view, so
-// it ends, and its offers go, as soon as the report stops being finished and up to date.
+// Tries each single change to the plan, and offers the best, alone and together. A comparison is
+// kept in its view, so it ends, and its offers go, as soon as the report stops being finished and
+// up to date.
 import worker
 import ../rules/changes { changes_to }
 import ../rules/offers { Baseline, Offer, Pitch, best_of }
@@ -31,7 +32,8 @@ pub view Comparison() {
       @tried += 1
     }
 
-    best = best_of(helpful)
+    var best = best_of(helpful)
+    if await in_background(() => baseline.weigh_together(best)) is some(offer) { best.push(offer) }
     @offers = await in_background(() => best.map(offer => (offer, baseline.pitch(offer))))
   }
 

@@ -1,7 +1,9 @@
 import test_tabs { BrowserTab, becomes_true, css, open_tab, wait }
 import ../hands { click_at, open_with, pipe_names, point, run_to_the_end }
 import ../rules/plan { Plan }
-import ../rules/samples { askew_plan, crowded_plan, lavish_plan, unpiped_tank_plan }
+import ../rules/samples {
+  air_locked_plan, askew_plan, crowded_plan, idle_tank_plan, lavish_plan, unpiped_tank_plan,
+}
 
 with test_tabs
 
@@ -11,6 +13,7 @@ const askew_offers: List<Text> = [
   "Turn Net 1 to 240°. Costs nothing. The village would go without 1,994 L.",
   "Turn Net 3 to 240°. Costs nothing. The village would go without 1,997 L.",
   "Make Tank 1 hold 5,000 L. Costs $350. The village would go without 2,280 L.",
+  "Make all three changes. Costs $350. No tap would run dry.",
 ]
 
 fn compare(tab: BrowserTab) {
@@ -91,6 +94,56 @@ test "a pipe that's laid is selected, and a removal selects nothing" {
   apply(tab, 1)
   expect price(tab) == "$4,263" and tab.count(css(".inspector")) == 0
   expect pipe_names(tab).size == 5 and not pipe_names(tab).has("Net 2 to Tank 1")
+}
+
+test "the offers are taken together as one saved step, which selects nothing and wins nothing" {
+  set_time_limit(120s)
+  tab = open_report(askew_plan())
+  compare(tab)
+  click_at(tab, 480, 300)
+  expect tab.texts(css(".inspector h2")) == ["Tank 1"] and offers(tab) == askew_offers
+  saved = tab.stored(:local, "waterworks")
+
+  apply(tab, 4)
+  expect price(tab) == "$3,254" and tab.count(css(".inspector")) == 0
+  expect offers(tab).is_empty() and tab.count(css(".won")) == 0
+  expect tab.count(css(".outdated")) == 1 and price(open_tab("/")) == "$3,254"
+  tab.click("Undo")
+  expect price(tab) == "$2,904" and tab.is_disabled("Undo") and offers(tab).is_empty()
+  expect tab.stored(:local, "waterworks") == saved
+
+  tab.click("Redo")
+  run_to_the_end(tab)
+  expect tab.texts(css(".won strong")) == ["Running water", "Thrifty"]
+}
+
+test "both changes give the price and the missing liters that were stated" {
+  tab = open_with(air_locked_plan(), village: :jorobas)
+  run_to_the_end(tab)
+  compare(tab)
+  expect offers(tab)[2..] == ["Make both changes. Costs $480. The village would go without 872 L."]
+  apply(tab, 3)
+  run_to_the_end(tab)
+  expect price(tab) == "$5,021"
+  expect tab.texts(css(".missing")) == ["The village went without 872 L."]
+}
+
+test "a tank that one offer removes and another resizes is gone when they're taken together" {
+  tab = open_report(idle_tank_plan())
+  compare(tab)
+  expect offers(tab)[3]
+    == "Make all three changes. Saves $2,268. No tap would run dry. The plan would no longer last the drought year."
+  names = ["Tank 1", "Tank 2", "Net 3", "Net 4"]
+  apply(tab, 4)
+  expect price(tab) == "$3,854"
+  expect names.filter(name => tab.count(css(".part[data-name='{name}']")) > 0)
+    == ["Tank 1", "Net 3"]
+}
+
+test "nothing follows offers that together would leave a tap dry" {
+  tab = open_report(lavish_plan())
+  compare(tab)
+  expect tab.texts(css(".offers strong")) == ["Remove Net 4.", "Remove Net 2.", "Remove Net 3."]
 }
 
 // Each saving that's tried would be a new best price, and the drought would be a new medal.

@@ -3,7 +3,7 @@ import widgets/dialog
 import widgets/shortcuts
 import ../rules/harvest { fog_base, fog_top }
 import ../rules/hydraulics { meters_per_friction, stand_height }
-import ../rules/plan { net_price }
+import ../rules/plan { most_pipes, net_price }
 import ../state/keys
 import ./units { dollars }
 
@@ -67,6 +67,13 @@ pub view Help() {
           "An offer warns if a tap would be worse off, or the plan would no longer last the other year. "
           <strong>"Apply"</strong>
           " makes just that change, which you can undo. Run the season again to win a medal."
+        </p>
+      </section>
+      <section>
+        <h3>"Offers together"</h3>
+        <p>
+          "After two or three offers comes one that makes them all, as one step for Undo. What one change removes is gone, whatever another would do to it. "
+          "This offer is left out if the changes together wouldn't help, would raise the price to over the budget, or would need more than {most_pipes} pipes."
         </p>
       </section>
     </div>
