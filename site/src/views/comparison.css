@@ -9,3 +9,4 @@
 .offers p { flex: 1 }
 .offers strong { display: block }
 .caveat { color: var(--dry) }
+.liters { white-space: nowrap }

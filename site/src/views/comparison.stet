@@ -77,9 +77,12 @@ view Offers(offers: List<(Offer, Pitch)>) {
       for i, (offer, pitch) in offers key i {
         <li>
           <p id="offer-{i}">
-            <strong>{pitch.change}</strong>
-            " {pitch.price} {pitch.water}"
-            for warning in pitch.warnings { " " <span class="caveat">{warning}</span> }
+            <strong><Sentence text={pitch.change}/></strong>
+            " {pitch.price} "
+            <Sentence text={pitch.water}/>
+            for warning in pitch.warnings {
+              " " <span class="caveat"><Sentence text={warning}/></span>
+            }
           </p>
           <button class="small" aria-describedby="offer-{i}" on.click={editor.apply(offer)}>
             "Apply"
@@ -87,5 +90,18 @@ view Offers(offers: List<(Offer, Pitch)>) {
         </li>
       }
     </ol>
+  }
+}
+
+// Keeps a figure and its "L" on one line. No sentence of an offer has two.
+view Sentence(text: Str) {
+  words = text.split(' ').list()
+
+  if words.find_where(word => word is "L" | "L.") is some(unit) {
+    "{words[..unit - 1].join(" ")} "
+    <span class="liters">"{words[unit - 1]} {words[unit]}"</span>
+    {words[unit + 1..].map(word => " {word}").join("")}
+  } else {
+    {text}
   }
 }

@@ -2,7 +2,8 @@ import test_tabs { BrowserTab, becomes_true, css, open_tab, wait }
 import ../hands { click_at, open_with, pipe_names, point, run_to_the_end }
 import ../rules/plan { Plan }
 import ../rules/samples {
-  air_locked_plan, askew_plan, crowded_plan, idle_tank_plan, lavish_plan, unpiped_tank_plan,
+  air_locked_plan, askew_plan, chained_taps_plan, crowded_plan, idle_tank_plan, lavish_plan,
+  unpiped_tank_plan,
 }
 
 with test_tabs
@@ -144,6 +145,23 @@ test "nothing follows offers that together would leave a tap dry" {
   tab = open_report(lavish_plan())
   compare(tab)
   expect tab.texts(css(".offers strong")) == ["Remove Net 4.", "Remove Net 2.", "Remove Net 3."]
+}
+
+test "a figure and its L stay on one line, at any width" {
+  set_time_limit(120s)
+  tab = open_with(chained_taps_plan(), village: :pueblos)
+  run_to_the_end(tab)
+  compare(tab)
+  expect offers(tab)[2]
+    == "Lay a pipe from Tank 1 to Orchard. Costs $375. The village would go without 12,589 L. Port would be 240 L worse off."
+  expect tab.texts(css(".offers .liters"))
+    == ["10,000 L.", "9,320 L.", "12,589 L.", "240 L", "12,589 L.", "240 L", "9,248 L."]
+
+  line = tab.bounding_box(css(".offers li:last-child strong")).height
+  for width in [1280] + List.filled_by(12, i => 320 + 10 * i) {
+    tab.resize(width, 800)
+    expect tab.bounding_boxes(css(".offers .liters")).all(box => box.height < 1.5 * line)
+  }
 }
 
 // Each saving that's tried would be a new best price, and the drought would be a new medal.
