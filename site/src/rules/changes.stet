@@ -146,18 +146,123 @@ pub fn Change.make(self, site: Site, edit plan: Plan) -> Item? {
   none
 }
 
+// The second plan is the first with each of these changes and no other, where a removal wins.
+pub spec fn lead_together(changes: [Change], from: Plan, to: Plan) -> Bool {
+  has_parts_left(changes, changes, from, to)
+    and has_pipes_left(changes, changes, from, to)
+    and has_new_pipes(changes, changes, from, to)
+}
+
+// The nets and tanks are those that `removals` leave, and are as `alterations` set them.
+pub spec fn has_parts_left(
+  alterations: [Change],
+  removals: [Change],
+  from: Plan,
+  to: Plan,
+) -> Bool {
+  (every number: Size {
+    if from.nets.get(number) is some(was) and not removals.has(:remove_part(:net(number))) {
+      to.nets.get(number) is some(net)
+        and net.spot == was.spot
+        and (alterations.has(:turn(number, net.facing))
+          or net.facing == was.facing
+            and every other: Bearing { not alterations.has(:turn(number, other)) })
+    } else {
+      not to.nets.has(number)
+    }
+  })
+    and every number: Size {
+      if from.tanks.get(number) is some(was) and not removals.has(:remove_part(:tank(number))) {
+        to.tanks.get(number) is some(tank)
+          and tank.spot == was.spot
+          and (alterations.has(:resize(number, tank.size))
+            or tank.size == was.size
+              and every other: TankSize { not alterations.has(:resize(number, other)) })
+      } else {
+        not to.tanks.has(number)
+      }
+    }
+}
+
+// Each pipe that `removals` leave is there, and is as `alterations` set it.
+pub spec fn has_pipes_left(
+  alterations: [Change],
+  removals: [Change],
+  from: Plan,
+  to: Plan,
+) -> Bool {
+  every number, was in from.pipes {
+    if is_pipe_left(removals, from, number) {
+      to.pipes.get(number) is some(pipe)
+        and pipe == Pipe { ..was, bore: pipe.bore, has_valves: pipe.has_valves }
+        and (alterations.has(:set_bore(number, pipe.bore))
+          or pipe.bore == was.bore
+            and every other: Bore { not alterations.has(:set_bore(number, other)) })
+        and (alterations.has(:set_valves(number, pipe.has_valves))
+          or pipe.has_valves == was.has_valves
+            and not alterations.has(:set_valves(number, not was.has_valves)))
+    }
+  }
+}
+
+// The other pipes are just those of `layings` whose ends `removals` leave, once each.
+pub spec fn has_new_pipes(layings: [Change], removals: [Change], from: Plan, to: Plan) -> Bool {
+  (every number, pipe in to.pipes {
+    is_pipe_left(removals, from, number)
+      or layings.has(:lay(pipe))
+        and are_ends_left(removals, pipe)
+        and every other, twin in to.pipes { other == number or twin != pipe }
+  })
+    and every change in layings {
+      if change is :lay(pipe) and are_ends_left(removals, pipe) {
+        any number: Size {
+          to.pipes.get(number) == pipe and not is_pipe_left(removals, from, number)
+        }
+      }
+    }
+}
+
+pub spec fn is_pipe_left(removals: [Change], from: Plan, number: Size) -> Bool {
+  from.pipes.get(number) is some(pipe)
+    and not removals.has(:remove_pipe(number))
+    and are_ends_left(removals, pipe)
+}
+
+pub spec fn are_ends_left(removals: [Change], pipe: Pipe) -> Bool {
+  (pipe.from is :tap(_) or not removals.has(:remove_part(pipe.from)))
+    and (pipe.to is :tap(_) or not removals.has(:remove_part(pipe.to)))
+}
+
 // The plan comes out as if the removals were made last. New pipes wait for them all the same, so
 // that the limit on pipes is held against the plan that's left.
 pub fn make_together(changes: [Change], site: Site, edit plan: Plan) {
-  for change in changes {
+  claim if succeeds { lead_together(changes, old plan, plan) }
+  claim if succeeds { plan.pipes.size <= max(60, old plan.pipes.size) }
+
+  for at, change in changes {
+    invariant has_parts_left(changes[..at], [], old plan, plan)
+    invariant has_pipes_left(changes[..at], [], old plan, plan)
+    invariant has_new_pipes([], [], old plan, plan)
+    invariant plan.pipes.size <= old plan.pipes.size
+
     if not change.is_removal() and change is not :lay(_) { _ = change.make(site, edit plan) }
   }
 
-  for change in changes {
+  for at, change in changes {
+    invariant has_parts_left(changes, changes[..at], old plan, plan)
+    invariant has_pipes_left(changes, changes[..at], old plan, plan)
+    invariant has_new_pipes([], changes[..at], old plan, plan)
+    invariant plan.pipes.size <= old plan.pipes.size
+
     if change.is_removal() { _ = change.make(site, edit plan) }
   }
 
-  for change in changes {
+  for at, change in changes {
+    invariant has_parts_left(changes, changes, old plan, plan)
+    invariant has_pipes_left(changes, changes, old plan, plan)
+    invariant has_new_pipes(changes[..at], changes, old plan, plan)
+    invariant plan.pipes.size <= max(60, old plan.pipes.size)
+
     if change is :lay(pipe) and not remove_an_end(changes, pipe) { _ = plan.add_pipe(site, pipe) }
   }
 }

@@ -1,5 +1,5 @@
 // Which changes are worth their price, and what's said of each.
-import ./changes { Change, make_together }
+import ./changes { Change, lead_together, make_together }
 import ./forecast { Forecast, forecast_of, foretells }
 import ./outcome { Outcome }
 import ./plan { Item, Plan }
@@ -31,28 +31,31 @@ pub spec fn is_worth_offering(now: Forecast, after: Forecast, budget: Int) -> Bo
     }
 }
 
+// Building the offer's plan and running its season gives the figures that it states.
+pub spec fn Baseline.bears_out(self, offer: Offer) -> Bool {
+  if Works(@works.site, offer.plan) returns built {
+    offer.after.price == built.price()
+      and if Outcome(built, @year) returns outcome { foretells(offer.after, outcome) }
+  }
+}
+
+// The harm to rule out is paying more for no more water, losing water, or being led over budget.
+pub spec fn Baseline.is_unharmed_by(self, offer: Offer) -> Bool {
+  offer.after.missing <= @now.missing
+    and (offer.after.missing < @now.missing or offer.after.price < @now.price)
+    and (offer.after.price <= @works.site.budget or @now.price > @works.site.budget)
+}
+
 // Tries one change, and offers it if it helps.
 pub fn Baseline.weigh(self, change: Change) -> Offer? {
-  spec site = @works.site
   claim if result is some(offer) {
     offer.changes == [change]
       and identical(offer.from, @works.plan)
       and change.leads(offer.from, offer.plan)
-      and is_worth_offering(@now, offer.after, site.budget)
+      and is_worth_offering(@now, offer.after, @works.site.budget)
   }
 
-  // Building the offer's plan and running its season gives the figures that it states.
-  claim if result is some(offer) and Works(site, offer.plan) returns built {
-    offer.after.price == built.price()
-      and if Outcome(built, @year) returns outcome { foretells(offer.after, outcome) }
-  }
-
-  // The harm to rule out is paying more for no more water, losing water, or being led over budget.
-  claim if result is some(offer) {
-    offer.after.missing <= @now.missing
-      and (offer.after.missing < @now.missing or offer.after.price < @now.price)
-      and (offer.after.price <= site.budget or @now.price > site.budget)
-  }
+  claim if result is some(offer) { @bears_out(offer) and @is_unharmed_by(offer) }
 
   var plan = copy @works.plan
   item = change.make(@works.site, edit plan) catch _ { return none }
@@ -62,6 +65,17 @@ pub fn Baseline.weigh(self, change: Change) -> Offer? {
 // Tries the changes of two or more offers at once. Changes that each help may not help together, or
 // may pass the budget or the limit on pipes, and then there's no offer.
 pub fn Baseline.weigh_together(self, offers: [Offer]) -> Offer? {
+  claim if result is some(all) {
+    offers.size >= 2
+      and all.changes == offers.flat_map(offer => offer.changes)
+      and identical(all.from, @works.plan)
+      and lead_together(all.changes, all.from, all.plan)
+      and all.plan.pipes.size <= max(60, all.from.pipes.size)
+      and is_worth_offering(@now, all.after, @works.site.budget)
+  }
+
+  claim if result is some(all) { @bears_out(all) and @is_unharmed_by(all) }
+
   if offers.size < 2 { return none }
   changes = offers.flat_map(offer => offer.changes)
   var plan = copy @works.plan
