@@ -55,7 +55,8 @@ pub fn Baseline.weigh(self, change: Change) -> Offer? {
       and is_worth_offering(@now, offer.after, @works.site.budget)
   }
 
-  claim if result is some(offer) { @bears_out(offer) and @is_unharmed_by(offer) }
+  claim if result is some(offer) { @bears_out(offer) }
+  claim if result is some(offer) { @is_unharmed_by(offer) }
 
   var plan = copy @works.plan
   item = change.make(@works.site, edit plan) catch _ { return none }
@@ -74,7 +75,8 @@ pub fn Baseline.weigh_together(self, offers: [Offer]) -> Offer? {
       and is_worth_offering(@now, all.after, @works.site.budget)
   }
 
-  claim if result is some(all) { @bears_out(all) and @is_unharmed_by(all) }
+  claim if result is some(all) { @bears_out(all) }
+  claim if result is some(all) { @is_unharmed_by(all) }
 
   if offers.size < 2 { return none }
   changes = offers.flat_map(offer => offer.changes)
