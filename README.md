@@ -211,14 +211,18 @@ return. Nothing rules out an endless loop, and the last item says where a panic 
 
 **Comparing**
 
-- An offer's plan is the player's with just that change. Building it and running the season gives
-  the offer's price, its missing liters and each tap's share of them. Putting those figures into
-  words, the two warnings, and that **Apply** saves that plan, are only tested.
-- Every offer helps, and none raises the price to over the budget. Which changes are tried, and that
-  every one that helps is found, are only tested.
-- Of those that are found, at most three are offered, by fewest liters missing and then by price,
-  and never two sizes of one tank. One is left out only for as good a size of its tank, or for three
-  that are as good. Which goes first in a tie is only tested.
+- A single offer's plan is the player's with just that change. Building any offer's plan and running
+  the season gives its price, its missing liters and each tap's share of them. Putting those figures
+  into words, the two warnings, and that **Apply** saves that plan, are only tested.
+- Taking offers together makes each of their changes and no other, with removals winning, and can't
+  take a plan past 60 pipes. That it's given the listed offers, that no two of those set one thing
+  differently, that it's left out only for the reasons above, and that one Undo takes it all back,
+  are only tested.
+- Every offer helps, and none raises the price to over the budget, including the one that makes all
+  the changes. Which changes are tried, and that every one that helps is found, are only tested.
+- Of the single changes that are found, at most three are offered, by fewest liters missing and then
+  by price, and never two sizes of one tank. One is left out only for as good a size of its tank, or
+  for three that are as good. Which goes first in a tie is only tested.
 - Nothing in a comparison but **Apply** writes to the browser's storage, where plans and medals are
   kept. That the Undo steps stay as they were, and when a comparison ends, are only tested.
 
@@ -242,7 +246,7 @@ Besides what's named above:
   report chooses, on scattered plans in the four villages. Its names and figures are read back.
   With one tap, its nets are said to have caught too little only if they caught less than it needed.
 - The offers for generated plans, in short seasons, are compared word for word with a model that
-  tries every change as a player would.
+  tries every change as a player would, and then the best together.
 - The claims and the code read a tank's size and a tap's need through the same two functions. They
   also share the one that says whether two offers resize the same tank.
 - Placing the same parts or pipes in another order, or drawing the pipes from their other ends,
