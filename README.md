@@ -146,8 +146,14 @@ next change in any village, the old text is kept under `waterworks.unread` in th
 
 ## What's proved
 
-`stet prove` proves these for every plan, on any land and in any weather. They're about calls that
-return. Nothing rules out an endless loop, and the last item says where a panic is ruled out.
+`stet prove` proves these for every plan, on any land and in any weather. They all have three gaps:
+
+- They take as given the ground's height, what things cost, and how much a net catches, which
+  includes what upwind nets rob from it. Working those out is only tested.
+- They're about the game's rules. That the page gives the rules the right plan and year, and shows
+  and saves their answers, is only tested.
+- They hold once a calculation has finished. Nothing rules out an endless loop, and only the last
+  item rules out a crash.
 
 **Height**
 
@@ -165,19 +171,20 @@ return. Nothing rules out an endless loop, and the last item says where a panic 
 
 **Water**
 
-- In each night and each day, and over a season, what was collected equals what's stored, used and
-  spilled. The totals that are worked out for the page are those same sums.
-- Each net collects its own catch. Tanks start empty, and each begins every night and every day with
-  the water that it had at the end of the last.
+- Over a season, what was collected equals what's stored, used and spilled. The same goes for each
+  night and each day, counting the water that the tanks began it with. The totals that are worked
+  out for the page are those same sums.
+- Only nets collect water. Tanks start empty, and each keeps its water from night to day, and from
+  day to night.
 - At night no tank loses water, and a net spills only if no route could still take any to a tank
   with room. By day no tank gains water, none is spilled, and a tap goes short only if no route
   could still bring it any. At dawn and in the evening no tank is over its size and nothing else
   holds water. No tap gives more than its need.
-- Each time a net fills a tank or a tap draws on one, no other route that could serve it is shorter,
-  or as short and to a tank with a lower number. Water goes through just that route's pipes, until
-  its source is empty, its end wants no more or a pipe is at its limit. That's proved of the two
-  functions that fill and draw. That a season moves water by no other, whose turn comes first, and
-  the tie between two routes to one tank, are only tested.
+- When a net fills a tank or a tap draws on one, it uses the shortest route that could serve it, and
+  a tie goes to the tank with the lower number. Water goes through just that route's pipes, until
+  its source is empty, its end wants no more or a pipe is at its limit. Three things are only
+  tested: that a season moves water in no other way, which net or tap goes first, and the tie
+  between two routes to one tank.
 
 **Blame**
 
@@ -187,13 +194,15 @@ return. Nothing rules out an endless loop, and the last item says where a panic 
   that evening. Otherwise it's said to have no net above it, or no tank between it and its nets,
   just when that's so.
 - It's put down to a spill only if a net above it had spilled on some night by then. If the report
-  says that the tanks overflowed, every tank between that net and the tap was full that night. A net
-  that it names for having no such tank has none. A pipe that it names was blocked or at its limit,
-  on the way to such a tank with room. Whether the spills were large enough, which decides between
-  storage and collection, and which of them is named, are only tested.
-- The report has every shortage under its own tap and its own cause, and no others, and its liters
-  add up to the total that was missing. Each story opens with the words for its reason. That a
-  reason other than plumbing is filed under the right one of storage and collection is only tested.
+  says that the tanks overflowed, every tank between that net and the tap was full that night. That
+  doesn't mean that a larger tank would help, since a pipe on the way may be blocked too.
+- A net that's named for having no tank between it and the tap has none. A pipe that's named for a
+  spill was blocked or at its limit, on the way from the net to a tank above the tap that had room.
+- The choice between storage and collection is only tested, including whether the spills were large
+  enough to cover the shortage, and which spill is named.
+- The report has every shortage under its own tap and its own cause, and no others. Each story opens
+  by giving its reason. The stories' liters add up to the total that was missing, but each story's
+  share of that total, and how its days are written, are only tested.
 - A plumbing story opens with the name of a connected tank that held water on every day that it
   lists, and no other such tank comes before it by kind, count of pipes and number. If pipes lead
   down from it to the tap, the story points to one of them that's blocked or was at its limit.
@@ -202,10 +211,9 @@ return. Nothing rules out an endless loop, and the last item says where a panic 
 - The advice to keep water in a tank above the tap is never given while a connected tank that's
   higher than the tap holds any.
 - Where too little was caught, a net is named for spilling it all just when the rule above gives
-  one, and it's the first such net in the list of parts. If it's piped down to a tank, the story
-  points to the first blocked pipe on a route to a tank above the tap, with that pipe's remedy. That
-  nets are listed by number, which tank and route are taken, and the words for each fault and remedy
-  are only tested.
+  one. If it's piped down to a tank, the story points to the first blocked pipe on a route to a tank
+  above the tap, with that pipe's remedy. That the lowest such number is named, which tank and route
+  are taken, and the words for each fault and remedy are only tested.
 - A net with pipes down to a tank is never told "Give it a pipe". The rest of each story, and of the
   advice, is only tested.
 
@@ -215,9 +223,9 @@ return. Nothing rules out an endless loop, and the last item says where a panic 
   the season gives its price, its missing liters and each tap's share of them. Putting those figures
   into words, the two warnings, and that **Apply** saves that plan, are only tested.
 - Taking offers together makes each of their changes and no other, with removals winning, and can't
-  take a plan past 60 pipes. That it's given the listed offers, that no two of those set one thing
-  differently, that it's left out only for the reasons above, and that one Undo takes it all back,
-  are only tested.
+  take a plan past 60 pipes. The rest is only tested: that the offers taken are the listed ones,
+  that no two of them set one thing differently, that this offer is left out only for the reasons
+  above, and that one Undo takes it all back.
 - Every offer helps, and none raises the price to over the budget, including the one that makes all
   the changes. Which changes are tried, and that every one that helps is found, are only tested.
 - Of the single changes that are found, at most three are offered, by fewest liters missing and then
@@ -229,13 +237,14 @@ return. Nothing rules out an endless loop, and the last item says where a panic 
 **The game**
 
 - A season earns a medal just when no tap was ever short, in that medal's year and within its price.
-  A best price is the lowest that has been noted for its year. Saving it is only tested.
+  A new result replaces a year's best price only if it's lower. Keeping medals from one season to
+  the next is only tested.
 - Adding a net, a tank or a pipe adds just that, or is refused and changes nothing. It can't take a
   plan past 40 nets and tanks or 60 pipes. Removing a net or a tank removes just it and its pipes.
   Which spots and which pipes are refused, moving a part and removing a pipe are only tested.
-- Moving the water, tracing the shortages and wording the report can't panic, unless a total passes
-  9 × 10^18. Surveying, pricing, working out the catches, comparing, the page's totals and drawing
-  are only tested for that.
+- Moving the water, tracing the shortages and wording the report's stories can't crash, unless a
+  total passes 9 × 10^18. Surveying, pricing, working out the catches, comparing, the page's totals
+  and drawing are only tested for that.
 
 ## What's only tested
 
@@ -253,7 +262,7 @@ Besides what's named above:
   gives the same shortages and the same report.
 - The survey finds each crest. It looks every meter, and where the four villages were sampled, no
   ground stands more than 2 cm above the higher of two such points.
-- The shape of the land, what a net catches, what things cost, and that every medal can be won.
+- That every medal can be won.
 - That damage to one saved plan loses no other, on generated plans and damage.
 - All that the page draws and does, which includes showing the report's words. Its tests use a
   mouse, fingers and keys, and most of them need Chromium.
