@@ -1,14 +1,15 @@
 // Whole reports on plans in the real villages, as a player reads them.
 import ./findings { Finding, findings_of, written_days }
+import ./guide { example_plan }
 import ./outcome { Outcome }
 import ./plan { Item, Pipe, Plan }
 import ./samples { blocked_net_plan, plan_of, unpiped_tank_plan }
-import ./sites { Village }
+import ./sites { Village, Year }
 import ./works { Works }
 
 // Each finding's heading, its words and what its Show button selects.
-fn report_on(village: Village, plan: Plan) -> List<(Text, Text, Item?)> {
-  findings_of(Outcome(Works(village.site(), plan), :ordinary)).map(finding => {
+fn report_on(village: Village, plan: Plan, year: Year = :ordinary) -> List<(Text, Text, Item?)> {
+  findings_of(Outcome(Works(village.site(), plan), year)).map(finding => {
     (diagnosis, days) = (finding.diagnosis, written_days(finding.days))
     heading = "{finding.tap}, {diagnosis.cause.name}, {finding.liters.with_commas()} L on {days}"
     (heading, "{diagnosis.story} {diagnosis.advice}", diagnosis.culprit)
@@ -110,6 +111,54 @@ test "a net with no pipe is named under any tap" {
       plaza_heading,
       "Too little reached the tanks. Net 1 spilled all of its 400 L. Give it a pipe that runs down to a tank.",
       some(:part(:net(1))),
+    )
+  )
+}
+
+const overflow_words =
+  "The tanks ran out, after overflowing in the fog. Buy more tank room, to keep what was spilled."
+
+test "a small tank whose pipes are all open is told to be larger" {
+  expect report_on(:caleta, example_plan()) == [
+    ("Plaza, storage, 1,500 L on days 30–32, 45, 55–56", overflow_words, none),
+    ("Quay, storage, 450 L on days 31–32, 56", overflow_words, none),
+  ]
+}
+
+// The pipes from Nets 1, 3 and 4 are blocked, and have those nets' numbers.
+test "nets with blocked pipes aren't said to have overflowed the tank, though it was full" {
+  plan = plan_of(
+    240,
+    [(605, 100), (712, 386), (660, 189), (794, 484), (582, 170)],
+    [(515, 245, :barrel)],
+    [
+      (:net(1), :tank(1)), (:net(2), :tank(1)), (:net(3), :tank(1)), (:net(4), :tank(1)),
+      (:net(5), :tank(1)), (:tank(1), :tap(0)), (:tank(1), :tap(1)),
+    ],
+  )
+
+  expect Works(Village.caleta.site(), plan).price() == 4436
+  report = report_on(:caleta, plan, year: :drought)
+  expect report.filter(row => row.0.contains("storage")) == [
+    ("Plaza, storage, 1,735 L on days 8–10, 15, 24–25, 39, 53", overflow_words, none),
+    ("Quay, storage, 750 L on days 8–9, 15, 25, 42, 53–54", overflow_words, none),
+  ]
+
+  others = report.filter(row => not row.0.contains("storage"))
+  expect others.map(row => (Text(row.0.cut_text(" on ").0), row.2)).sorted_by(row => row.0) == [
+    ("Plaza, collection, 1,943 L", some(:pipe(4))),
+    ("Plaza, collection, 4,497 L", some(:pipe(3))),
+    ("Plaza, collection, 600 L", some(:pipe(1))),
+    ("Quay, collection, 1,950 L", some(:pipe(3))),
+    ("Quay, collection, 150 L", some(:pipe(1))),
+    ("Quay, collection, 900 L", some(:pipe(4))),
+  ]
+
+  expect others.has(
+    (
+      "Plaza, collection, 600 L on days 16–17",
+      "A net's catch never reached its tank, since the pipe from Net 1 to Tank 1 crosses ground that's higher than its start. Bend it round the high ground, or start it higher.",
+      some(:pipe(1)),
     )
   )
 }
