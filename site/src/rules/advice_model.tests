@@ -4,9 +4,9 @@ import random
 import ./blame { Shortage }
 import ./findings { Diagnosis, fault_of, findings_of, remedy_for }
 import ./outcome { Outcome }
-import ./plan { PartId, TankSize }
+import ./plan { PartId, Pipe, TankSize }
 import ./samples { plan_of }
-import ./sites { Village }
+import ./sites { Village, Year }
 import ./works { Line, Works }
 
 // The pipes join parts at random, so many are blocked or lead the wrong way.
@@ -26,6 +26,32 @@ fn scattered_outcome(seed: u32) -> Outcome {
 
   rng.shuffle(edit pipes)
   Outcome(Works(site, plan_of(site.wind, nets, tanks, pipes)), :ordinary)
+}
+
+// These are laid as a player might, mostly from net to tank to tap. So tanks fill and run out,
+// while some of the pipes on either side are blocked.
+fn likely_outcome(seed: u32) -> Outcome {
+  var rng = random.new(seed)
+  site = Village.all[rng.below(4)].site()
+  nets = List.filled_by(5, _ => (550 + rng.below(350), 100 + rng.below(400)))
+  tanks = List.filled_by(2, _ => (350 + rng.below(450), 100 + rng.below(400), TankSize.barrel))
+  var plan = plan_of(site.wind, nets, tanks, [])
+  ids = plan.places(site).keys()
+  for i, from in ids {
+    for to in ids[..i] {
+      chance = match (from, to) {
+        (:net(_), :tap(_)) => 0.02
+        (:net(_), :net(_)) => 0.1
+        else => 0.5
+      }
+
+      if rng.chance(chance) {
+        plan.pipes[plan.pipes.size + 1] = Pipe { from, to, has_valves: rng.chance(0.7) }
+      }
+    }
+  }
+
+  Outcome(Works(site, plan), Year.all[rng.below(2)])
 }
 
 // `stops` has the kind and the number of each part on the way.
@@ -164,6 +190,61 @@ test "where too little was caught, the net and the pipe that the README says are
       expect diagnosis == expected
     } else {
       expect diagnosis.story.starts_with("The nets hadn't caught enough to last.")
+    }
+  }
+}
+
+// The parts that the start's water could get to, or those whose water could get to it.
+fn open_reach(works: Works, start: Size, goes_down: Bool) -> List<Size> {
+  var reached: List<Size> = [start]
+  for _ in works.parts {
+    for link in works.network.links.filter(link => link.flow.blockage is none) {
+      (from, to) = if goes_down { (link.upper, link.lower) } else { (link.lower, link.upper) }
+      if reached.has(from) and not reached.has(to) { reached.push(to) }
+    }
+  }
+
+  reached
+}
+
+// The pipe to name, if tanks lie between the net and the tap, and it has no open route to any.
+fn model_net_block(works: Works, net: Size, tap: Size) -> Line? {
+  above = traces_to_tanks(works, tap, true, false).map(trace => trace.end)
+  traces = traces_to_tanks(works, net, false, true).filter(trace => above.has(trace.end))
+  reached = open_reach(works, net, true)
+  if traces.is_empty() or traces.any(trace => reached.has(trace.end)) { return none }
+  traces[0].lines.filter(line => line.link.flow.blockage is not none)[0]
+}
+
+test "a tap's overflow is never more than was spilled by the nets that weren't cut off" (
+  seed: u32,
+) {
+  outcome = likely_outcome(seed)
+  works = outcome.works
+  for tap in 0..works.site.taps.size {
+    spilled = List
+      .filled_by(works.parts.size, node => Size(node))
+      .filter(node => model_net_block(works, node, tap) is none)
+      .sum(node => outcome.spilled_by(node))
+    overflowed = outcome.shortages.filter(
+      shortage => shortage.tap == tap and shortage.reason is :tanks_full | :tankless(_)
+    )
+    expect overflowed.sum(shortage => shortage.liters) <= spilled
+  }
+}
+
+test "where only nets that are cut off have spilled, the pipe that the README says is named" (
+  seed: u32,
+) {
+  outcome = likely_outcome(seed)
+  works = outcome.works
+  for tap in 0..works.site.taps.size {
+    blocks = works.network.all_routes_from(tap, :uphill)
+      .filter(route => outcome.spilled_by(route.end()) > 0)
+      .map(route => model_net_block(works, route.end(), tap)?.number)
+    if blocks.has(none) { continue }
+    for shortage in outcome.shortages.filter(shortage => shortage.tap == tap) {
+      if shortage.reason is :stranded(link) { expect blocks.has(works.lines[link].number) }
     }
   }
 }

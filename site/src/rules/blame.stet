@@ -102,6 +102,27 @@ pub spec fn has_tank_between(network: Network, net: Size, tap: Size) -> Bool {
   any tank in 0..network.nodes.size { is_tank_between(network, net, tank, tap) }
 }
 
+pub spec fn is_way_to_tank(network: Network, net: Size, route: Route, tap: Size) -> Bool {
+  network.is_chain(net, :downhill, route) and is_tank_between(network, net, route.end(), tap)
+}
+
+// Some of the net's water could get to a tank that's between it and the tap.
+pub spec fn can_fill_a_tank(network: Network, net: Size, tap: Size) -> Bool {
+  any route: Route { is_way_to_tank(network, net, route, tap) and network.is_unblocked(route) }
+}
+
+// The pipe is the first blocked one on the way to whichever tank between the net and the tap is the
+// fewest pipes from the net, and then has the lower number.
+pub spec fn cuts_off_net(network: Network, link: Size, net: Size, tap: Size) -> Bool {
+  any route: Route {
+    is_way_to_tank(network, net, route, tap)
+      and network.is_first_blocked(route, link)
+      and every other: Route {
+        if is_way_to_tank(network, net, other, tap) { network.has_as_few_pipes(route, other) }
+      }
+  }
+}
+
 // A tap is said to lack nets, or a tank for them, just when it does.
 pub spec fn suits_layout(network: Network, tap: Size, reason: Reason) -> Bool {
   has_net = any net in 0..network.nodes.size { is_net_above(network, net, tap) }
@@ -117,19 +138,20 @@ pub spec fn suits_layout(network: Network, tap: Size, reason: Reason) -> Bool {
   }
 }
 
-// On this night a net above the tap spilled water, in the way that the reason says.
+// On this night a net above the tap spilled water, in the way that the reason says. The harm to rule
+// out is calling water the tanks' overflow when it couldn't have reached them.
 pub spec fn shows_spill(night: Shift, net: Size, tap: Size, reason: Reason) -> Bool {
   network = night.network
   is_net_above(network, net, tap) and night.accounts[net].spilled > 0 and match reason {
-    :tanks_full => has_tank_between(network, net, tap) and every tank in 0..network.nodes.size {
+    :tanks_full => can_fill_a_tank(network, net, tap) and every tank in 0..network.nodes.size {
       if is_tank_between(network, net, tank, tap) {
         night.accounts[tank].held == network.nodes[tank].holds()
       }
     }
     :tankless(named) => named == net and not has_tank_between(network, net, tap)
+    :stranded(link) if not can_fill_a_tank(network, net, tap) => cuts_off_net(network, link, net, tap)
     :stranded(link) => any route: Route {
-      network.is_chain(net, :downhill, route)
-        and is_tank_between(network, net, route.end(), tap)
+      is_way_to_tank(network, net, route, tap)
         and night.accounts[route.end()].held < network.nodes[route.end()].holds()
         and route.links.has(link)
         and night.passages[link].liters == network.links[link].flow.capacity

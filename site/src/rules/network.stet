@@ -110,6 +110,19 @@ pub spec fn Network.is_chain(self, start: Size, heading: Heading, route: Route) 
   }
 }
 
+// A pipe that's only at its limit is still open.
+pub spec fn Network.is_unblocked(self, route: Route) -> Bool {
+  every link in route.links { @links[link].flow.capacity > 0 }
+}
+
+pub spec fn Network.is_first_blocked(self, route: Route, blocked: Size) -> Bool {
+  any step, link in route.links {
+    link == blocked
+      and @links[link].flow.capacity == 0
+      and every earlier in 0..step { @links[route.links[earlier]].flow.capacity > 0 }
+  }
+}
+
 pub spec fn Network.length_of(self, links: [Size], measure: Measure) -> Int {
   links.sum(link => Int(@links[link].length(measure)))
 }

@@ -241,9 +241,11 @@ fn puddles_above(works: Works, tap: Size, puddles: [Puddle]) -> (List<Int>, List
   var overflowed = List<Int>(), stranded = List<Int>()
   for net in nets_above(works, tap) {
     tanks = tanks_between(works, net, tap)
+    is_cut_off =
+      not tanks.is_empty() and ways_to_tanks(works, net, true).all(way => not tanks.has(way.end))
     for i, puddle in puddles {
       if puddle.net != net { continue }
-      if tanks.any(tank => puddle.unfilled.has(tank)) {
+      if is_cut_off or tanks.any(tank => puddle.unfilled.has(tank)) {
         stranded.push(i)
       } else {
         overflowed.push(i)
