@@ -58,6 +58,12 @@ the shortage. Anything else is collection. A liter of overflow covers only one m
 taken first from the net that's the fewest pipes from the tap, then from the lower number, and then
 from the earliest night.
 
+**Water that no open route could take to a tap's tanks is never called their overflow.** If tanks
+lie between a net and a tap, but the net has no open route to any of them, its spill counts as lost
+by a blocked pipe, even when they're full. That's the first blocked one on the way to whichever of
+those tanks is the fewest pipes from the net, and then has the lower number. Two routes with as few
+pipes go by water's tie rule. A pipe that's only at its limit is still open.
+
 **A plumbing story names one connected tank that held water,** of the first kind that there is:
 
 1. One with pipes leading down to the tap, blocked or not. The story tells which pipe held it back.
@@ -128,9 +134,9 @@ Where the brief was silent, these were decided:
 - A blocked pipe above an empty tank can't be called plumbing, by the third rule. It counts as
   collection. The report names the pipe that lost the most, if what such pipes lost would have
   covered the shortage, with any overflow to make it up. That too covers only one missing liter.
-- A net's spill is overflow, for a tap, if every tank between the two was full that night. Tanks
-  that can't feed the tap don't count. With no tank between them it's overflow too. The report
-  tells of whichever lost the most: the full tanks, or one such net.
+- A net's spill is overflow, for a tap, if every tank between the two was full that night, and it
+  has an open route to one. Tanks that can't feed the tap don't count. With no tank between them
+  it's overflow too. The report tells of whichever lost the most: the full tanks, or one such net.
 - A plan may go over budget and still be run, but it wins no medal. It can have 40 nets and tanks,
   and 60 pipes.
 
@@ -194,10 +200,12 @@ next change in any village, the old text is kept under `waterworks.unread` in th
   that evening. Otherwise it's said to have no net above it, or no tank between it and its nets,
   just when that's so.
 - It's put down to a spill only if a net above it had spilled on some night by then. If the report
-  says that the tanks overflowed, every tank between that net and the tap was full that night. That
-  doesn't mean that a larger tank would help, since a pipe on the way may be blocked too.
+  says that the tanks overflowed, every tank between that net and the tap was full that night, and
+  the net had an open route to one of them.
 - A net that's named for having no tank between it and the tap has none. A pipe that's named for a
   spill was blocked or at its limit, on the way from the net to a tank above the tap that had room.
+  If the net has no open route to any such tank, full or not, it's instead the pipe that the rule
+  above gives. The tie between two routes to one tank is only tested.
 - The choice between storage and collection is only tested, including whether the spills were large
   enough to cover the shortage, and which spill is named.
 - The report has every shortage under its own tap and its own cause, and no others. Each story opens

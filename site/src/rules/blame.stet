@@ -12,9 +12,9 @@ pub table Cause | label: Str {
   plumbing      | "Plumbing"
 }
 
-// `stranded` has a pipe that couldn't bring a net's catch to a tank with room for it. `tankless`
-// has a net that spilled with no tank between it and the tap. `held_back` has the route from the
-// tap to a tank that still held water.
+// `stranded` has a pipe that couldn't bring a net's catch to a tank with room for it, or that cut
+// the net off from the tap's tanks. `tankless` has a net that spilled with no tank between it and
+// the tap. `held_back` has the route from the tap to a tank that still held water.
 pub type Reason =
   | no_nets
   | stranded(Size)
@@ -108,7 +108,9 @@ pub spec fn is_way_to_tank(network: Network, net: Size, route: Route, tap: Size)
 
 // Some of the net's water could get to a tank that's between it and the tap.
 pub spec fn can_fill_a_tank(network: Network, net: Size, tap: Size) -> Bool {
-  any route: Route { is_way_to_tank(network, net, route, tap) and network.is_unblocked(route) }
+  any route: Route {
+    is_way_to_tank(network, net, route, tap) and network.is_unblocked(route)
+  }
 }
 
 // The pipe is the first blocked one on the way to whichever tank between the net and the tap is the
@@ -138,8 +140,8 @@ pub spec fn suits_layout(network: Network, tap: Size, reason: Reason) -> Bool {
   }
 }
 
-// On this night a net above the tap spilled water, in the way that the reason says. The harm to rule
-// out is calling water the tanks' overflow when it couldn't have reached them.
+// On this night a net above the tap spilled water, in the way that the reason says. The harm to
+// rule out is calling water the tanks' overflow when it couldn't have reached them.
 pub spec fn shows_spill(night: Shift, net: Size, tap: Size, reason: Reason) -> Bool {
   network = night.network
   is_net_above(network, net, tap) and night.accounts[net].spilled > 0 and match reason {
@@ -149,7 +151,8 @@ pub spec fn shows_spill(night: Shift, net: Size, tap: Size, reason: Reason) -> B
       }
     }
     :tankless(named) => named == net and not has_tank_between(network, net, tap)
-    :stranded(link) if not can_fill_a_tank(network, net, tap) => cuts_off_net(network, link, net, tap)
+    :stranded(link) if not can_fill_a_tank(network, net, tap) =>
+      cuts_off_net(network, link, net, tap)
     :stranded(link) => any route: Route {
       is_way_to_tank(network, net, route, tap)
         and night.accounts[route.end()].held < network.nodes[route.end()].holds()
@@ -296,6 +299,7 @@ fn has_storage(network: Network, nets: [Size], tap: Size, above: [Size]) -> Bool
 }
 
 // There's a route down from the net to each tank that's between it and the tap, and to no other.
+// None has fewer pipes than the first, or as few and a lower number.
 spec fn lead_to_tanks(network: Network, routes: [Route], net: Size, tap: Size) -> Bool {
   (every route in routes {
     network.is_chain(net, :downhill, route) and is_tank_between(network, net, route.end(), tap)
@@ -306,6 +310,9 @@ spec fn lead_to_tanks(network: Network, routes: [Route], net: Size, tap: Size) -
       }
     })
     and routes.is_empty() == not has_tank_between(network, net, tap)
+    and every other: Route {
+      if is_way_to_tank(network, net, other, tap) { network.has_as_few_pipes(routes[0], other) }
+    }
 }
 
 fn routes_to_tanks(network: Network, net: Size, tap: Size, above: [Size]) -> List<Route> {
@@ -314,6 +321,18 @@ fn routes_to_tanks(network: Network, net: Size, tap: Size, above: [Size]) -> Lis
 
   network.all_routes_from(net, :downhill)
     .filter(route => above.has(route.end()) and network.nodes[route.end()].is_tank())
+}
+
+// The pipe to blame, if the net has no open route to any of the tanks that these routes lead to.
+fn pipe_that_cuts_off(network: Network, net: Size, tap: Size, routes: [Route]) -> Size? {
+  proved require net < network.nodes.size and lead_to_tanks(network, routes, net, tap)
+  claim (result is none) == (routes.is_empty() or can_fill_a_tank(network, net, tap))
+  claim if result is some(link) { cuts_off_net(network, link, net, tap) }
+
+  blocked = try network.first_blocked(try routes.first())
+  ways = network.unblocked_routes_from(net, :downhill)
+  if ways.any(way => routes.any(route => route.end() == way.end())) { return none }
+  blocked
 }
 
 fn route_to_water(daytime: Shift, tap: Size) -> Route? {
@@ -380,12 +399,18 @@ fn losses_of(
   var losses = List<Loss>()
   for net in nets {
     routes = routes_to_tanks(days[today].night.network, net, tap, above)
+    cut_by = pipe_that_cuts_off(days[today].night.network, net, tap, routes)
     for day in 0..=today {
       night = days[day].night
       liters = night.accounts[net].spilled - (explained.get((day, net)) else 0)
-      if liters > 0 {
-        losses.push(Loss { day, net, liters, reason: why_spilled(night, net, tap, routes) })
+      if liters <= 0 { continue }
+      reason: Reason = if cut_by is some(link) {
+        :stranded(link)
+      } else {
+        why_spilled(night, net, tap, routes)
       }
+
+      losses.push(Loss { day, net, liters, reason })
     }
   }
 
@@ -404,6 +429,7 @@ fn why_spilled(night: Shift, net: Size, tap: Size, routes: [Route]) -> Reason {
     and night.accounts[net].spilled > 0
   proved require is_net_above(night.network, net, tap)
     and lead_to_tanks(night.network, routes, net, tap)
+  proved require routes.is_empty() or can_fill_a_tank(night.network, net, tap)
   claim shows_spill(night, net, tap, result)
 
   if routes.is_empty() { return :tankless(net) }

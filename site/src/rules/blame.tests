@@ -62,6 +62,43 @@ test "a blocked pipe above an empty tank isn't plumbing, but is named" {
   expect reasons(line(1000, blocked: [0]), [300]) == [:stranded(0)]
 }
 
+test "a net that's cut off doesn't overflow a tank that another net fills" {
+  nodes = [net(308), net(308), tank(204, 200), tap(100, 200)]
+  network = piped(nodes, [(0, 2), (1, 2), (2, 3)], blocked: [0])
+  expect reasons(network, [200, 0]) == [:stranded(0)]
+}
+
+test "an open route to another tap's tank doesn't make a cut off net's spill overflow" {
+  nodes = [net(308), net(308), tank(204, 200), tap(100, 200), tank(204, 0)]
+  network = piped(nodes, [(0, 2), (1, 2), (2, 3), (0, 4)], blocked: [0])
+  expect reasons(network, [200, 0]) == [:stranded(0)]
+}
+
+test "a net with a longer way round its blocked pipe can overflow the tank" {
+  nodes = [net(412), net(308), tank(204, 200), tap(100, 200)]
+  network = piped(nodes, [(0, 2), (0, 1), (1, 2), (2, 3)], blocked: [0])
+  expect reasons(network, [200, 0]) == [:tanks_full]
+}
+
+// The net's pipe carries 1,000 L, which just fills the tank.
+test "a pipe that's only at its limit is still open" {
+  expect reasons(line(1000), [1200, 0, 0, 0, 0, 0]) == [:tanks_full]
+}
+
+// The tank that's named is full, since it holds nothing.
+test "a cut off net's pipe is on the way to the tank with the fewest pipes, then the lower number" {
+  nodes = [net(400), tank(200, 500), tank(300, 0), tank(300, 500), tap(100, 200)]
+  network = piped(nodes, [(0, 3), (3, 1), (0, 2), (2, 4), (1, 4)], blocked: [0, 2])
+  expect reasons(network, [200]) == [:stranded(2)]
+}
+
+test "of two blocked routes with as few pipes, the one by way of a net is named, at its first block" {
+  nodes = [net(400), tap(300, 0), net(300), tank(200, 500), tap(100, 200)]
+  network = piped(nodes, [(0, 1), (1, 3), (2, 3), (0, 2), (3, 4)], blocked: [0, 2, 3])
+  days = run_season(Frozen.of(network), [[200, 0, 0, 0, 0]])
+  expect find_shortages(days).map(shortage => shortage.reason) == [:stranded(3)]
+}
+
 test "a pipe is named only for as much as it stranded" {
   expect reasons(line(1000, blocked: [0]), [400, 0, 0]) == [:stranded(0), :stranded(0), :too_little]
 }

@@ -316,8 +316,7 @@ fn cut_off_net(works: Works, node: Size, caught: Int, tap: Size) -> Diagnosis? {
   prove network.is_chain(node, :downhill, route)
     and is_tank_between(network, node, route.end(), tap)
   prove every link in route.links { link < works.lines.size }
-  blocked = route.links.first_where(link => works.lines[link].link.flow.capacity == 0)
-    else panic("the net has no open route to a tank")
+  blocked = network.first_blocked(route) else panic("the net has no open route to a tank")
   pipe_fault(works, blocked, :collection, "{opening}, since")
 }
 

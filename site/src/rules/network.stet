@@ -343,6 +343,26 @@ pub fn Network.all_routes_from(self, start: Size, heading: Heading) -> List<Rout
   @routes_from(start, heading, List.filled(@links.size, true), measure: :pipes)
 }
 
+// The routes that water could take, if no pipe were at its limit.
+pub fn Network.unblocked_routes_from(self, start: Size, heading: Heading) -> List<Route> {
+  require start < @nodes.size
+  claim every route in result { @is_chain(start, heading, route) and @is_unblocked(route) }
+  claim every other: Route {
+    if @is_chain(start, heading, other) and @is_unblocked(other) {
+      any route in result { route.end() == other.end() }
+    }
+  }
+
+  @routes_from(start, heading, @links.map(link => link.flow.capacity > 0))
+}
+
+pub fn Network.first_blocked(self, route: Route) -> Size? {
+  proved require every link in route.links { link < @links.size }
+  claim if result is some(link) { @is_first_blocked(route, link) } else { @is_unblocked(route) }
+
+  try route.links.first_where(link => @links[link].flow.capacity == 0)
+}
+
 fn Link.crossed_from(self, node: Size, heading: Heading) -> Size? {
   if node == @upper and heading != :uphill { return @lower }
   if node == @lower and heading != :downhill { return @upper }

@@ -210,8 +210,7 @@ pub fn Works.reaches_tank(self, node: Size, heading: Heading) -> Bool {
   require node < @parts.size
   claim result == @has_open_route_to_tank(node, heading)
 
-  is_open = @lines.map(line => line.link.flow.capacity > 0)
-  @network.routes_from(node, heading, is_open).any(route => @parts[route.end()].node.is_tank())
+  @network.unblocked_routes_from(node, heading).any(route => @parts[route.end()].node.is_tank())
 }
 
 // What each part catches on one night, which is nothing unless it's a net.
