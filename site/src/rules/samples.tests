@@ -178,6 +178,17 @@ pub fn air_locked_plan() -> Plan {
   )
 }
 
+// In Las Jorobas, the nets feed one tank, whose pipe to Market has valves. School's pipe is the last
+// one, and is blocked both from the tank and from Market.
+pub fn dry_school_plan(nets: Size, size: TankSize, school_from: PartId) -> Plan {
+  spots = [(850, 150), (860, 250), (870, 350)]
+  var pipes = List.filled_by(nets, i => (PartId.net(i + 1), PartId.tank(1)))
+  pipes.extend([(:tank(1), :tap(0)), (school_from, :tap(1))])
+  var plan = plan_of(285, spots[..nets], [(790, 280, size)], pipes)
+  plan.pipes[nets + 1].has_valves = true
+  plan
+}
+
 // In Dos Pueblos, Orchard gets its water by way of Hill town.
 pub fn chained_taps_plan() -> Plan {
   plan_of(

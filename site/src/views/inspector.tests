@@ -54,6 +54,17 @@ test "valves open a pipe that's locked by air, and a wide one carries four times
   expect tab.texts(css(".detail, .carrying strong")) == ["577 m long · $1,394", "5,017 L"]
 }
 
+test "a pipe between two taps that crosses high ground isn't told to start higher" {
+  tab = open_tab("/")
+  tab.click("El Cuchillo")
+  tab.click("Pipe")
+  click_at(tab, 410, 555, village: :cuchillo)
+  click_at(tab, 270, 130, village: :cuchillo)
+  expect tab.texts(css(".inspector .fault")) == [
+    "It crosses ground that's higher than its start. Bend it round the high ground, or give each tap its own pipe from a tank.",
+  ]
+}
+
 test "removing a tank removes its pipes, and Undo brings them all back" {
   tab = open_with(simple_plan((620, 250), (480, 300), 240))
   click_at(tab, 480, 300)

@@ -4,7 +4,7 @@ import ../rules/guide { example_plan }
 import ../rules/geometry { Spot }
 import ../rules/harvest { Mesh }
 import ../rules/plan { Pipe }
-import ../rules/samples { blocked_net_plan, unpiped_tank_plan }
+import ../rules/samples { blocked_net_plan, dry_school_plan, unpiped_tank_plan }
 
 with test_tabs
 
@@ -110,6 +110,20 @@ test "a net's blocked pipe is named, and the report leads to it" {
 
   tab.click("Show Plaza on day 1")
   expect tab.texts(css(".inspector h2")) == ["Net 1 to Tank 1"]
+}
+
+test "a level pipe between two taps gets advice that can be followed, in the inspector too" {
+  tab = open_with(dry_school_plan(3, :medium, :tap(0)), village: :jorobas)
+  run_to_the_end(tab)
+  remedy = "Taps can't be moved, so give each tap its own pipe from a tank."
+  expect tab.texts(css(".findings :is(h3, .when, .why)")) == [
+    "School: Plumbing",
+    "15,000 L short on days 1–60",
+    "Tank 1 still held water, but the pipe from Market to School has too little fall. {remedy}",
+  ]
+
+  tab.click("Show School on day 1")
+  expect tab.texts(css(".inspector .fault")) == ["It has too little fall. {remedy}"]
 }
 
 test "a net in a wake is shown to have been robbed, and the one upwind isn't" {
