@@ -2,7 +2,7 @@
 // README.md's rules.
 import random
 import ./blame { Shortage }
-import ./findings { Diagnosis, fault_of, findings_of, remedy_for }
+import ./findings { Diagnosis, fault_of, findings_of }
 import ./outcome { Outcome }
 import ./plan { PartId, Pipe, TankSize }
 import ./samples { plan_of }
@@ -100,6 +100,32 @@ fn diagnosed(outcome: Outcome) -> List<(Shortage, Diagnosis)> {
   })
 }
 
+// A remedy asks for an end to be moved only if one of them can be.
+fn model_remedy(works: Works, line: Line) -> Text {
+  flow = line.link.flow
+  can_move =
+    [line.link.upper, line.link.lower].any(end => works.parts[end].id is :net(_) | :tank(_))
+  match (flow.blockage, can_move) {
+    (some(:too_flat), true) => "Raise its upper end, or lower the other."
+    (some(:too_flat), false) => "Taps can't be moved, so give each tap its own pipe from a tank."
+    (some(:ground_too_high), true) => "Bend it round the high ground, or start it higher."
+    (some(:ground_too_high), false) =>
+      "Bend it round the high ground, or give each tap its own pipe from a tank."
+    _ if flow.lost_to_air > 0 => "Fit air valves, or bend it round the humps."
+    else => "Widen it, give it more fall, or lay a second route."
+  }
+}
+
+test "a finding that points to a pipe ends with a remedy that suits the pipe's ends" (seed: u32) {
+  outcome = likely_outcome(seed)
+  for finding in findings_of(outcome) {
+    if finding.diagnosis.culprit is some(:pipe(number)) {
+      line = outcome.works.line(number) else panic("the report names a pipe of the plan")
+      expect finding.diagnosis.advice.ends_with(model_remedy(outcome.works, line))
+    }
+  }
+}
+
 fn model_plumbing(outcome: Outcome, shortage: Shortage) -> Diagnosis {
   (works, daytime) = (outcome.works, outcome.days[shortage.day].daytime)
   tap = works.parts[shortage.tap]
@@ -114,7 +140,7 @@ fn model_plumbing(outcome: Outcome, shortage: Shortage) -> Diagnosis {
     return Diagnosis {
       cause: :plumbing,
       story: "{tank.name} still held water, but the pipe from {line.name} {fault_of(flow)}.",
-      advice: remedy_for(flow),
+      advice: model_remedy(works, line),
       culprit: :pipe(line.number),
     }
   }
@@ -171,7 +197,7 @@ fn model_wasted_net(outcome: Outcome, tap: Size) -> Diagnosis? {
       return Diagnosis {
         cause: :collection,
         story: "{opening}, since the pipe from {line.name} {fault_of(line.link.flow)}.",
-        advice: remedy_for(line.link.flow),
+        advice: model_remedy(works, line),
         culprit: :pipe(line.number),
       }
     }
