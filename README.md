@@ -85,6 +85,10 @@ to any tank. It's the lowest number for which one of these is so:
 
 With no such net, the story is that the nets hadn't caught enough.
 
+**Taps can't be moved,** so a pipe between two of them has other remedies, in the report and the
+inspector. With too little fall, the advice is to give each tap its own pipe from a tank. Over high
+ground, it's that or a bend.
+
 **Compare changes tries each of these alone,** over a whole season of the report's year. Only a
 finished, up-to-date report has the button.
 

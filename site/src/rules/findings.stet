@@ -7,7 +7,7 @@ import ./hydraulics { Flow }
 import ./nearest { has_no_route }
 import ./network { Route }
 import ./outcome { Outcome }
-import ./plan { Item }
+import ./plan { Item, Pipe }
 import ./shift { Shift }
 import ./sums { plus, too_large }
 import ./works { Works }
@@ -131,7 +131,7 @@ pub spec fn names_net_and_obstacle(
                 works.lines[route.links[earlier]].link.flow.capacity > 0
               })
               and diagnosis.culprit == :pipe(line.number)
-              and diagnosis.advice == remedy_for(line.link.flow)
+              and diagnosis.advice == remedy_for(works.plan.pipes[line.number], line.link.flow)
           }
       }
     } else {
@@ -388,7 +388,7 @@ fn pipe_fault(works: Works, link: Size, cause: Cause, opening: Str) -> Diagnosis
   Diagnosis {
     cause,
     story: "{opening} the pipe from {line.name} {fault_of(line.link.flow)}.",
-    advice: remedy_for(line.link.flow),
+    advice: remedy_for(works.plan.pipes[line.number], line.link.flow),
     culprit: :pipe(line.number),
   }
 }
@@ -403,9 +403,13 @@ pub fn fault_of(flow: Flow) -> Text {
   }
 }
 
-pub fn remedy_for(flow: Flow) -> Text {
+pub fn remedy_for(pipe: Pipe, flow: Flow) -> Text {
   match flow.blockage {
+    some(:ground_too_high) if pipe.joins_two_taps() =>
+      "Bend it round the high ground, or give each tap its own pipe from a tank."
     some(:ground_too_high) => "Bend it round the high ground, or start it higher."
+    some(:too_flat) if pipe.joins_two_taps() =>
+      "Taps can't be moved, so give each tap its own pipe from a tank."
     some(:too_flat) => "Raise its upper end, or lower the other."
     _ if flow.lost_to_air > 0 => "Fit air valves, or bend it round the humps."
     else => "Widen it, give it more fall, or lay a second route."

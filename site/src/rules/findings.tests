@@ -48,8 +48,9 @@ test "a net is named only if it was robbed of over a tenth" {
 }
 
 fn said_of(heights: List<Height>) -> Text {
+  pipe = Pipe { from: :tank(1), to: :tap(0) }
   flow = flow_through(Profile { heights, length: 400 }, :thin, false)
-  "It {fault_of(flow)}. {remedy_for(flow)}"
+  "It {fault_of(flow)}. {remedy_for(pipe, flow)}"
 }
 
 test said_of {

@@ -45,6 +45,7 @@ pub data Pipe {
 }
 
 pub fn Pipe.touches(self, part: PartId) -> Bool { @from == part or @to == part }
+pub fn Pipe.joins_two_taps(self) -> Bool { @from is :tap(_) and @to is :tap(_) }
 
 pub data Plan {
   nets: Map<Size, Mesh> = Map(),

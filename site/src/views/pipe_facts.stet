@@ -18,7 +18,7 @@ pub view PipeFacts(line: Line, pipe: Pipe) {
     "{@flow.fall} m fall − {@flow.friction} m friction − {@flow.lost_to_air} m air = {@flow.drive()} m"
   </p>
   if @flow.blockage is not none or @flow.lost_to_air > 0 {
-    <p class="carrying fault"><strong>"It {fault_of(@flow)}. "</strong>{remedy_for(@flow)}</p>
+    <p class="carrying fault"><strong>"It {fault_of(@flow)}. "</strong>{remedy_for(pipe, @flow)}</p>
   } else {
     <p class="carrying">
       "Carries up to " <strong>{liters(@flow.capacity)}</strong> " in a night, or in a day."
