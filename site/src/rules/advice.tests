@@ -2,8 +2,8 @@
 import ./findings { Finding, findings_of, written_days }
 import ./guide { example_plan }
 import ./outcome { Outcome }
-import ./plan { Item, Pipe, Plan }
-import ./samples { blocked_net_plan, plan_of, unpiped_tank_plan }
+import ./plan { Item, PartId, Pipe, Plan }
+import ./samples { blocked_net_plan, dry_school_plan, plan_of, unpiped_tank_plan }
 import ./sites { Village, Year }
 import ./works { Works }
 
@@ -161,4 +161,47 @@ test "nets with blocked pipes aren't said to have overflowed the tank, though it
       some(:pipe(1)),
     )
   )
+}
+
+test "a tap that no water can reach is told of its pipe, and the other of tank room and nets" {
+  (from, fault) = each(
+    (
+      PartId.tank(1),
+      "Tank 1 to School is locked by air. Fit air valves, or bend it round the humps.",
+    ),
+    (
+      PartId.tap(0),
+      "Market to School has too little fall. Taps can't be moved, so give each tap its own pipe from a tank.",
+    ),
+  )
+
+  report = report_on(:jorobas, dry_school_plan(2, :small, from))
+  advice = "No water can reach School, since the pipe from {fault}"
+  expect report.filter(row => row.0.starts_with("School")) == [
+    (
+      "School, plumbing, 13,500 L on days 1–31, 36–49, 52–60",
+      "Tank 1 still held water, but the pipe from {fault}",
+      some(:pipe(4)),
+    ),
+    (
+      "School, storage, 750 L on days 32–34",
+      "The tanks ran out, after overflowing in the fog. {advice}",
+      some(:pipe(4)),
+    ),
+    (
+      "School, collection, 750 L on days 35, 50–51",
+      "The nets hadn't caught enough to last. {advice}",
+      some(:pipe(4)),
+    ),
+  ]
+
+  market = report.filter(row => row.0.starts_with("Market"))
+  expect market.map(row => (Text(row.0.cut_text(" on ").0), row.1, row.2)) == [
+    ("Market, storage, 554 L", overflow_words, none),
+    (
+      "Market, collection, 1,508 L",
+      "The nets hadn't caught enough to last. Add a net, or move yours higher and turn them into the wind.",
+      none,
+    ),
+  ]
 }

@@ -126,6 +126,17 @@ test "a level pipe between two taps gets advice that can be followed, in the ins
   expect tab.texts(css(".inspector .fault")) == ["It has too little fall. {remedy}"]
 }
 
+test "each finding of a tap that no water can reach leads to its blocked pipe" {
+  tab = open_with(dry_school_plan(2, :small, :tank(1)), village: :jorobas)
+  run_to_the_end(tab)
+  expect tab.texts(css(".dry-storage .why")).has(
+    "The tanks ran out, after overflowing in the fog. No water can reach School, since the pipe from Tank 1 to School is locked by air. Fit air valves, or bend it round the humps."
+  )
+
+  tab.click("Show School on day {each(32, 35)}")
+  expect tab.texts(css(".inspector h2")) == ["Tank 1 to School"]
+}
+
 test "a net in a wake is shown to have been robbed, and the one upwind isn't" {
   var plan = simple_plan((620, 250), (480, 300), 240)
   plan.nets[2] = Mesh { spot: Spot { x: 577, y: 275 }, facing: 240 }
