@@ -274,3 +274,34 @@ test "where only nets that are cut off have spilled, the pipe that the README sa
     }
   }
 }
+
+// The pipe to name, if pipes lead down to the tap from a tank, and no such route is open.
+fn model_tap_block(works: Works, tap: Size) -> Line? {
+  traces = traces_to_tanks(works, tap, true, false)
+  reached = open_reach(works, tap, false)
+  if traces.is_empty() or traces.any(trace => reached.has(trace.end)) { return none }
+  traces[0].lines.filter(line => line.link.flow.blockage is not none)[0]
+}
+
+test "a tap that's cut off is told of its pipe, and never of tank room or another net" (seed: u32) {
+  outcome = likely_outcome(seed)
+  works = outcome.works
+  blocks = List.filled_by(works.site.taps.size, tap => model_tap_block(works, tap))
+  for (shortage, diagnosis) in diagnosed(outcome) {
+    (story, advice) = (diagnosis.story, diagnosis.advice)
+    if blocks[shortage.tap] is not none {
+      expect not advice.contains("tank room") and not advice.lower_ascii().contains("add a net")
+    }
+
+    is_out_of_water =
+      story.starts_with("The tanks ran out, after") or story.starts_with("The nets hadn't")
+    if is_out_of_water and blocks[shortage.tap] is some(line) {
+      (tap, fault) = (works.parts[shortage.tap].name, fault_of(line.link.flow))
+      expect advice
+        == "No water can reach {tap}, since the pipe from {line.name} {fault}. {model_remedy(works, line)}"
+      expect diagnosis.culprit == :pipe(line.number)
+    } else {
+      expect not advice.contains("No water can reach")
+    }
+  }
+}

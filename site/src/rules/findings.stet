@@ -24,6 +24,7 @@ pub spec fn tells_of(outcome: Outcome, finding: Finding, shortage: Shortage) -> 
     and is_worded_for(outcome, shortage, finding.diagnosis)
     and asks_for_height_fairly(outcome.days[shortage.day].daytime, shortage.tap, finding.diagnosis)
     and asks_for_pipe_fairly(outcome.works, finding.diagnosis)
+    and asks_for_water_fairly(outcome.works, shortage.tap, finding.diagnosis)
 }
 
 pub spec fn is_worded_for(outcome: Outcome, shortage: Shortage, diagnosis: Diagnosis) -> Bool {
@@ -32,11 +33,13 @@ pub spec fn is_worded_for(outcome: Outcome, shortage: Shortage, diagnosis: Diagn
     :no_nets => story.starts_with("No net is piped")
     :no_tank => story.starts_with("Fog comes at night")
     :tanks_full => story.starts_with("The tanks ran out, after overflowing")
+      and names_pipe_if_cut_off(works, shortage.tap, diagnosis)
     :tankless(net) => works.parts.get(net) is some(part)
       and story.starts_with("The tanks ran out. {part.name} spilled")
       and diagnosis.culprit == :part(part.id)
     :too_little => names_first_wasted_net(outcome, shortage.tap, diagnosis)
       or story.starts_with("The nets hadn't caught") and has_no_wasted_net(outcome, shortage.tap)
+        and names_pipe_if_cut_off(works, shortage.tap, diagnosis)
     :stranded(link) => story.starts_with("A net's catch never reached")
       and works.lines.get(link) is some(line)
       and diagnosis.culprit == :pipe(line.number)
@@ -150,6 +153,43 @@ pub spec fn asks_for_pipe_fairly(works: Works, diagnosis: Diagnosis) -> Bool {
   }
 }
 
+pub spec fn is_way_up_to_tank(works: Works, tap: Size, route: Route) -> Bool {
+  works.network.is_chain(tap, :uphill, route) and works.parts[route.end()].node.is_tank()
+}
+
+// The advice says that no water can reach the tap just when pipes lead down to it from a tank, and
+// every such route is blocked. It then points to the first blocked pipe going up, toward the tank
+// that's the fewest pipes above the tap and then has the lower number, and gives that pipe's remedy.
+pub spec fn names_pipe_if_cut_off(works: Works, tap: Size, diagnosis: Diagnosis) -> Bool {
+  is_piped = any route: Route { is_way_up_to_tank(works, tap, route) }
+  if is_piped and not works.has_open_route_to_tank(tap, :uphill) {
+    any route: Route {
+      is_way_up_to_tank(works, tap, route)
+        and (every other: Route {
+          if is_way_up_to_tank(works, tap, other) { works.network.has_as_few_pipes(route, other) }
+        })
+        and any link, line in works.lines {
+          works.network.is_first_blocked(route, link)
+            and diagnosis.culprit == :pipe(line.number)
+            and diagnosis.advice.starts_with("No water can reach {works.parts[tap].name}, since the pipe from {line.name} ")
+            and diagnosis.advice.ends_with(remedy_for(works.plan.pipes[line.number], line.link.flow))
+        }
+    }
+  } else {
+    not diagnosis.advice.starts_with("No water can reach")
+  }
+}
+
+// The harm to rule out is telling a player to pay for water that couldn't get to the tap.
+pub spec fn asks_for_water_fairly(works: Works, tap: Size, diagnosis: Diagnosis) -> Bool {
+  advice = diagnosis.advice
+  if advice.starts_with("Buy more tank room")
+      or advice.starts_with("Add a net")
+      or advice == "Move it out of their wakes, or add a net." {
+    works.has_open_route_to_tank(tap, :uphill)
+  }
+}
+
 // Every one of the shortages is reported, and nothing else is.
 pub spec fn reports(outcome: Outcome, findings: [Finding], shortages: [Shortage]) -> Bool {
   (every shortage in shortages {
@@ -223,6 +263,7 @@ fn diagnose(outcome: Outcome, shortage: Shortage) -> Diagnosis {
   claim is_worded_for(outcome, shortage, result)
   claim asks_for_height_fairly(outcome.days[shortage.day].daytime, shortage.tap, result)
   claim asks_for_pipe_fairly(outcome.works, result)
+  claim asks_for_water_fairly(outcome.works, shortage.tap, result)
   claim never panics except [too_large]
 
   cause = shortage.cause()
