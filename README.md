@@ -85,6 +85,13 @@ to any tank. It's the lowest number for which one of these is so:
 
 With no such net, the story is that the nets hadn't caught enough.
 
+**A tap whose every route from a tank is blocked is never told to buy more tank room or add a net.**
+Its stories that the tanks ran out after overflowing, and that the nets hadn't caught enough, keep
+their cause and their words. Their advice is that no water can reach it, with a blocked pipe and its
+remedy, and **Show** selects that pipe. It's the first blocked one going up from the tap, toward the
+tank that's the fewest pipes above it, and then has the lower number. Two routes with as few pipes
+go by water's tie rule. The tap's other stories are the same as any tap's.
+
 **Taps can't be moved,** so a pipe between two of them has other remedies, in the report and the
 inspector. With too little fall, the advice is to give each tap its own pipe from a tank. Over high
 ground, it's that or a bend.
@@ -226,6 +233,9 @@ next change in any village, the old text is kept under `waterworks.unread` in th
   one. If it's piped down to a tank, the story points to the first blocked pipe on a route to a tank
   above the tap, with that pipe's remedy. That the lowest such number is named, which tank and route
   are taken, and the words for each fault and remedy are only tested.
+- The advice to buy more tank room, and both forms of the advice to add a net, are given only to a
+  tap with an open route from a tank. For any other, those two stories point to the pipe that the
+  rule above gives, and end with its remedy. The tie between two routes to one tank is only tested.
 - A net with pipes down to a tank is never told "Give it a pipe". The rest of each story, and of the
   advice, is only tested.
 

@@ -38,7 +38,8 @@ pub spec fn is_worded_for(outcome: Outcome, shortage: Shortage, diagnosis: Diagn
       and story.starts_with("The tanks ran out. {part.name} spilled")
       and diagnosis.culprit == :part(part.id)
     :too_little => names_first_wasted_net(outcome, shortage.tap, diagnosis)
-      or story.starts_with("The nets hadn't caught") and has_no_wasted_net(outcome, shortage.tap)
+      or story.starts_with("The nets hadn't caught")
+        and has_no_wasted_net(outcome, shortage.tap)
         and names_pipe_if_cut_off(works, shortage.tap, diagnosis)
     :stranded(link) => story.starts_with("A net's catch never reached")
       and works.lines.get(link) is some(line)
@@ -157,37 +158,52 @@ pub spec fn is_way_up_to_tank(works: Works, tap: Size, route: Route) -> Bool {
   works.network.is_chain(tap, :uphill, route) and works.parts[route.end()].node.is_tank()
 }
 
-// The advice says that no water can reach the tap just when pipes lead down to it from a tank, and
-// every such route is blocked. It then points to the first blocked pipe going up, toward the tank
-// that's the fewest pipes above the tap and then has the lower number, and gives that pipe's remedy.
+// Pipes lead down to the tap from a tank, but every such route is blocked.
+pub spec fn is_cut_off(works: Works, tap: Size) -> Bool {
+  (any route: Route { is_way_up_to_tank(works, tap, route) })
+    and not works.has_open_route_to_tank(tap, :uphill)
+}
+
+// The pipe is the first blocked one going up from the tap, toward the tank that's the fewest pipes
+// above it, and then has the lower number.
+pub spec fn cuts_off_tap(works: Works, link: Size, tap: Size) -> Bool {
+  any route: Route {
+    is_way_up_to_tank(works, tap, route)
+      and works.network.is_first_blocked(route, link)
+      and every other: Route {
+        if is_way_up_to_tank(works, tap, other) { works.network.has_as_few_pipes(route, other) }
+      }
+  }
+}
+
+// The advice says that no water can reach the tap just when that's so. It then points to the pipe
+// that's in the way, and gives its remedy.
 pub spec fn names_pipe_if_cut_off(works: Works, tap: Size, diagnosis: Diagnosis) -> Bool {
-  is_piped = any route: Route { is_way_up_to_tank(works, tap, route) }
-  if is_piped and not works.has_open_route_to_tank(tap, :uphill) {
-    any route: Route {
-      is_way_up_to_tank(works, tap, route)
-        and (every other: Route {
-          if is_way_up_to_tank(works, tap, other) { works.network.has_as_few_pipes(route, other) }
-        })
-        and any link, line in works.lines {
-          works.network.is_first_blocked(route, link)
-            and diagnosis.culprit == :pipe(line.number)
-            and diagnosis.advice.starts_with("No water can reach {works.parts[tap].name}, since the pipe from {line.name} ")
-            and diagnosis.advice.ends_with(remedy_for(works.plan.pipes[line.number], line.link.flow))
-        }
+  advice = diagnosis.advice
+  if is_cut_off(works, tap) {
+    any link, line in works.lines {
+      cuts_off_tap(works, link, tap)
+        and diagnosis.culprit == :pipe(line.number)
+        and advice.starts_with(
+          "No water can reach {works.parts[tap].name}, since the pipe from {line.name} "
+        )
+        and advice.ends_with(remedy_for(works.plan.pipes[line.number], line.link.flow))
     }
   } else {
-    not diagnosis.advice.starts_with("No water can reach")
+    not advice.starts_with("No water can reach")
   }
+}
+
+// The advice is to buy more tank room, or is one of the two that suggest another net.
+pub spec fn asks_for_water(advice: Str) -> Bool {
+  advice.starts_with("Buy more")
+    or advice.starts_with("Add a net")
+    or advice.starts_with("Move it out")
 }
 
 // The harm to rule out is telling a player to pay for water that couldn't get to the tap.
 pub spec fn asks_for_water_fairly(works: Works, tap: Size, diagnosis: Diagnosis) -> Bool {
-  advice = diagnosis.advice
-  if advice.starts_with("Buy more tank room")
-      or advice.starts_with("Add a net")
-      or advice == "Move it out of their wakes, or add a net." {
-    works.has_open_route_to_tank(tap, :uphill)
-  }
+  if asks_for_water(diagnosis.advice) { works.has_open_route_to_tank(tap, :uphill) }
 }
 
 // Every one of the shortages is reported, and nothing else is.
@@ -279,16 +295,52 @@ fn diagnose(outcome: Outcome, shortage: Shortage) -> Diagnosis {
       advice: "Put a tank between the nets and the tap.",
     }
     :tankless(net) => tankless_net(outcome, net)
-    :tanks_full => Diagnosis {
+    :tanks_full => unless_cut_off(outcome.works, shortage.tap, Diagnosis {
       cause,
       story: "The tanks ran out, after overflowing in the fog.",
       advice: "Buy more tank room, to keep what was spilled.",
-    }
-    :too_little => wasted_net(outcome, shortage.tap) else poor_catch(outcome, shortage.tap)
+    })
+    :too_little => wasted_net(outcome, shortage.tap)
+      else unless_cut_off(outcome.works, shortage.tap, poor_catch(outcome, shortage.tap))
     :stranded(link) =>
       pipe_fault(outcome.works, link, cause, "A net's catch never reached its tank, since")
     :held_back(route) => held_back(outcome.works, outcome.days[shortage.day].daytime, route)
   }
+}
+
+// More water is no use to a tap whose every route from a tank is blocked, so it gets the usual
+// story with other advice.
+fn unless_cut_off(works: Works, tap: Size, usual: Diagnosis) -> Diagnosis {
+  proved require tap < works.parts.size and not usual.advice.starts_with("No water can reach")
+  proved require any route: Route { is_way_up_to_tank(works, tap, route) }
+  claim result.cause == usual.cause and result.story == usual.story
+  claim names_pipe_if_cut_off(works, tap, result)
+  claim result.advice == usual.advice or result.advice.starts_with("No water can reach")
+  claim asks_for_water_fairly(works, tap, result)
+
+  if works.reaches_tank(tap, :uphill) { return usual }
+  route =
+    way_up_to_first_tank(works, tap) else panic("both stories are of a tap with a tank above it")
+  blocked = works.network.first_blocked(route) else panic("the tap has no open route from a tank")
+  prove cuts_off_tap(works, blocked, tap)
+  fault =
+    pipe_fault(works, blocked, usual.cause, "No water can reach {works.parts[tap].name}, since")
+  Diagnosis { ..fault, story: usual.story, advice: "{fault.story} {fault.advice}" }
+}
+
+// Leads to the tank that's the fewest pipes above the tap, and then has the lower number.
+fn way_up_to_first_tank(works: Works, tap: Size) -> Route? {
+  proved require tap < works.parts.size
+  claim if result is some(route) { is_way_up_to_tank(works, tap, route) }
+  claim every other: Route {
+    if is_way_up_to_tank(works, tap, other) {
+      result is some(route) and works.network.has_as_few_pipes(route, other)
+    }
+  }
+
+  network = works.network
+  routes = network.all_routes_from(tap, :uphill)
+  routes.first_where(route => network.nodes[route.end()].is_tank())
 }
 
 // A bigger tank won't keep what this net spills.
@@ -312,6 +364,7 @@ fn wasted_net(outcome: Outcome, tap: Size) -> Diagnosis? {
     diagnosis.cause == :collection
       and names_first_wasted_net(outcome, tap, diagnosis)
       and asks_for_pipe_fairly(outcome.works, diagnosis)
+      and not asks_for_water(diagnosis.advice)
   } else {
     has_no_wasted_net(outcome, tap)
   }
@@ -337,6 +390,7 @@ fn cut_off_net(works: Works, node: Size, caught: Int, tap: Size) -> Diagnosis? {
     diagnosis.cause == :collection
       and names_net_and_obstacle(works, node, tap, diagnosis)
       and asks_for_pipe_fairly(works, diagnosis)
+      and not asks_for_water(diagnosis.advice)
   }
 
   (net, network) = (works.parts[node], works.network)
@@ -366,6 +420,7 @@ fn poor_catch(outcome: Outcome, tap: Size) -> Diagnosis {
   proved require tap < outcome.works.parts.size
   claim never panics except [too_large]
   claim result.cause == :collection and result.story.starts_with("The nets hadn't caught")
+  claim asks_for_water(result.advice)
 
   story = "The nets hadn't caught enough to last."
   above = outcome.works.network.all_routes_from(tap, :uphill).map(route => route.end())
@@ -395,6 +450,7 @@ fn held_back(works: Works, daytime: Shift, route: Route) -> Diagnosis {
   proved require has_no_route(daytime, route.stops[0], :uphill)
   claim result.cause == :plumbing and names_tank_and_obstacle(works, daytime, route, result)
   claim asks_for_height_fairly(daytime, route.stops[0], result)
+    and not asks_for_water(result.advice)
   claim never panics
 
   (tap, tank) = (works.parts[route.stops[0]], works.parts[route.end()])
@@ -425,6 +481,11 @@ fn held_back(works: Works, daytime: Shift, route: Route) -> Diagnosis {
 fn pipe_fault(works: Works, link: Size, cause: Cause, opening: Str) -> Diagnosis {
   proved require link < works.lines.size
 
+  spec named = works.lines[link]
+  claim result.cause == cause and result.culprit == :pipe(named.number)
+  claim result.story.starts_with("{opening} the pipe from {named.name} ")
+  claim result.advice == remedy_for(works.plan.pipes[named.number], named.link.flow)
+
   line = works.lines[link]
   Diagnosis {
     cause,
@@ -445,6 +506,8 @@ pub fn fault_of(flow: Flow) -> Text {
 }
 
 pub fn remedy_for(pipe: Pipe, flow: Flow) -> Text {
+  claim not asks_for_water(result) and not result.starts_with("Give it a pipe")
+
   match flow.blockage {
     some(:ground_too_high) if pipe.joins_two_taps() =>
       "Bend it round the high ground, or give each tap its own pipe from a tank."

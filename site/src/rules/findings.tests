@@ -203,3 +203,42 @@ test "of two pipes that stranded water, the one that lost more is named" {
   plan.nets[1].facing = 315
   expect findings_for(plan, site: thirsty_site)[0].diagnosis.culprit == :pipe(3)
 }
+
+fn blocked_well_plan() -> Plan {
+  var plan = ramp_plan()
+  plan.pipes[2].bends = [Spot { x: 600, y: 200 }]
+  plan
+}
+
+// The trough empties the tank every day, so the well's blocked pipe is never called plumbing.
+const trough_site = Site {
+  ..ramp_site,
+  taps: [ramp_site.taps[0], Tap { name: "Trough", spot: Spot { x: 200, y: 300 }, needs: 900 }],
+}
+
+test "a tap that's cut off still hears which net was robbed, but is led to its pipe" {
+  var plan = blocked_well_plan()
+  plan.nets[2] = Mesh { spot: Spot { x: 570, y: 100 }, facing: 270 }
+  plan.pipes[3] = Pipe { from: :net(2), to: :tank(1) }
+  plan.pipes[4] = Pipe { from: :tank(1), to: :tap(1) }
+  well =
+    findings_for(plan, year: :drought, site: trough_site).filter(finding => finding.tap == "Well")
+  expect well.map(finding => finding.diagnosis) == [
+    Diagnosis {
+      cause: :collection,
+      story: "The nets hadn't caught enough to last. Net 1 lost 175 L to the nets upwind.",
+      advice: "No water can reach Well, since the pipe from Tank 1 to Well crosses ground that's higher than its start. Bend it round the high ground, or start it higher.",
+      culprit: :pipe(2),
+    },
+  ]
+}
+
+test "a tap that's cut off is still told of a net that has no pipe" {
+  var plan = blocked_well_plan()
+  plan.nets[2] = Mesh { spot: Spot { x: 700, y: 300 }, facing: 270 }
+  plan.pipes[3] = Pipe { from: :tank(1), to: :tap(1) }
+  well =
+    findings_for(plan, year: :drought, site: trough_site).filter(finding => finding.tap == "Well")
+  expect well.map(finding => finding.diagnosis.advice)
+    == ["Give it a pipe that runs down to a tank."]
+}

@@ -178,8 +178,8 @@ pub fn air_locked_plan() -> Plan {
   )
 }
 
-// In Las Jorobas, the nets feed one tank, whose pipe to Market has valves. School's pipe is the last
-// one, and is blocked both from the tank and from Market.
+// In Las Jorobas, the nets feed one tank, whose pipe to Market has valves. School's pipe is the
+// last one, and is blocked both from the tank and from Market.
 pub fn dry_school_plan(nets: Size, size: TankSize, school_from: PartId) -> Plan {
   spots = [(850, 150), (860, 250), (870, 350)]
   var pipes = List.filled_by(nets, i => (PartId.net(i + 1), PartId.tank(1)))

@@ -371,8 +371,12 @@ test "what the report says happened did happen" (seed: u32) {
       some(:pipe(number)) => {
         line = works.line(number) else panic("the report names a pipe of the plan")
         (upper, lower) = (works.parts[line.link.upper].name, works.parts[line.link.lower].name)
-        expect story.contains("the pipe from {upper} to {lower} ")
-        expect story.contains("carries only {line.link.flow.capacity.with_commas()} L")
+
+        // A tap that's cut off keeps its story, and hears of the pipe in the advice.
+        advice = finding.diagnosis.advice
+        words = if advice.starts_with("No water can reach") { advice } else { story }
+        expect words.contains("the pipe from {upper} to {lower} ")
+        expect words.contains("carries only {line.link.flow.capacity.with_commas()} L")
           == (line.link.flow.capacity > 0)
       }
       none => expect finding.diagnosis.cause != :plumbing
