@@ -26,6 +26,22 @@ test "a cleared plan can be brought back after another tab has built in another 
   expect tab.count(css(".pipe")) == 5 and other.count(css(".wake")) == 1
 }
 
+test "a cleared plan can be brought back after a thousand more changes" {
+  set_time_limit(120s)
+  tab = open_tab("/")
+  tab.click("Start from an example")
+  tab.click("Clear the plan")
+  tab.press_in(css("#works"), "enter")
+  for _ in 0..999 { tab.press("e") }
+  left = tab.stored(:local, "waterworks")
+  expect tab.has_text(css(".turning"), "135°")
+
+  for _ in 0..1001 { tab.press("ctrl+z") }
+  expect tab.texts(css(".spent strong")) == ["$2,904"]
+  for _ in 0..1001 { tab.press("ctrl+shift+z") }
+  expect tab.stored(:local, "waterworks") == left and tab.is_disabled("Redo")
+}
+
 // Each step raises one net, so a tab's history of a village is two counts.
 data Steps { back: Int = 0, ahead: Int = 0 }
 
