@@ -26,9 +26,9 @@ tried only in Chromium.
 
 **Select** inspects and moves things, and shows a pipe from the side. A part lists its pipes, for
 those that are hard to click. The map zooms, and `?` lists the rules and the keys. Plans and medals
-are kept in the browser. A village's changes can be undone until the page is reloaded, or another
-tab changes that village, which also cancels a drag. **Clear the plan** is one such change, and
-doesn't ask first.
+are kept in the browser. Undo and Redo reach all of a village's changes, however many there were,
+until the page is reloaded, or another tab changes that village, which also cancels a drag.
+**Clear the plan** is one such change, and doesn't ask first.
 
 ## The rules
 

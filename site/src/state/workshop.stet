@@ -49,7 +49,9 @@ pub live site = @village.site()
 live saved_plan: Plan = @plans.get(@village) else Plan {}
 pub live plan: Plan = @draft?.plan else @saved_plan
 pub live works = Works(@site, @plan)
-live history = @trails.get(@village)?.history else undo.History<Plan>.new()
+
+// Clearing the plan doesn't ask first, so no step is ever forgotten for its age.
+live history = @trails.get(@village)?.history else undo.History<Plan>.new(max_steps: Size.largest())
 pub live can_undo = @history.can_undo()
 pub live can_redo = @history.can_redo()
 
