@@ -61,6 +61,40 @@ test "Escape drops a half laid pipe" {
   expect tab.count(css(".loose")) == 0
 }
 
+// In the example, with Tank 1 selected, starts a pipe at Net 2 and gives it these bends.
+fn half_lay_pipe(bends: [(Int, Int)]) -> BrowserTab {
+  tab = open_with(example_plan())
+  click_at(tab, 480, 300)
+  tab.click("Pipe")
+  click_at(tab, 680, 340)
+  for (x, y) in bends { click_at(tab, x, y) }
+  tab
+}
+
+test "Backspace takes back a half laid pipe's last bend" {
+  tab = half_lay_pipe([(560, 420), (450, 480)])
+  tab.press(each("backspace", "delete"))
+  click_at(tab, 290, 330)
+  expect tab.count(css(".pipe")) == 6 and tab.texts(css(".spent strong")) == ["$3,333"]
+  expect tab.has_text(css(".inspector h2"), "Net 2 to Plaza")
+  expect tab.stored(:local, "waterworks") is some(saved)
+    and saved.contains(`"bends":[{"x":560,"y":420}]`)
+}
+
+test "Backspace drops a half laid pipe that has no bends, and only then removes the selection" {
+  tab = half_lay_pipe([(560, 420), (450, 480)])
+  press_each(tab, "backspace backspace backspace")
+  expect tab.count(css(".loose")) == 0 and tab.texts(css(".spent strong")) == ["$2,904"]
+  tab.press("backspace")
+  expect tab.texts(css(".spent strong")) == ["$1,650"]
+}
+
+test "the Remove button removes the selection, even while a pipe is half laid" {
+  tab = half_lay_pipe([(560, 420)])
+  tab.click("Remove")
+  expect tab.count(css(".loose")) == 0 and tab.texts(css(".spent strong")) == ["$1,650"]
+}
+
 test "the help opens and closes, and the shortcuts rest while it's open" {
   tab = open_tab("/")
   tab.click("How it works")
