@@ -89,6 +89,55 @@ test "Backspace drops a half laid pipe that has no bends, and only then removes 
   expect tab.texts(css(".spent strong")) == ["$1,650"]
 }
 
+test "whatever is selected, taking a pipe back changes neither that nor the plan" {
+  set_time_limit(120s)
+  tab = open_with(example_plan())
+  tab.click("Select")
+
+  // These are a net, a tank, a tap and the middle of a pipe.
+  (x, y) = each((620, 250), (480, 300), (290, 330), (385, 315))
+  click_at(tab, x, y)
+  (saved, selected) = (tab.stored(:local, "waterworks"), tab.texts(css(".inspector h2")))
+  expect selected.size == 1
+  tab.click("Pipe")
+
+  // `corners` counts the pipe's start and its bends.
+  var rng = random.new(x), corners = 0
+  for _ in 0..16 {
+    key = ["backspace", "delete"][rng.below(2)]
+    match if corners == 0 { 0 } else { rng.between(1, 6) } {
+      0 => {
+        click_at(tab, 680, 340)
+        corners = 1
+      }
+      1 | 2 => {
+        click_at(tab, 400 + corners * 20, 500)
+        corners += 1
+      }
+      3 => {
+        tab.key_down(key)
+        for _ in 0..corners + 2 { tab.key_repeat(key) }
+        tab.key_up(key)
+        corners = 0
+      }
+      4 => {
+        point(tab, 400, 560)
+        tab.pointer_down()
+        for _ in 0..corners { tab.press(key) }
+        tab.pointer_up()
+        corners = 0
+      }
+      else => {
+        tab.press(key)
+        corners -= 1
+      }
+    }
+
+    expect tab.count(css(".loose")) == min(corners, 1)
+    expect tab.stored(:local, "waterworks") == saved and tab.texts(css(".inspector h2")) == selected
+  }
+}
+
 test "the Remove button removes the selection, even while a pipe is half laid" {
   tab = half_lay_pipe([(560, 420)])
   tab.click("Remove")
