@@ -20,6 +20,8 @@ tried only in Chromium.
    brown wakes of the others.
 2. With **Tank**, click the slope below them, and choose a size.
 3. With **Pipe**, click one part and then another. Clicks on the ground between them add bends.
+   Until the pipe is ended, Backspace or Delete takes back its last bend, or drops it if it has
+   none. Neither changes the plan or the selection, even if it's held down.
 4. **Run the season**, read the report, and drag along the timeline to see any day on the map.
 5. In the report, **Compare changes** finds which single changes are worth their price, and what
    they'd come to together.

@@ -175,6 +175,12 @@ fn continue_run(run: Run, held: Press, place: Point) {
   @selected = :pipe(workshop.change(plan => plan.add_pipe(site, pipe)))
 }
 
+// Takes back the last bend of a half laid pipe, or drops the pipe if it has none.
+pub fn take_back() {
+  var shortened = copy (@run else return)
+  if shortened.bends.pop() is none { cancel() } else { @run = shortened }
+}
+
 pub fn leave() { @pointer = none }
 
 // Ends a press as if it had never begun.

@@ -152,6 +152,10 @@ test "the help opens and closes, and the shortcuts rest while it's open" {
   expect tab.has_text(role(:dialog), "Compare changes tries one change at a time")
   expect tab.has_text(role(:dialog), "Apply makes just that change")
   expect tab.has_text(role(:dialog), "After two or three offers comes one that makes them all")
+  expect tab.has_text(
+    role(:dialog),
+    "Backspace or Delete takes back its last bend, or drops the pipe",
+  )
   tab.press("t")
   tab.press("escape")
   expect tab.count(css("dialog")) == 0 and tab.texts(css(".toolbar [aria-pressed=true]")) == ["Net"]

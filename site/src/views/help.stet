@@ -81,6 +81,9 @@ pub view Help() {
     <p>
       "On the map, the arrows move a pointer, Enter clicks, and Shift with an arrow drags. Hold Alt as well for a fine step."
     </p>
+    <p>
+      "While a pipe is half laid, Backspace or Delete takes back its last bend, or drops the pipe if it has none."
+    </p>
     <shortcuts.Sheet class="keys" commands={keys.commands}/>
   </dialog.Dialog>
 }
