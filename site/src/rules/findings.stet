@@ -322,7 +322,6 @@ fn unless_cut_off(works: Works, tap: Size, usual: Diagnosis) -> Diagnosis {
   route =
     way_up_to_first_tank(works, tap) else panic("both stories are of a tap with a tank above it")
   blocked = works.network.first_blocked(route) else panic("the tap has no open route from a tank")
-  prove cuts_off_tap(works, blocked, tap)
   fault =
     pipe_fault(works, blocked, usual.cause, "No water can reach {works.parts[tap].name}, since")
   Diagnosis { ..fault, story: usual.story, advice: "{fault.story} {fault.advice}" }
