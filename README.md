@@ -150,6 +150,7 @@ Where the brief was silent, these were decided:
 - A net's spill is overflow, for a tap, if every tank between the two was full that night, and it
   has an open route to one. Tanks that can't feed the tap don't count. With no tank between them
   it's overflow too. The report tells of whichever lost the most: the full tanks, or one such net.
+  So such a net's spill, which isn't the tanks' own, can help to cover a shortage in their story.
 - A plan may go over budget and still be run, but it wins no medal. It can have 40 nets and tanks,
   and 60 pipes.
 
@@ -236,8 +237,9 @@ next change in any village, the old text is kept under `waterworks.unread` in th
   above the tap, with that pipe's remedy. That the lowest such number is named, which tank and route
   are taken, and the words for each fault and remedy are only tested.
 - The advice to buy more tank room, and both forms of the advice to add a net, are given only to a
-  tap with an open route from a tank. For any other, those two stories point to the pipe that the
-  rule above gives, and end with its remedy. The tie between two routes to one tank is only tested.
+  tap with an open route from a tank. For any other, the stories that the tanks overflowed and that
+  the nets hadn't caught enough point to the pipe that the rule above gives, and end with its
+  remedy. The tie between two routes to one tank, and the remedy's words, are only tested.
 - A net with pipes down to a tank is never told "Give it a pipe". The rest of each story, and of the
   advice, is only tested.
 
@@ -277,6 +279,7 @@ Besides what's named above:
 - Whole seasons on generated plans are compared with a model that lists every route, and each dry
   tap's cause with a plain reading of the rules. So are the tank, the net and the pipe that the
   report chooses, on scattered plans in the four villages. Its names and figures are read back.
+  No tap's overflow is more than was spilled by the nets that weren't cut off from its tanks.
   With one tap, its nets are said to have caught too little only if they caught less than it needed.
 - The offers for generated plans, in short seasons, are compared word for word with a model that
   tries every change as a player would, and then the best together.
@@ -287,6 +290,7 @@ Besides what's named above:
 - The survey finds each crest. It looks every meter, and where the four villages were sampled, no
   ground stands more than 2 cm above the higher of two such points.
 - That every medal can be won.
+- That Undo and Redo reach every change, which is tried with 1,001 of them.
 - That damage to one saved plan loses no other, on generated plans and damage.
 - All that the page draws and does, which includes showing the report's words. Its tests use a
   mouse, fingers and keys, and most of them need Chromium.
