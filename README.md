@@ -139,6 +139,10 @@ Where the brief was silent, these were decided:
 
 - The ground under a pipe is surveyed, in whole meters, at its ends, at each bend, at each crest and
   at least every 10 m between. The rules go by that survey, which is what the side view shows.
+- A pipe's length is measured on the map, so it can be less than its fall.
+- A wake robs a net whatever their heights.
+- Damaged medals are all lost, with no notice.
+- Turning a net in the middle of its drag saves the drag so far.
 - A tap is dry on any day that it gives less than people need.
 - A tank is connected if any chain of pipes leads to it, even a blocked or an uphill one, and even
   if it's below the tap. What it still held is measured in the evening, after every tap has drawn.
