@@ -93,6 +93,22 @@ test "a half laid pipe is dropped by a click on its start, another tool or Undo"
   expect tab.count(css(".loose")) == 0 and tab.count(css(".pipe")) == 0
 }
 
+test "the pointer says how a half laid pipe would do, and the sea gets no bend" {
+  tab = open_with(example_plan())
+  tab.click("Pipe")
+  click_at(tab, 480, 300)
+  point(tab, 290, 330)
+  expect tab.texts(css(".readout")) == ["Those two are already joined by a pipe."]
+  point(tab, 235, 470)
+  expect tab.texts(css(".readout")) == ["Carries 1,111 L · $298"]
+
+  click_at(tab, 40, 350)
+  expect tab.has_text(css(".toast"), "That's in the sea.") and tab.count(css(".loose")) == 1
+  click_at(tab, 235, 470)
+  expect tab.texts(css(".inspector h2")) == ["Tank 1 to Quay"] and tab.count(css(".bend")) == 0
+  expect tab.texts(css(".spent strong")) == ["$3,202"]
+}
+
 test "a pipe over higher ground is flagged until its bend is dragged clear" {
   tab = open_tab("/")
   place_net_and_tank(tab)

@@ -115,6 +115,58 @@ test "a net with no pipe is named under any tap" {
   )
 }
 
+test "a tap with a net and no tank lacks storage, and one with no net lacks collection" {
+  expect report_on(:caleta, plan_of(240, [(620, 250)], [], [(:net(1), :tap(0))])) == [
+    (
+      "Plaza, storage, 18,000 L on days 1–60",
+      "Fog comes at night, while the tap is shut, and no tank on the way kept the water. Put a tank between the nets and the tap.",
+      none,
+    ),
+    (
+      "Quay, collection, 9,000 L on days 1–60",
+      "No net is piped down to this tap. Pipe a net to a tank, and the tank to the tap. Each has to be lower than the last.",
+      none,
+    ),
+  ]
+}
+
+test "a net that's piped straight to the tap is told to go by way of a tank" {
+  plan = plan_of(
+    240,
+    [(620, 250), (680, 340)],
+    [(480, 300, :large)],
+    [(:net(1), :tank(1)), (:net(2), :tap(0)), (:tank(1), :tap(0))],
+  )
+
+  expect report_on(:caleta, plan).filter(row => row.0.starts_with("Plaza")) == [
+    (
+      "Plaza, storage, 5,105 L on days 9, 16–18, 27–32, 42–46, 52–56",
+      "The tanks ran out. Net 2 spilled 12,985 L, with no tank between it and this tap. Pipe it down to a tank that's above the tap.",
+      some(:part(:net(2))),
+    ),
+  ]
+}
+
+test "a net that's below the fog, and catches nothing, still robs the one in its wake" {
+  plan = plan_of(
+    270,
+    [(520, 312), (380, 318)],
+    [(466, 354, :medium)],
+    [(:net(1), :tank(1)), (:tank(1), :tap(0))],
+  )
+
+  outcome = Outcome(Works(Village.cuchillo.site(), plan), :ordinary)
+  nets = [1, 2].filter_map(number => outcome.works.node_of(:net(number)))
+  expect nets.map(net => outcome.caught_by(net)) == [7644, 0]
+  expect report_on(:cuchillo, plan).filter(row => row.0.starts_with("Cannery")) == [
+    (
+      "Cannery, collection, 19,356 L on days 1–60",
+      "The nets hadn't caught enough to last. Net 1 lost 3,382 L to the nets upwind. Move it out of their wakes, or add a net.",
+      some(:part(:net(1))),
+    ),
+  ]
+}
+
 const overflow_words =
   "The tanks ran out, after overflowing in the fog. Buy more tank room, to keep what was spilled."
 
@@ -202,6 +254,30 @@ test "a tap that no water can reach is told of its pipe, and the other of tank r
       "Market, collection, 1,508 L",
       "The nets hadn't caught enough to last. Add a net, or move yours higher and turn them into the wind.",
       none,
+    ),
+  ]
+}
+
+test "of a tap's two blocked pipes, the lower number's is named, though it's newer and longer" {
+  var plan = plan_of(
+    285,
+    [(850, 150), (860, 250)],
+    [(790, 280, :small), (800, 400, :barrel)],
+    [
+      (:net(1), :tank(1)), (:net(2), :tank(1)), (:tank(1), :tap(0)), (:tank(2), :tap(1)),
+      (:tank(1), :tap(1)),
+    ],
+  )
+
+  plan.pipes[3].has_valves = true
+  to_school = Works(Village.jorobas.site(), plan).lines[3..].map(line => line.link)
+  expect to_school.map(link => link.profile.length) == [585, 587]
+  expect to_school.all(link => link.flow.blockage == :air_lock)
+  expect report_on(:jorobas, plan).filter(row => row.0.starts_with("School, storage")) == [
+    (
+      "School, storage, 750 L on days 32–34",
+      "The tanks ran out, after overflowing in the fog. No water can reach School, since the pipe from Tank 1 to School is locked by air. Fit air valves, or bend it round the humps.",
+      some(:pipe(5)),
     ),
   ]
 }

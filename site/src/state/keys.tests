@@ -41,6 +41,20 @@ test "Escape in the middle of a drag puts the part back" {
   expect east_of(tab, "Tank 1") == 480.0 and tab.is_disabled("Undo")
 }
 
+test "turning a net in the middle of its drag saves the drag so far" {
+  tab = open_with(example_plan())
+  point(tab, 620, 250)
+  tab.pointer_down()
+  point(tab, 700, 250)
+  tab.press("e")
+  point(tab, 760, 250)
+  tab.press("escape")
+  tab.pointer_up()
+  expect east_of(tab, "Net 1").is_near(700.0, 2.0) and tab.has_text(css(".turning"), "255°")
+  tab.click("Undo")
+  expect east_of(tab, "Net 1") == 620.0
+}
+
 test "removing a part in the middle of its drag ends the drag" {
   tab = open_with(example_plan())
   point(tab, 480, 300)

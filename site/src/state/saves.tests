@@ -1,6 +1,8 @@
 import json
 import random
 import test_tabs { BrowserTab, css, open_tab, wait }
+import ../hands { open_with }
+import ../rules/guide { example_plan }
 import ../rules/plan { Plan }
 import ../rules/samples { plan_of }
 import ../rules/sites { Village }
@@ -69,6 +71,16 @@ test "each notice is dismissed by itself, and medals are untouched" {
   wait(1s)
   expect notices(tab).size == 3
   expect tab.count(css(".pips i")) == 1 and tab.stored(:local, "medals") == medals
+}
+
+test "saved medals open, and damage to one loses them all, with no notice and no harm to a plan" {
+  (best, won) = each(("7000", 3), (`"x"`, 0))
+  tab = open_with(example_plan())
+  medals = `{"bests":[["cuchillo",{"ordinary":5000}],["jorobas",{"ordinary":` + best + "}]]}"
+  tab.store(:local, "medals", medals)
+  tab.reload()
+  expect tab.count(css(".pips i")) == won and notices(tab).is_empty()
+  expect tab.texts(css(".spent strong")) == ["$2,904"]
 }
 
 test "two tabs that opened on a damaged save keep each other's changes" {

@@ -1,8 +1,9 @@
 import test_tabs { css, open_tab }
-import ../hands { click_at, corners, open_with, pipe_names, simple_plan }
+import ../hands { click_at, corners, open_with, pipe_names, point, simple_plan }
 import ../rules/geometry { Point, Spot }
+import ../rules/guide { example_plan }
 import ../rules/plan { Pipe }
-import ../rules/samples { blocked_net_plan }
+import ../rules/samples { blocked_net_plan, plan_of }
 import ../rules/sites { Village }
 import ../rules/works { Works }
 
@@ -52,6 +53,31 @@ test "valves open a pipe that's locked by air, and a wide one carries four times
   expect tab.count(css(".air")) == 0 and tab.count(css(".pipe .valve")) == 2
   tab.click("Wide pipe")
   expect tab.texts(css(".detail, .carrying strong")) == ["577 m long · $1,394", "5,017 L"]
+}
+
+test "a pipe that's choked by air says so, before it's laid and after" {
+  tab = open_with(plan_of(285, [], [(827, 296, :small)], []), village: :jorobas)
+  tab.click("Pipe")
+  click_at(tab, 827, 296, village: :jorobas)
+  point(tab, 235, 230, village: :jorobas)
+  expect tab.texts(css(".readout")) == ["It is choked by air, and carries only 409 L"]
+  click_at(tab, 235, 230, village: :jorobas)
+  expect tab.texts(css(".detail, .sum, .carrying")) == [
+    "596 m long · $596",
+    "258 m fall − 6 m friction − 227 m air = 25 m",
+    "It is choked by air, and carries only 409 L. Fit air valves, or bend it round the humps.",
+  ]
+}
+
+test "a pipe's length is measured on the map, so a steep one is shorter than its fall" {
+  tab = open_with(example_plan())
+  click_at(tab, 480, 300)
+  tab.click("Net 1 to Tank 1")
+  expect tab.texts(css(".detail, .sum, .carrying")) == [
+    "149 m long · $149",
+    "188 m fall − 2 m friction − 0 m air = 186 m",
+    "Carries up to 2,234 L in a night, or in a day.",
+  ]
 }
 
 test "a pipe between two taps that crosses high ground isn't told to start higher" {
