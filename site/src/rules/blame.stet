@@ -109,7 +109,7 @@ pub spec fn is_way_to_tank(network: Network, net: Size, route: Route, tap: Size)
 // Some of the net's water could get to a tank that's between it and the tap.
 pub spec fn can_fill_a_tank(network: Network, net: Size, tap: Size) -> Bool {
   any route: Route {
-    is_way_to_tank(network, net, route, tap) and network.is_unblocked(route)
+    is_way_to_tank(network, net, route, tap) and network.is_open(route)
   }
 }
 
@@ -330,7 +330,7 @@ fn pipe_that_cuts_off(network: Network, net: Size, tap: Size, routes: [Route]) -
   claim if result is some(link) { cuts_off_net(network, link, net, tap) }
 
   blocked = try network.first_blocked(try routes.first())
-  ways = network.unblocked_routes_from(net, :downhill)
+  ways = network.open_routes_from(net, :downhill)
   if ways.any(way => routes.any(route => route.end() == way.end())) { return none }
   blocked
 }

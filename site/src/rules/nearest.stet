@@ -13,7 +13,7 @@ pub fn route_to_nearest(shift: Shift, start: Size, heading: Heading) -> Route? {
     }
   }
 
-  routes = shift.network.routes_from(start, heading, open_pipes(shift))
+  routes = shift.network.routes_from(start, heading, pipes_under_limit(shift))
   routes.first_where(route => if heading == :downhill {
     room_in(shift, route.end()) > 0
   } else {
@@ -87,7 +87,7 @@ pub spec fn goes_before(network: Network, one: Route, other: Route) -> Bool {
       and end.number < other_end.number
 }
 
-fn open_pipes(shift: Shift) -> List<Bool> {
+fn pipes_under_limit(shift: Shift) -> List<Bool> {
   List.filled_by(shift.passages.size, link => shift.spare(link) > 0)
 }
 

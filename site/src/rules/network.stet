@@ -86,16 +86,16 @@ pub spec fn Network.is_walk_from(self, start: Size, route: Route) -> Bool {
   }
 }
 
-// The route is a walk that keeps to its heading, and to open pipes.
-pub spec fn Network.is_open_walk(
+// The route is a walk that keeps to its heading, and to the pipes that are allowed.
+pub spec fn Network.is_allowed_walk(
   self,
   start: Size,
   heading: Heading,
-  is_open: [Bool],
+  is_allowed: [Bool],
   route: Route,
 ) -> Bool {
   @is_walk_from(start, route) and every i, link in route.links {
-    is_open[link] and @links[link].crossed_from(route.stops[i], heading) == route.stops[i + 1]
+    is_allowed[link] and @links[link].crossed_from(route.stops[i], heading) == route.stops[i + 1]
   }
 }
 
@@ -110,8 +110,8 @@ pub spec fn Network.is_chain(self, start: Size, heading: Heading, route: Route) 
   }
 }
 
-// A pipe that's only at its limit is still open.
-pub spec fn Network.is_unblocked(self, route: Route) -> Bool {
+// No pipe on the route is blocked. One that's only at its limit is still open.
+pub spec fn Network.is_open(self, route: Route) -> Bool {
   every link in route.links { @links[link].flow.capacity > 0 }
 }
 
@@ -134,37 +134,37 @@ pub spec fn Network.is_as_near(self, one: Route, other: Route, measure: Measure)
     or length == other_length and @nodes[one.end()].rank() <= @nodes[other.end()].rank()
 }
 
-// Gives the shortest route to each node that can be reached by open pipes, starting with the
+// Gives the shortest route to each node that can be reached by allowed pipes, starting with the
 // nearest, which is `start` itself. The nodes' ranks settle ties, so the links' order never does.
 pub fn Network.routes_from(
   self,
   start: Size,
   heading: Heading,
-  is_open: [Bool],
+  is_allowed: [Bool],
   measure: Measure = :meters,
 ) -> List<Route> {
-  require start < @nodes.size and is_open.size == @links.size
-  claim every route in result { @is_open_walk(start, heading, is_open, route) }
+  require start < @nodes.size and is_allowed.size == @links.size
+  claim every route in result { @is_allowed_walk(start, heading, is_allowed, route) }
   claim every later in 0..result.size {
     every earlier in 0..later { @is_as_near(result[earlier], result[later], measure) }
   }
 
   claim every other: Route {
-    if @is_open_walk(start, heading, is_open, other) {
+    if @is_allowed_walk(start, heading, is_allowed, other) {
       any route in result {
         route.end() == other.end() and @is_as_near(route, other, measure)
       }
     }
   }
 
-  best = @search(start, heading, is_open, measure)
+  best = @search(start, heading, is_allowed, measure)
   prove every other: Route {
-    if @is_open_walk(start, heading, is_open, other) {
+    if @is_allowed_walk(start, heading, is_allowed, other) {
       best[other.end()] is some(found) and found.length <= @length_of(other.links, measure)
     }
   } by {
-    if @is_open_walk(start, heading, is_open, other) {
-      no_walk_is_shorter(self, start, heading, is_open, measure, best, other, other.links.size)
+    if @is_allowed_walk(start, heading, is_allowed, other) {
+      no_walk_is_shorter(self, start, heading, is_allowed, measure, best, other, other.links.size)
     }
   }
 
@@ -181,15 +181,15 @@ fn Network.search(
   self,
   start: Size,
   heading: Heading,
-  is_open: [Bool],
+  is_allowed: [Bool],
   measure: Measure,
 ) -> List<Found?> {
-  require start < @nodes.size and is_open.size == @links.size
+  require start < @nodes.size and is_allowed.size == @links.size
   claim never panics except [too_large]
-  claim @has_true_routes(result, start, heading, is_open, measure)
+  claim @has_true_routes(result, start, heading, is_allowed, measure)
   claim every node in 0..@nodes.size {
     every index, link in @links {
-      if is_open[index] { is_no_shortcut(result, node, link, heading, measure) }
+      if is_allowed[index] { is_no_shortcut(result, node, link, heading, measure) }
     }
   }
 
@@ -199,28 +199,28 @@ fn Network.search(
   while not waiting.is_empty() {
     // This is what rules out the panic below.
     invariant every at in waiting { at < best.size and best[at] is not none }
-    invariant @has_true_routes(best, start, heading, is_open, measure)
+    invariant @has_true_routes(best, start, heading, is_allowed, measure)
     invariant every at in 0..@nodes.size {
       waiting.has(at) or every i, pipe in @links {
-        if is_open[i] { is_no_shortcut(best, at, pipe, heading, measure) }
+        if is_allowed[i] { is_no_shortcut(best, at, pipe, heading, measure) }
       }
     }
 
     node = waiting.remove(0)
     here = copy best[node] else panic("a node waits only once it has a route")
     for index, link in @links {
-      invariant @has_true_routes(best, start, heading, is_open, measure)
+      invariant @has_true_routes(best, start, heading, is_allowed, measure)
       invariant best[node] is some(now) and now.length == here.length
       invariant every at in 0..@nodes.size {
         waiting.has(at) or every i, pipe in @links {
-          if is_open[i] and (at != node or i < index) {
+          if is_allowed[i] and (at != node or i < index) {
             is_no_shortcut(best, at, pipe, heading, measure)
           }
         }
       }
 
       next = link.crossed_from(node, heading) else continue
-      if not is_open[index] { continue }
+      if not is_allowed[index] { continue }
       onward = Found {
         route: Route { stops: here.route.stops + [next], links: here.route.links + [index] },
         length: plus(here.length, link.length(measure)),
@@ -241,7 +241,7 @@ spec fn Network.has_true_routes(
   best: [Found?],
   start: Size,
   heading: Heading,
-  is_open: [Bool],
+  is_allowed: [Bool],
   measure: Measure,
 ) -> Bool {
   best.size == @nodes.size
@@ -249,7 +249,7 @@ spec fn Network.has_true_routes(
     and origin.length <= 0
     and every node, entry in best {
       if entry is some(found) {
-        @is_open_walk(start, heading, is_open, found.route)
+        @is_allowed_walk(start, heading, is_allowed, found.route)
           and found.route.end() == node
           and found.length == @length_of(found.route.links, measure)
       }
@@ -276,26 +276,26 @@ proof fn no_walk_is_shorter(
   network: Network,
   start: Size,
   heading: Heading,
-  is_open: [Bool],
+  is_allowed: [Bool],
   measure: Measure,
   best: [Found?],
   walk: Route,
   steps: Size,
 ) {
-  require best.size == network.nodes.size and is_open.size == network.links.size
+  require best.size == network.nodes.size and is_allowed.size == network.links.size
   require start < best.size and best[start] is some(origin) and origin.length <= 0
   require every node in 0..best.size {
     every index, link in network.links {
-      if is_open[index] { is_no_shortcut(best, node, link, heading, measure) }
+      if is_allowed[index] { is_no_shortcut(best, node, link, heading, measure) }
     }
   }
 
-  require network.is_open_walk(start, heading, is_open, walk) and steps <= walk.links.size
+  require network.is_allowed_walk(start, heading, is_allowed, walk) and steps <= walk.links.size
   claim best[walk.stops[steps]] is some(found)
     and found.length <= network.length_of(walk.links[..steps], measure)
 
   if steps > 0 {
-    no_walk_is_shorter(network, start, heading, is_open, measure, best, walk, steps - 1)
+    no_walk_is_shorter(network, start, heading, is_allowed, measure, best, walk, steps - 1)
   }
 }
 
@@ -344,11 +344,11 @@ pub fn Network.all_routes_from(self, start: Size, heading: Heading) -> List<Rout
 }
 
 // The routes that water could take, if no pipe were at its limit.
-pub fn Network.unblocked_routes_from(self, start: Size, heading: Heading) -> List<Route> {
+pub fn Network.open_routes_from(self, start: Size, heading: Heading) -> List<Route> {
   require start < @nodes.size
-  claim every route in result { @is_chain(start, heading, route) and @is_unblocked(route) }
+  claim every route in result { @is_chain(start, heading, route) and @is_open(route) }
   claim every other: Route {
-    if @is_chain(start, heading, other) and @is_unblocked(other) {
+    if @is_chain(start, heading, other) and @is_open(other) {
       any route in result { route.end() == other.end() }
     }
   }
@@ -358,7 +358,7 @@ pub fn Network.unblocked_routes_from(self, start: Size, heading: Heading) -> Lis
 
 pub fn Network.first_blocked(self, route: Route) -> Size? {
   proved require every link in route.links { link < @links.size }
-  claim if result is some(link) { @is_first_blocked(route, link) } else { @is_unblocked(route) }
+  claim if result is some(link) { @is_first_blocked(route, link) } else { @is_open(route) }
 
   try route.links.first_where(link => @links[link].flow.capacity == 0)
 }

@@ -13,7 +13,7 @@ test "routes keep to their heading, and come nearest first" {
   expect ends(fork().all_routes_from(4, :either_way)) == [4]
 }
 
-test "a route never crosses a closed pipe" {
+test "a route never crosses a pipe that isn't allowed" {
   expect ends(fork().routes_from(0, :downhill, [true, false, true])) == [0, 1, 3]
 }
 

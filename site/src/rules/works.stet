@@ -210,7 +210,7 @@ pub fn Works.reaches_tank(self, node: Size, heading: Heading) -> Bool {
   require node < @parts.size
   claim result == @has_open_route_to_tank(node, heading)
 
-  @network.unblocked_routes_from(node, heading).any(route => @parts[route.end()].node.is_tank())
+  @network.open_routes_from(node, heading).any(route => @parts[route.end()].node.is_tank())
 }
 
 // What each part catches on one night, which is nothing unless it's a net.
