@@ -7,6 +7,7 @@ import ./outcome { Outcome }
 import ./plan { PartId, Pipe, TankSize }
 import ./samples { plan_of }
 import ./sites { Village, Year }
+import ./tank_routes { reaches_tank }
 import ./works { Line, Works }
 
 // The pipes join parts at random, so many are blocked or lead the wrong way.
@@ -178,7 +179,7 @@ fn model_wasted_net(outcome: Outcome, tap: Size) -> Diagnosis? {
   for number in works.plan.nets.keys().sorted() {
     net = works.node_of(:net(number)) else panic("every net is built")
     caught = outcome.days.sum(day => day.night.accounts[net].caught)
-    if caught == 0 or works.reaches_tank(net, :downhill) { continue }
+    if caught == 0 or reaches_tank(works.network, net, :downhill) { continue }
 
     opening =
       "Too little reached the tanks. Net {number} spilled all of its {caught.with_commas()} L"

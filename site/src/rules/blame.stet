@@ -5,6 +5,10 @@ import ./network { Heading, Network, Route }
 import ./season { Day, is_whole_night }
 import ./shift { Shift }
 import ./sums { plus, too_large, total }
+import ./tank_routes {
+  are_all_above, are_routes_to, has_open_route_to, is_cut_off_from, is_first_block, is_piped_to,
+  is_route_to, leads, nodes_above, pipe_that_cuts_off, routes_between,
+}
 
 pub table Cause | label: Str {
   collection    | "Collection"
@@ -82,11 +86,6 @@ pub spec fn is_best_clue(daytime: Shift, tap: Size, route: Route) -> Bool {
   }
 }
 
-// A chain of pipes, open or not, leads that way from one node to the other.
-pub spec fn leads(network: Network, from: Size, heading: Heading, to: Size) -> Bool {
-  any route: Route { network.is_chain(from, heading, route) and route.end() == to }
-}
-
 pub spec fn is_net_above(network: Network, net: Size, tap: Size) -> Bool {
   leads(network, tap, :uphill, net) and network.nodes[net].role == :net
 }
@@ -98,38 +97,11 @@ pub spec fn is_tank_between(network: Network, net: Size, tank: Size, tap: Size) 
     and network.nodes[tank].role is :tank(_)
 }
 
-pub spec fn has_tank_between(network: Network, net: Size, tap: Size) -> Bool {
-  any tank in 0..network.nodes.size { is_tank_between(network, net, tank, tap) }
-}
-
-pub spec fn is_way_to_tank(network: Network, net: Size, route: Route, tap: Size) -> Bool {
-  network.is_chain(net, :downhill, route) and is_tank_between(network, net, route.end(), tap)
-}
-
-// Some of the net's water could get to a tank that's between it and the tap.
-pub spec fn can_fill_a_tank(network: Network, net: Size, tap: Size) -> Bool {
-  any route: Route {
-    is_way_to_tank(network, net, route, tap) and network.is_open(route)
-  }
-}
-
-// The pipe is the first blocked one on the way to whichever tank between the net and the tap is the
-// fewest pipes from the net, and then has the lower number.
-pub spec fn cuts_off_net(network: Network, link: Size, net: Size, tap: Size) -> Bool {
-  any route: Route {
-    is_way_to_tank(network, net, route, tap)
-      and network.is_first_blocked(route, link)
-      and every other: Route {
-        if is_way_to_tank(network, net, other, tap) { network.has_as_few_pipes(route, other) }
-      }
-  }
-}
-
 // A tap is said to lack nets, or a tank for them, just when it does.
 pub spec fn suits_layout(network: Network, tap: Size, reason: Reason) -> Bool {
   has_net = any net in 0..network.nodes.size { is_net_above(network, net, tap) }
   has_tank = any net in 0..network.nodes.size {
-    is_net_above(network, net, tap) and has_tank_between(network, net, tap)
+    is_net_above(network, net, tap) and is_piped_to(network, :tank_between(net, tap))
   }
 
   match reason {
@@ -144,17 +116,17 @@ pub spec fn suits_layout(network: Network, tap: Size, reason: Reason) -> Bool {
 // rule out is calling water the tanks' overflow when it couldn't have reached them.
 pub spec fn shows_spill(night: Shift, net: Size, tap: Size, reason: Reason) -> Bool {
   network = night.network
+  can_fill_a_tank = has_open_route_to(network, :tank_between(net, tap))
   is_net_above(network, net, tap) and night.accounts[net].spilled > 0 and match reason {
-    :tanks_full => can_fill_a_tank(network, net, tap) and every tank in 0..network.nodes.size {
+    :tanks_full => can_fill_a_tank and every tank in 0..network.nodes.size {
       if is_tank_between(network, net, tank, tap) {
         night.accounts[tank].held == network.nodes[tank].holds()
       }
     }
-    :tankless(named) => named == net and not has_tank_between(network, net, tap)
-    :stranded(link) if not can_fill_a_tank(network, net, tap) =>
-      cuts_off_net(network, link, net, tap)
+    :tankless(named) => named == net and not is_piped_to(network, :tank_between(net, tap))
+    :stranded(link) if not can_fill_a_tank => is_first_block(network, :tank_between(net, tap), link)
     :stranded(link) => any route: Route {
-      is_way_to_tank(network, net, route, tap)
+      is_route_to(network, :tank_between(net, tap), route)
         and night.accounts[route.end()].held < network.nodes[route.end()].holds()
         and route.links.has(link)
         and night.passages[link].liters == network.links[link].flow.capacity
@@ -273,66 +245,15 @@ fn explain(
   :too_little
 }
 
-pub spec fn are_all_above(network: Network, nodes: [Size], tap: Size) -> Bool {
-  (every node in nodes { node < network.nodes.size }) and every node in 0..network.nodes.size {
-    nodes.has(node) == leads(network, tap, :uphill, node)
-  }
-}
-
-// Those that are the fewest pipes away come first.
-pub fn nodes_above(network: Network, tap: Size) -> List<Size> {
-  proved require tap < network.nodes.size
-  claim are_all_above(network, result, tap)
-
-  network.all_routes_from(tap, :uphill).map(route => route.end())
-}
-
 fn has_storage(network: Network, nets: [Size], tap: Size, above: [Size]) -> Bool {
   proved require are_all_above(network, above, tap) and every net in nets { above.has(net) }
-  claim result == any net in nets { has_tank_between(network, net, tap) }
+  claim result == any net in nets { is_piped_to(network, :tank_between(net, tap)) }
 
   for net in nets {
-    if not routes_to_tanks(network, net, tap, above).is_empty() { return true }
+    if not routes_between(network, net, tap, above).is_empty() { return true }
   }
 
   false
-}
-
-// There's a route down from the net to each tank that's between it and the tap, and to no other.
-// None has fewer pipes than the first, or as few and a lower number.
-spec fn lead_to_tanks(network: Network, routes: [Route], net: Size, tap: Size) -> Bool {
-  (every route in routes {
-    network.is_chain(net, :downhill, route) and is_tank_between(network, net, route.end(), tap)
-  })
-    and (every tank in 0..network.nodes.size {
-      if is_tank_between(network, net, tank, tap) {
-        any route in routes { route.end() == tank }
-      }
-    })
-    and routes.is_empty() == not has_tank_between(network, net, tap)
-    and every other: Route {
-      if is_way_to_tank(network, net, other, tap) { network.has_as_few_pipes(routes[0], other) }
-    }
-}
-
-fn routes_to_tanks(network: Network, net: Size, tap: Size, above: [Size]) -> List<Route> {
-  proved require net < network.nodes.size and are_all_above(network, above, tap)
-  claim lead_to_tanks(network, result, net, tap)
-
-  network.all_routes_from(net, :downhill)
-    .filter(route => above.has(route.end()) and network.nodes[route.end()].is_tank())
-}
-
-// The pipe to blame, if the net has no open route to any of the tanks that these routes lead to.
-fn pipe_that_cuts_off(network: Network, net: Size, tap: Size, routes: [Route]) -> Size? {
-  proved require net < network.nodes.size and lead_to_tanks(network, routes, net, tap)
-  claim (result is none) == (routes.is_empty() or can_fill_a_tank(network, net, tap))
-  claim if result is some(link) { cuts_off_net(network, link, net, tap) }
-
-  blocked = try network.first_blocked(try routes.first())
-  ways = network.open_routes_from(net, :downhill)
-  if ways.any(way => routes.any(route => route.end() == way.end())) { return none }
-  blocked
 }
 
 fn route_to_water(daytime: Shift, tap: Size) -> Route? {
@@ -396,10 +317,11 @@ fn losses_of(
 
   claim every loss in result { is_real(days, today, tap, loss) }
 
+  network = days[today].night.network
   var losses = List<Loss>()
   for net in nets {
-    routes = routes_to_tanks(days[today].night.network, net, tap, above)
-    cut_by = pipe_that_cuts_off(days[today].night.network, net, tap, routes)
+    routes = routes_between(network, net, tap, above)
+    cut_by = pipe_that_cuts_off(network, :tank_between(net, tap), routes)
     for day in 0..=today {
       night = days[day].night
       liters = night.accounts[net].spilled - (explained.get((day, net)) else 0)
@@ -428,8 +350,8 @@ fn why_spilled(night: Shift, net: Size, tap: Size, routes: [Route]) -> Reason {
     and net < night.accounts.size
     and night.accounts[net].spilled > 0
   proved require is_net_above(night.network, net, tap)
-    and lead_to_tanks(night.network, routes, net, tap)
-  proved require routes.is_empty() or can_fill_a_tank(night.network, net, tap)
+    and are_routes_to(night.network, :tank_between(net, tap), routes)
+  proved require not is_cut_off_from(night.network, :tank_between(net, tap))
   claim shows_spill(night, net, tap, result)
 
   if routes.is_empty() { return :tankless(net) }

@@ -1,8 +1,5 @@
 // Puts a season's shortages into words, and points to what should be mended.
-import ./blame {
-  Cause, Shortage, has_tank_between, is_best_clue, is_tank_between, is_true_of, leads,
-  leads_to_water, nodes_above,
-}
+import ./blame { Cause, Shortage, is_best_clue, is_true_of, leads_to_water }
 import ./hydraulics { Flow }
 import ./nearest { has_no_route }
 import ./network { Route }
@@ -10,6 +7,10 @@ import ./outcome { Outcome }
 import ./plan { Item, Pipe }
 import ./shift { Shift }
 import ./sums { plus, too_large }
+import ./tank_routes {
+  has_open_route_to, is_cut_off_from, is_first_block, is_piped_to, leads, nodes_above,
+  pipe_that_cuts_off, reaches_tank, routes_between, routes_to_tanks,
+}
 import ./works { Works }
 
 pub data Diagnosis { cause: Cause, story: Text, advice: Text, culprit: Item? = none }
@@ -88,19 +89,14 @@ pub spec fn asks_for_height_fairly(daytime: Shift, tap: Size, diagnosis: Diagnos
   }
 }
 
-pub spec fn is_piped_to_tank(works: Works, net: Size) -> Bool {
-  any tank, part in works.parts {
-    part.node.is_tank() and leads(works.network, net, :downhill, tank)
-  }
-}
-
 // The net caught water that no open route could take to a tank, and either it's piped down to none,
 // or it's piped down through one to this tap.
 pub spec fn is_wasted(outcome: Outcome, net: Size, tap: Size) -> Bool {
-  works = outcome.works
+  network = outcome.works.network
   outcome.days.sum(day => day.night.accounts[net].caught) > 0
-    and not works.has_open_route_to_tank(net, :downhill)
-    and (not is_piped_to_tank(works, net) or has_tank_between(works.network, net, tap))
+    and not has_open_route_to(network, :any_tank(net, :downhill))
+    and (not is_piped_to(network, :any_tank(net, :downhill))
+      or is_piped_to(network, :tank_between(net, tap)))
 }
 
 pub spec fn has_no_wasted_net(outcome: Outcome, tap: Size) -> Bool {
@@ -115,8 +111,8 @@ pub spec fn names_first_wasted_net(outcome: Outcome, tap: Size, diagnosis: Diagn
   }
 }
 
-// The story names the net. If that's piped down to a tank, it points to the first blocked pipe on a
-// route to one that's above the tap, and gives that pipe's remedy. Otherwise it points to the net.
+// The story names the net. If that's piped down to a tank, it points to the first block on the
+// way to one that's above the tap, and gives that pipe's remedy. Otherwise it points to the net.
 pub spec fn names_net_and_obstacle(
   works: Works,
   net: Size,
@@ -124,19 +120,11 @@ pub spec fn names_net_and_obstacle(
   diagnosis: Diagnosis,
 ) -> Bool {
   diagnosis.story.starts_with("Too little reached the tanks. {works.parts[net].name} spilled all")
-    and if is_piped_to_tank(works, net) {
-      any route: Route {
-        works.network.is_chain(net, :downhill, route)
-          and is_tank_between(works.network, net, route.end(), tap)
-          and any step, link in route.links {
-            line = works.lines[link]
-            line.link.flow.capacity == 0
-              and (every earlier in 0..step {
-                works.lines[route.links[earlier]].link.flow.capacity > 0
-              })
-              and diagnosis.culprit == :pipe(line.number)
-              and diagnosis.advice == remedy_for(works.plan.pipes[line.number], line.link.flow)
-          }
+    and if is_piped_to(works.network, :any_tank(net, :downhill)) {
+      any link, line in works.lines {
+        is_first_block(works.network, :tank_between(net, tap), link)
+          and diagnosis.culprit == :pipe(line.number)
+          and diagnosis.advice == remedy_for(works.plan.pipes[line.number], line.link.flow)
       }
     } else {
       diagnosis.culprit == :part(works.parts[net].id)
@@ -149,30 +137,8 @@ pub spec fn asks_for_pipe_fairly(works: Works, diagnosis: Diagnosis) -> Bool {
     any net, part in works.parts {
       diagnosis.story.starts_with("Too little reached the tanks. {part.name} spilled all")
         and diagnosis.culprit == :part(part.id)
-        and not is_piped_to_tank(works, net)
+        and not is_piped_to(works.network, :any_tank(net, :downhill))
     }
-  }
-}
-
-pub spec fn is_way_up_to_tank(works: Works, tap: Size, route: Route) -> Bool {
-  works.network.is_chain(tap, :uphill, route) and works.parts[route.end()].node.is_tank()
-}
-
-// Pipes lead down to the tap from a tank, but every such route is blocked.
-pub spec fn is_cut_off(works: Works, tap: Size) -> Bool {
-  (any route: Route { is_way_up_to_tank(works, tap, route) })
-    and not works.has_open_route_to_tank(tap, :uphill)
-}
-
-// The pipe is the first blocked one going up from the tap, toward the tank that's the fewest pipes
-// above it, and then has the lower number.
-pub spec fn cuts_off_tap(works: Works, link: Size, tap: Size) -> Bool {
-  any route: Route {
-    is_way_up_to_tank(works, tap, route)
-      and works.network.is_first_blocked(route, link)
-      and every other: Route {
-        if is_way_up_to_tank(works, tap, other) { works.network.has_as_few_pipes(route, other) }
-      }
   }
 }
 
@@ -180,9 +146,9 @@ pub spec fn cuts_off_tap(works: Works, link: Size, tap: Size) -> Bool {
 // that's in the way, and gives its remedy.
 pub spec fn names_pipe_if_cut_off(works: Works, tap: Size, diagnosis: Diagnosis) -> Bool {
   advice = diagnosis.advice
-  if is_cut_off(works, tap) {
+  if is_cut_off_from(works.network, :any_tank(tap, :uphill)) {
     any link, line in works.lines {
-      cuts_off_tap(works, link, tap)
+      is_first_block(works.network, :any_tank(tap, :uphill), link)
         and diagnosis.culprit == :pipe(line.number)
         and advice.starts_with(
           "No water can reach {works.parts[tap].name}, since the pipe from {line.name} "
@@ -203,7 +169,7 @@ pub spec fn asks_for_water(advice: Str) -> Bool {
 
 // The harm to rule out is telling a player to pay for water that couldn't get to the tap.
 pub spec fn asks_for_water_fairly(works: Works, tap: Size, diagnosis: Diagnosis) -> Bool {
-  if asks_for_water(diagnosis.advice) { works.has_open_route_to_tank(tap, :uphill) }
+  if asks_for_water(diagnosis.advice) { has_open_route_to(works.network, :any_tank(tap, :uphill)) }
 }
 
 // Every one of the shortages is reported, and nothing else is.
@@ -312,34 +278,17 @@ fn diagnose(outcome: Outcome, shortage: Shortage) -> Diagnosis {
 // story with other advice.
 fn unless_cut_off(works: Works, tap: Size, usual: Diagnosis) -> Diagnosis {
   proved require tap < works.parts.size and not usual.advice.starts_with("No water can reach")
-  proved require any route: Route { is_way_up_to_tank(works, tap, route) }
+  proved require is_piped_to(works.network, :any_tank(tap, :uphill))
   claim result.cause == usual.cause and result.story == usual.story
   claim names_pipe_if_cut_off(works, tap, result)
   claim result.advice == usual.advice or result.advice.starts_with("No water can reach")
   claim asks_for_water_fairly(works, tap, result)
 
-  if works.reaches_tank(tap, :uphill) { return usual }
-  route =
-    way_up_to_first_tank(works, tap) else panic("both stories are of a tap with a tank above it")
-  blocked = works.network.first_blocked(route) else panic("the tap has no open route from a tank")
+  routes = routes_to_tanks(works.network, tap, :uphill)
+  blocked = pipe_that_cuts_off(works.network, :any_tank(tap, :uphill), routes) else return usual
   fault =
     pipe_fault(works, blocked, usual.cause, "No water can reach {works.parts[tap].name}, since")
   Diagnosis { ..fault, story: usual.story, advice: "{fault.story} {fault.advice}" }
-}
-
-// Leads to the tank that's the fewest pipes above the tap, and then has the lower number.
-fn way_up_to_first_tank(works: Works, tap: Size) -> Route? {
-  proved require tap < works.parts.size
-  claim if result is some(route) { is_way_up_to_tank(works, tap, route) }
-  claim every other: Route {
-    if is_way_up_to_tank(works, tap, other) {
-      result is some(route) and works.network.has_as_few_pipes(route, other)
-    }
-  }
-
-  network = works.network
-  routes = network.all_routes_from(tap, :uphill)
-  routes.first_where(route => network.nodes[route.end()].is_tank())
 }
 
 // A bigger tank won't keep what this net spills.
@@ -370,21 +319,22 @@ fn wasted_net(outcome: Outcome, tap: Size) -> Diagnosis? {
 
   for node in 0..outcome.works.parts.size {
     caught = outcome.caught_by(node)
-    if caught == 0 or outcome.works.reaches_tank(node, :downhill) { continue }
-    if cut_off_net(outcome.works, node, caught, tap) is some(diagnosis) { return diagnosis }
+    if caught == 0 or reaches_tank(outcome.works.network, node, :downhill) { continue }
+    if wasted_catch(outcome.works, node, caught, tap) is some(diagnosis) { return diagnosis }
   }
 
   none
 }
 
-// Gives none if the net is piped only to tanks that can't feed this tap, since mending those pipes
-// wouldn't help it.
-fn cut_off_net(works: Works, node: Size, caught: Int, tap: Size) -> Diagnosis? {
+// Tells why none of this net's catch got to a tank. Gives none if it's piped only to tanks that
+// can't feed this tap, since mending those pipes wouldn't help it.
+fn wasted_catch(works: Works, node: Size, caught: Int, tap: Size) -> Diagnosis? {
   proved require node < works.parts.size and tap < works.parts.size
-  proved require not works.has_open_route_to_tank(node, :downhill)
+  proved require not has_open_route_to(works.network, :any_tank(node, :downhill))
   claim never panics
   claim (result is none)
-    == (is_piped_to_tank(works, node) and not has_tank_between(works.network, node, tap))
+    == (is_piped_to(works.network, :any_tank(node, :downhill))
+      and not is_piped_to(works.network, :tank_between(node, tap)))
   claim if result is some(diagnosis) {
     diagnosis.cause == :collection
       and names_net_and_obstacle(works, node, tap, diagnosis)
@@ -394,9 +344,7 @@ fn cut_off_net(works: Works, node: Size, caught: Int, tap: Size) -> Diagnosis? {
 
   (net, network) = (works.parts[node], works.network)
   opening = "Too little reached the tanks. {net.name} spilled all of its {caught.with_commas()} L"
-  routes =
-    network.all_routes_from(node, :downhill).filter(route => network.nodes[route.end()].is_tank())
-  if routes.is_empty() {
+  if routes_to_tanks(network, node, :downhill).is_empty() {
     return Diagnosis {
       cause: :collection,
       story: "{opening}.",
@@ -405,12 +353,8 @@ fn cut_off_net(works: Works, node: Size, caught: Int, tap: Size) -> Diagnosis? {
     }
   }
 
-  above = nodes_above(network, tap)
-  route = try routes.first_where(route => above.has(route.end()))
-  prove network.is_chain(node, :downhill, route)
-    and is_tank_between(network, node, route.end(), tap)
-  prove every link in route.links { link < works.lines.size }
-  blocked = network.first_blocked(route) else panic("the net has no open route to a tank")
+  routes = routes_between(network, node, tap, nodes_above(network, tap))
+  blocked = try pipe_that_cuts_off(network, :tank_between(node, tap), routes)
   pipe_fault(works, blocked, :collection, "{opening}, since")
 }
 
@@ -422,7 +366,7 @@ fn poor_catch(outcome: Outcome, tap: Size) -> Diagnosis {
   claim asks_for_water(result.advice)
 
   story = "The nets hadn't caught enough to last."
-  above = outcome.works.network.all_routes_from(tap, :uphill).map(route => route.end())
+  above = nodes_above(outcome.works.network, tap)
   worst = above.max_by(node => outcome.robbed[node]) else tap
   robbed = outcome.robbed[worst]
   if robbed <= outcome.caught_by(worst) / 9 {

@@ -2,6 +2,7 @@
 import ./geometry { Spot }
 import ./harvest { Mesh, aim_of }
 import ./plan { Pipe, Plan, Tank }
+import ./tank_routes { reaches_tank }
 import ./works { Works }
 
 pub table Step | text: Str {
@@ -22,10 +23,10 @@ pub fn Step.is_done(self, works: Works) -> Bool {
       not nets.is_empty() and nets.all((_, net) => aim_of(net, works.site.wind) >= good_aim)
     :add_tank => not works.plan.tanks.is_empty()
     :pipe_nets => not nets.is_empty() and every node, part in works.parts {
-      part.id is not :net(_) or works.reaches_tank(node, :downhill)
+      part.id is not :net(_) or reaches_tank(works.network, node, :downhill)
     }
     :pipe_taps => every node, part in works.parts {
-      part.id is not :tap(_) or works.reaches_tank(node, :uphill)
+      part.id is not :tap(_) or reaches_tank(works.network, node, :uphill)
     }
   }
 }

@@ -2,7 +2,7 @@
 import ./geometry { Spot }
 import ./harvest { Catch, Mesh, catch_of }
 import ./hydraulics { flow_through }
-import ./network { Heading, Link, Network, Node, Role, Route }
+import ./network { Link, Network, Node, Role }
 import ./plan { PartId, Pipe, Plan, net_price, valve_price }
 import ./shift { Shift }
 import ./sites { Site }
@@ -195,22 +195,6 @@ pub fn Works.part(self, id: PartId) -> read Part? { @parts.first_where(part => p
 
 pub fn Works.line(self, number: Size) -> read Line? {
   @lines.first_where(line => line.number == number)
-}
-
-pub spec fn Works.has_open_route_to_tank(self, node: Size, heading: Heading) -> Bool {
-  any route: Route {
-    @network.is_chain(node, heading, route)
-      and @parts[route.end()].node.is_tank()
-      and every link in route.links { @lines[link].link.flow.capacity > 0 }
-  }
-}
-
-// Whether pipes that can carry water lead from this node to a tank.
-pub fn Works.reaches_tank(self, node: Size, heading: Heading) -> Bool {
-  require node < @parts.size
-  claim result == @has_open_route_to_tank(node, heading)
-
-  @network.open_routes_from(node, heading).any(route => @parts[route.end()].node.is_tank())
 }
 
 // What each part catches on one night, which is nothing unless it's a net.
