@@ -326,12 +326,7 @@ fn losses_of(
       night = days[day].night
       liters = night.accounts[net].spilled - (explained.get((day, net)) else 0)
       if liters <= 0 { continue }
-      reason: Reason = if cut_by is some(link) {
-        :stranded(link)
-      } else {
-        why_spilled(night, net, tap, routes)
-      }
-
+      reason = why_spilled(night, net, tap, routes, cut_by)
       losses.push(Loss { day, net, liters, reason })
     }
   }
@@ -345,16 +340,23 @@ spec fn is_real(days: [Day], today: Size, tap: Size, loss: Loss) -> Bool {
     and shows_spill(days[loss.day].night, loss.net, tap, loss.reason)
 }
 
-fn why_spilled(night: Shift, net: Size, tap: Size, routes: [Route]) -> Reason {
+// `routes` lead to the tanks between the net and the tap, and `cut_by` is the pipe that cuts the
+// net off from them, if one does. Both are the same on every night.
+fn why_spilled(night: Shift, net: Size, tap: Size, routes: [Route], cut_by: Size?) -> Reason {
   proved require is_whole_night(night)
     and net < night.accounts.size
     and night.accounts[net].spilled > 0
   proved require is_net_above(night.network, net, tap)
     and are_routes_to(night.network, :tank_between(net, tap), routes)
-  proved require not is_cut_off_from(night.network, :tank_between(net, tap))
+  proved require (cut_by is not none) == is_cut_off_from(night.network, :tank_between(net, tap))
+  proved require if cut_by is some(link) {
+    is_first_block(night.network, :tank_between(net, tap), link)
+  }
+
   claim shows_spill(night, net, tap, result)
 
   if routes.is_empty() { return :tankless(net) }
+  if cut_by is some(link) { return :stranded(link) }
   route = routes.first_where(route => room_in(night, route.end()) > 0) else return :tanks_full
   tight = route.links.first_where(link => night.spare(link) == 0)
     else panic("a net spills only once some pipe to each tank with room is full")
