@@ -2,7 +2,8 @@
 // README.md's rules.
 import random
 import ./blame { Shortage }
-import ./findings { Diagnosis, fault_of, findings_of }
+import ./faults { fault_of }
+import ./findings { Diagnosis, findings_of }
 import ./outcome { Outcome }
 import ./plan { PartId, Pipe, TankSize }
 import ./samples { plan_of }

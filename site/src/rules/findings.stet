@@ -1,5 +1,6 @@
 // Puts a season's shortages into words, and points to what should be mended.
 import ./blame { Cause, Shortage, is_best_clue, is_true_of, leads_to_water }
+import ./faults { fault_of, remedy_for }
 import ./hydraulics { Flow }
 import ./nearest { has_no_route }
 import ./network { Route }
@@ -170,6 +171,11 @@ pub spec fn asks_for_water(advice: Str) -> Bool {
 // The harm to rule out is telling a player to pay for water that couldn't get to the tap.
 pub spec fn asks_for_water_fairly(works: Works, tap: Size, diagnosis: Diagnosis) -> Bool {
   if asks_for_water(diagnosis.advice) { has_open_route_to(works.network, :any_tank(tap, :uphill)) }
+}
+
+pub proof fn remedies_ask_for_no_water_or_pipe(pipe: Pipe, flow: Flow) {
+  spec remedy = remedy_for(pipe, flow)
+  claim not asks_for_water(remedy) and not remedy.starts_with("Give it a pipe")
 }
 
 // Every one of the shortages is reported, and nothing else is.
@@ -435,31 +441,6 @@ fn pipe_fault(works: Works, link: Size, cause: Cause, opening: Str) -> Diagnosis
     story: "{opening} the pipe from {line.name} {fault_of(line.link.flow)}.",
     advice: remedy_for(works.plan.pipes[line.number], line.link.flow),
     culprit: :pipe(line.number),
-  }
-}
-
-pub fn fault_of(flow: Flow) -> Text {
-  limit = "carries only {flow.capacity.with_commas()} L"
-  match flow.blockage {
-    some(:ground_too_high) => "crosses ground that's higher than its start"
-    some(:too_flat) => "has too little fall"
-    some(:air_lock) => "is locked by air"
-    none => if flow.lost_to_air > 0 { "is choked by air, and {limit}" } else { limit }
-  }
-}
-
-pub fn remedy_for(pipe: Pipe, flow: Flow) -> Text {
-  claim not asks_for_water(result) and not result.starts_with("Give it a pipe")
-
-  match flow.blockage {
-    some(:ground_too_high) if pipe.joins_two_taps() =>
-      "Bend it round the high ground, or give each tap its own pipe from a tank."
-    some(:ground_too_high) => "Bend it round the high ground, or start it higher."
-    some(:too_flat) if pipe.joins_two_taps() =>
-      "Taps can't be moved, so give each tap its own pipe from a tank."
-    some(:too_flat) => "Raise its upper end, or lower the other."
-    _ if flow.lost_to_air > 0 => "Fit air valves, or bend it round the humps."
-    else => "Widen it, give it more fall, or lay a second route."
   }
 }
 

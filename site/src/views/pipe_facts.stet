@@ -1,6 +1,6 @@
 // A pipe seen from the side, with the sum that decides how much it carries.
 import ../drawing/projection { path_through }
-import ../rules/findings { fault_of, remedy_for }
+import ../rules/faults { fault_of, remedy_for }
 import ../rules/geometry { Point }
 import ../rules/hydraulics { Bore, Flow, Profile, stand_height }
 import ../rules/plan { Pipe, valve_price }

@@ -1,7 +1,7 @@
 // The pipes on the map, and the one that's being laid.
 import ../drawing/picking { draped }
 import ../drawing/projection { path_through, written }
-import ../rules/findings { fault_of }
+import ../rules/faults { fault_of }
 import ../rules/geometry { Point }
 import ../rules/hydraulics { Bore }
 import ../rules/plan { PartId, Pipe }
