@@ -2,8 +2,9 @@
 // README.md's rules.
 import random
 import ./blame { Shortage }
+import ./diagnosis { Diagnosis }
 import ./faults { fault_of }
-import ./findings { Diagnosis, findings_of }
+import ./findings { findings_of }
 import ./outcome { Outcome }
 import ./plan { PartId, Pipe, TankSize }
 import ./samples { plan_of }

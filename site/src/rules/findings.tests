@@ -1,8 +1,9 @@
 import ./geometry { Spot }
 import ./harvest { Mesh }
-import ./plan { Pipe, Plan, Tank }
+import ./plan { Item, Pipe, Plan, Tank }
 import ./samples { ramp_plan, ramp_site }
 import ./sites { Site, Tap, Year }
+import ./works { Works }
 
 fn findings_for(plan: Plan, year: Year = :ordinary, site: Site = ramp_site) -> List<Finding> {
   findings_of(Outcome(Works(site, plan), year))
