@@ -11,12 +11,12 @@ import ./network { Route }
 import ./outcome { Outcome }
 import ./plan { Item }
 import ./shift { Shift }
-import ./sums { too_large }
+import ./sums { plus, too_large }
 import ./tank_routes {
   has_open_route_to, is_piped_to, nodes_above, pipe_that_cuts_off, reaches_tank, routes_between,
   routes_to_tanks,
 }
-import ./works { Works }
+import ./works { Line, Works }
 
 pub data Diagnosis { cause: Cause, story: Text, advice: Text, culprit: Item? = none }
 
@@ -66,9 +66,13 @@ fn unless_cut_off(works: Works, tap: Size, usual: Diagnosis) -> Diagnosis {
 
   routes = routes_to_tanks(works.network, tap, :uphill)
   blocked = pipe_that_cuts_off(works.network, :any_tank(tap, :uphill), routes) else return usual
-  fault =
-    pipe_fault(works, blocked, usual.cause, "No water can reach {works.parts[tap].name}, since")
-  Diagnosis { ..fault, story: usual.story, advice: "{fault.story} {fault.advice}" }
+  line = works.lines[blocked]
+  remedy = remedy_for(works.plan.pipes[line.number], line.link.flow)
+  Diagnosis {
+    ..usual,
+    advice: "No water can reach {works.parts[tap].name}, since {trouble_with(line)}. {remedy}",
+    culprit: :pipe(line.number),
+  }
 }
 
 // A bigger tank won't keep what this net spills.
@@ -138,7 +142,8 @@ fn wasted_catch(works: Works, node: Size, caught: Int, tap: Size) -> Diagnosis? 
   pipe_fault(works, blocked, :collection, "{opening}, since")
 }
 
-// The net that was robbed of the most is named, if it lost a tenth of its catch.
+// The net that was robbed of the most is named, if that was over a tenth of what it could have
+// caught.
 fn poor_catch(outcome: Outcome, tap: Size) -> Diagnosis {
   proved require tap < outcome.works.parts.size
   claim never panics except [too_large]
@@ -146,23 +151,25 @@ fn poor_catch(outcome: Outcome, tap: Size) -> Diagnosis {
   claim asks_for_water(result.advice)
 
   story = "The nets hadn't caught enough to last."
-  above = nodes_above(outcome.works.network, tap)
-  worst = above.max_by(node => outcome.robbed[node]) else tap
-  robbed = outcome.robbed[worst]
-  if robbed <= outcome.caught_by(worst) / 9 {
-    return Diagnosis {
-      cause: :collection,
-      story,
-      advice: "Add a net, or move yours higher and turn them into the wind.",
+  network = outcome.works.network
+  nets = nodes_above(network, tap).filter(node => network.nodes[node].role == :net)
+  if nets.max_by(net => outcome.robbed[net]) is some(worst) {
+    (net, robbed) = (outcome.works.parts[worst], outcome.robbed[worst])
+    could_have_caught = plus(outcome.caught_by(worst), robbed)
+    if robbed > could_have_caught / 10 {
+      return Diagnosis {
+        cause: :collection,
+        story: "{story} {net.name} lost {robbed.with_commas()} L to the nets upwind.",
+        advice: "Move it out of their wakes, or add a net.",
+        culprit: :part(net.id),
+      }
     }
   }
 
-  net = outcome.works.parts[worst]
   Diagnosis {
     cause: :collection,
-    story: "{story} {net.name} lost {robbed.with_commas()} L to the nets upwind.",
-    advice: "Move it out of their wakes, or add a net.",
-    culprit: :part(net.id),
+    story,
+    advice: "Add a net, or move yours higher and turn them into the wind.",
   }
 }
 
@@ -212,8 +219,10 @@ fn pipe_fault(works: Works, link: Size, cause: Cause, opening: Str) -> Diagnosis
   line = works.lines[link]
   Diagnosis {
     cause,
-    story: "{opening} the pipe from {line.name} {fault_of(line.link.flow)}.",
+    story: "{opening} {trouble_with(line)}.",
     advice: remedy_for(works.plan.pipes[line.number], line.link.flow),
     culprit: :pipe(line.number),
   }
 }
+
+fn trouble_with(line: Line) -> Text { "the pipe from {line.name} {fault_of(line.link.flow)}" }

@@ -142,7 +142,10 @@ pub spec fn names_pipe_if_cut_off(works: Works, tap: Size, diagnosis: Diagnosis)
   }
 }
 
-// The advice is to buy more tank room, or is one of the two that suggest another net.
+// The advice is to buy more tank room, or is one of the two that suggest another net. Keep these
+// openings short. Other advice goes on with a name, as in "Pipe it down to Quay", and the prover
+// can only tell that it doesn't start with a phrase if that's no longer than the words before the
+// name.
 pub spec fn asks_for_water(advice: Str) -> Bool {
   advice.starts_with("Buy more")
     or advice.starts_with("Add a net")
