@@ -9,7 +9,7 @@ import ./outcome { Outcome }
 import ./plan { PartId, Pipe, TankSize }
 import ./samples { plan_of }
 import ./sites { Village, Year }
-import ./tank_routes { reaches_tank }
+import ./walks { first_block, reached_from, ways_between, ways_to_tanks }
 import ./works { Line, Works }
 
 // The pipes join parts at random, so many are blocked or lead the wrong way.
@@ -57,41 +57,6 @@ fn likely_outcome(seed: u32) -> Outcome {
   Outcome(Works(site, plan), Year.all[rng.below(2)])
 }
 
-// `stops` has the kind and the number of each part on the way.
-data Trace { end: Size, lines: List<Line> = [], stops: List<(Int, Int)> = [] }
-
-table kind_and_number(id: PartId) -> (Int, Int) {
-  :net(number)  => (0, number)
-  :tank(number) => (1, number)
-  :tap(number)  => (2, number)
-}
-
-// The way to each tank by the fewest pipes, open or not. They're listed by that count, and then by
-// the tank's number.
-fn traces_to_tanks(works: Works, start: Size, goes_up: Bool, goes_down: Bool) -> List<Trace> {
-  var traces: List<Trace> = [Trace { end: start }]
-  for pipes in 0..works.parts.size {
-    var longer = List<Trace>()
-    for trace in traces.filter(trace => trace.lines.size == pipes) {
-      for line in works.lines {
-        (upper, lower) = (line.link.upper, line.link.lower)
-        if not (goes_up and trace.end == lower or goes_down and trace.end == upper) { continue }
-        end = if trace.end == lower { upper } else { lower }
-        stops = trace.stops + [kind_and_number(works.parts[end].id)]
-        longer.push(Trace { end, lines: trace.lines + [line], stops })
-      }
-    }
-
-    for trace in longer.sorted_by(trace => trace.stops) {
-      if traces.all(known => known.end != trace.end) { traces.push(trace) }
-    }
-  }
-
-  traces
-    .filter(trace => works.parts[trace.end].id is :tank(_))
-    .sorted_by(trace => (trace.lines.size, works.parts[trace.end].id.number()))
-}
-
 // Each shortage, with what the report says of it.
 fn diagnosed(outcome: Outcome) -> List<(Shortage, Diagnosis)> {
   findings = findings_of(outcome)
@@ -132,25 +97,24 @@ test "a finding that points to a pipe ends with a remedy that suits the pipe's e
 fn model_plumbing(outcome: Outcome, shortage: Shortage) -> Diagnosis {
   (works, daytime) = (outcome.works, outcome.days[shortage.day].daytime)
   tap = works.parts[shortage.tap]
-  above = traces_to_tanks(works, shortage.tap, true, false)
-  if above.first_where(trace => daytime.accounts[trace.end].held > 0) is some(trace) {
-    line = trace.lines.first_where(line => {
-      link = works.lines.find(line) else panic("it's one of the lines")
-      daytime.passages[link].liters == line.link.flow.capacity
-    }) else panic("some pipe kept the water back")
+  above = ways_to_tanks(works.network, shortage.tap, :uphill)
+  if above.first_where(way => daytime.accounts[way.end].held > 0) is some(way) {
+    tight = way.links.first_where(
+      link => daytime.passages[link].liters == works.lines[link].link.flow.capacity
+    ) else panic("some pipe kept the water back")
 
-    (tank, flow) = (works.parts[trace.end], line.link.flow)
+    (tank, line) = (works.parts[way.end], works.lines[tight])
     return Diagnosis {
       cause: :plumbing,
-      story: "{tank.name} still held water, but the pipe from {line.name} {fault_of(flow)}.",
+      story: "{tank.name} still held water, but the pipe from {line.name} {fault_of(line.link.flow)}.",
       advice: model_remedy(works, line),
       culprit: :pipe(line.number),
     }
   }
 
-  tanks = traces_to_tanks(works, shortage.tap, true, true)
-    .filter(trace => daytime.accounts[trace.end].held > 0)
-    .map(trace => works.parts[trace.end])
+  tanks = ways_to_tanks(works.network, shortage.tap, :either_way)
+    .filter(way => daytime.accounts[way.end].held > 0)
+    .map(way => works.parts[way.end])
   if tanks.first_where(tank => tank.node.height > tap.node.height) is some(tank) {
     return Diagnosis {
       cause: :plumbing,
@@ -177,16 +141,15 @@ test "a plumbing story is of the tank that the README says" (seed: u32) {
 
 fn model_wasted_net(outcome: Outcome, tap: Size) -> Diagnosis? {
   works = outcome.works
-  above = traces_to_tanks(works, tap, true, false).map(trace => trace.end)
   for number in works.plan.nets.keys().sorted() {
     net = works.node_of(:net(number)) else panic("every net is built")
     caught = outcome.days.sum(day => day.night.accounts[net].caught)
-    if caught == 0 or reaches_tank(works.network, net, :downhill) { continue }
+    reached = reached_from(works.network, net, :downhill, :open_pipes)
+    if caught == 0 or reached.any(node => works.parts[node].id is :tank(_)) { continue }
 
     opening =
       "Too little reached the tanks. Net {number} spilled all of its {caught.with_commas()} L"
-    traces = traces_to_tanks(works, net, false, true)
-    if traces.is_empty() {
+    if ways_to_tanks(works.network, net, :downhill).is_empty() {
       return Diagnosis {
         cause: :collection,
         story: "{opening}.",
@@ -195,8 +158,8 @@ fn model_wasted_net(outcome: Outcome, tap: Size) -> Diagnosis? {
       }
     }
 
-    if traces.first_where(trace => above.has(trace.end)) is some(trace) {
-      line = trace.lines.filter(line => line.link.flow.blockage is not none)[0]
+    if model_net_block(works, net, tap) is some(link) {
+      line = works.lines[link]
       return Diagnosis {
         cause: :collection,
         story: "{opening}, since the pipe from {line.name} {fault_of(line.link.flow)}.",
@@ -223,26 +186,8 @@ test "where too little was caught, the net and the pipe that the README says are
   }
 }
 
-// The parts that the start's water could get to, or those whose water could get to it.
-fn open_reach(works: Works, start: Size, goes_down: Bool) -> List<Size> {
-  var reached: List<Size> = [start]
-  for _ in works.parts {
-    for link in works.network.links.filter(link => link.flow.blockage is none) {
-      (from, to) = if goes_down { (link.upper, link.lower) } else { (link.lower, link.upper) }
-      if reached.has(from) and not reached.has(to) { reached.push(to) }
-    }
-  }
-
-  reached
-}
-
-// The pipe to name, if tanks lie between the net and the tap, and it has no open route to any.
-fn model_net_block(works: Works, net: Size, tap: Size) -> Line? {
-  above = traces_to_tanks(works, tap, true, false).map(trace => trace.end)
-  traces = traces_to_tanks(works, net, false, true).filter(trace => above.has(trace.end))
-  reached = open_reach(works, net, true)
-  if traces.is_empty() or traces.any(trace => reached.has(trace.end)) { return none }
-  traces[0].lines.filter(line => line.link.flow.blockage is not none)[0]
+fn model_net_block(works: Works, net: Size, tap: Size) -> Size? {
+  first_block(works.network, net, :downhill, ways_between(works.network, net, tap))
 }
 
 test "a tap's overflow is never more than was spilled by the nets that weren't cut off" (
@@ -268,28 +213,23 @@ test "where only nets that are cut off have spilled, the pipe that the README sa
   outcome = likely_outcome(seed)
   works = outcome.works
   for tap in 0..works.site.taps.size {
-    blocks = works.network.all_routes_from(tap, :uphill)
-      .filter(route => outcome.spilled_by(route.end()) > 0)
-      .map(route => model_net_block(works, route.end(), tap)?.number)
+    blocks = reached_from(works.network, tap, :uphill, :any_pipes)
+      .filter(node => outcome.spilled_by(node) > 0)
+      .map(net => model_net_block(works, net, tap))
     if blocks.has(none) { continue }
     for shortage in outcome.shortages.filter(shortage => shortage.tap == tap) {
-      if shortage.reason is :stranded(link) { expect blocks.has(works.lines[link].number) }
+      if shortage.reason is :stranded(link) { expect blocks.has(link) }
     }
   }
-}
-
-// The pipe to name, if pipes lead down to the tap from a tank, and no such route is open.
-fn model_tap_block(works: Works, tap: Size) -> Line? {
-  traces = traces_to_tanks(works, tap, true, false)
-  reached = open_reach(works, tap, false)
-  if traces.is_empty() or traces.any(trace => reached.has(trace.end)) { return none }
-  traces[0].lines.filter(line => line.link.flow.blockage is not none)[0]
 }
 
 test "a tap that's cut off is told of its pipe, and never of tank room or another net" (seed: u32) {
   outcome = likely_outcome(seed)
   works = outcome.works
-  blocks = List.filled_by(works.site.taps.size, tap => model_tap_block(works, tap))
+  blocks = List.filled_by(works.site.taps.size, tap => {
+    first_block(works.network, tap, :uphill, ways_to_tanks(works.network, tap, :uphill))
+  })
+
   for (shortage, diagnosis) in diagnosed(outcome) {
     (story, advice) = (diagnosis.story, diagnosis.advice)
     if blocks[shortage.tap] is not none {
@@ -298,7 +238,8 @@ test "a tap that's cut off is told of its pipe, and never of tank room or anothe
 
     is_out_of_water =
       story.starts_with("The tanks ran out, after") or story.starts_with("The nets hadn't")
-    if is_out_of_water and blocks[shortage.tap] is some(line) {
+    if is_out_of_water and blocks[shortage.tap] is some(link) {
+      line = works.lines[link]
       (tap, fault) = (works.parts[shortage.tap].name, fault_of(line.link.flow))
       expect advice
         == "No water can reach {tap}, since the pipe from {line.name} {fault}. {model_remedy(works, line)}"

@@ -1,7 +1,8 @@
 import ./hydraulics { Profile }
 import ./network { Link, Network }
-import ./samples { Sketch, Step, joined_to, net, piped, season_of, tank, tap }
+import ./samples { Sketch, Step, net, piped, season_of, tank, tap }
 import ./season { run_season, totals }
+import ./walks { reached_from }
 
 fn reasons(network: Network, nights: [Liters]) -> List<Reason> {
   find_shortages(season_of(network, nights)).map(shortage => shortage.reason)
@@ -134,7 +135,8 @@ test "plumbing is blamed just when a connected tank has water" (sketch: Sketch, 
   shortages = find_shortages(days)
   for shortage in shortages {
     levels = days[shortage.day].daytime.levels()
-    has_water = joined_to(network, shortage.tap).any(node => levels[node] > 0)
+    joined = reached_from(network, shortage.tap, :either_way, :any_pipes)
+    has_water = joined.any(node => levels[node] > 0)
     expect (shortage.cause() == :plumbing) == has_water
   }
 

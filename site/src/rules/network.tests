@@ -1,4 +1,5 @@
-import ./samples { Place, Sketch, joined_to, net, piped, tank, tap }
+import ./samples { Place, Sketch, net, piped, tank, tap }
+import ./walks { reached_from }
 
 fn fork() -> Network {
   piped([net(300), tank(200, 1000), tap(100, 50), tap(50, 50), net(310)], [(0, 1), (1, 2), (3, 1)])
@@ -31,5 +32,6 @@ test "of two equally long routes, the one that parts toward a net, or a lower nu
 
 test "every node that's joined is found, once" (sketch: Sketch, start: Place) {
   network = sketch.network()
-  expect ends(network.all_routes_from(start, :either_way)).sorted() == joined_to(network, start)
+  expect ends(network.all_routes_from(start, :either_way)).sorted()
+    == reached_from(network, start, :either_way, :any_pipes).sorted()
 }

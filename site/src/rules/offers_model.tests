@@ -8,7 +8,8 @@ import ./outcome { Outcome }
 import ./plan { PartId, Pipe, Plan, TankSize }
 import ./samples { plan_of }
 import ./sites { Site, Village, Year }
-import ./works { Works }
+import ./walks { kind_and_number }
+import ./works { Part, Works }
 
 // The seasons are short, to keep this quick, and the needs vary, so that some plans last. The
 // budget is near the price, on either side.
@@ -50,18 +51,12 @@ fn scattered_works(seed: u32) -> Works {
 }
 
 // `kind` is the change's number in the README's list.
-data Attempt { kind: Int, parts: List<PartId>, words: Text, plan: Plan }
-
-table place_in_order(id: PartId) -> (Int, Int) {
-  :net(number)  => (0, number)
-  :tank(number) => (1, number)
-  :tap(number)  => (2, number)
-}
+data Attempt { kind: Int, parts: List<Part>, words: Text, plan: Plan }
 
 fn attempt(
   works: Works,
   kind: Int,
-  parts: List<PartId>,
+  parts: List<Part>,
   words: Str,
   alter: fn(edit Plan),
 ) -> Attempt {
@@ -74,7 +69,7 @@ fn model_attempts(works: Works) -> List<Attempt> {
   var all = List<Attempt>()
   for line in works.lines {
     (number, name) = (line.number, "the pipe from {line.name}.")
-    ends = [line.link.upper, line.link.lower].map(node => works.parts[node].id)
+    ends = [line.link.upper, line.link.lower].map(node => works.parts[node])
     all.push(attempt(works, 3, ends, "Widen {name}", plan => plan.pipes[number].bore = :wide))
     all.push(attempt(works, 3, ends, "Narrow {name}", plan => plan.pipes[number].bore = :thin))
     all.push(attempt(works, 7, ends, "Remove {name}", plan => plan.remove_pipe(number)))
@@ -89,14 +84,14 @@ fn model_attempts(works: Works) -> List<Attempt> {
   facing = (F64(works.site.wind) / 15.0).round().to_int_clamped(0, 23) * 15
   for part in works.parts.filter(part => part.id is not :tap(_)) {
     number = part.id.number()
-    all.push(attempt(works, 6, [part.id], "Remove {part.name}.", plan => plan.remove_part(part.id)))
+    all.push(attempt(works, 6, [part], "Remove {part.name}.", plan => plan.remove_part(part.id)))
     if part.id is :net(_) {
       words = "Turn {part.name} to {facing}°."
-      all.push(attempt(works, 2, [part.id], words, plan => plan.nets[number].facing = facing))
+      all.push(attempt(works, 2, [part], words, plan => plan.nets[number].facing = facing))
     } else {
       for size in TankSize.all {
         words = "Make {part.name} hold {size.liters.with_commas()} L."
-        all.push(attempt(works, 1, [part.id], words, plan => plan.tanks[number].size = size))
+        all.push(attempt(works, 1, [part], words, plan => plan.tanks[number].size = size))
       }
     }
 
@@ -107,7 +102,7 @@ fn model_attempts(works: Works) -> List<Attempt> {
       plan.pipes[laid].has_valves = Works(works.site, plan).lines
         .any(line => line.number == laid and line.link.flow.humps.size > 0)
       words = "Lay a pipe from {part.name} to {lower.name}."
-      all.push(Attempt { kind: 5, parts: [part.id, lower.id], words, plan })
+      all.push(Attempt { kind: 5, parts: [part, lower], words, plan })
     }
   }
 
@@ -134,7 +129,7 @@ fn model_helpful(now: Outcome) -> List<(Attempt, Outcome)> {
   model_attempts(now.works)
     .map(tried => (tried, Outcome(Works(now.works.site, tried.plan), now.year)))
     .filter(((_, after)) => may_be_offered(now, after))
-    .sorted_by(((tried, _)) => (tried.kind, tried.parts.map(place_in_order)))
+    .sorted_by(((tried, _)) => (tried.kind, tried.parts.map(part => kind_and_number(part.node))))
 }
 
 fn model_best(helpful: [(Attempt, Outcome)]) -> List<(Attempt, Outcome)> {
@@ -174,7 +169,7 @@ fn model_together(works: Works, attempts: [Attempt]) -> Plan {
   }
 
   for tried in attempts {
-    if tried.kind == 6 { plan.remove_part(tried.parts[0]) }
+    if tried.kind == 6 { plan.remove_part(tried.parts[0].id) }
     for number, _ in before.pipes {
       if not tried.plan.pipes.has(number) { plan.remove_pipe(number) }
     }

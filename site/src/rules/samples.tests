@@ -55,19 +55,6 @@ pub fn Sketch.network(self) -> Network {
   piped(nodes, @pipes.map(((one, other)) => (Size(one), Size(other))), blocked: [@blocked])
 }
 
-// A slow and plain answer to which nodes are joined to `start`.
-pub fn joined_to(network: Network, start: Size) -> List<Size> {
-  var joined: List<Size> = [start]
-  for _ in network.nodes {
-    for link in network.links {
-      if joined.has(link.upper) and not joined.has(link.lower) { joined.push(link.lower) }
-      if joined.has(link.lower) and not joined.has(link.upper) { joined.push(link.upper) }
-    }
-  }
-
-  joined.sorted()
-}
-
 // Runs a season in which every net catches the same on any one night.
 pub fn season_of(network: Network, nights: [Liters]) -> List<Day> {
   catches = nights.map(liters => network.nodes.map(node => if node.role == :net {

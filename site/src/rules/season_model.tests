@@ -4,12 +4,14 @@ import ./blame { Cause, Reason, Shortage }
 import ./findings { findings_of }
 import ./geometry { Spot }
 import ./harvest { Mesh }
+import ./network { Heading, Network }
 import ./outcome { Outcome }
-import ./plan { PartId, Pipe, Plan, Tank }
-import ./samples { joined_to, ramp_site }
+import ./plan { Pipe, Plan, Tank }
+import ./samples { ramp_site }
 import ./season { Day }
 import ./sites { Site, Tap }
 import ./terrain { Terrain }
+import ./walks { Way, first_block, kind_and_number, reached_from, steps_on, ways_between }
 import ./works { Works }
 
 // The parts stand on a grid, so that many routes are equally long. The slope is gentle enough for
@@ -57,39 +59,19 @@ fn laid_at_random(plan: Plan, take pipes: List<Pipe>, edit rng: random.Rng) -> P
   laid
 }
 
-// `stops` has the kind and the number of each part on the way.
-data Way { end: Size, meters: Int = 0, lines: List<Size> = [], stops: List<(Int, Int)> = [] }
-
-table kind_and_number(id: PartId) -> (Int, Int) {
-  :net(number)  => (0, number)
-  :tank(number) => (1, number)
-  :tap(number)  => (2, number)
-}
-
-fn ways_on(works: Works, way: Way, is_downhill: Bool) -> List<Way> {
-  var ways: List<Way> = [way]
-  for index, line in works.lines {
-    (upper, lower) = (line.link.upper, line.link.lower)
-    (from, to) = if is_downhill { (upper, lower) } else { (lower, upper) }
-    if from != way.end or line.link.flow.capacity == 0 { continue }
-    longer = Way {
-      end: to,
-      meters: way.meters + line.link.profile.length,
-      lines: way.lines + [index],
-      stops: way.stops + [kind_and_number(works.parts[to].id)],
-    }
-
-    ways.append(ways_on(works, longer, is_downhill))
-  }
-
-  ways
+fn every_open_way(network: Network, way: Way, heading: Heading) -> List<Way> {
+  onward = steps_on(network, way, heading, :open_pipes)
+  [way] + onward.flat_map(longer => every_open_way(network, longer, heading))
 }
 
 // Every way from a net or a tap to a tank, in the order that water tries them.
-fn ways_to_tanks(works: Works, start: Size, is_downhill: Bool) -> List<Way> {
-  ways_on(works, Way { end: start }, is_downhill)
-    .filter(way => works.parts[way.end].id is :tank(_))
-    .sorted_by(way => (way.meters, kind_and_number(works.parts[way.end].id), way.stops))
+fn ways_for_water(network: Network, start: Size, heading: Heading) -> List<Way> {
+  every_open_way(network, Way { end: start }, heading)
+    .filter(way => network.nodes[way.end].role is :tank(_))
+    .sorted_by(way => {
+      meters = way.links.sum(link => network.links[link].profile.length)
+      (meters, kind_and_number(network.nodes[way.end]), way.stops)
+    })
 }
 
 // `amounts` has what each net caught, or what each tap needs. Returns what each line carried.
@@ -100,14 +82,14 @@ fn model_shift(works: Works, edit levels: List<Int>, amounts: [Int], is_night: B
       .sorted_by(i => (works.parts[i].node.height, works.parts[i].id.number())) {
     var left = amounts[start]
     if left == 0 { continue }
-    for way in ways_to_tanks(works, start, is_night) {
+    for way in ways_for_water(works.network, start, if is_night { :downhill } else { :uphill }) {
       room = works.parts[way.end].node.holds() - levels[way.end]
       var liters = min(left, if is_night { room } else { levels[way.end] })
-      for line in way.lines {
+      for line in way.links {
         liters = min(liters, works.lines[line].link.flow.capacity - carried[line])
       }
 
-      for line in way.lines { carried[line] += liters }
+      for line in way.links { carried[line] += liters }
       levels[way.end] += if is_night { liters } else { -liters }
       left -= liters
     }
@@ -191,27 +173,6 @@ test "the end that a pipe was drawn from changes nothing in a season" (seed: u32
   expect one.shortages == other.shortages and report_of(one) == report_of(other)
 }
 
-// How few pipes lead from the start to each part that's above it, or below it, open or not.
-fn pipes_away(works: Works, start: Size, is_downhill: Bool) -> Map<Size, Int> {
-  var away = Map<Size, Int>()
-  away[start] = 0
-  for pipes in 0..works.parts.size {
-    for link in works.network.links {
-      (from, to) = if is_downhill { (link.upper, link.lower) } else { (link.lower, link.upper) }
-      if away.get(from) == pipes and not away.has(to) { away[to] = pipes + 1 }
-    }
-  }
-
-  away
-}
-
-fn tanks_between(works: Works, net: Size, tap: Size) -> List<Size> {
-  above = pipes_away(works, tap, false)
-  pipes_away(works, net, true)
-    .keys()
-    .filter(node => above.has(node) and works.parts[node].id is :tank(_))
-}
-
 // `left` is what hasn't yet been set against a shortage. `unfilled` has the parts that had room.
 data Puddle { net: Size, left: Int, unfilled: List<Size> }
 
@@ -230,22 +191,19 @@ fn cover(edit puddles: List<Puddle>, chosen: [Int], liters: Int) -> Bool {
 }
 
 fn nets_above(works: Works, tap: Size) -> List<Size> {
-  above = pipes_away(works, tap, false)
-  above.keys()
+  reached_from(works.network, tap, :uphill, :any_pipes)
     .filter(node => works.parts[node].id is :net(_))
-    .sorted_by(net => (above[net], works.parts[net].id.number()))
 }
 
 // The puddles of the tap's nets that overflowed and those that were stranded, in the order of use.
 fn puddles_above(works: Works, tap: Size, puddles: [Puddle]) -> (List<Int>, List<Int>) {
   var overflowed = List<Int>(), stranded = List<Int>()
   for net in nets_above(works, tap) {
-    tanks = tanks_between(works, net, tap)
-    is_cut_off =
-      not tanks.is_empty() and ways_to_tanks(works, net, true).all(way => not tanks.has(way.end))
+    ways = ways_between(works.network, net, tap)
+    is_cut_off = first_block(works.network, net, :downhill, ways) is not none
     for i, puddle in puddles {
       if puddle.net != net { continue }
-      if is_cut_off or tanks.any(tank => puddle.unfilled.has(tank)) {
+      if is_cut_off or ways.any(way => puddle.unfilled.has(way.end)) {
         stranded.push(i)
       } else {
         overflowed.push(i)
@@ -257,13 +215,12 @@ fn puddles_above(works: Works, tap: Size, puddles: [Puddle]) -> (List<Int>, List
 }
 
 fn model_cause(works: Works, day: Day, tap: Size, edit puddles: List<Puddle>) -> Cause {
-  if joined_to(works.network, tap).any(node => day.daytime.accounts[node].held > 0) {
-    return :plumbing
-  }
+  joined = reached_from(works.network, tap, :either_way, :any_pipes)
+  if joined.any(node => day.daytime.accounts[node].held > 0) { return :plumbing }
 
   nets = nets_above(works, tap)
   if nets.is_empty() { return :collection }
-  if nets.all(net => tanks_between(works, net, tap).is_empty()) { return :storage }
+  if nets.all(net => ways_between(works.network, net, tap).is_empty()) { return :storage }
 
   (overflowed, stranded) = puddles_above(works, tap, puddles)
   if cover(edit puddles, overflowed, day.shortage(tap)) { return :storage }
@@ -278,7 +235,7 @@ fn expect_main_overflow(works: Works, shortage: Shortage, puddles: [Puddle]) {
   var lost = Map<Reason, Int>()
   for i in puddles_above(works, shortage.tap, puddles).0 {
     net = puddles[i].net
-    reason: Reason = if tanks_between(works, net, shortage.tap).is_empty() {
+    reason: Reason = if ways_between(works.network, net, shortage.tap).is_empty() {
       :tankless(net)
     } else {
       :tanks_full
