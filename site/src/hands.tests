@@ -3,8 +3,7 @@ import json
 import test_tabs { BrowserTab, css, open_tab }
 import ./drawing/projection { on_ground }
 import ./rules/geometry { Point, Spot }
-import ./rules/harvest { Mesh }
-import ./rules/plan { Pipe, Plan, Tank }
+import ./rules/plan { Plan }
 import ./rules/sites { Village }
 
 // Points at the ground that's x meters east and y meters south.
@@ -62,16 +61,6 @@ pub fn open_with(plan: Plan, village: Village = :caleta) -> BrowserTab {
   tab.store(:local, "waterworks", json.fill(`{"plans": [[?, ?]]}`, village, plan))
   tab.click(village.site().name)
   tab
-}
-
-// One net feeds one tank, which feeds the first tap.
-pub fn simple_plan(net: (Int, Int), tank: (Int, Int), facing: Int) -> Plan {
-  var plan = Plan {}
-  plan.nets[1] = Mesh { spot: Spot { x: net.0, y: net.1 }, facing }
-  plan.tanks[1] = Tank { spot: Spot { x: tank.0, y: tank.1 }, size: :small }
-  plan.pipes[1] = Pipe { from: :net(1), to: :tank(1) }
-  plan.pipes[2] = Pipe { from: :tank(1), to: :tap(0) }
-  plan
 }
 
 pub fn run_to_the_end(tab: BrowserTab) {

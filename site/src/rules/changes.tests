@@ -1,5 +1,5 @@
 import ./plan { Refusal, Tank, most_pipes }
-import ./samples { crowded_plan, plan_of, ramp_plan, ramp_site }
+import ./samples { cascade_plan, plan_of, ramp_plan, ramp_site }
 import ./sites { Village }
 
 fn tried(site: Site, plan: Plan, opening: Str = "") -> List<Text> {
@@ -151,7 +151,7 @@ test "a new pipe doesn't get the changes to a removed one whose number it takes"
 test "the limit on pipes is held against the plan that's left" {
   site = Village.pueblos.site()
   layings = [2, 3].map(net => Change.lay(Pipe { from: :net(net), to: :tank(2) }))
-  expect together(layings, crowded_plan(), site: site) fails Refusal.too_many
+  expect together(layings, cascade_plan(), site: site) fails Refusal.too_many
   removal = each(Change.remove_pipe(1), Change.remove_part(:net(1)))
-  expect together(layings + [removal], crowded_plan(), site: site).pipes.size == most_pipes
+  expect together(layings + [removal], cascade_plan(), site: site).pipes.size == most_pipes
 }

@@ -1,7 +1,7 @@
 import ./geometry { Spot }
 import ./harvest { Mesh }
 import ./plan { Item, Pipe, Plan, Tank }
-import ./samples { ramp_plan, ramp_site }
+import ./samples { blocked_well_plan, ramp_plan, ramp_site, trough_site }
 import ./sites { Site, Tap, Year }
 import ./works { Works }
 
@@ -56,9 +56,7 @@ test "a net that feeds no tank is named before anything else" {
 }
 
 test "a pipe that keeps a tank's water from the tap is named" {
-  var plan = ramp_plan()
-  plan.pipes[2].bends = [Spot { x: 600, y: 200 }]
-  findings = findings_for(plan)
+  findings = findings_for(blocked_well_plan())
   expect stories(findings) == [
     "Tank 1 still held water, but the pipe from Tank 1 to Well crosses ground that's higher than its start.",
   ]
@@ -138,9 +136,8 @@ test "a blocked pipe to a tank that feeds nothing doesn't hide an overflow" {
 
 // Tank 1 is never a fifth full. Net 2 spills 400 L past Tank 2, which feeds only the trough.
 test "a tap isn't told to buy tank room because another tap's tank overflowed" {
-  trough = Tap { name: "Trough", spot: Spot { x: 200, y: 300 }, needs: 200 }
-  taps = [Tap { ..ramp_site.taps[0], needs: 250 }, trough]
-  site = Site { ..ramp_site, taps, ordinary_chart: "3333....." }
+  var site = Site { ..trough_site(200), ordinary_chart: "3333....." }
+  site.taps[0].needs = 250
   var plan = ramp_plan(size: :large)
   plan.nets[2] = Mesh { spot: Spot { x: 700, y: 300 }, facing: 270 }
   plan.tanks[2] = Tank { spot: Spot { x: 500, y: 300 }, size: :barrel }
@@ -190,16 +187,10 @@ test "of two pipes that stranded water, the one that lost more is named" {
   expect findings_for(plan, site: thirsty_site)[0].diagnosis.culprit == :pipe(3)
 }
 
-fn blocked_well_plan() -> Plan {
-  var plan = ramp_plan()
-  plan.pipes[2].bends = [Spot { x: 600, y: 200 }]
-  plan
-}
-
 // The trough empties the tank every day, so the well's blocked pipe is never called plumbing.
-const trough_site = Site {
-  ..ramp_site,
-  taps: [ramp_site.taps[0], Tap { name: "Trough", spot: Spot { x: 200, y: 300 }, needs: 900 }],
+fn well_findings(plan: Plan) -> List<Finding> {
+  findings_for(plan, year: :drought, site: trough_site(900))
+    .filter(finding => finding.tap == "Well")
 }
 
 test "a tap that's cut off still hears which net was robbed, but is led to its pipe" {
@@ -207,9 +198,7 @@ test "a tap that's cut off still hears which net was robbed, but is led to its p
   plan.nets[2] = Mesh { spot: Spot { x: 570, y: 100 }, facing: 270 }
   plan.pipes[3] = Pipe { from: :net(2), to: :tank(1) }
   plan.pipes[4] = Pipe { from: :tank(1), to: :tap(1) }
-  well =
-    findings_for(plan, year: :drought, site: trough_site).filter(finding => finding.tap == "Well")
-  expect well.map(finding => finding.diagnosis) == [
+  expect well_findings(plan).map(finding => finding.diagnosis) == [
     Diagnosis {
       cause: :collection,
       story: "The nets hadn't caught enough to last. Net 1 lost 175 L to the nets upwind.",
@@ -223,8 +212,6 @@ test "a tap that's cut off is still told of a net that has no pipe" {
   var plan = blocked_well_plan()
   plan.nets[2] = Mesh { spot: Spot { x: 700, y: 300 }, facing: 270 }
   plan.pipes[3] = Pipe { from: :tank(1), to: :tap(1) }
-  well =
-    findings_for(plan, year: :drought, site: trough_site).filter(finding => finding.tap == "Well")
-  expect well.map(finding => finding.diagnosis.advice)
+  expect well_findings(plan).map(finding => finding.diagnosis.advice)
     == ["Give it a pipe that runs down to a tank."]
 }

@@ -1,4 +1,4 @@
-import ./samples { ramp_plan, ramp_site }
+import ./samples { blocked_well_plan, ramp_plan, ramp_site }
 
 fn steps_left(plan: Plan) -> List<Step> {
   Step.all.filter(step => not step.is_done(Works(ramp_site, plan)))
@@ -10,8 +10,7 @@ test "an empty plan has every step left, and a working one has none" {
 }
 
 test "a blocked pipe doesn't count, and nor does a net that's turned away" {
-  var plan = ramp_plan()
-  plan.pipes[2].bends = [Spot { x: 600, y: 200 }]
+  var plan = blocked_well_plan()
   expect steps_left(plan) == [:pipe_taps]
   plan.nets[2] = Mesh { spot: Spot { x: 700, y: 300 }, facing: 300 }
   expect steps_left(plan) == [:turn_nets, :pipe_nets, :pipe_taps]

@@ -1,27 +1,14 @@
 // Water goes to the nearest tank, and comes from it, whatever order the pipes were laid in.
 import ./geometry { Spot }
-import ./harvest { Mesh }
 import ./outcome { Outcome }
-import ./plan { PartId, Pipe, Plan, Tank }
-import ./samples { ramp_site }
+import ./plan { PartId, Pipe, Plan }
+import ./samples { plan_of, ramp_site }
 import ./season { Totals, totals }
 import ./sites { Site, Village }
 import ./works { Works }
 
 const plaza = PartId.tap(0)
 const quay = PartId.tap(1)
-
-// The parts are numbered from 1, and the pipes are laid in the order given.
-fn plan_of(nets: [(Int, Int)], tanks: [(Int, Int)], pipes: [(PartId, PartId)]) -> Plan {
-  var plan = Plan {}
-  for i, (x, y) in nets { plan.nets[i + 1] = Mesh { spot: Spot { x, y }, facing: 240 } }
-  for i, (x, y) in tanks {
-    plan.tanks[i + 1] = Tank { spot: Spot { x, y }, size: :small }
-  }
-
-  for i, (from, to) in pipes { plan.pipes[i + 1] = Pipe { from, to } }
-  plan
-}
 
 fn in_caleta(plan: Plan) -> Outcome { Outcome(Works(Village.caleta.site(), plan), :ordinary) }
 
@@ -41,8 +28,9 @@ test "a tap draws on the nearer tank, whichever pipe was laid first" {
   (first, second) = each((2, 1), (1, 2))
   outcome = in_caleta(
     plan_of(
+      240,
       [(620, 250), (680, 340), (595, 190)],
-      [(400, 310), (520, 380)],
+      [(400, 310, :small), (520, 380, :small)],
       [
         (:net(1), :tank(1)), (:net(3), :tank(1)), (:net(2), :tank(2)), (:tank(2), quay),
         (:tank(first), plaza), (:tank(second), plaza),
@@ -57,9 +45,12 @@ test "a tap draws on the nearer tank, whichever pipe was laid first" {
 }
 
 test "a net fills the nearer tank, and then the farther one" {
-  var plan =
-    plan_of([(620, 250)], [(400, 310), (540, 250)], [(:net(1), :tank(1)), (:net(1), :tank(2))])
-  plan.tanks[2].size = :barrel
+  plan = plan_of(
+    240,
+    [(620, 250)],
+    [(400, 310, :small), (540, 250, :barrel)],
+    [(:net(1), :tank(1)), (:net(1), :tank(2))],
+  )
   outcome = in_caleta(plan)
   expect lengths(outcome) == [228, 80]
   expect [1, 2, 3].map(day => evening(outcome, day)) == [[0, 317], [0, 812], [310, 1000]]
@@ -68,8 +59,9 @@ test "a net fills the nearer tank, and then the farther one" {
 test "two short pipes are nearer than one long one" {
   outcome = in_caleta(
     plan_of(
+      240,
       [(620, 250), (580, 200)],
-      [(400, 310), (530, 190)],
+      [(400, 310, :small), (530, 190, :small)],
       [(:net(1), :tank(1)), (:net(1), :net(2)), (:net(2), :tank(2))],
     )
   )
@@ -78,8 +70,12 @@ test "two short pipes are nearer than one long one" {
 }
 
 test "a pipe's bends count toward its length" {
-  var plan =
-    plan_of([(620, 250)], [(400, 310), (540, 250)], [(:net(1), :tank(2)), (:net(1), :tank(1))])
+  var plan = plan_of(
+    240,
+    [(620, 250)],
+    [(400, 310, :small), (540, 250, :small)],
+    [(:net(1), :tank(2)), (:net(1), :tank(1))],
+  )
   plan.pipes[1].bends = [Spot { x: 470, y: 160 }]
   plan.pipes[1].has_valves = true
   outcome = in_caleta(plan)
@@ -88,7 +84,12 @@ test "a pipe's bends count toward its length" {
 }
 
 fn twin_tanks() -> Plan {
-  plan_of([(620, 250)], [(520, 220), (520, 280)], [(:net(1), :tank(2)), (:net(1), :tank(1))])
+  plan_of(
+    240,
+    [(620, 250)],
+    [(520, 220, :small), (520, 280, :small)],
+    [(:net(1), :tank(2)), (:net(1), :tank(1))],
+  )
 }
 
 test "of two tanks that are equally near, the lower number goes first" {
@@ -110,8 +111,9 @@ test "the lower number goes first even if that tank was taken away and put back"
 test "a net that's taken away and put back on the same spot changes nothing" {
   site = Site { ..ramp_site, taps: [], ordinary_chart: "333" }
   var plan = plan_of(
+    240,
     [(700, 100), (700, 200)],
-    [(500, 100), (500, 500)],
+    [(500, 100, :small), (500, 500, :small)],
     [(:net(1), :tank(1)), (:net(2), :tank(1)), (:net(2), :tank(2))],
   )
   before = totals(Outcome(Works(site, plan), :ordinary).days)

@@ -4,7 +4,7 @@ import ./guide { example_plan }
 import ./plan { Pipe, Tank, TankSize }
 import ./samples {
   air_locked_plan, askew_plan, chained_taps_plan, idle_tank_plan, lavish_plan, plan_of, ramp_plan,
-  ramp_site, unpiped_tank_plan,
+  ramp_site, trough_site, unpiped_tank_plan,
 }
 import ./sites { Site, Tap, Village }
 
@@ -221,8 +221,7 @@ test "new pipes that together would pass the limit aren't offered together" {
     }
   }
 
-  var site = Site { ..ramp_site, budget: 100_000 }
-  site.taps.push(Tap { ..site.taps[0], name: "Trough", spot: Spot { x: 200, y: 200 } })
+  site = Site { ..trough_site(200, y: 200), budget: 100_000 }
   baseline = baseline_of(plan, site: site)
   offers = [0, 1].filter_map(tap => baseline.weigh(:lay(Pipe { from: :tank(1), to: :tap(tap) })))
   expect offers.size == 2 and (baseline.weigh_together(offers) is not none) == is_offered

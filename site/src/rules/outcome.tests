@@ -1,8 +1,7 @@
 import ./geometry { Spot }
 import ./harvest { Mesh }
-import ./samples { ramp_plan, ramp_site }
+import ./samples { ramp_plan, ramp_site, trough_site }
 import ./season { Totals, totals }
-import ./sites { Tap }
 
 test "two thick nights carry the well through three clear days" {
   outcome = Outcome(Works(ramp_site, ramp_plan()), :ordinary)
@@ -28,9 +27,7 @@ test "a price that's right on the limit wins, and a dearer one doesn't replace i
 }
 
 test "a day on which two taps are dry counts once" {
-  second = Tap { name: "Trough", spot: Spot { x: 200, y: 300 }, needs: 10 }
-  outcome =
-    Outcome(Works(Site { ..ramp_site, taps: ramp_site.taps + [second] }, ramp_plan()), :drought)
+  outcome = Outcome(Works(trough_site(10), ramp_plan()), :drought)
   expect outcome.shortages.size == 8 and outcome.dry_days() == 5
 }
 

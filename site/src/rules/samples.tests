@@ -80,13 +80,21 @@ pub const ramp_site = Site {
   thrifty_price: 1400,
 }
 
+// The ramp with a second tap, which is as high as the well and `y` meters south on the map.
+pub fn trough_site(needs: Liters, y: Int = 300) -> Site {
+  trough = Tap { name: "Trough", spot: Spot { x: 200, y }, needs }
+  Site { ..ramp_site, taps: ramp_site.taps + [trough] }
+}
+
 // A net at 300 m feeds a tank at 200 m, which feeds the tap. The last pipe is drawn uphill.
 pub fn ramp_plan(size: TankSize = :barrel) -> Plan {
-  var plan = Plan {}
-  plan.nets[1] = Mesh { spot: Spot { x: 700, y: 100 }, facing: 270 }
-  plan.tanks[1] = Tank { spot: Spot { x: 500, y: 100 }, size }
-  plan.pipes[1] = Pipe { from: :net(1), to: :tank(1) }
-  plan.pipes[2] = Pipe { from: :tap(0), to: :tank(1) }
+  plan_of(270, [(700, 100)], [(500, 100, size)], [(:net(1), :tank(1)), (:tap(0), :tank(1))])
+}
+
+// The pipe from the tank to the well bends up over higher ground.
+pub fn blocked_well_plan() -> Plan {
+  var plan = ramp_plan()
+  plan.pipes[2].bends = [Spot { x: 600, y: 200 }]
   plan
 }
 
@@ -102,6 +110,16 @@ pub fn plan_of(
   for i, (x, y, size) in tanks { plan.tanks[i + 1] = Tank { spot: Spot { x, y }, size } }
   for i, (from, to) in pipes { plan.pipes[i + 1] = Pipe { from, to } }
   plan
+}
+
+// One net feeds one tank, which feeds the first tap.
+pub fn simple_plan(net_at: (Int, Int), tank_at: (Int, Int), facing: Bearing) -> Plan {
+  plan_of(
+    facing,
+    [net_at],
+    [(tank_at.0, tank_at.1, :small)],
+    [(:net(1), :tank(1)), (:tank(1), :tap(0))],
+  )
 }
 
 // In Caleta Sola, Tank 1 is far above Quay, but is joined to it only by way of Net 2.
@@ -191,7 +209,7 @@ pub fn chained_taps_plan() -> Plan {
 
 // In Dos Pueblos, 20 nets feed a cascade of 20 tanks. It has 59 pipes, which leaves room to try one
 // more between any two parts.
-pub fn crowded_plan() -> Plan {
+pub fn cascade_plan() -> Plan {
   nets = List.filled_by(20, i => (450 + i % 5 * 45, 60 + i / 5 * 45))
   tanks = List
     .filled_by(20, i => (300 + i % 5 * 45, 240 + i / 5 * 45, TankSize.barrel))

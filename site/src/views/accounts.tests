@@ -36,7 +36,7 @@ test "the example's tables have whole headings, on a phone and on a wide screen"
 }
 
 // The most parts that a plan can have. The nets rob each other, and four of them fill one cistern.
-fn crowded_plan() -> Plan {
+fn long_tables_plan() -> Plan {
   var plan = Plan {}
   for i in 0..28 {
     plan.nets[i + 1] = Mesh { spot: Spot { x: 600 + i % 4 * 40, y: 150 + i / 4 * 40 }, facing: 240 }
@@ -55,7 +55,7 @@ fn crowded_plan() -> Plan {
 
 test "the longest names and figures are whole, however the tables are sorted" {
   set_time_limit(120s)
-  tab = open_with(crowded_plan())
+  tab = open_with(long_tables_plan())
   tab.resize(each(390, 1366), 800)
   run_to_the_end(tab)
   cells = tab.texts(css("#tanks td"))

@@ -2,7 +2,7 @@ import test_tabs { BrowserTab, becomes_true, css, open_tab, wait }
 import ../hands { click_at, open_with, pipe_names, point, run_to_the_end }
 import ../rules/plan { Plan }
 import ../rules/samples {
-  air_locked_plan, askew_plan, chained_taps_plan, crowded_plan, idle_tank_plan, lavish_plan,
+  air_locked_plan, askew_plan, cascade_plan, chained_taps_plan, idle_tank_plan, lavish_plan,
   unpiped_tank_plan,
 }
 
@@ -271,7 +271,7 @@ test "an offer that's applied in the middle of a drag doesn't erase another tab'
 
 test "the largest plan's comparison shows its progress, and can be stopped" {
   set_time_limit(120s)
-  tab = open_with(crowded_plan(), village: :pueblos)
+  tab = open_with(cascade_plan(), village: :pueblos)
   run_to_the_end(tab)
   tab.click("Compare changes")
   expect becomes_true(1s, () => tab.has_text(css(".comparing"), "Tried 20 of"))

@@ -1,9 +1,9 @@
 import test_tabs { css, open_tab }
-import ../hands { click_at, corners, open_with, pipe_names, point, simple_plan }
+import ../hands { click_at, corners, open_with, pipe_names, point }
 import ../rules/geometry { Point, Spot }
 import ../rules/guide { example_plan }
 import ../rules/plan { Pipe }
-import ../rules/samples { blocked_net_plan, plan_of }
+import ../rules/samples { blocked_net_plan, plan_of, simple_plan }
 import ../rules/sites { Village }
 import ../rules/works { Works }
 

@@ -1,10 +1,10 @@
 import test_tabs { BrowserTab, css, open_tab, wait }
-import ../hands { open_with, run_to_the_end, simple_plan }
+import ../hands { open_with, run_to_the_end }
 import ../rules/guide { example_plan }
 import ../rules/geometry { Spot }
 import ../rules/harvest { Mesh }
 import ../rules/plan { Pipe }
-import ../rules/samples { blocked_net_plan, dry_school_plan, unpiped_tank_plan }
+import ../rules/samples { blocked_net_plan, dry_school_plan, simple_plan, unpiped_tank_plan }
 
 with test_tabs
 
