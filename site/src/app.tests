@@ -1,6 +1,6 @@
 import test_tabs { css, open_tab }
 import ./hands {
-  click_at, drag, east_of, open_with, pipe_names, place_net_and_tank, point, run_to_the_end,
+  click_at, drag, east_of, open_report, open_with, pipe_names, place_net_and_tank, point, price,
 }
 import ./rules/geometry { Spot }
 import ./rules/guide { example_plan }
@@ -106,7 +106,7 @@ test "the pointer says how a half laid pipe would do, and the sea gets no bend" 
   expect tab.has_text(css(".toast"), "That's in the sea.") and tab.count(css(".loose")) == 1
   click_at(tab, 235, 470)
   expect tab.texts(css(".inspector h2")) == ["Tank 1 to Quay"] and tab.count(css(".bend")) == 0
-  expect tab.texts(css(".spent strong")) == ["$3,202"]
+  expect price(tab) == "$3,202"
 }
 
 test "a pipe over higher ground is flagged until its bend is dragged clear" {
@@ -164,8 +164,7 @@ test "the largest plan runs a season" {
     _ = plan.add_pipe(site, Pipe { from: ids[i % 43], to: ids[(i + 1 + i / 43 * 4) % 43] })
   }
 
-  tab = open_with(plan, village: :pueblos)
-  run_to_the_end(tab)
+  tab = open_report(plan, village: :pueblos)
   expect tab.count(css(".pipe")) == 60 and tab.count(css(".tap-days rect")) == 180
 }
 

@@ -68,6 +68,19 @@ pub fn run_to_the_end(tab: BrowserTab) {
   tab.click("Skip to the end")
 }
 
+// Opens the page with a plan that was saved earlier, and runs its season.
+pub fn open_report(plan: Plan, village: Village = :caleta) -> BrowserTab {
+  tab = open_with(plan, village)
+  run_to_the_end(tab)
+  tab
+}
+
+// What the page says that the plan costs.
+pub fn price(tab: BrowserTab) -> Text {
+  [shown] = tab.texts(css(".spent strong")) else panic("the page shows one price")
+  shown
+}
+
 // The corners of a path that's made of straight lines.
 pub fn corners(tab: BrowserTab, selector: Str) -> List<Point> {
   path = tab.attribute(css(selector), "d") else panic("{selector} isn't a path")

@@ -6,7 +6,7 @@ import ./samples {
   air_locked_plan, askew_plan, chained_taps_plan, idle_tank_plan, lavish_plan, plan_of, ramp_plan,
   ramp_site, trough_site, unpiped_tank_plan,
 }
-import ./sites { Site, Tap, Village }
+import ./sites { Site, Village }
 
 const caleta = Village.caleta.site()
 

@@ -1,6 +1,6 @@
 import random
 import test_tabs { BrowserTab, css, open_tab, role }
-import ../hands { click_at, drawn_at, east_of, open_with, pipe_names, point }
+import ../hands { click_at, drawn_at, east_of, open_with, pipe_names, point, price }
 import ../drawing/projection { on_ground }
 import ../rules/geometry { Spot }
 import ../rules/guide { example_plan }
@@ -24,7 +24,7 @@ test "a net can be raised, piped, turned, moved and removed with the keys alone"
   press_each(tab, "s enter q shift+right")
   expect tab.has_text(css(".turning"), "255°") and east_of(tab, "Net 1") == 512.0
   tab.press(each("delete", "backspace"))
-  expect tab.texts(css(".spent strong")) == ["$550"]
+  expect price(tab) == "$550"
   tab.press("ctrl+z")
   expect pipe_names(tab) == ["Net 1 to Tank 1"]
 }
@@ -89,7 +89,7 @@ test "Backspace takes back a half laid pipe's last bend" {
   tab = half_lay_pipe([(560, 420), (450, 480)])
   tab.press(each("backspace", "delete"))
   click_at(tab, 290, 330)
-  expect tab.count(css(".pipe")) == 6 and tab.texts(css(".spent strong")) == ["$3,333"]
+  expect tab.count(css(".pipe")) == 6 and price(tab) == "$3,333"
   expect tab.has_text(css(".inspector h2"), "Net 2 to Plaza")
   expect tab.stored(:local, "waterworks") is some(saved)
     and saved.contains(`"bends":[{"x":560,"y":420}]`)
@@ -98,9 +98,9 @@ test "Backspace takes back a half laid pipe's last bend" {
 test "Backspace drops a half laid pipe that has no bends, and only then removes the selection" {
   tab = half_lay_pipe([(560, 420), (450, 480)])
   press_each(tab, "backspace backspace backspace")
-  expect tab.count(css(".loose")) == 0 and tab.texts(css(".spent strong")) == ["$2,904"]
+  expect tab.count(css(".loose")) == 0 and price(tab) == "$2,904"
   tab.press("backspace")
-  expect tab.texts(css(".spent strong")) == ["$1,650"]
+  expect price(tab) == "$1,650"
 }
 
 test "whatever is selected, taking a pipe back changes neither that nor the plan" {
@@ -155,7 +155,7 @@ test "whatever is selected, taking a pipe back changes neither that nor the plan
 test "the Remove button removes the selection, even while a pipe is half laid" {
   tab = half_lay_pipe([(560, 420)])
   tab.click("Remove")
-  expect tab.count(css(".loose")) == 0 and tab.texts(css(".spent strong")) == ["$1,650"]
+  expect tab.count(css(".loose")) == 0 and price(tab) == "$1,650"
 }
 
 test "the help opens and closes, and the shortcuts rest while it's open" {

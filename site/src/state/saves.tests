@@ -1,7 +1,7 @@
 import json
 import random
 import test_tabs { BrowserTab, css, open_tab, wait }
-import ../hands { open_with }
+import ../hands { open_with, price }
 import ../rules/guide { example_plan }
 import ../rules/plan { Plan }
 import ../rules/samples { plan_of }
@@ -80,7 +80,7 @@ test "saved medals open, and damage to one loses them all, with no notice and no
   tab.store(:local, "medals", medals)
   tab.reload()
   expect tab.count(css(".pips i")) == won and notices(tab).is_empty()
-  expect tab.texts(css(".spent strong")) == ["$2,904"]
+  expect price(tab) == "$2,904"
 }
 
 test "two tabs that opened on a damaged save keep each other's changes" {

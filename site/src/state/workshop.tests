@@ -1,6 +1,6 @@
 import random
 import test_tabs { css, open_tab }
-import ../hands { click_at, east_of, open_with, point }
+import ../hands { click_at, east_of, open_with, point, price }
 import ../rules/guide { example_plan }
 
 with test_tabs
@@ -37,7 +37,7 @@ test "a cleared plan can be brought back after a thousand more changes" {
   expect tab.has_text(css(".turning"), "135°")
 
   for _ in 0..1001 { tab.press("ctrl+z") }
-  expect tab.texts(css(".spent strong")) == ["$2,904"]
+  expect price(tab) == "$2,904"
   for _ in 0..1001 { tab.press("ctrl+shift+z") }
   expect tab.stored(:local, "waterworks") == left and tab.is_disabled("Redo")
 }

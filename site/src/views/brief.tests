@@ -1,5 +1,5 @@
 import test_tabs { css, open_tab, wait }
-import ../hands { open_with, run_to_the_end }
+import ../hands { open_report, open_with, price, run_to_the_end }
 import ../rules/geometry { Spot }
 import ../rules/harvest { Mesh }
 import ../rules/plan { Pipe, TankSize }
@@ -16,11 +16,11 @@ test "the example ticks every step, and clearing it can be undone" {
   tab = open_tab("/")
   expect tab.texts(css(".story strong")) == ["450 L a day"] and tab.count(css(".done")) == 0
   tab.click("Start from an example")
-  expect tab.count(css(".done")) == 5 and tab.texts(css(".spent strong")) == ["$2,904"]
+  expect tab.count(css(".done")) == 5 and price(tab) == "$2,904"
   tab.click("Clear the plan")
-  expect tab.texts(css(".spent strong")) == ["$0"]
+  expect price(tab) == "$0"
   tab.click("Undo")
-  expect tab.texts(css(".spent strong")) == ["$2,904"]
+  expect price(tab) == "$2,904"
 }
 
 test "medals are won at the season's end, and kept through a reload and a worse season" {
@@ -40,8 +40,7 @@ test "medals are won at the season's end, and kept through a reload and a worse 
 }
 
 test "a season with a dry tap wins nothing" {
-  tab = open_with(example_plan())
-  run_to_the_end(tab)
+  tab = open_report(example_plan())
   expect tab.count(css(".won, .pips i, .awards")) == 0
 }
 

@@ -1,6 +1,5 @@
 import test_tabs { BrowserTab, becomes_true, css, open_tab, wait }
-import ../hands { click_at, open_with, pipe_names, point, run_to_the_end }
-import ../rules/plan { Plan }
+import ../hands { click_at, open_report, open_with, pipe_names, point, price, run_to_the_end }
 import ../rules/samples {
   air_locked_plan, askew_plan, cascade_plan, chained_taps_plan, idle_tank_plan, lavish_plan,
   unpiped_tank_plan,
@@ -22,14 +21,7 @@ fn compare(tab: BrowserTab) {
   expect becomes_true(60s, () => not tab.is_visible("Stop"))
 }
 
-fn open_report(plan: Plan) -> BrowserTab {
-  tab = open_with(plan)
-  run_to_the_end(tab)
-  tab
-}
-
 fn offers(tab: BrowserTab) -> List<Text> { tab.texts(css(".offers p")) }
-fn price(tab: BrowserTab) -> Text { tab.texts(css(".spent strong"))[0] }
 fn apply(tab: BrowserTab, place: Int) { tab.click(css(".offers li:nth-child({place}) button")) }
 
 test "an offer is applied as one saved step, and wins nothing until the season is run" {
@@ -119,8 +111,7 @@ test "the offers are taken together as one saved step, which selects nothing and
 }
 
 test "both changes give the price and the missing liters that were stated" {
-  tab = open_with(air_locked_plan(), village: :jorobas)
-  run_to_the_end(tab)
+  tab = open_report(air_locked_plan(), village: :jorobas)
   compare(tab)
   expect offers(tab)[2..] == ["Make both changes. Costs $480. The village would go without 872 L."]
   apply(tab, 3)
@@ -149,8 +140,7 @@ test "nothing follows offers that together would leave a tap dry" {
 
 test "a figure and its L stay on one line, at any width" {
   set_time_limit(120s)
-  tab = open_with(chained_taps_plan(), village: :pueblos)
-  run_to_the_end(tab)
+  tab = open_report(chained_taps_plan(), village: :pueblos)
   compare(tab)
   expect offers(tab)[2]
     == "Lay a pipe from Tank 1 to Orchard. Costs $375. The village would go without 12,589 L. Port would be 240 L worse off."
@@ -271,8 +261,7 @@ test "an offer that's applied in the middle of a drag doesn't erase another tab'
 
 test "the largest plan's comparison shows its progress, and can be stopped" {
   set_time_limit(120s)
-  tab = open_with(cascade_plan(), village: :pueblos)
-  run_to_the_end(tab)
+  tab = open_report(cascade_plan(), village: :pueblos)
   tab.click("Compare changes")
   expect becomes_true(1s, () => tab.has_text(css(".comparing"), "Tried 20 of"))
   tab.click("Stop")

@@ -1,5 +1,5 @@
 import test_tabs { css, open_tab }
-import ../hands { click_at, corners, open_with, pipe_names, point }
+import ../hands { click_at, corners, open_with, pipe_names, point, price }
 import ../rules/geometry { Point, Spot }
 import ../rules/guide { example_plan }
 import ../rules/plan { Pipe }
@@ -31,13 +31,13 @@ test "a bigger tank lasts longer and costs more, and the budget says when it's p
   tab = open_tab("/")
   tab.click("Tank")
   click_at(tab, 480, 300)
-  expect tab.texts(css(".lasting strong, .spent strong, .left"))
-    == ["$550", "$5,450 left", "5.6 days"]
+  expect price(tab) == "$550"
+  expect tab.texts(css(".lasting strong, .left")) == ["$5,450 left", "5.6 days"]
   tab.click("20,000 L")
   click_at(tab, 480, 400)
   click_at(tab, 480, 500)
-  expect tab.texts(css(".lasting strong, .spent strong, .left"))
-    == ["$7,800", "$1,800 over", "44.4 days"]
+  expect price(tab) == "$7,800"
+  expect tab.texts(css(".lasting strong, .left")) == ["$1,800 over", "44.4 days"]
 }
 
 test "valves open a pipe that's locked by air, and a wide one carries four times as much" {
@@ -95,9 +95,9 @@ test "removing a tank removes its pipes, and Undo brings them all back" {
   tab = open_with(simple_plan((620, 250), (480, 300), 240))
   click_at(tab, 480, 300)
   tab.click("Remove")
-  expect tab.count(css(".pipe")) == 0 and tab.texts(css(".spent strong")) == ["$500"]
+  expect tab.count(css(".pipe")) == 0 and price(tab) == "$500"
   tab.click("Undo")
-  expect tab.count(css(".pipe")) == 2 and tab.texts(css(".spent strong")) == ["$1,391"]
+  expect tab.count(css(".pipe")) == 2 and price(tab) == "$1,391"
   click_at(tab, 290, 330)
   expect tab.has_text(css(".inspector"), "People draw 300 L a day") and not tab.is_visible("Remove")
 }

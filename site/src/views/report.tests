@@ -1,5 +1,5 @@
 import test_tabs { BrowserTab, css, open_tab, wait }
-import ../hands { open_with, run_to_the_end }
+import ../hands { open_report, open_with, run_to_the_end }
 import ../rules/guide { example_plan }
 import ../rules/geometry { Spot }
 import ../rules/harvest { Mesh }
@@ -15,8 +15,7 @@ fn figures(tab: BrowserTab, selector: Str) -> List<Int> {
 
 // The dry days are worked out in the timeline's tests. The village needs 27,000 L in all.
 test "a small tank's dry taps are traced to storage" {
-  tab = open_with(example_plan())
-  run_to_the_end(tab)
+  tab = open_report(example_plan())
   expect tab.texts(css(".report :is(h2, .missing)"))
     == ["Taps ran dry on 6 days", "The village went without 1,950 L."]
   expect tab.texts(css(".findings h3")) == ["Plaza: Storage", "Quay: Storage"]
@@ -50,8 +49,7 @@ test "an empty plan is told that nothing is piped" {
 }
 
 test "an air lock is traced to plumbing, and the report leads to the pipe" {
-  tab = open_with(simple_plan((860, 250), (810, 280), 285), village: :jorobas)
-  run_to_the_end(tab)
+  tab = open_report(simple_plan((860, 250), (810, 280), 285), village: :jorobas)
   expect tab.texts(css(".findings h3")) == ["Market: Plumbing", "School: Collection"]
   expect tab.has_text(
     css(".dry-plumbing .why"),
@@ -76,8 +74,7 @@ test "a bend above its tank is traced to plumbing, and the report says what to d
     has_valves: true,
   }
 
-  tab = open_with(plan)
-  run_to_the_end(tab)
+  tab = open_report(plan)
   expect tab.count(css(".pipe.blocked")) == 1 and figures(tab, ".used dd") == [0]
   expect tab.texts(css(".dry-plumbing :is(h3, .when, .why)")) == [
     "Plaza: Plumbing",
@@ -87,8 +84,7 @@ test "a bend above its tank is traced to plumbing, and the report says what to d
 }
 
 test "a tank that lacks a pipe down to the tap is named, and the report leads to it" {
-  tab = open_with(unpiped_tank_plan())
-  run_to_the_end(tab)
+  tab = open_report(unpiped_tank_plan())
   expect tab.texts(css(".findings :is(h3, .when, .why)")) == [
     "Quay: Plumbing",
     "2,694 L short on days 1–5, 8–10, 33–34, 44–48, 54–58",
@@ -100,8 +96,7 @@ test "a tank that lacks a pipe down to the tap is named, and the report leads to
 }
 
 test "a net's blocked pipe is named, and the report leads to it" {
-  tab = open_with(blocked_net_plan())
-  run_to_the_end(tab)
+  tab = open_report(blocked_net_plan())
   expect tab.texts(css(".findings li:first-child :is(h3, .when, .why)")) == [
     "Plaza: Collection",
     "18,000 L short on days 1–60",
@@ -113,8 +108,7 @@ test "a net's blocked pipe is named, and the report leads to it" {
 }
 
 test "a level pipe between two taps gets advice that can be followed, in the inspector too" {
-  tab = open_with(dry_school_plan(3, :medium, :tap(0)), village: :jorobas)
-  run_to_the_end(tab)
+  tab = open_report(dry_school_plan(3, :medium, :tap(0)), village: :jorobas)
   remedy = "Taps can't be moved, so give each tap its own pipe from a tank."
   expect tab.texts(css(".findings :is(h3, .when, .why)")) == [
     "School: Plumbing",
@@ -127,8 +121,7 @@ test "a level pipe between two taps gets advice that can be followed, in the ins
 }
 
 test "each finding of a tap that no water can reach leads to its blocked pipe" {
-  tab = open_with(dry_school_plan(2, :small, :tank(1)), village: :jorobas)
-  run_to_the_end(tab)
+  tab = open_report(dry_school_plan(2, :small, :tank(1)), village: :jorobas)
   expect tab.texts(css(".dry-storage .why")).has(
     "The tanks ran out, after overflowing in the fog. No water can reach School, since the pipe from Tank 1 to School is locked by air. Fit air valves, or bend it round the humps."
   )
@@ -141,8 +134,7 @@ test "a net in a wake is shown to have been robbed, and the one upwind isn't" {
   var plan = simple_plan((620, 250), (480, 300), 240)
   plan.nets[2] = Mesh { spot: Spot { x: 577, y: 275 }, facing: 240 }
   plan.pipes[3] = Pipe { from: :net(2), to: :tank(1) }
-  tab = open_with(plan)
-  run_to_the_end(tab)
+  tab = open_report(plan)
 
   // At 50 m behind, Net 1 loses a little over half of what it would have caught.
   (caught, robbed) = (figures(tab, "#nets td:nth-child(2)"), figures(tab, "#nets td:nth-child(3)"))
@@ -154,8 +146,7 @@ test "a plan that works but costs too much is told what to save" {
   plan.tanks[1].size = :cistern
   for number in 1..=5 { plan.pipes[number].bore = :wide }
   plan.nets[4] = Mesh { spot: Spot { x: 740, y: 440 }, facing: 240 }
-  tab = open_with(plan)
-  run_to_the_end(tab)
+  tab = open_report(plan)
   expect tab.is_visible("Every tap ran, every day") and tab.has_text(css(".report"), "Save $308")
   expect tab.count(css(".won, .awards")) == 0
 }

@@ -1,5 +1,5 @@
 import test_tabs { BrowserTab, css, wait }
-import ../hands { click_at, open_with, run_to_the_end }
+import ../hands { click_at, open_report, open_with, run_to_the_end }
 import ../rules/guide { example_plan }
 
 with test_tabs
@@ -12,16 +12,14 @@ fn days_marked(tab: BrowserTab, tap: Str, mark: Str) -> List<Int> {
 // Each foggy spell leaves 2,050 L in the tank, which is four days of 450 L with 250 L over. On the
 // fifth clear day the Quay, which is lower, gets its 150 L, and the Plaza goes short.
 test "the timeline marks the days that a small tank can't cover" {
-  tab = open_with(example_plan())
-  run_to_the_end(tab)
+  tab = open_report(example_plan())
   expect days_marked(tab, "Plaza", "dry-storage") == [30, 31, 32, 45, 55, 56]
   expect days_marked(tab, "Quay", "dry-storage") == [31, 32, 56]
   expect tab.count(css(".tap-days .served")) == 120 - 9
 }
 
 test "the map and the figures show the day that's chosen" {
-  tab = open_with(example_plan())
-  run_to_the_end(tab)
+  tab = open_report(example_plan())
   tab.type("Day", "29")
   expect tab.has_text(css(".today"), "Caught 0 L, used 450 L, spilled 0 L, in store 250 L")
   expect tab.attribute(css(".store[x='28']"), "height") == "10"
