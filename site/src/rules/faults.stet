@@ -3,6 +3,9 @@
 import ./hydraulics { Flow }
 import ./plan { Pipe }
 
+// A pipe that's merely too narrow for its water has no fault of its own.
+pub fn has_fault(flow: Flow) -> Bool { flow.blockage is not none or flow.lost_to_air > 0 }
+
 pub fn fault_of(flow: Flow) -> Text {
   limit = "carries only {flow.capacity.with_commas()} L"
   match flow.blockage {

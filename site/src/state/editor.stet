@@ -4,6 +4,7 @@ import widgets/toasts
 import ../drawing/picking { bend_at, nearest_leg, part_at, pipe_at }
 import ../drawing/projection { on_ground, spot_under }
 import ../rules/geometry { Bearing, Point, Spot }
+import ../rules/hydraulics { Bore }
 import ../rules/offers { Offer }
 import ../rules/plan { Item, PartId, Pipe, Plan, Refusal, TankSize }
 import ../rules/sites { Village }
@@ -215,6 +216,14 @@ pub fn resize_tank(number: Size, size: TankSize) {
   workshop.change(plan => plan.tanks[number].size = size)
   @next_size = size
 }
+
+pub fn set_bore(number: Size, bore: Bore) { workshop.change(plan => plan.pipes[number].bore = bore) }
+
+pub fn set_valves(number: Size, has_valves: Bool) {
+  workshop.change(plan => plan.pipes[number].has_valves = has_valves)
+}
+
+pub fn straighten(number: Size) { workshop.change(plan => plan.pipes[number].bends.clear()) }
 
 pub fn remove_selected() {
   cancel()

@@ -1,11 +1,12 @@
 // A pipe seen from the side, with the sum that decides how much it carries.
 import ../drawing/projection { path_through }
-import ../rules/faults { fault_of, remedy_for }
+import ../rules/faults { fault_of, has_fault, remedy_for }
 import ../rules/geometry { Point }
 import ../rules/hydraulics { Bore, Flow, Profile, stand_height }
 import ../rules/plan { Pipe, valve_price }
 import ../rules/terrain { Terrain }
 import ../rules/works { Line }
+import ../state/editor
 import ../state/workshop
 import ./units { dollars, liters }
 
@@ -17,7 +18,7 @@ pub view PipeFacts(line: Line, pipe: Pipe) {
   <p class="sum muted">
     "{@flow.fall} m fall − {@flow.friction} m friction − {@flow.lost_to_air} m air = {@flow.drive()} m"
   </p>
-  if @flow.blockage is not none or @flow.lost_to_air > 0 {
+  if has_fault(@flow) {
     <p class="carrying fault"><strong>"It {fault_of(@flow)}. "</strong>{remedy_for(pipe, @flow)}</p>
   } else {
     <p class="carrying">
@@ -29,7 +30,7 @@ pub view PipeFacts(line: Line, pipe: Pipe) {
       <button
         aria-label={bore.label}
         aria-pressed={pipe.bore == bore}
-        on.click={set_bore(@number, bore)}
+        on.click={editor.set_bore(@number, bore)}
       >
         "{bore.label}, {dollars(bore.price_per_meter)}/m"
       </button>
@@ -42,21 +43,14 @@ pub view PipeFacts(line: Line, pipe: Pipe) {
         role="switch"
         aria-label="Air valves"
         checked={pipe.has_valves}
-        on.change={set_valves(@number, checked)}
+        on.change={editor.set_valves(@number, checked)}
       />
       "Air valves on {@flow.humps.size.with_noun("hump", "humps")}, {dollars(@flow.humps.size * valve_price)}"
     </label>
   }
   if not pipe.bends.is_empty() {
-    <button class="small" on.click={straighten(@number)}>"Straighten"</button>
+    <button class="small" on.click={editor.straighten(@number)}>"Straighten"</button>
   }
-}
-
-fn set_bore(number: Size, bore: Bore) { workshop.change(plan => plan.pipes[number].bore = bore) }
-fn straighten(number: Size) { workshop.change(plan => plan.pipes[number].bends.clear()) }
-
-fn set_valves(number: Size, has_valves: Bool) {
-  workshop.change(plan => plan.pipes[number].has_valves = has_valves)
 }
 
 const chart_width = 310.0

@@ -1,7 +1,7 @@
 // The pipes on the map, and the one that's being laid.
 import ../drawing/picking { draped }
 import ../drawing/projection { path_through, written }
-import ../rules/faults { fault_of }
+import ../rules/faults { fault_of, has_fault }
 import ../rules/geometry { Point }
 import ../rules/hydraulics { Bore }
 import ../rules/plan { PartId, Pipe }
@@ -111,6 +111,6 @@ fn forecast(run: Run, to: PartId) -> Text {
   works = Works(workshop.site, plan)
   line = works.line(number) else panic("the pipe was just added")
   flow = line.link.flow
-  if flow.blockage is not none or flow.lost_to_air > 0 { return "It {fault_of(flow)}" }
+  if has_fault(flow) { return "It {fault_of(flow)}" }
   "Carries {liters(flow.capacity)} · {dollars(line.price)}"
 }
