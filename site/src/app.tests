@@ -83,14 +83,14 @@ test "a half laid pipe is dropped by a click on its start, another tool or Undo"
   place_net_and_tank(tab)
   click_at(tab, 480, 300)
   click_at(tab, 400, 400)
-  expect tab.count(css(".loose")) == 1
+  expect tab.count(css(".half-laid")) == 1
   match each(0..3) {
     0 => click_at(tab, 480, 300)
     1 => tab.click("Select")
     else => tab.click("Undo")
   }
 
-  expect tab.count(css(".loose")) == 0 and tab.count(css(".pipe")) == 0
+  expect tab.count(css(".half-laid")) == 0 and tab.count(css(".pipe")) == 0
 }
 
 test "the pointer says how a half laid pipe would do, and the sea gets no bend" {
@@ -103,7 +103,7 @@ test "the pointer says how a half laid pipe would do, and the sea gets no bend" 
   expect tab.texts(css(".readout")) == ["Carries 1,111 L · $298"]
 
   click_at(tab, 40, 350)
-  expect tab.has_text(css(".toast"), "That's in the sea.") and tab.count(css(".loose")) == 1
+  expect tab.has_text(css(".toast"), "That's in the sea.") and tab.count(css(".half-laid")) == 1
   click_at(tab, 235, 470)
   expect tab.texts(css(".inspector h2")) == ["Tank 1 to Quay"] and tab.count(css(".bend")) == 0
   expect price(tab) == "$3,202"

@@ -36,17 +36,17 @@ pub fn findings_of(outcome: Outcome) -> List<Finding> {
 pub fn written_days(days: [Size]) -> Text {
   claim never panics
 
-  var runs = List<(Int, Int)>()
+  var spans = List<(Int, Int)>()
   for day in days {
-    if edit runs.last() is some(run) and run.1 == day {
-      run.1 = day + 1
+    if edit spans.last() is some(span) and span.1 == day {
+      span.1 = day + 1
     } else {
-      runs.push((day + 1, day + 1))
+      spans.push((day + 1, day + 1))
     }
   }
 
-  spans = runs.map(((first, last)) => if first == last { "{first}" } else { "{first}–{last}" })
-  "{if days.size == 1 { "day" } else { "days" }} {spans.join(", ")}"
+  written = spans.map(((first, last)) => if first == last { "{first}" } else { "{first}–{last}" })
+  "{if days.size == 1 { "day" } else { "days" }} {written.join(", ")}"
 }
 
 // The finding has this shortage's tap and day, and its words are those of the shortage's reason.

@@ -28,7 +28,7 @@ type Grip =
   | pipe_end
 
 // A pipe that has been started and not yet ended.
-pub data Run { from: PartId, bends: List<Spot> = [] }
+pub data HalfLaid { from: PartId, bends: List<Spot> = [] }
 
 data Press { start: Point, grip: Grip, has_moved: Bool = false }
 
@@ -36,7 +36,7 @@ pub var tool = Tool.net
 pub var pointer: Point? = none
 var selected: Item? = none
 var press: Press? = none
-pub var run: Run? = none
+pub var half_laid: HalfLaid? = none
 
 // A new net or tank is like the last one that was adjusted.
 pub var next_facing: Bearing = 270
@@ -99,8 +99,8 @@ fn grip_at(place: Point) -> Grip {
 
 fn grip_for_pipe(place: Point) -> Grip {
   part = part_at(workshop.works, place) else return :ground
-  if @run is not none { return :pipe_end }
-  @run = Run { from: part }
+  if @half_laid is not none { return :pipe_end }
+  @half_laid = HalfLaid { from: part }
   :pipe_start
 }
 
@@ -144,7 +144,7 @@ pub fn release_at(place: Point) {
 }
 
 fn finish_press(held: Press, place: Point) {
-  if @run is some(run) { return continue_run(copy run, held, place) }
+  if @half_laid is some(half_laid) { return continue_pipe(copy half_laid, held, place) }
   if held.has_moved or held.grip is not :ground { return }
 
   (site, spot, facing, size) = (copy workshop.site, spot_at(place), @next_facing, @next_size)
@@ -157,29 +157,29 @@ fn finish_press(held: Press, place: Point) {
 
 // A pipe can be laid with one drag, or with a click on each end. A second click on its start
 // abandons it.
-fn continue_run(run: Run, held: Press, place: Point) {
+fn continue_pipe(half_laid: HalfLaid, held: Press, place: Point) {
   // A drag that began on bare ground was a pan.
   if held.has_moved and held.grip is :ground { return }
 
   to = part_at(workshop.works, place) else {
     spot = spot_at(place)
     if workshop.site.terrain.is_sea(spot) { fail Refusal.in_the_sea }
-    @run = Run { from: run.from, bends: run.bends + [spot] }
+    @half_laid = HalfLaid { from: half_laid.from, bends: half_laid.bends + [spot] }
     return
   }
 
-  if to == run.from and held.grip is :pipe_start { return }
-  @run = none
-  if to == run.from { return }
+  if to == half_laid.from and held.grip is :pipe_start { return }
+  @half_laid = none
+  if to == half_laid.from { return }
 
-  (site, pipe) = (copy workshop.site, Pipe { from: run.from, to, bends: run.bends })
+  (site, pipe) = (copy workshop.site, Pipe { from: half_laid.from, to, bends: half_laid.bends })
   @selected = :pipe(workshop.change(plan => plan.add_pipe(site, pipe)))
 }
 
 // Takes back the last bend of a half laid pipe, or drops the pipe if it has none.
 pub fn take_back() {
-  var shortened = copy (@run else return)
-  if shortened.bends.pop() is none { cancel() } else { @run = shortened }
+  var shortened = copy (@half_laid else return)
+  if shortened.bends.pop() is none { cancel() } else { @half_laid = shortened }
 }
 
 pub fn leave() { @pointer = none }
@@ -193,11 +193,11 @@ pub fn let_go() {
 // Abandons whatever is half done.
 fn cancel() {
   let_go()
-  @run = none
+  @half_laid = none
 }
 
 pub fn back_out() {
-  if @press is none and @run is none { @selected = none }
+  if @press is none and @half_laid is none { @selected = none }
   cancel()
 }
 
@@ -217,7 +217,9 @@ pub fn resize_tank(number: Size, size: TankSize) {
   @next_size = size
 }
 
-pub fn set_bore(number: Size, bore: Bore) { workshop.change(plan => plan.pipes[number].bore = bore) }
+pub fn set_bore(number: Size, bore: Bore) {
+  workshop.change(plan => plan.pipes[number].bore = bore)
+}
 
 pub fn set_valves(number: Size, has_valves: Bool) {
   workshop.change(plan => plan.pipes[number].has_valves = has_valves)

@@ -40,7 +40,7 @@ pub fn press(event: KeyEvent) {
   match shortcut {
     :tool(tool) => editor.choose_tool(tool)
     :turn(degrees) => editor.turn_net(degrees)
-    :remove if editor.run is not none => editor.take_back()
+    :remove if editor.half_laid is not none => editor.take_back()
     // A key that's held down to take back a whole pipe mustn't go on to remove the selection.
     :remove => if not event.repeat { editor.remove_selected() }
     :escape => editor.back_out()

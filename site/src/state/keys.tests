@@ -70,9 +70,9 @@ test "Escape drops a half laid pipe" {
   tab = open_with(example_plan())
   tab.press("p")
   click_at(tab, 480, 300)
-  expect tab.count(css(".loose")) == 1
+  expect tab.count(css(".half-laid")) == 1
   tab.press("escape")
-  expect tab.count(css(".loose")) == 0
+  expect tab.count(css(".half-laid")) == 0
 }
 
 // In the example, with Tank 1 selected, starts a pipe at Net 2 and gives it these bends.
@@ -98,7 +98,7 @@ test "Backspace takes back a half laid pipe's last bend" {
 test "Backspace drops a half laid pipe that has no bends, and only then removes the selection" {
   tab = half_lay_pipe([(560, 420), (450, 480)])
   press_each(tab, "backspace backspace backspace")
-  expect tab.count(css(".loose")) == 0 and price(tab) == "$2,904"
+  expect tab.count(css(".half-laid")) == 0 and price(tab) == "$2,904"
   tab.press("backspace")
   expect price(tab) == "$1,650"
 }
@@ -147,7 +147,7 @@ test "whatever is selected, taking a pipe back changes neither that nor the plan
       }
     }
 
-    expect tab.count(css(".loose")) == min(corners, 1)
+    expect tab.count(css(".half-laid")) == min(corners, 1)
     expect tab.stored(:local, "waterworks") == saved and tab.texts(css(".inspector h2")) == selected
   }
 }
@@ -155,7 +155,7 @@ test "whatever is selected, taking a pipe back changes neither that nor the plan
 test "the Remove button removes the selection, even while a pipe is half laid" {
   tab = half_lay_pipe([(560, 420)])
   tab.click("Remove")
-  expect tab.count(css(".loose")) == 0 and price(tab) == "$1,650"
+  expect tab.count(css(".half-laid")) == 0 and price(tab) == "$1,650"
 }
 
 test "the help opens and closes, and the shortcuts rest while it's open" {

@@ -11,7 +11,7 @@ import ./air { Air }
 import ./scenery { Scenery }
 import ./land { Land }
 import ./parts { Ghost, Parts, Wakes }
-import ./pipes { LoosePipe, Pipes }
+import ./pipes { HalfLaidPipe, Pipes }
 import ./sprites { MeshPattern }
 
 // A press is a click until the pointer has gone this many pixels across the screen.
@@ -114,7 +114,7 @@ view Drawing() {
     <Wakes wind={playback.wind}/>
     <Pipes/>
     <Parts/>
-    if editor.run is some(run) { <LoosePipe run={run}/> }
+    if editor.half_laid is some(half_laid) { <HalfLaidPipe half_laid={half_laid}/> }
     if @is_placing and editor.pointed_spot is some(spot) { <Ghost spot={spot}/> }
     if keys.is_steering and editor.pointer is some(place) {
       <path

@@ -1,7 +1,7 @@
 path { stroke-linecap: round; stroke-linejoin: round }
 .pipe { --bore: 2.8px }
 .pipe.thick { --bore: 5px }
-.glow, .casing, .bore, .air, .loose { fill: none }
+.glow, .casing, .bore, .air, .half-laid { fill: none }
 .glow { stroke: #ffe27a; stroke-opacity: 0.8; stroke-width: 14 }
 .casing { stroke: #1d2b30; stroke-width: calc(var(--bore) + 2.6px) }
 .bore { stroke: #45b1ec; stroke-width: var(--bore) }
@@ -13,7 +13,7 @@ path { stroke-linecap: round; stroke-linejoin: round }
 .alarm circle { fill: #c0392b; stroke: #fff; stroke-width: 1.5 }
 .alarm path { stroke: #fff; stroke-width: 2.2 }
 .bend { fill: #fff; stroke: #14668f; stroke-width: 2.5 }
-.loose { stroke: #17292f; stroke-width: 3; stroke-dasharray: 2 7 }
+.half-laid { stroke: #17292f; stroke-width: 3; stroke-dasharray: 2 7 }
 
 .flow-marks { fill: none; stroke: #e6f7ff; stroke-width: var(--bore); stroke-dasharray: 2 10 }
 

@@ -6,7 +6,7 @@ import ../rules/geometry { Point }
 import ../rules/hydraulics { Bore }
 import ../rules/plan { PartId, Pipe }
 import ../rules/works { Line, Works }
-import ../state/editor { Run }
+import ../state/editor { HalfLaid }
 import ../state/playback
 import ../state/workshop
 import ./parts { Readout, drawn_at }
@@ -78,8 +78,8 @@ view Marker(points: [Point], is_blocked: Bool) {
   }
 }
 
-pub view LoosePipe(run: Run) {
-  live start = workshop.works.part(run.from)?.spot
+pub view HalfLaidPipe(half_laid: HalfLaid) {
+  live start = workshop.works.part(half_laid.from)?.spot
   live target = if editor.pointed_part is some(id) {
     workshop.works.part(id)?.spot
   } else {
@@ -87,23 +87,26 @@ pub view LoosePipe(run: Run) {
   }
 
   from = @start else return
-  to = @target else run.bends.last() else from
+  to = @target else half_laid.bends.last() else from
 
-  <path class="loose" d={path_through(draped(workshop.site.terrain, [from] + run.bends + [to]))}/>
-  if editor.pointed_part is some(id) and id != run.from {
-    <Readout spot={to} text={forecast(run, id)}/>
+  <path
+    class="half-laid"
+    d={path_through(draped(workshop.site.terrain, [from] + half_laid.bends + [to]))}
+  />
+  if editor.pointed_part is some(id) and id != half_laid.from {
+    <Readout spot={to} text={preview(half_laid, id)}/>
   } else {
     <Readout spot={to} text="{workshop.site.terrain.height(to)} m up"/>
   }
 }
 
 // How the pipe would do if it ended here.
-fn forecast(run: Run, to: PartId) -> Text {
+fn preview(half_laid: HalfLaid, to: PartId) -> Text {
   var plan = copy workshop.plan
   number = plan.add_pipe(workshop.site, Pipe {
-    from: run.from,
+    from: half_laid.from,
     to,
-    bends: run.bends,
+    bends: half_laid.bends,
   }) catch refusal {
     return refusal.message
   }
