@@ -2,11 +2,9 @@
 import ./geometry { Bearing }
 import ./harvest { Mesh }
 import ./hydraulics { Bore, flow_through }
-import ./plan { Item, PartId, Pipe, Plan, Tank, TankSize, is_added }
+import ./plan { Item, PartId, Pipe, Plan, Tank, TankSize, is_added, turning_step }
 import ./sites { Site }
 import ./works { Part, Works }
-
-const turning_step = 15
 
 pub type Change =
   | resize(tank: Size, TankSize)
@@ -263,13 +261,13 @@ pub fn make_together(changes: [Change], site: Site, edit plan: Plan) {
     invariant has_new_pipes(changes[..at], changes, old plan, plan)
     invariant plan.pipes.size <= max(60, old plan.pipes.size)
 
-    if change is :lay(pipe) and not remove_an_end(changes, pipe) { _ = plan.add_pipe(site, pipe) }
+    if change is :lay(pipe) and not loses_an_end(pipe, changes) { _ = plan.add_pipe(site, pipe) }
   }
 }
 
 fn Change.is_removal(self) -> Bool { self is :remove_part(_) | :remove_pipe(_) }
 
-fn remove_an_end(changes: [Change], pipe: Pipe) -> Bool {
+fn loses_an_end(pipe: Pipe, changes: [Change]) -> Bool {
   changes.any(change => change is :remove_part(id) and id is not :tap(_) and pipe.touches(id))
 }
 

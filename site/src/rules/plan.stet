@@ -9,6 +9,9 @@ pub const net_price = 500
 pub const valve_price = 120
 pub const least_gap = 40
 
+// A net turns by this many degrees at a time.
+pub const turning_step = 15
+
 // These keep a season quick to work out. No budget comes near them.
 pub const most_parts = 40
 pub const most_pipes = 60

@@ -34,7 +34,6 @@ pub fn Site.daily_need(self) -> Int { @taps.sum(tap => tap.needs) }
 pub type Village = caleta | jorobas | cuchillo | pueblos
 
 pub Village is Json
-pub Year is Json
 
 pub fn Village.site(self) -> Site {
   match self {

@@ -50,7 +50,13 @@ pub live selection: Item? = match @selected {
 }
 
 pub live pointed_spot: Spot? = @pointer.map(place => spot_at(place))
-pub live pointed_part: PartId? = part_at(workshop.works, @pointer else Point { x: -999.0 })
+
+pub live pointed_part: PartId? = if @pointer is some(place) {
+  part_at(workshop.works, place)
+} else {
+  none
+}
+
 pub live is_pressing = @press is not none
 pub live is_holding = @press is some(held) and held.grip is not :ground
 pub live is_dragging = @press is some(held) and held.has_moved

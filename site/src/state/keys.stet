@@ -2,6 +2,7 @@
 import widgets/shortcuts { Command }
 import ../drawing/projection { height, width }
 import ../rules/geometry { Point }
+import ../rules/plan { turning_step }
 import ./editor { Tool }
 import ./playback
 
@@ -12,8 +13,8 @@ pub const commands: List<Command<Shortcut>> = [
   Command { id: :tool(:net), label: "Net", keys: "n" },
   Command { id: :tool(:tank), label: "Tank", keys: "t" },
   Command { id: :tool(:pipe), label: "Pipe", keys: "p" },
-  Command { id: :turn(-15), label: "Turn a net left", keys: "q" },
-  Command { id: :turn(15), label: "Turn a net right", keys: "e" },
+  Command { id: :turn(-turning_step), label: "Turn a net left", keys: "q" },
+  Command { id: :turn(turning_step), label: "Turn a net right", keys: "e" },
   Command { id: :remove, label: "Remove", keys: "delete" },
   Command { id: :escape, label: "Cancel or deselect", keys: "escape" },
   Command { id: :undo, label: "Undo", keys: "mod+z" },

@@ -2,7 +2,7 @@
 import icons { Icon }
 import ../rules/geometry { compass_name }
 import ../rules/harvest { Mesh, catch_of, shares_of }
-import ../rules/plan { Item, PartId, Tank, TankSize }
+import ../rules/plan { Item, PartId, Tank, TankSize, turning_step }
 import ../rules/weather { Night }
 import ../rules/works { Part }
 import ../state/editor
@@ -99,14 +99,14 @@ view NetFacts(net: Mesh) {
     <Share label="Clear of wakes" share={@shares.unrobbed}/>
   </dl>
   <div class="turning">
-    <button class="icon" aria-label="Turn left" on.click={editor.turn_net(-15)}>
+    <button class="icon" aria-label="Turn left" on.click={editor.turn_net(-turning_step)}>
       <Icon name={icons.rotate_ccw}/>
     </button>
     <p>
       "Faces {compass_name(net.facing)}, {net.facing}°"
       <small class="muted">"The wind is from {compass_name(@wind)}, {@wind}°"</small>
     </p>
-    <button class="icon" aria-label="Turn right" on.click={editor.turn_net(15)}>
+    <button class="icon" aria-label="Turn right" on.click={editor.turn_net(turning_step)}>
       <Icon name={icons.rotate_cw}/>
     </button>
   </div>
