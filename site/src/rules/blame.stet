@@ -7,7 +7,7 @@ import ./shift { Shift }
 import ./sums { plus, too_large, total }
 import ./tank_routes {
   are_all_above, are_routes_to, has_open_route_to, is_cut_off_from, is_first_block, is_piped_to,
-  is_route_to, leads, nodes_above, pipe_that_cuts_off, routes_between,
+  is_route_to, leads, nodes_above, pipe_that_cuts_off, routes_between, routes_to_tanks,
 }
 
 pub table Cause | label: Str {
@@ -250,7 +250,8 @@ fn has_storage(network: Network, nets: [Size], tap: Size, above: [Size]) -> Bool
   claim result == any net in nets { is_piped_to(network, :tank_between(net, tap)) }
 
   for net in nets {
-    if not routes_between(network, net, tap, above).is_empty() { return true }
+    below = routes_to_tanks(network, net, :downhill)
+    if not routes_between(network, net, tap, below, above).is_empty() { return true }
   }
 
   false
@@ -320,7 +321,8 @@ fn losses_of(
   network = days[today].night.network
   var losses = List<Loss>()
   for net in nets {
-    routes = routes_between(network, net, tap, above)
+    below = routes_to_tanks(network, net, :downhill)
+    routes = routes_between(network, net, tap, below, above)
     cut_by = pipe_that_cuts_off(network, :tank_between(net, tap), routes)
     for day in 0..=today {
       night = days[day].night

@@ -13,8 +13,8 @@ import ./plan { Item }
 import ./shift { Shift }
 import ./sums { plus, too_large }
 import ./tank_routes {
-  has_open_route_to, is_piped_to, nodes_above, pipe_that_cuts_off, reaches_tank, routes_between,
-  routes_to_tanks,
+  has_open_route_to, is_first_block, is_piped_to, nodes_above, pipe_that_cuts_off, reaches_tank,
+  routes_between, routes_to_tanks,
 }
 import ./works { Line, Works }
 
@@ -128,7 +128,8 @@ fn wasted_catch(works: Works, node: Size, caught: Int, tap: Size) -> Diagnosis? 
 
   (net, network) = (works.parts[node], works.network)
   opening = "Too little reached the tanks. {net.name} spilled all of its {caught.with_commas()} L"
-  if routes_to_tanks(network, node, :downhill).is_empty() {
+  below = routes_to_tanks(network, node, :downhill)
+  if below.is_empty() {
     return Diagnosis {
       cause: :collection,
       story: "{opening}.",
@@ -137,8 +138,10 @@ fn wasted_catch(works: Works, node: Size, caught: Int, tap: Size) -> Diagnosis? 
     }
   }
 
-  routes = routes_between(network, node, tap, nodes_above(network, tap))
-  blocked = try pipe_that_cuts_off(network, :tank_between(node, tap), routes)
+  routes = routes_between(network, node, tap, below, nodes_above(network, tap))
+  blocked =
+    network.first_blocked(try routes.first()) else panic("the net has no open route to a tank")
+  prove is_first_block(network, :tank_between(node, tap), blocked) and blocked < works.lines.size
   pipe_fault(works, blocked, :collection, "{opening}, since")
 }
 

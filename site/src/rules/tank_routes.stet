@@ -42,16 +42,19 @@ pub spec fn is_first_block(network: Network, goal: Goal, link: Size) -> Bool {
   }
 }
 
-// There's a route to each of the tanks, and to nothing else. None has fewer pipes than the first,
-// or as few and a lower number.
+// There's a route with the fewest pipes to each of the tanks, and to nothing else. They're in order
+// of that count, and then of the tank's number.
 pub spec fn are_routes_to(network: Network, goal: Goal, routes: [Route]) -> Bool {
   (every route in routes { is_route_to(network, goal, route) })
-    and routes.is_empty() == not is_piped_to(network, goal)
-    and every other: Route {
+    and (every other: Route {
       if is_route_to(network, goal, other) {
-        network.has_as_few_pipes(routes[0], other)
-          and any route in routes { route.end() == other.end() }
+        any route in routes {
+          route.end() == other.end() and route.links.size <= other.links.size
+        }
       }
+    })
+    and every later in 0..routes.size {
+      every earlier in 0..later { network.has_as_few_pipes(routes[earlier], routes[later]) }
     }
 }
 
@@ -72,19 +75,23 @@ pub fn nodes_above(network: Network, tap: Size) -> List<Size> {
 pub fn routes_to_tanks(network: Network, start: Size, heading: Heading) -> List<Route> {
   proved require start < network.nodes.size
   claim are_routes_to(network, :any_tank(start, heading), result)
-  claim every later in 0..result.size {
-    every earlier in 0..later { network.has_as_few_pipes(result[earlier], result[later]) }
-  }
 
   network.all_routes_from(start, heading).filter(route => network.nodes[route.end()].is_tank())
 }
 
-// `above` has the tap's `nodes_above`, which are found just once for all of its nets.
-pub fn routes_between(network: Network, net: Size, tap: Size, above: [Size]) -> List<Route> {
-  proved require net < network.nodes.size and are_all_above(network, above, tap)
+// Of the net's routes to the tanks `below` it, keeps those that end at a node `above` the tap.
+pub fn routes_between(
+  network: Network,
+  net: Size,
+  tap: Size,
+  below: [Route],
+  above: [Size],
+) -> List<Route> {
+  proved require are_routes_to(network, :any_tank(net, :downhill), below)
+  proved require are_all_above(network, above, tap)
   claim are_routes_to(network, :tank_between(net, tap), result)
 
-  routes_to_tanks(network, net, :downhill).filter(route => above.has(route.end()))
+  below.filter(route => above.has(route.end()))
 }
 
 pub fn reaches_tank(network: Network, start: Size, heading: Heading) -> Bool {
