@@ -47,6 +47,36 @@ test "an offer is applied as one saved step, and wins nothing until the season i
   expect tab.is_visible(no_offers) and offers(tab).is_empty()
 }
 
+test "README.md's example runs as it's shown" {
+  set_time_limit(120s)
+  tab = open_tab("/")
+  tab.click("Start from an example")
+  expect price(tab) == "$2,904"
+  run_to_the_end(tab)
+  expect tab.texts(css(".report h2, .ledger strong, .spilled dd, .findings :is(h3, .when)")) == [
+    "Taps ran dry on 6 days",
+    "38,504 L",
+    "11,429 L",
+    "Plaza: Storage",
+    "1,500 L short on days 30–32, 45, 55–56",
+    "Quay: Storage",
+    "450 L short on days 31–32, 56",
+  ]
+
+  compare(tab)
+  expect offers(tab) == ["Make Tank 1 hold 5,000 L. Costs $350. No tap would run dry."]
+  tab.click("Apply")
+  expect price(tab) == "$3,254"
+  run_to_the_end(tab)
+  expect tab.texts(css(".report h2, .awards li"))
+    == ["Every tap ran, every day", "Running water", "Thrifty"]
+
+  tab.click("Now plan for the drought")
+  run_to_the_end(tab)
+  expect tab.texts(css(".report h2, .won strong"))
+    == ["Taps ran dry on 5 days", "Running water", "Thrifty"]
+}
+
 test "only a finished, up-to-date report can compare, even if there's nothing to try" {
   tab = open_tab("/")
   expect not tab.is_visible("Compare changes")
