@@ -1,5 +1,5 @@
 // Whole reports on plans in the real villages, as a player reads them.
-import ./findings { Finding, findings_of, written_days }
+import ./findings { findings_of, written_days }
 import ./guide { example_plan }
 import ./outcome { Outcome }
 import ./plan { Item, PartId, Pipe, Plan }

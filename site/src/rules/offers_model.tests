@@ -7,7 +7,7 @@ import ./offers { Baseline, offers_for, said, words_of }
 import ./outcome { Outcome }
 import ./plan { PartId, Pipe, Plan, TankSize }
 import ./samples { plan_of }
-import ./sites { Site, Village, Year }
+import ./sites { Village, Year }
 import ./walks { kind_and_number }
 import ./works { Part, Works }
 

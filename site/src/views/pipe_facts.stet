@@ -2,7 +2,7 @@
 import ../drawing/projection { path_through }
 import ../rules/faults { fault_of, has_fault, remedy_for }
 import ../rules/geometry { Point }
-import ../rules/hydraulics { Bore, Flow, Profile, stand_height }
+import ../rules/hydraulics { Bore, Profile, stand_height }
 import ../rules/plan { Pipe, valve_price }
 import ../rules/terrain { Terrain }
 import ../rules/works { Line }
