@@ -2,7 +2,7 @@
 import ./blame { Cause, Shortage, is_best_clue, is_true_of, leads_to_water }
 import ./diagnosis_specs {
   asks_for_height_fairly, asks_for_pipe_fairly, asks_for_water, asks_for_water_fairly,
-  has_no_wasted_net, is_worded_for, names_first_wasted_net, names_net_and_obstacle,
+  has_no_wasted_net, is_wasted, is_worded_for, names_first_wasted_net, names_net_and_obstacle,
   names_pipe_if_cut_off, names_tank_and_obstacle,
 }
 import ./faults { fault_of, remedy_for }
@@ -102,9 +102,13 @@ fn wasted_net(outcome: Outcome, tap: Size) -> Diagnosis? {
   }
 
   for node in 0..outcome.works.parts.size {
+    invariant every earlier in 0..node { not is_wasted(outcome, earlier, tap) }
+
     caught = outcome.caught_by(node)
     if caught == 0 or reaches_tank(outcome.works.network, node, :downhill) { continue }
-    if wasted_catch(outcome.works, node, caught, tap) is some(diagnosis) { return diagnosis }
+    diagnosis = wasted_catch(outcome.works, node, caught, tap) else continue
+    prove is_wasted(outcome, node, tap)
+    return diagnosis
   }
 
   none
